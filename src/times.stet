@@ -1,0 +1,99 @@
+// Instants, clock readings and offsets, all in whole minutes, and how they're written.
+import time { Date, TimeOfDay }
+
+pub const minutes_per_day = 24 * 60
+
+// Minutes since 1970-01-01T00:00 UTC. It's in the years 1 to 9998, so every clock can show it.
+pub type Instant = distinct Int
+  where -719_162 * minutes_per_day <= Int(it) < 2_932_532 * minutes_per_day
+
+// What a clock shows, as minutes since it showed 1970-01-01T00:00. It's in the years 0 to 9999.
+pub type Local = distinct Int
+  where -719_528 * minutes_per_day <= Int(it) < 2_932_897 * minutes_per_day
+
+// How many minutes a clock is ahead of UTC.
+pub type Offset = distinct Int where -minutes_per_day < Int(it) < minutes_per_day
+
+// A local time as someone gives it. The offset says which is meant, if the clock shows it twice.
+pub data WallTime { local: Local, offset: Offset? = none }
+
+// Returns the minute in which `moment` falls.
+pub fn minute_of(moment: Moment) -> Instant? { Instant.of(moment.micros().floor_div(60_000_000)) }
+
+pub fn Instant.moment(self) -> Moment { Moment.from_seconds(Int(self) * 60) }
+
+pub fn Instant.at_offset(self, offset: Offset) -> Local {
+  claim Int(result) == Int(self) + Int(offset)
+
+  Local(Int(self) + Int(offset))
+}
+
+pub fn midnight(date: Date) -> Local { Local(date.day_number() * minutes_per_day) }
+
+pub fn Local.date(self) -> Date { Date.from_day_number(Int(self).floor_div(minutes_per_day)) }
+
+pub fn Local.minute_of_day(self) -> Int { Int(self).floor_mod(minutes_per_day) }
+
+// ## As text
+
+pub fn hours_and_minutes(minutes: Int) -> Text {
+  "{(minutes / 60).zero_pad(2)}:{(minutes % 60).zero_pad(2)}"
+}
+
+// Reads 00:00 to 23:59 as a count of minutes.
+pub fn read_hours_and_minutes(text: Str) -> Int? {
+  if text.size != 5 { return none }
+  parsed = try TimeOfDay.parse(text)
+  Int(parsed.hour) * 60 + Int(parsed.minute)
+}
+
+fn Local.written(self) -> Text { "{@date()}T{hours_and_minutes(@minute_of_day())}" }
+
+pub Instant is Shown {
+  fn text(self) -> Text { "{Local(Int(self)).written()}:00Z" }
+}
+
+pub Instant is FromText {
+  misfit = "must be a whole minute in the years 1 to 9998, such as 2027-03-28T01:00:00Z"
+
+  fn read(text: Str) -> Instant? {
+    moment = try time.parse(text)
+    instant = try minute_of(moment)
+    if instant.moment() == moment { instant } else { none }
+  }
+}
+
+pub Offset is Shown {
+  fn text(self) -> Text {
+    "{if self < 0 { "-" } else { "+" }}{hours_and_minutes(Int(self).abs())}"
+  }
+}
+
+pub Offset is FromText {
+  misfit = "must be an offset from -23:59 to +23:59, such as +05:30"
+
+  fn read(text: Str) -> Offset? {
+    if text.strip_prefix("+") is some(ahead) { return Offset(try read_hours_and_minutes(ahead)) }
+    Offset(-(try read_hours_and_minutes(try text.strip_prefix("-"))))
+  }
+}
+
+pub WallTime is Shown {
+  fn text(self) -> Text {
+    offset = @offset else return @local.written()
+    "{@local.written()}{offset}"
+  }
+}
+
+pub WallTime is FromText {
+  misfit = "must be a local time such as 2027-10-31T01:30 or 2027-10-31T01:30+01:00"
+
+  fn read(text: Str) -> WallTime? {
+    (date, after) = text.cut('T')
+    rest = try after
+    minutes = try read_hours_and_minutes(try rest.slice(0, 5))
+    local = Local(Int(midnight(try Date.parse(date))) + minutes)
+    if rest.size == 5 { return WallTime { local } }
+    WallTime { local, offset: try Offset.read(rest[5..]) }
+  }
+}
