@@ -1,0 +1,155 @@
+// A clock on a wall, which is set forward or back now and then, and conversions to and from it.
+import ./times { Instant, Local, Offset, WallTime, minutes_per_day }
+
+// From `at` on, the clock keeps this offset.
+pub data Change { at: Instant, offset: Offset }
+
+// The changes divide time into periods. Period 0 comes before them all, and has the `first` offset.
+pub type WallClock { pub readonly first: Offset, pub readonly changes: List<Change> }
+  claim every i in 0..@changes.size {
+    every j in i + 1..@changes.size { @changes[i].at < @changes[j].at }
+  }
+
+// The changes may come in any order. Returns none if two are at the same instant.
+pub fn WallClock.of(first: Offset, changes: [Change]) -> WallClock? {
+  claim if result is some(clock) {
+    clock.first == first and is_permutation(clock.changes, changes)
+  }
+
+  sorted = changes.sorted_by(change => Int(change.at))
+  for i in 1..sorted.size {
+    if sorted[i - 1].at >= sorted[i].at { return none }
+  }
+
+  WallClock { first, changes: sorted }
+}
+
+// Returns how many changes have happened by this minute of UTC.
+fn WallClock.period_at(self, minute: Int) -> Int {
+  claim 0 <= result <= @changes.size
+  claim every i, change in @changes { (i < result) == (Int(change.at) <= minute) }
+
+  @changes.partition_point(change => Int(change.at) <= minute)
+}
+
+fn WallClock.offset_in(self, period: Int) -> Offset {
+  if period == 0 { @first } else { @changes[period - 1].offset }
+}
+
+pub fn WallClock.offset_at(self, at: Instant) -> Offset {
+  // It's the offset of the latest change that has happened.
+  claim if @changes.all(change => at < change.at) { result == @first }
+  claim every i, change in @changes {
+    if change.at <= at and (i + 1 == @changes.size or at < @changes[i + 1].at) {
+      result == change.offset
+    }
+  }
+
+  @offset_in(@period_at(Int(at)))
+}
+
+pub fn WallClock.local_at(self, at: Instant) -> Local {
+  claim Int(result) == Int(at) + Int(@offset_at(at))
+
+  at.at_offset(@offset_at(at))
+}
+
+// Returns every instant at which the clock shows `local`, from the earliest.
+pub fn WallClock.occurrences(self, local: Local) -> List<Instant> {
+  claim every at: Instant { result.has(at) == (@local_at(at) == local) }
+  claim every i in 1..result.size { result[i - 1] < result[i] }
+
+  // An offset is less than a day, so no other period is near enough.
+  earliest = @period_at(Int(local) - minutes_per_day)
+  latest = @period_at(Int(local) + minutes_per_day)
+
+  var found = List<Instant>()
+  for period in earliest..latest + 1 {
+    invariant every at in found { @local_at(at) == local and @period_at(Int(at)) < period }
+    invariant every at: Instant {
+      if @local_at(at) == local and @period_at(Int(at)) < period { found.has(at) }
+    }
+
+    invariant every i in 1..found.size { found[i - 1] < found[i] }
+
+    at = Instant.of(Int(local) - Int(@offset_in(period))) else continue
+    if @period_at(Int(at)) == period { found.push(at) }
+  }
+
+  found
+}
+
+pub type Meaning = once(Instant) | skipped | repeated
+
+// Says which instant a local time stands for. Its offset only chooses among several, so a time that
+// was clarified under earlier rules still stands if the clock now shows it just once.
+pub fn WallClock.resolve(self, time: WallTime) -> Meaning {
+  claim (result is :skipped) == every at: Instant { @local_at(at) != time.local }
+  claim if result is :once(meant) { @local_at(meant) == time.local }
+
+  // It never guesses.
+  claim every other: Instant {
+    if result is :once(meant) and other != meant and @local_at(other) == time.local {
+      time.offset == @offset_at(meant)
+    }
+  }
+
+  // It doesn't ask for more than it needs.
+  claim every at: Instant {
+    if @local_at(at) == time.local and time.offset == @offset_at(at) { result == :once(at) }
+  }
+
+  claim if result is :repeated {
+    any one: Instant {
+      any other: Instant {
+        one != other and @local_at(one) == time.local and @local_at(other) == time.local
+      }
+    }
+  }
+
+  candidates = @occurrences(time.local)
+  if candidates.is_empty() { return :skipped }
+  if candidates.size == 1 { return :once(candidates[0]) }
+  :once(candidates.first_where(at => time.offset == @offset_at(at)) else return :repeated)
+}
+
+// Returns the local time at `at`, with its offset.
+pub fn WallClock.in_full(self, at: Instant) -> WallTime {
+  claim result.local == @local_at(at) and result.offset == @offset_at(at)
+  claim @resolve(result) == :once(at)
+
+  WallTime { local: @local_at(at), offset: @offset_at(at) }
+}
+
+// Returns the local time at `at` as you'd tell it to someone: with its offset only if that's
+// needed.
+pub fn WallClock.in_brief(self, at: Instant) -> WallTime {
+  claim result.local == @local_at(at)
+  claim @resolve(result) == :once(at)
+
+  local = @local_at(at)
+  if @occurrences(local).size == 1 { WallTime { local } } else { @in_full(at) }
+}
+
+pub type Refusal = skipped | repeated | wrong_offset
+
+// Like `resolve`, for a time that someone has just given, whose offset has to be the clock's.
+pub fn WallClock.instant_for(self, given: WallTime) -> Instant {
+  claim if succeeds { @resolve(given) == :once(result) }
+  claim if succeeds and given.offset is some(offset) { offset == @offset_at(result) }
+  claim if given.offset is none and @resolve(given) is :once(_) { succeeds }
+
+  // Converting to local time with its offset, and back, returns the same minute.
+  claim every at: Instant {
+    if given == @in_full(at) { succeeds and result == at }
+  }
+
+  at = match @resolve(given) {
+    :once(only) => only
+    :skipped => fail Refusal.skipped
+    :repeated => fail if given.offset is none { Refusal.repeated } else { Refusal.wrong_offset }
+  }
+
+  if given.offset is some(offset) and offset != @offset_at(at) { fail Refusal.wrong_offset }
+  at
+}
