@@ -6,6 +6,7 @@ import keys
 import sql { Row }
 import server/auth
 import server/http { MaybeStaff, SignedIn, Staff }
+import server/row_ids
 import server/tables
 
 // ## Callers
@@ -48,4 +49,24 @@ Accounts is tables.OfMember {
 
 pub fn all_accounts(admin: Admin) -> sql.Writable<Accounts, sql.Everyone> {
   Accounts.whole().for_staff(admin)
+}
+
+// Anyone may read a place's clock rules, and only an administrator changes them.
+pub type Places {}
+Places is tables.Shared { name = "place" }
+
+pub Places is row_ids.Table {
+  Key = Int
+  fn column() -> row_ids.Column { Places.whole().ids_in("id") }
+}
+
+pub type ClockChanges {}
+ClockChanges is tables.Shared { name = "clock_change" }
+
+pub fn places() -> sql.Rows<Places> { Places.rows().read_only() }
+pub fn clock_changes() -> sql.Rows<ClockChanges> { ClockChanges.rows().read_only() }
+pub fn all_places(_: Admin) -> sql.Writable<Places, sql.Everyone> { Places.rows() }
+
+pub fn all_clock_changes(_: Admin) -> sql.Writable<ClockChanges, sql.Everyone> {
+  ClockChanges.rows()
 }

@@ -1,8 +1,12 @@
 // A clock on a wall, which is set forward or back now and then, and conversions to and from it.
+import json { Json }
+import sql { Row }
 import ./times { Instant, Local, Offset, WallTime, minutes_per_day }
 
 // From `at` on, the clock keeps this offset.
 pub data Change { at: Instant, offset: Offset }
+pub Change is Json
+pub Change is Row { offset as "new_offset" }
 
 // The changes divide time into periods. Period 0 comes before them all, and has the `first` offset.
 pub type WallClock { pub readonly first: Offset, pub readonly changes: List<Change> }

@@ -21,5 +21,20 @@ pub Migrations is db.Schema {
         insert into account (name, role) values ('admin', 'admin')
         """,
     ),
+    db.step(
+      "create_place",
+      """
+        create table place (
+          id bigserial primary key,
+          name text not null unique,
+          first_offset text not null);
+        create table clock_change (
+          place_id bigint not null references place,
+          at timestamptz not null,
+          new_offset text not null,
+          primary key (place_id, at));
+        insert into place (name, first_offset) values ('Studio', '+00:00')
+        """,
+    ),
   ]
 }

@@ -3,7 +3,7 @@
 import json
 import keys { FakeKeys }
 import server/db { Schema }
-import server/scenarios { TestClient, as_user }
+import server/scenarios { Reply, TestClient, as_user }
 import server/test_db
 import ./database
 import ./main
@@ -30,3 +30,29 @@ pub fn add_person(name: Str, role: Str) -> Person {
   id = admin().post("/accounts", body).int_at("id")
   Person { id, client: with_token(name, admin().post("/accounts/{id}/token", "").text_at("token")) }
 }
+
+// Returns the body that describes a place.
+pub fn rules(name: Str, first_offset: Str, changes: [(Str, Str)] = []) -> Text {
+  listed =
+    changes.map(((at, offset)) => json.object().text("at", at).text("offset", offset).finish())
+  "\{\"name\":{json.quote(name)},\"first_offset\":\"{first_offset}\",\"changes\":[{listed.join(",")}]}"
+}
+
+pub fn london_rules() -> Text {
+  rules("London", "+00:00", [
+    ("2027-03-28T01:00:00Z", "+01:00"),
+    ("2027-10-31T01:00:00Z", "+00:00"),
+  ])
+}
+
+pub fn new_york_rules() -> Text {
+  rules("New York", "-05:00", [
+    ("2027-03-14T07:00:00Z", "-04:00"),
+    ("2027-11-07T06:00:00Z", "-05:00"),
+  ])
+}
+
+pub fn add_place(body: Str) -> Int { admin().post("/places", body).int_at("id") }
+
+// Returns a reply's status and error code, as in "409 name_taken".
+pub fn refusal(reply: Reply) -> Text { "{reply.status()} {reply.text_at("code")}" }

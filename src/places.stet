@@ -1,0 +1,86 @@
+// Places and their clock rules, which an administrator maintains and anyone signed in may read.
+import error
+import json { Json }
+import sql { Row }
+import server/db { Page, Tx }
+import server/http { Created, SignedIn }
+import server/owned
+import server/row_ids { Id }
+import server/verbs { Verbs }
+import ./access { Admin, Places }
+import ./clocks { Change, WallClock }
+import ./stored
+import ./times { Offset }
+
+pub fn add_routes(edit router: http.Router<Text>) {
+  router.query("GET /places", list_places)
+  router.query("GET /places/:id", show_place)
+  router.change("POST /places", create_place)
+  router.change("PUT /places/:id", replace_place)
+}
+
+data Heading is Json, Row { id: Id<Places>, name: Text }
+
+fn list_places(_: SignedIn<Text>, edit tx: Tx, paging: owned.Wanted<100>) -> Page<Heading> {
+  tx.page<Heading>(access.places(), "id", paging.page())
+}
+
+data Place is Json { id: Id<Places>, name: Text, first_offset: Offset, changes: List<Change> }
+
+fn place_with(heading: Heading, clock: WallClock) -> Place {
+  Place { id: heading.id, name: heading.name, first_offset: clock.first, changes: clock.changes }
+}
+
+fn show_place(_: SignedIn<Text>, edit tx: Tx, id: Int) -> Place {
+  heading = error.found(tx.find<Heading>(access.places(), id))
+  place_with(heading, error.found(stored.place_clock(edit tx, id)))
+}
+
+type Name = Text where 1 <= it.char_count() <= 100
+type Changes = List<Change> where it.size <= 1000, "can have at most 1000 changes"
+
+data NewPlace is Json { name: Name, first_offset: Offset, changes: Changes }
+
+fn NewPlace.clock(self) -> WallClock {
+  error.check_field("changes", WallClock.of(@first_offset, @changes), "has two at the same instant")
+}
+
+fn name_taken() -> error.Error {
+  error.conflict("another place has that name", code: "name_taken")
+}
+
+fn create_place(admin: Admin, edit tx: Tx, new: NewPlace) -> Created<Place> {
+  clock = new.clock()
+  heading = tx.execute_one<Heading>("""
+    insert into {access.all_places(admin)} (name, first_offset) values ({new.name}, {clock.first})
+    on conflict (name) do nothing returning *
+    """)
+    else fail name_taken()
+
+  save_changes(admin, edit tx, heading.id.value, clock)
+  Created(place_with(heading, clock))
+}
+
+fn replace_place(admin: Admin, edit tx: Tx, id: Int, new: NewPlace) -> Place {
+  clock = new.clock()
+  _ = error.found(tx.find<Heading>(access.places(), id))
+  if tx.one<Int>("select id from {access.places()} where name = {new.name} and id <> {id}")
+      is not none {
+    fail name_taken()
+  }
+
+  tx.must_change("""
+    update {access.all_places(admin)} set name = {new.name}, first_offset = {clock.first}
+    where id = {id}
+    """)
+  save_changes(admin, edit tx, id, clock)
+  place_with(Heading { id: Id<Places>(id), name: new.name }, clock)
+}
+
+data ChangeRow is Row { place_id: Int, change: Change }
+
+fn save_changes(admin: Admin, edit tx: Tx, place_id: Int, clock: WallClock) {
+  rows = access.all_clock_changes(admin)
+  tx.execute("delete from {rows} where place_id = {place_id}")
+  _ = tx.insert_all(rows, clock.changes.map(change => ChangeRow { place_id, change }))
+}
