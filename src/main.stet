@@ -12,11 +12,14 @@ import server/http
 import ./access { Role }
 import ./accounts
 import ./database
+import ./conversions
 import ./places
+import ./refusals
 
 fn add_routes(edit router: http.Router<Text>) {
   accounts.add_routes(edit router)
   places.add_routes(edit router)
+  conversions.add_routes(edit router)
   router.health("/healthz", () => true)
 }
 
@@ -50,7 +53,7 @@ fn main() {
         port,
         http_config,
         request => access.sign_in(request, admin_token),
-        http.json_errors,
+        refusals.to_response,
         add_routes,
       )
     }

@@ -1,0 +1,35 @@
+// Converts between instants and local times.
+import error
+import json { Json }
+import server/db { Tx }
+import server/http { SignedIn }
+import server/verbs { Verbs }
+import ./clocks { WallClock }
+import ./refusals
+import ./stored
+import ./times { Instant, WallTime }
+
+pub fn add_routes(edit router: http.Router<Text>) {
+  router.query("GET /places/:id/time", time_at_place)
+}
+
+// A caller gives one of these, and gets both.
+data Question is http.Query { at: Moment? = none, local: WallTime? = none }
+data Answer is Json { at: Instant, local: WallTime }
+
+fn convert(clock: WallClock, question: Question) -> Answer {
+  at = match (question.at, question.local) {
+    (some(moment), none) =>
+      error.check_field("at", times.minute_of(moment), "must be in the years 1 to 9998")
+    (none, some(given)) => clock.instant_for(given) catch refusal {
+      fail refusals.of_time(refusal, clock, given)
+    }
+    else => fail error.bad_request("give either at or local")
+  }
+
+  Answer { at, local: clock.in_full(at) }
+}
+
+fn time_at_place(_: SignedIn<Text>, edit tx: Tx, id: Int, question: Question) -> Answer {
+  convert(error.found(stored.place_clock(edit tx, id)), question)
+}

@@ -1,0 +1,32 @@
+// How the service refuses a local time that doesn't stand for exactly one instant.
+import error
+import json { Json }
+import server/http
+import ./clocks { Refusal, WallClock }
+import ./times { WallTime }
+
+table explanation(refusal: Refusal) -> error.Error {
+  :skipped      => error.new(422, "the clock skips that time", code: "skipped_time")
+  :repeated     => error.new(422, "that time occurs more than once, so add its offset", code: "repeated_time")
+  :wrong_offset => error.new(422, "the clock has another offset at that time", code: "wrong_offset")
+}
+
+// The error lists what the caller could have meant.
+pub fn of_time(refusal: Refusal, clock: WallClock, given: WallTime) -> error.Error {
+  choices = clock.occurrences(given.local).map(at => (Text("choice"), "{clock.in_full(at)}"))
+  error.with_sentence(explanation(refusal), "Choose another time.", choices)
+}
+
+data WithChoices is Json { error: Text, code: Text, choices: List<Text> }
+
+// Writes every error as the library does, but adds the choices to those that have them.
+pub fn to_response(request: http.Request, failure: error.Error) -> http.Response {
+  (_, values) = failure.sentence() else return http.json_errors(request, failure)
+  body = WithChoices {
+    error: failure.public_message(),
+    code: failure.client_code(),
+    choices: values.map(((_, choice)) => choice),
+  }
+
+  http.json(failure.status, json.encode(body))
+}
