@@ -1,7 +1,7 @@
 // A clock on a wall, which is set forward or back now and then, and conversions to and from it.
 import json { Json }
 import sql { Row }
-import ./times { Instant, Local, Offset, WallTime, minutes_per_day }
+import ./times { Day, Instant, Local, Offset, WallTime, minutes_per_day }
 
 // From `at` on, the clock keeps this offset.
 pub data Change { at: Instant, offset: Offset }
@@ -81,6 +81,37 @@ pub fn WallClock.occurrences(self, local: Local) -> List<Instant> {
   }
 
   found
+}
+
+// Returns the first instant at which the clock shows this day. If its midnight is skipped, or the
+// whole day is, that's when the clock jumps past it.
+pub fn WallClock.start_of(self, day: Day) -> Instant {
+  claim @local_at(result) >= times.midnight(day)
+  claim every at: Instant { if at < result { @local_at(at) < times.midnight(day) } }
+
+  midnight = times.midnight(day)
+  var next = Instant(Int(midnight) - minutes_per_day)
+  while @local_at(next) < midnight {
+    invariant every at: Instant { if at < next { @local_at(at) < midnight } }
+
+    period = @period_at(Int(next))
+    next = Instant(Int(midnight) - Int(@offset_in(period)))
+    if @changes.get(period) is some(change) { next = min(next, change.at) }
+  }
+
+  next
+}
+
+// Returns a clock that agrees with this one before `arrival`, and with `other` from then on.
+pub fn WallClock.then(self, arrival: Instant, other: WallClock) -> WallClock {
+  claim every at: Instant {
+    result.offset_at(at) == if at < arrival { @offset_at(at) } else { other.offset_at(at) }
+  }
+
+  var changes = copy @changes[..@period_at(Int(arrival) - 1)]
+  changes.push(Change { at: arrival, offset: other.offset_at(arrival) })
+  changes.extend(other.changes[other.period_at(Int(arrival))..])
+  WallClock { first: @first, changes }
 }
 
 pub type Meaning = once(Instant) | skipped | repeated

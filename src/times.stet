@@ -14,6 +14,9 @@ pub type Local = distinct Int
 // How many minutes a clock is ahead of UTC.
 pub type Offset = distinct Int where -minutes_per_day < Int(it) < minutes_per_day
 
+// A date whose whole day is within an Instant's range, on any clock.
+pub type Day = Date where 2 <= it.year <= 9997, "must be in the years 2 to 9997"
+
 // A local time as someone gives it. The offset says which is meant, if the clock shows it twice.
 pub data WallTime { local: Local, offset: Offset? = none }
 
