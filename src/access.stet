@@ -1,13 +1,16 @@
 // Who is calling, and which rows they may reach. A statement takes each table from one of these
 // functions, and the library adds the owner's condition, so a handler can't forget it.
 
+import error
 import json { Json }
 import keys
 import sql { Row }
 import server/auth
+import server/db { Tx }
 import server/http { MaybeStaff, SignedIn, Staff }
 import server/row_ids
 import server/tables
+import server/verbs
 
 // ## Callers
 // In order of rank, since the library knows a role by its number.
@@ -16,6 +19,9 @@ pub Role is Json
 pub Role is Row
 
 pub type Admin = Staff<Text>
+
+// A producer or an administrator.
+pub type Producer = verbs.HasRole<Text, 1>
 
 // The first migration adds this account, which is an administrator.
 const admin_id: Str = "1"
@@ -38,18 +44,56 @@ pub fn sign_in(request: http.SignInRequest, admin_token: keys.Key) -> auth.SignI
   })
 }
 
+pub fn account_id(caller: SignedIn<Text>) -> Int {
+  caller.id.to_int() else panic("sign_in gives an account's number")
+}
+
+data InPath { id: Int }
+
+// Lets in the guest whom the path names, and anyone of the role `least` or above. To another guest,
+// it's as if that one didn't exist.
+fn admit_to_guest(caller: SignedIn<Text>, guest_id: Int, least: Role, edit tx: Tx) {
+  if account_id(caller) != guest_id {
+    if caller.role == Int(Role.guest) { fail error.not_found() }
+    if caller.role < Int(least) { fail error.forbidden() }
+  }
+
+  _ = error.found(tx.one<Int>("select id from {guest_accounts()} where id = {guest_id}"))
+}
+
+pub check SeesGuest { pub guest_id: Int }
+
+pub SeesGuest is verbs.Caller<Text> {
+  checks = ["that guest or a producer"]
+  may_write = false
+
+  fn admit(take by: SignedIn<Text>, given: InPath, edit tx: Tx) -> SeesGuest {
+    admit_to_guest(by, given.id, :producer, edit tx)
+    SeesGuest { guest_id: given.id }
+  }
+}
+
+pub check EditsGuest { pub guest_id: Int }
+
+pub EditsGuest is verbs.Caller<Text> {
+  checks = ["that guest or an administrator"]
+
+  fn admit(take by: SignedIn<Text>, given: InPath, edit tx: Tx) -> EditsGuest {
+    admit_to_guest(by, given.id, :admin, edit tx)
+    EditsGuest { guest_id: given.id }
+  }
+}
+
 // ## Tables
 
 pub type Accounts {}
 
-Accounts is tables.OfMember {
-  name = "account"
-  member_column = "id"
-}
+Accounts is tables.Shared { name = "account" }
 
-pub fn all_accounts(admin: Admin) -> sql.Writable<Accounts, sql.Everyone> {
-  Accounts.whole().for_staff(admin)
-}
+pub fn all_accounts(_: Admin) -> sql.Writable<Accounts, sql.Everyone> { Accounts.rows() }
+
+fn guest_accounts() -> sql.Rows<Accounts> { Accounts.rows().where("role = 'guest'").read_only() }
+pub fn all_guests(_: Producer) -> sql.Rows<Accounts> { guest_accounts() }
 
 // Anyone may read a place's clock rules, and only an administrator changes them.
 pub type Places {}
@@ -70,3 +114,21 @@ pub fn all_places(_: Admin) -> sql.Writable<Places, sql.Everyone> { Places.rows(
 pub fn all_clock_changes(_: Admin) -> sql.Writable<ClockChanges, sql.Everyone> {
   ClockChanges.rows()
 }
+
+pub type Itineraries {}
+Itineraries is tables.Shared { name = "itinerary" }
+
+pub type Legs {}
+Legs is tables.Shared { name = "leg" }
+
+pub fn own_itinerary(caller: EditsGuest) -> sql.Writable<Itineraries, sql.Everyone> {
+  Itineraries.rows().restrict_to("guest_id = {caller.guest_id}")
+}
+
+pub fn own_legs(caller: EditsGuest) -> sql.Writable<Legs, sql.Everyone> {
+  Legs.rows().restrict_to("guest_id = {caller.guest_id}")
+}
+
+// These have every guest's rows, so package.stet lets only stored.stet call them.
+pub fn itineraries() -> sql.Rows<Itineraries> { Itineraries.rows().read_only() }
+pub fn legs() -> sql.Rows<Legs> { Legs.rows().read_only() }

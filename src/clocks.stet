@@ -87,12 +87,16 @@ pub fn WallClock.occurrences(self, local: Local) -> List<Instant> {
 // whole day is, that's when the clock jumps past it.
 pub fn WallClock.start_of(self, day: Day) -> Instant {
   claim @local_at(result) >= times.midnight(day)
-  claim every at: Instant { if at < result { @local_at(at) < times.midnight(day) } }
+  claim every at: Instant {
+    if at < result { @local_at(at) < times.midnight(day) }
+  }
 
   midnight = times.midnight(day)
   var next = Instant(Int(midnight) - minutes_per_day)
   while @local_at(next) < midnight {
-    invariant every at: Instant { if at < next { @local_at(at) < midnight } }
+    invariant every at: Instant {
+      if at < next { @local_at(at) < midnight }
+    }
 
     period = @period_at(Int(next))
     next = Instant(Int(midnight) - Int(@offset_in(period)))

@@ -4,6 +4,7 @@ import json { Json }
 import server/db { Tx }
 import server/http { SignedIn }
 import server/verbs { Verbs }
+import ./access { SeesGuest }
 import ./clocks { WallClock }
 import ./refusals
 import ./stored
@@ -11,6 +12,7 @@ import ./times { Instant, WallTime }
 
 pub fn add_routes(edit router: http.Router<Text>) {
   router.query("GET /places/:id/time", time_at_place)
+  router.query("GET /guests/:id/time", time_for_guest)
 }
 
 // A caller gives one of these, and gets both.
@@ -32,4 +34,9 @@ fn convert(clock: WallClock, question: Question) -> Answer {
 
 fn time_at_place(_: SignedIn<Text>, edit tx: Tx, id: Int, question: Question) -> Answer {
   convert(error.found(stored.place_clock(edit tx, id)), question)
+}
+
+fn time_for_guest(caller: SeesGuest, edit tx: Tx, question: Question) -> Answer {
+  var atlas = stored.Atlas()
+  convert(atlas.guest_clock(edit tx, caller.guest_id) else fail refusals.no_itinerary(), question)
 }

@@ -36,5 +36,20 @@ pub Migrations is db.Schema {
         insert into place (name, first_offset) values ('Studio', '+00:00')
         """,
     ),
+    db.step(
+      "create_itinerary",
+      """
+        create table itinerary (
+          guest_id bigint primary key references account,
+          home_place_id bigint not null references place);
+        create index itinerary_by_place on itinerary (home_place_id);
+        create table leg (
+          guest_id bigint not null references itinerary,
+          from_date date not null,
+          place_id bigint not null references place,
+          primary key (guest_id, from_date));
+        create index leg_by_place on leg (place_id)
+        """,
+    ),
   ]
 }

@@ -12,6 +12,7 @@ import server/http
 import ./access { Role }
 import ./accounts
 import ./database
+import ./guests
 import ./conversions
 import ./places
 import ./refusals
@@ -20,6 +21,7 @@ fn add_routes(edit router: http.Router<Text>) {
   accounts.add_routes(edit router)
   places.add_routes(edit router)
   conversions.add_routes(edit router)
+  guests.add_routes(edit router)
   router.health("/healthz", () => true)
 }
 

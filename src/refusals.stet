@@ -1,4 +1,4 @@
-// How the service refuses a local time that doesn't stand for exactly one instant.
+// The refusals that several routes share, and how errors are written.
 import error
 import json { Json }
 import server/http
@@ -15,6 +15,10 @@ table explanation(refusal: Refusal) -> error.Error {
 pub fn of_time(refusal: Refusal, clock: WallClock, given: WallTime) -> error.Error {
   choices = clock.occurrences(given.local).map(at => (Text("choice"), "{clock.in_full(at)}"))
   error.with_sentence(explanation(refusal), "Choose another time.", choices)
+}
+
+pub fn no_itinerary() -> error.Error {
+  error.conflict("the guest hasn't supplied an itinerary", code: "no_itinerary")
 }
 
 data WithChoices is Json { error: Text, code: Text, choices: List<Text> }

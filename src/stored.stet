@@ -1,12 +1,51 @@
 // Builds clocks from the rows that describe them.
+import json { Json }
+import sql { Row }
 import server/db { Tx }
 import ./access
 import ./clocks { Change, WallClock }
-import ./times { Offset }
+import ./times { Day, Offset }
+import ./travel
 
 // Returns none if there's no such place.
 pub fn place_clock(edit tx: Tx, place_id: Int) -> WallClock? {
   first = try tx.one<Offset>("select first_offset from {access.places()} where id = {place_id}")
   changes = tx.all<Change>("select * from {access.clock_changes()} where place_id = {place_id}")
   WallClock.of(first, changes) else panic("the primary key keeps a place's changes apart")
+}
+
+pub data Leg { from: Day, place_id: Int }
+pub Leg is Json
+pub Leg is Row { from as "from_date" }
+
+pub type Legs = List<Leg> where it.size <= 500, "can have at most 500 legs"
+
+pub data Itinerary { home_place_id: Int, legs: Legs }
+pub Itinerary is Json
+
+// Returns none if the guest hasn't supplied one.
+pub fn itinerary(edit tx: Tx, guest_id: Int) -> Itinerary? {
+  home_place_id =
+    try tx.one<Int>("select home_place_id from {access.itineraries()} where guest_id = {guest_id}")
+  legs = tx.all<Leg>("select * from {access.legs()} where guest_id = {guest_id} order by from_date")
+  Itinerary { home_place_id, legs }
+}
+
+// Remembers each place's clock, so that it's read once. Don't keep one past its transaction.
+pub type Atlas { known: Map<Int, Frozen<WallClock>> = Map() }
+
+pub fn Atlas.new() -> Atlas { Atlas {} }
+
+fn Atlas.place(edit self, edit tx: Tx, id: Int) -> Frozen<WallClock> {
+  if @known.get(id) is some(clock) { return clock }
+  clock = Frozen.of(place_clock(edit tx, id) else panic("places are never deleted"))
+  @known[id] = clock
+  clock
+}
+
+// Returns none if the guest has no itinerary.
+pub fn Atlas.guest_clock(edit self, edit tx: Tx, guest_id: Int) -> WallClock? {
+  trip = try itinerary(edit tx, guest_id)
+  legs = trip.legs.map(leg => travel.Leg { from: leg.from, place: @place(edit tx, leg.place_id) })
+  travel.guest_clock(@place(edit tx, trip.home_place_id).value, legs)
 }

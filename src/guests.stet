@@ -1,0 +1,53 @@
+// What guests supply about themselves, and producers read.
+import error
+import json { Json }
+import sql { Row }
+import server/db { Page, Tx }
+import server/http
+import server/owned
+import server/verbs { Verbs }
+import ./access { EditsGuest, Producer, SeesGuest }
+import ./stored { Itinerary, Leg }
+
+pub fn add_routes(edit router: http.Router<Text>) {
+  router.query("GET /guests", list_guests)
+  router.query("GET /guests/:id/itinerary", show_itinerary)
+  router.change("PUT /guests/:id/itinerary", replace_itinerary)
+}
+
+data Guest is Json, Row { id: Int, name: Text }
+
+fn list_guests(producer: Producer, edit tx: Tx, paging: owned.Wanted<100>) -> Page<Guest> {
+  tx.page<Guest>(access.all_guests(producer), "id", paging.page())
+}
+
+fn show_itinerary(caller: SeesGuest, edit tx: Tx) -> Itinerary {
+  error.found(stored.itinerary(edit tx, caller.guest_id))
+}
+
+data LegRow is Row { guest_id: Int, leg: Leg }
+
+fn replace_itinerary(caller: EditsGuest, edit tx: Tx, new: Itinerary) {
+  check_itinerary(edit tx, new)
+
+  guest_id = caller.guest_id
+  tx.execute("""
+    insert into {access.own_itinerary(caller)} (guest_id, home_place_id)
+    values ({guest_id}, {new.home_place_id})
+    on conflict (guest_id) do update set home_place_id = excluded.home_place_id
+    """)
+  tx.execute("delete from {access.own_legs(caller)}")
+  _ = tx.insert_all(access.own_legs(caller), new.legs.map(leg => LegRow { guest_id, leg }))
+}
+
+fn check_itinerary(edit tx: Tx, new: Itinerary) {
+  if Set.of(new.legs.map(leg => leg.from)).size < new.legs.size {
+    fail error.with_field(error.bad_request("has two on the same date"), "legs")
+  }
+
+  named = new.legs.map(leg => leg.place_id) + [new.home_place_id]
+  known = tx.all<Int>("select id from {access.places()} where id = any({named})")
+  if named.first_where(id => not known.has(id)) is some(id) {
+    fail error.new(422, "there's no place {id}", code: "unknown_place")
+  }
+}
