@@ -121,6 +121,9 @@ Itineraries is tables.Shared { name = "itinerary" }
 pub type Legs {}
 Legs is tables.Shared { name = "leg" }
 
+pub type FreeHours {}
+FreeHours is tables.Shared { name = "free_hours" }
+
 pub fn own_itinerary(caller: EditsGuest) -> sql.Writable<Itineraries, sql.Everyone> {
   Itineraries.rows().restrict_to("guest_id = {caller.guest_id}")
 }
@@ -129,6 +132,11 @@ pub fn own_legs(caller: EditsGuest) -> sql.Writable<Legs, sql.Everyone> {
   Legs.rows().restrict_to("guest_id = {caller.guest_id}")
 }
 
+pub fn own_hours(caller: EditsGuest) -> sql.Writable<FreeHours, sql.Everyone> {
+  FreeHours.rows().restrict_to("guest_id = {caller.guest_id}")
+}
+
 // These have every guest's rows, so package.stet lets only stored.stet call them.
 pub fn itineraries() -> sql.Rows<Itineraries> { Itineraries.rows().read_only() }
 pub fn legs() -> sql.Rows<Legs> { Legs.rows().read_only() }
+pub fn free_hours() -> sql.Rows<FreeHours> { FreeHours.rows().read_only() }

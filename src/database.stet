@@ -51,5 +51,18 @@ pub Migrations is db.Schema {
         create index leg_by_place on leg (place_id)
         """,
     ),
+    db.step(
+      "create_free_hours",
+      """
+        create table free_hours (
+          guest_id bigint not null references account,
+          position integer not null,
+          day text not null,
+          from_time text not null,
+          until_time text not null,
+          primary key (guest_id, position),
+          check (from_time < until_time))
+        """,
+    ),
   ]
 }

@@ -7,12 +7,15 @@ import server/http
 import server/owned
 import server/verbs { Verbs }
 import ./access { EditsGuest, Producer, SeesGuest }
+import ./availability { Window }
 import ./stored { Itinerary, Leg }
 
 pub fn add_routes(edit router: http.Router<Text>) {
   router.query("GET /guests", list_guests)
   router.query("GET /guests/:id/itinerary", show_itinerary)
   router.change("PUT /guests/:id/itinerary", replace_itinerary)
+  router.query("GET /guests/:id/hours", show_hours)
+  router.change("PUT /guests/:id/hours", replace_hours)
 }
 
 data Guest is Json, Row { id: Int, name: Text }
@@ -50,4 +53,22 @@ fn check_itinerary(edit tx: Tx, new: Itinerary) {
   if named.first_where(id => not known.has(id)) is some(id) {
     fail error.new(422, "there's no place {id}", code: "unknown_place")
   }
+}
+
+type Windows = List<Window> where it.size <= 100, "can have at most 100 windows"
+data Hours is Json { hours: Windows }
+
+fn show_hours(caller: SeesGuest, edit tx: Tx) -> Hours {
+  Hours { hours: stored.hours(edit tx, caller.guest_id) }
+}
+
+data WindowRow is Row { guest_id: Int, position: Int, window: Window }
+
+fn replace_hours(caller: EditsGuest, edit tx: Tx, new: Hours) {
+  rows = List.filled_by(new.hours.size, position => {
+    WindowRow { guest_id: caller.guest_id, position, window: new.hours[position] }
+  })
+
+  tx.execute("delete from {access.own_hours(caller)}")
+  _ = tx.insert_all(access.own_hours(caller), rows)
 }

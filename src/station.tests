@@ -5,6 +5,7 @@ import keys { FakeKeys }
 import server/db { Schema }
 import server/scenarios { Reply, TestClient, as_user }
 import server/test_db
+import ./availability { Weekday }
 import ./database
 import ./main
 
@@ -63,4 +64,13 @@ pub fn Person.travel(self, home: Int, legs: [(Str, Int)] = []) -> Reply {
     legs.map(((from, place)) => json.object().text("from", from).int("place_id", place).finish())
   body = "\{\"home_place_id\":{home},\"legs\":[{listed.join(",")}]}"
   @client.put("/guests/{@id}/itinerary", body)
+}
+
+// Sets the same hours for each day of the week.
+pub fn Person.set_hours(self, from: Str, until: Str) -> Reply {
+  listed = Weekday.all.map(day => {
+    json.object().text("day", day.name).text("from", from).text("until", until).finish()
+  })
+
+  @client.put("/guests/{@id}/hours", "\{\"hours\":[{listed.join(",")}]}")
 }

@@ -1,8 +1,9 @@
-// Builds clocks from the rows that describe them.
+// Builds clocks and guests' hours from the rows that describe them.
 import json { Json }
 import sql { Row }
 import server/db { Tx }
 import ./access
+import ./availability { Window }
 import ./clocks { Change, WallClock }
 import ./times { Day, Offset }
 import ./travel
@@ -29,6 +30,12 @@ pub fn itinerary(edit tx: Tx, guest_id: Int) -> Itinerary? {
     try tx.one<Int>("select home_place_id from {access.itineraries()} where guest_id = {guest_id}")
   legs = tx.all<Leg>("select * from {access.legs()} where guest_id = {guest_id} order by from_date")
   Itinerary { home_place_id, legs }
+}
+
+pub fn hours(edit tx: Tx, guest_id: Int) -> List<Window> {
+  tx.all<Window>(
+    "select * from {access.free_hours()} where guest_id = {guest_id} order by position"
+  )
 }
 
 // Remembers each place's clock, so that it's read once. Don't keep one past its transaction.

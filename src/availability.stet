@@ -1,0 +1,60 @@
+// When a guest can be interviewed: in weekly hours that are read on their clock, wherever they are.
+import json { Json }
+import sql { Row }
+import ./clocks { WallClock }
+import ./times { Instant, Local, minutes_per_day }
+
+pub type Weekday = monday | tuesday | wednesday | thursday | friday | saturday | sunday
+pub Weekday is Json, Row
+
+// Minutes since midnight. A window can end at 24:00.
+pub type TimeOfDay = distinct Int where 0 <= Int(it) <= minutes_per_day
+
+pub TimeOfDay is Shown, FromText {
+  misfit = "must be a time from 00:00 to 24:00"
+
+  fn text(self) -> Text { times.hours_and_minutes(Int(self)) }
+
+  fn read(text: Str) -> TimeOfDay? {
+    if text == "24:00" { return TimeOfDay(minutes_per_day) }
+    TimeOfDay(try times.read_hours_and_minutes(text))
+  }
+}
+
+pub data Window { day: Weekday, from: TimeOfDay, until: TimeOfDay }
+  where from < until, "must end after it begins, by 24:00"
+
+pub Window is Json
+
+pub Window is Row {
+  from as "from_time"
+  until as "until_time"
+}
+
+fn Window.covers(self, local: Local) -> Bool {
+  Int(@from) <= local.minute_of_day() < Int(@until) and local.date().weekday() == Int(@day) + 1
+}
+
+// Windows may overlap or touch, and an interview can run from one into the next.
+pub data Guest { clock: WallClock, hours: List<Window> }
+
+// `minute` is a minute of UTC. Nobody is free after the last Instant.
+pub fn Guest.is_free_at(self, minute: Int) -> Bool {
+  local = @clock.local_at(Instant.of(minute) else return false)
+  @hours.any(window => window.covers(local))
+}
+
+// How many minutes an interview takes. They really pass, whatever the clocks do meanwhile.
+pub const longest_interview = 12 * 60
+pub type Length = Int where 1 <= it <= longest_interview
+
+// This looks at every minute, since the guest's clock may jump in the middle of the interview.
+pub fn Guest.is_free_for(self, start: Instant, minutes: Length) -> Bool {
+  claim result == every minute in Int(start)..Int(start) + minutes { @is_free_at(minute) }
+
+  for minute in Int(start)..Int(start) + minutes {
+    if not @is_free_at(minute) { return false }
+  }
+
+  true
+}
