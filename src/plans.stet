@@ -1,0 +1,167 @@
+// When a booking goes on air, as the clocks change under it, and who has yet to be told.
+import json { Json }
+import sql { Row }
+import ./airtime { Setting }
+import ./availability { Length }
+import ./clocks { WallClock }
+import ./times { Instant, WallTime }
+
+pub type Anchor = studio | guest
+pub Anchor is Json, Row
+
+// What was agreed. Only moving the booking changes this.
+pub data Terms { anchor: Anchor, anchor_time: WallTime, minutes: Length }
+pub Terms is Row
+
+// The others say why the anchor time has no place in the schedule.
+pub type Status = scheduled | skipped_time | repeated_time | time_passed
+pub Status is Json, Row
+
+// What the terms come to under today's rules. Only a booking that's scheduled has these times.
+pub data Timing {
+  status: Status,
+  starts_at: Instant? = none,
+  studio_time: WallTime? = none,
+  guest_time: WallTime? = none,
+  is_outside_hours: Bool = false,
+}
+
+pub Timing is Row
+
+// The last time that each party was given, on their own clock. None is "it has no time for now".
+pub data Briefing {
+  producer_told: WallTime?,
+  guest_told: WallTime?,
+  must_tell_producer: Bool = false,
+  must_tell_guest: Bool = false,
+}
+
+pub Briefing is Row
+
+pub data Plan { terms: Terms, timing: Timing, briefing: Briefing }
+pub Plan is Row
+
+pub fn anchor_clock(setting: Setting, anchor: Anchor) -> read WallClock {
+  match anchor {
+    :studio => setting.studio
+    :guest => setting.guest.clock
+  }
+}
+
+// Someone who goes by `time` on this clock is there at `start`, and needn't guess.
+spec fn leads_to(clock: WallClock, time: WallTime?, start: Instant) -> Bool {
+  time is some(given) and clock.resolve(given) == :once(start)
+}
+
+fn timing_of(terms: Terms, setting: Setting) -> Timing {
+  spec meaning = anchor_clock(setting, terms.anchor).resolve(terms.anchor_time)
+  claim result.starts_at
+    == if meaning is :once(start) and setting.now < start { some(start) } else { none }
+  claim (result.status is :scheduled) == (result.starts_at is not none)
+  claim if result.starts_at is some(start) {
+    leads_to(setting.studio, result.studio_time, start)
+      and leads_to(setting.guest.clock, result.guest_time, start)
+      and result.is_outside_hours == not setting.guest.is_free_for(start, terms.minutes)
+  } else {
+    result.studio_time is none and result.guest_time is none
+  }
+
+  start = match anchor_clock(setting, terms.anchor).resolve(terms.anchor_time) {
+    :once(only) => only
+    :skipped => return Timing { status: :skipped_time }
+    :repeated => return Timing { status: :repeated_time }
+  }
+
+  if start <= setting.now { return Timing { status: :time_passed } }
+  Timing {
+    status: :scheduled,
+    starts_at: start,
+    studio_time: setting.studio.in_brief(start),
+    guest_time: setting.guest.clock.in_brief(start),
+    is_outside_hours: not setting.guest.is_free_for(start, terms.minutes),
+  }
+}
+
+// It isn't enough to compare readings, since an interview can move from one 01:30 to the other.
+fn is_misled(clock: WallClock, told: WallTime?, starts_at: Instant?) -> Bool {
+  start = starts_at else return told is not none
+  clock.resolve(told else return true) != :once(start)
+}
+
+// Each party is to be told exactly when the last thing that they heard is now wrong.
+spec fn Plan.has_right_notices(self, setting: Setting) -> Bool {
+  if @timing.starts_at is some(start) {
+    @briefing.must_tell_producer == not leads_to(setting.studio, @briefing.producer_told, start)
+      and @briefing.must_tell_guest
+        == not leads_to(setting.guest.clock, @briefing.guest_told, start)
+  } else {
+    @briefing.must_tell_producer == (@briefing.producer_told is not none)
+      and @briefing.must_tell_guest == (@briefing.guest_told is not none)
+  }
+}
+
+fn Briefing.checked_against(self, timing: Timing, setting: Setting) -> Briefing {
+  Briefing {
+    ..self,
+    must_tell_producer: is_misled(setting.studio, @producer_told, timing.starts_at),
+    must_tell_guest: is_misled(setting.guest.clock, @guest_told, timing.starts_at),
+  }
+}
+
+// Plans an interview that both parties have just agreed to.
+pub fn Plan.new(setting: Setting, anchor: Anchor, start: Instant, minutes: Length) -> Plan {
+  require setting.now < start
+
+  claim result.timing.starts_at == start and result.terms.minutes == minutes
+  claim result.terms.anchor == anchor
+  claim result.terms.anchor_time.local == anchor_clock(setting, anchor).local_at(start)
+  claim result.has_right_notices(setting)
+
+  terms = Terms { anchor, anchor_time: anchor_clock(setting, anchor).in_brief(start), minutes }
+  timing = timing_of(terms, setting)
+  briefing = Briefing { producer_told: timing.studio_time, guest_told: timing.guest_time }
+  Plan { terms, timing, briefing }
+}
+
+fn Plan.has_begun(self, now: Instant) -> Bool { @timing.starts_at is some(start) and start <= now }
+
+// Returns the plan under new clock rules, travels or hours. One that has begun is history.
+pub fn Plan.retimed(self, setting: Setting) -> Plan {
+  spec anchor = anchor_clock(setting, @terms.anchor)
+  spec has_begun = @timing.starts_at is some(old_start) and old_start <= setting.now
+
+  claim if has_begun { result == self }
+
+  // The time on the anchor clock never changes, and it's when the interview really starts.
+  claim result.terms == @terms
+  claim if not has_begun and result.timing.starts_at is some(start) {
+    anchor.local_at(start) == @terms.anchor_time.local
+  }
+
+  // It keeps a place in the schedule whenever it can.
+  claim if not has_begun
+      and anchor.resolve(@terms.anchor_time) is :once(start)
+      and setting.now < start {
+    result.timing.starts_at == start
+  }
+
+  // The right people are listed, and the new times that they're to be given are right.
+  claim result.briefing.producer_told == @briefing.producer_told
+  claim result.briefing.guest_told == @briefing.guest_told
+  claim if not has_begun { result.has_right_notices(setting) }
+  claim if not has_begun and result.timing.starts_at is some(start) {
+    leads_to(setting.studio, result.timing.studio_time, start)
+      and leads_to(setting.guest.clock, result.timing.guest_time, start)
+  }
+
+  // The harm: a guest who isn't listed never looks up at the start to see another time on the wall.
+  claim if not has_begun
+      and not result.briefing.must_tell_guest
+      and @briefing.guest_told is some(told) {
+    result.timing.starts_at is some(start) and setting.guest.clock.local_at(start) == told.local
+  }
+
+  if @has_begun(setting.now) { return self }
+  timing = timing_of(@terms, setting)
+  Plan { terms: @terms, timing, briefing: @briefing.checked_against(timing, setting) }
+}
