@@ -140,3 +140,32 @@ pub fn own_hours(caller: EditsGuest) -> sql.Writable<FreeHours, sql.Everyone> {
 pub fn itineraries() -> sql.Rows<Itineraries> { Itineraries.rows().read_only() }
 pub fn legs() -> sql.Rows<Legs> { Legs.rows().read_only() }
 pub fn free_hours() -> sql.Rows<FreeHours> { FreeHours.rows().read_only() }
+
+pub type Bookings {}
+
+Bookings is tables.Shared {
+  name = "booking"
+  fixed = ["guest_id", "producer_id"]
+}
+
+pub Bookings is row_ids.Table {
+  Key = Int
+  fn column() -> row_ids.Column { Bookings.whole().ids_in("id") }
+}
+
+// A guest sees their own, and everyone else sees the whole schedule.
+pub fn visible_bookings(caller: SignedIn<Text>) -> sql.Rows<Bookings> {
+  if caller.role > Int(Role.guest) { return Bookings.rows().read_only() }
+  Bookings.rows().where("guest_id = {account_id(caller)}").read_only()
+}
+
+// Those that a producer may change. An administrator may change any.
+pub fn own_bookings(producer: Producer) -> sql.Writable<Bookings, sql.Everyone> {
+  if producer.caller.role == Int(Role.admin) { return Bookings.rows() }
+  Bookings.rows().restrict_to("producer_id = {account_id(producer.caller)}")
+}
+
+// The airtime that's held, without whom or what it's for.
+pub data Airtime is Row { id: Int, starts_at: Moment?, minutes: Int }
+
+pub fn airtime() -> sql.Rows<Airtime> { "select id, starts_at, minutes from {Bookings.rows()}" }

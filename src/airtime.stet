@@ -1,4 +1,5 @@
 // Which airtime can be booked for a guest, and a search for it.
+import sql { Row }
 import ./availability { Guest, Length }
 import ./clocks { WallClock }
 import ./times { Instant, minutes_per_day }
@@ -7,6 +8,7 @@ import ./times { Instant, minutes_per_day }
 pub data Setting { studio: WallClock, guest: Guest, now: Instant }
 
 pub data Span { starts_at: Instant, minutes: Length }
+pub Span is Row
 
 fn Span.start(self) -> Int { Int(@starts_at) }
 fn Span.end(self) -> Int { Int(@starts_at) + @minutes }

@@ -64,5 +64,35 @@ pub Migrations is db.Schema {
           check (from_time < until_time))
         """,
     ),
+    db.step(
+      "create_booking",
+      """
+        create table booking (
+          id bigserial primary key,
+          title text not null,
+          guest_id bigint not null references itinerary,
+          producer_id bigint not null references account,
+          anchor text not null,
+          anchor_time text not null,
+          minutes integer not null,
+          status text not null,
+          starts_at timestamptz,
+          studio_time text,
+          guest_time text,
+          is_outside_hours boolean not null,
+          producer_told text,
+          guest_told text,
+          must_tell_producer boolean not null,
+          must_tell_guest boolean not null,
+          constraint has_times_if_scheduled check (
+            num_nonnulls(starts_at, studio_time, guest_time)
+              = case status when 'scheduled' then 3 else 0 end),
+          constraint keeps_anchor_time check (
+            left(anchor_time, 16)
+              = left(case anchor when 'studio' then studio_time else guest_time end, 16)));
+        create index booking_by_start on booking (starts_at, id);
+        create index booking_by_guest on booking (guest_id, starts_at, id)
+        """,
+    ),
   ]
 }

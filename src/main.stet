@@ -12,6 +12,7 @@ import server/http
 import ./access { Role }
 import ./accounts
 import ./database
+import ./bookings
 import ./guests
 import ./conversions
 import ./places
@@ -22,6 +23,7 @@ fn add_routes(edit router: http.Router<Text>) {
   places.add_routes(edit router)
   conversions.add_routes(edit router)
   guests.add_routes(edit router)
+  bookings.add_routes(edit router)
   router.health("/healthz", () => true)
 }
 

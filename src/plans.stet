@@ -11,7 +11,7 @@ pub Anchor is Json, Row
 
 // What was agreed. Only moving the booking changes this.
 pub data Terms { anchor: Anchor, anchor_time: WallTime, minutes: Length }
-pub Terms is Row
+pub Terms is Json, Row
 
 // The others say why the anchor time has no place in the schedule.
 pub type Status = scheduled | skipped_time | repeated_time | time_passed
@@ -26,6 +26,7 @@ pub data Timing {
   is_outside_hours: Bool = false,
 }
 
+pub Timing is Json { writes_null = true }
 pub Timing is Row
 
 // The last time that each party was given, on their own clock. None is "it has no time for now".

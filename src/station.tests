@@ -74,3 +74,23 @@ pub fn Person.set_hours(self, from: Str, until: Str) -> Reply {
 
   @client.put("/guests/{@id}/hours", "\{\"hours\":[{listed.join(",")}]}")
 }
+
+pub fn Person.book(self, guest: Person, anchor: Str, time: Str, minutes: Int = 30) -> Reply {
+  body = json.object().text("title", "A talk with {guest.client.name}").int("guest_id", guest.id)
+  @client.post(
+    "/bookings",
+    body.text("anchor", anchor).text("time", time).int("minutes", minutes).finish(),
+  )
+}
+
+// The studio is in London. Pat is a producer, and Gia is a guest who lives in New York and is free
+// from 08:00 to 12:00.
+pub data Station { pat: Person, gia: Person, new_york: Int }
+
+pub fn open_station() -> Station {
+  expect admin().put("/places/1", london_rules()).status() == 200
+  (gia, new_york) = (add_person("gia", "guest"), add_place(new_york_rules()))
+  _ = gia.travel(new_york)
+  _ = gia.set_hours("08:00", "12:00")
+  Station { pat: add_person("pat", "producer"), gia, new_york }
+}

@@ -1,12 +1,16 @@
-// Builds clocks and guests' hours from the rows that describe them.
+// Reads what a booking's time depends on: clocks, travels, hours and the airtime that's taken.
 import json { Json }
 import sql { Row }
 import server/db { Tx }
 import ./access
-import ./availability { Window }
+import ./airtime { Setting, Span }
+import ./availability { Guest, Window, longest_interview }
 import ./clocks { Change, WallClock }
-import ./times { Day, Offset }
+import ./times { Day, Instant, Offset }
 import ./travel
+
+// The migration that made the table of places added this one.
+pub const studio_id = 1
 
 // Returns none if there's no such place.
 pub fn place_clock(edit tx: Tx, place_id: Int) -> WallClock? {
@@ -55,4 +59,23 @@ pub fn Atlas.guest_clock(edit self, edit tx: Tx, guest_id: Int) -> WallClock? {
   trip = try itinerary(edit tx, guest_id)
   legs = trip.legs.map(leg => travel.Leg { from: leg.from, place: @place(edit tx, leg.place_id) })
   travel.guest_clock(@place(edit tx, trip.home_place_id).value, legs)
+}
+
+pub fn now() -> Instant {
+  times.minute_of(Clock.now()) else panic("it's before the year 9999")
+}
+
+// Returns none if the guest has no itinerary.
+pub fn Atlas.setting(edit self, edit tx: Tx, guest_id: Int) -> Setting? {
+  guest = Guest { clock: try @guest_clock(edit tx, guest_id), hours: hours(edit tx, guest_id) }
+  Setting { studio: @place(edit tx, studio_id).value, guest, now: now() }
+}
+
+// Returns all the bookings that could overlap an interview which starts from `first` to `last`.
+pub fn airtime_near(edit tx: Tx, first: Instant, last: Instant) -> List<Span> {
+  reach = 1m * longest_interview
+  tx.all<Span>("""
+    select starts_at, minutes from {access.airtime()}
+    where starts_at > {first.moment() - reach} and starts_at < {last.moment() + reach}
+    """)
 }

@@ -1,0 +1,127 @@
+// Producers book airtime, and guests see their own bookings.
+import error
+import format
+import json { Json }
+import sql { Row }
+import server/db { Page, Tx }
+import server/http { Created, SignedIn }
+import server/owned
+import server/row
+import server/row_ids { Id }
+import server/verbs { Verbs }
+import ./access { Bookings, Producer }
+import ./airtime { Obstacle, Setting, Span }
+import ./availability { Length }
+import ./plans { Anchor, Plan, Terms, Timing }
+import ./refusals
+import ./stored
+import ./times { Instant, WallTime }
+
+pub fn add_routes(edit router: http.Router<Text>) {
+  router.query("GET /bookings", list_bookings)
+  router.query("GET /bookings/:id", show_booking)
+  router.change("POST /bookings", create_booking)
+  router.change("DELETE /bookings/:id", cancel_booking)
+}
+
+data Booking {
+  id: Id<Bookings>,
+  title: Text,
+  guest_id: Int,
+  producer_id: Int,
+  terms: format.Flat<Terms>,
+  timing: format.Flat<Timing>,
+}
+
+Booking is Json, Row
+
+fn show_booking(caller: SignedIn<Text>, edit tx: Tx, id: Int) -> Booking {
+  error.found(tx.find<Booking>(access.visible_bookings(caller), id))
+}
+
+data Filter is http.Query { guest_id: Int? = none, from: Instant? = none, until: Instant? = none }
+
+fn list_bookings(
+  caller: SignedIn<Text>,
+  edit tx: Tx,
+  filter: Filter,
+  paging: owned.Wanted<100>,
+) -> Page<Booking> {
+  var rows = access.visible_bookings(caller)
+  if filter.guest_id is some(guest_id) { rows = rows.where("guest_id = {guest_id}") }
+  if filter.from is some(from) { rows = rows.where("starts_at >= {from}") }
+  if filter.until is some(until) { rows = rows.where("starts_at < {until}") }
+  tx.page<Booking>(rows, "starts_at, id", paging.page())
+}
+
+type Title = Text where 1 <= it.char_count() <= 200
+
+data NewBooking is Json {
+  title: Title,
+  guest_id: Int,
+  anchor: Anchor,
+  time: WallTime,
+  minutes: Length,
+}
+
+data NewRow is Row { title: Text, guest_id: Int, producer_id: Int, plan: Plan }
+
+fn create_booking(producer: Producer, edit tx: Tx, new: NewBooking) -> Created<Booking> {
+  if tx.one<Int>("select id from {access.all_guests(producer)} where id = {new.guest_id}") is none {
+    fail error.new(422, "there's no guest {new.guest_id}", code: "unknown_guest")
+  }
+
+  var atlas = stored.Atlas()
+  setting = atlas.setting(edit tx, new.guest_id) else fail refusals.no_itinerary()
+  start = instant_on_anchor(setting, new.anchor, new.time)
+  taken = stored.airtime_near(edit tx, start, start)
+  plan =
+    plan_if_workable(setting, taken, new.anchor, Span { starts_at: start, minutes: new.minutes })
+
+  producer_id = access.account_id(producer.caller)
+  tx.insert(access.own_bookings(producer), NewRow {
+    title: new.title,
+    guest_id: new.guest_id,
+    producer_id,
+    plan,
+  })
+
+  Created(
+    row.required(
+      tx.one<Booking>("select * from {access.own_bookings(producer)} where starts_at = {start}")
+    )
+  )
+}
+
+fn instant_on_anchor(setting: Setting, anchor: Anchor, time: WallTime) -> Instant {
+  clock = plans.anchor_clock(setting, anchor)
+  clock.instant_for(time) catch refusal { fail refusals.of_time(refusal, clock, time) }
+}
+
+table explanation(obstacle: Obstacle) -> error.Error {
+  :past          => error.new(422, "that time has passed", code: "time_passed")
+  :outside_hours => error.conflict("that's outside the guest's hours", code: "outside_hours")
+  :taken         => error.conflict("that airtime is taken", code: "airtime_taken")
+}
+
+fn plan_if_workable(setting: Setting, taken: [Span], anchor: Anchor, wanted: Span) -> Plan {
+  claim succeeds == airtime.is_workable(setting, taken, wanted.starts_at, wanted.minutes)
+  claim if succeeds {
+    result.timing.starts_at == wanted.starts_at and result.terms.minutes == wanted.minutes
+  }
+
+  if airtime.obstacle(setting, taken, wanted) is some(obstacle) { fail explanation(obstacle) }
+  Plan(setting, anchor, wanted.starts_at, wanted.minutes)
+}
+
+fn cancel_booking(producer: Producer, edit tx: Tx, id: Int) {
+  _ = own_booking(producer, edit tx, id)
+  tx.must_change("delete from {access.own_bookings(producer)} where id = {id}")
+}
+
+// A producer can see another's booking, so trying to change it gets 403 and not 404.
+fn own_booking(producer: Producer, edit tx: Tx, id: Int) -> Booking {
+  _ = show_booking(producer.caller, edit tx, id)
+  tx.find<Booking>(access.own_bookings(producer), id)
+    else fail error.forbidden("that's another producer's booking")
+}

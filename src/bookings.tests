@@ -1,0 +1,105 @@
+import keys { KeyChecks }
+import tasks
+import server/scenarios
+import ./station {
+  Person, Station, add_person, admin, open_station, refusal, test_keys, with_server,
+}
+
+with scenarios
+with Keys, KeyChecks = test_keys()
+
+test "a booking on either clock shows its time on both" {
+  with_server(() => {
+    Station { pat, gia, .. } = open_station()
+    later = pat.book(gia, "guest", "2027-03-15T09:00")
+    expect later.status() == 201 and later.text_at("status") == "scheduled"
+    expect later.text_at("starts_at") == "2027-03-15T13:00:00Z"
+    expect later.text_at("studio_time") == "2027-03-15T13:00"
+    expect gia.client.get("/bookings/{later.int_at("id")}").body == later.body
+
+    earlier = pat.book(gia, "studio", "2027-03-08T13:00+00:00")
+    expect earlier.text_at("anchor_time") == "2027-03-08T13:00"
+    expect earlier.text_at("guest_time") == "2027-03-08T08:00"
+
+    first_page = pat.client.get("/bookings?limit=1")
+    expect first_page.json_at("items") == "[{earlier.body}]"
+    expect pat.client.get("/bookings?after={first_page.text_at("next")}").json_at("items")
+      == "[{later.body}]"
+    expect pat.client.get("/bookings?from=2027-03-15T13:00:00Z").json_at("items")
+      == "[{later.body}]"
+    expect pat.client.get("/bookings?until=2027-03-15T13:00:00Z").json_at("items")
+      == "[{earlier.body}]"
+  })
+}
+
+test "a booking needs a time that occurs once on its anchor clock, or is clarified" {
+  with_server(() => {
+    Station { pat, gia, .. } = open_station()
+    _ = gia.set_hours("00:00", "24:00")
+    expect refusal(pat.book(gia, "guest", "2027-03-14T02:30")) == "422 skipped_time"
+    expect pat.book(gia, "studio", "2027-03-14T02:30").status() == 201
+    expect refusal(pat.book(gia, "studio", "2027-10-31T01:30")) == "422 repeated_time"
+    expect pat.book(gia, "studio", "2027-10-31T01:30+01:00").text_at("guest_time")
+      == "2027-10-30T20:30"
+    expect pat.book(gia, "studio", "2027-10-31T01:30+00:00").text_at("guest_time")
+      == "2027-10-30T21:30"
+  })
+}
+
+test "a booking has to be workable" {
+  with_server(() => {
+    Station { pat, gia, .. } = open_station()
+    expect refusal(pat.book(gia, "guest", "2027-02-28T09:00")) == "422 time_passed"
+    expect refusal(pat.book(gia, "guest", "2027-03-08T11:31")) == "409 outside_hours"
+    expect refusal(pat.book(pat, "guest", "2027-03-08T09:00")) == "422 unknown_guest"
+    expect refusal(pat.book(add_person("gus", "guest"), "guest", "2027-03-08T09:00"))
+      == "409 no_itinerary"
+    for minutes in [0, 721] {
+      expect pat.book(gia, "guest", "2027-03-08T09:00", minutes).status() == 400
+    }
+
+    // The longest interview holds its first and last minutes.
+    _ = gia.set_hours("00:00", "24:00")
+    id = pat.book(gia, "studio", "2027-03-08T12:00", 720).int_at("id")
+    expect refusal(pat.book(gia, "studio", "2027-03-08T23:59")) == "409 airtime_taken"
+    expect refusal(pat.book(gia, "studio", "2027-03-08T00:01", 720)) == "409 airtime_taken"
+    expect pat.book(gia, "studio", "2027-03-09T00:00").status() == 201
+
+    expect pat.client.delete("/bookings/{id}").status() == 204
+    expect pat.book(gia, "studio", "2027-03-08T23:59", 1).status() == 201
+  })
+}
+
+test "a guest sees only their own bookings, and a producer cancels only their own" {
+  with_server(() => {
+    Station { pat, gia, .. } = open_station()
+    (gus, pam) = (add_person("gus", "guest"), add_person("pam", "producer"))
+    path = "/bookings/{pat.book(gia, "guest", "2027-03-08T09:00").int_at("id")}"
+    expect gus.client.get(path).status() == 404 and pam.client.get(path).status() == 200
+    expect gus.client.get("/bookings?guest_id={gia.id}").int_at("items.size") == 0
+    expect pam.client.get("/bookings?guest_id={gus.id}").int_at("items.size") == 0
+    expect gia.book(gia, "guest", "2027-03-09T09:00").status() == 403
+    expect gia.client.delete(path).status() == 403 and pam.client.delete(path).status() == 403
+    expect admin().delete(path).status() == 204 and pat.client.delete(path).status() == 404
+  })
+}
+
+test "when producers book overlapping airtime at once, only one gets it" {
+  with_server(() => {
+    Station { pat, gia, .. } = open_station()
+    producers = [pat, add_person("pam", "producer"), add_person("pip", "producer")]
+    statuses =
+      tasks.map_index(3, i => producers[i].book(gia, "guest", "2027-03-08T09:0{i}").status())
+    expect statuses.sorted() == [201, 409, 409]
+  })
+}
+
+test "a retry gets its booking, even if the first reply is lost" {
+  with_server(() => {
+    Station { pat, gia, .. } = open_station()
+    careful = Person { id: pat.id, client: pat.client.with_header("idempotency-key", "k") }
+    _ = simulate(only: [:lost_reply], () => careful.book(gia, "guest", "2027-03-08T09:00"))
+    expect careful.book(gia, "guest", "2027-03-08T09:00").status() == 201
+    expect pat.client.get("/bookings").int_at("items.size") == 1
+  })
+}
