@@ -12,6 +12,7 @@ import server/http
 import ./access { Role }
 import ./accounts
 import ./database
+import ./slots
 import ./bookings
 import ./guests
 import ./conversions
@@ -24,6 +25,7 @@ fn add_routes(edit router: http.Router<Text>) {
   conversions.add_routes(edit router)
   guests.add_routes(edit router)
   bookings.add_routes(edit router)
+  slots.add_routes(edit router)
   router.health("/healthz", () => true)
 }
 
