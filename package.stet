@@ -8,4 +8,5 @@ limits src/main.stet
   // One file says which rows a statement can reach. Plain SQL can reach any (stet doc POSTGRES).
   only src/access may use server/tables
   only src/stored may use src/access.itineraries, src/access.legs, src/access.free_hours
+  only src/retiming may use src/access.bookings_to_retime
   nobody may use db.unchecked

@@ -165,6 +165,9 @@ pub fn own_bookings(producer: Producer) -> sql.Writable<Bookings, sql.Everyone> 
   Bookings.rows().restrict_to("producer_id = {account_id(producer.caller)}")
 }
 
+// Everyone's, whoever is calling. package.stet lets only retiming.stet call this.
+pub fn bookings_to_retime() -> sql.Writable<Bookings, sql.Everyone> { Bookings.rows() }
+
 // The airtime that's held, without whom or what it's for.
 pub data Airtime is Row { id: Int, starts_at: Moment?, minutes: Int }
 

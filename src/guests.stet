@@ -8,14 +8,17 @@ import server/owned
 import server/verbs { Verbs }
 import ./access { EditsGuest, Producer, SeesGuest }
 import ./availability { Window }
+import ./retiming { Retimed }
 import ./stored { Itinerary, Leg }
 
 pub fn add_routes(edit router: http.Router<Text>) {
   router.query("GET /guests", list_guests)
   router.query("GET /guests/:id/itinerary", show_itinerary)
-  router.change("PUT /guests/:id/itinerary", replace_itinerary)
   router.query("GET /guests/:id/hours", show_hours)
-  router.change("PUT /guests/:id/hours", replace_hours)
+  router.with(retiming.limits, group => {
+    group.change("PUT /guests/:id/itinerary", replace_itinerary)
+    group.change("PUT /guests/:id/hours", replace_hours)
+  })
 }
 
 data Guest is Json, Row { id: Int, name: Text }
@@ -30,7 +33,7 @@ fn show_itinerary(caller: SeesGuest, edit tx: Tx) -> Itinerary {
 
 data LegRow is Row { guest_id: Int, leg: Leg }
 
-fn replace_itinerary(caller: EditsGuest, edit tx: Tx, new: Itinerary) {
+fn replace_itinerary(caller: EditsGuest, edit tx: Tx, new: Itinerary) -> Retimed {
   check_itinerary(edit tx, new)
 
   guest_id = caller.guest_id
@@ -41,6 +44,7 @@ fn replace_itinerary(caller: EditsGuest, edit tx: Tx, new: Itinerary) {
     """)
   tx.execute("delete from {access.own_legs(caller)}")
   _ = tx.insert_all(access.own_legs(caller), new.legs.map(leg => LegRow { guest_id, leg }))
+  retiming.for_guest(caller, edit tx)
 }
 
 fn check_itinerary(edit tx: Tx, new: Itinerary) {
@@ -64,11 +68,12 @@ fn show_hours(caller: SeesGuest, edit tx: Tx) -> Hours {
 
 data WindowRow is Row { guest_id: Int, position: Int, window: Window }
 
-fn replace_hours(caller: EditsGuest, edit tx: Tx, new: Hours) {
+fn replace_hours(caller: EditsGuest, edit tx: Tx, new: Hours) -> Retimed {
   rows = List.filled_by(new.hours.size, position => {
     WindowRow { guest_id: caller.guest_id, position, window: new.hours[position] }
   })
 
   tx.execute("delete from {access.own_hours(caller)}")
   _ = tx.insert_all(access.own_hours(caller), rows)
+  retiming.for_guest(caller, edit tx)
 }

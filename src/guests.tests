@@ -48,7 +48,7 @@ test "producers read an itinerary, and only its guest or an administrator change
     expect pat.client.get(path).status() == 200 and gus.client.get(path).status() == 404
     expect Person { id: gia.id, client: gus.client }.travel(1).status() == 404
     expect Person { id: gia.id, client: pat.client }.travel(1).status() == 403
-    expect Person { id: gia.id, client: admin() }.travel(1).status() == 204
+    expect Person { id: gia.id, client: admin() }.travel(1).status() == 200
     expect pat.travel(1).status() == 404
 
     expect pat.client.get("/guests").json_at("items")

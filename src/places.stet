@@ -9,6 +9,7 @@ import server/row_ids { Id }
 import server/verbs { Verbs }
 import ./access { Admin, Places }
 import ./clocks { Change, WallClock }
+import ./retiming { Retimed }
 import ./stored
 import ./times { Offset }
 
@@ -16,7 +17,7 @@ pub fn add_routes(edit router: http.Router<Text>) {
   router.query("GET /places", list_places)
   router.query("GET /places/:id", show_place)
   router.change("POST /places", create_place)
-  router.change("PUT /places/:id", replace_place)
+  router.with(retiming.limits, group => group.change("PUT /places/:id", replace_place))
 }
 
 data Heading is Json, Row { id: Id<Places>, name: Text }
@@ -61,7 +62,7 @@ fn create_place(admin: Admin, edit tx: Tx, new: NewPlace) -> Created<Place> {
   Created(place_with(heading, clock))
 }
 
-fn replace_place(admin: Admin, edit tx: Tx, id: Int, new: NewPlace) -> Place {
+fn replace_place(admin: Admin, edit tx: Tx, id: Int, new: NewPlace) -> Retimed {
   clock = new.clock()
   _ = error.found(tx.find<Heading>(access.places(), id))
   if tx.one<Int>("select id from {access.places()} where name = {new.name} and id <> {id}")
@@ -74,7 +75,7 @@ fn replace_place(admin: Admin, edit tx: Tx, id: Int, new: NewPlace) -> Place {
     where id = {id}
     """)
   save_changes(admin, edit tx, id, clock)
-  place_with(Heading { id: Id<Places>(id), name: new.name }, clock)
+  retiming.for_place(admin, edit tx, id)
 }
 
 data ChangeRow is Row { place_id: Int, change: Change }

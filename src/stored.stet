@@ -36,6 +36,12 @@ pub fn itinerary(edit tx: Tx, guest_id: Int) -> Itinerary? {
   Itinerary { home_place_id, legs }
 }
 
+// Returns the guests who live at a place, or have a leg there.
+pub fn visitors(edit tx: Tx, place_id: Int) -> List<Int> {
+  tx.all<Int>("select guest_id from {access.itineraries()} where home_place_id = {place_id}")
+    + tx.all<Int>("select guest_id from {access.legs()} where place_id = {place_id}")
+}
+
 pub fn hours(edit tx: Tx, guest_id: Int) -> List<Window> {
   tx.all<Window>(
     "select * from {access.free_hours()} where guest_id = {guest_id} order by position"
