@@ -11,6 +11,7 @@ import server/http { MaybeStaff, SignedIn, Staff }
 import server/row_ids
 import server/tables
 import server/verbs
+import ./plans { Party }
 
 // ## Callers
 // In order of rank, since the library knows a role by its number.
@@ -92,6 +93,12 @@ Accounts is tables.Shared { name = "account" }
 
 pub fn all_accounts(_: Admin) -> sql.Writable<Accounts, sql.Everyone> { Accounts.rows() }
 
+// A guest sees only their own.
+pub fn visible_accounts(caller: SignedIn<Text>) -> sql.Rows<Accounts> {
+  if caller.role > Int(Role.guest) { return Accounts.rows().read_only() }
+  Accounts.rows().where("id = {account_id(caller)}").read_only()
+}
+
 fn guest_accounts() -> sql.Rows<Accounts> { Accounts.rows().where("role = 'guest'").read_only() }
 pub fn all_guests(_: Producer) -> sql.Rows<Accounts> { guest_accounts() }
 
@@ -163,6 +170,20 @@ pub fn visible_bookings(caller: SignedIn<Text>) -> sql.Rows<Bookings> {
 pub fn own_bookings(producer: Producer) -> sql.Writable<Bookings, sql.Everyone> {
   if producer.caller.role == Int(Role.admin) { return Bookings.rows() }
   Bookings.rows().restrict_to("producer_id = {account_id(producer.caller)}")
+}
+
+// Those on which the caller may record that this party has been told. A guest speaks for
+// themselves, and a producer for both parties to their own bookings.
+pub fn bookings_to_mark(
+  caller: SignedIn<Text>,
+  party: Party,
+) -> sql.Writable<Bookings, sql.Everyone> {
+  if caller.role == Int(Role.admin) { return Bookings.rows() }
+  me = account_id(caller)
+  Bookings.rows().where(match party {
+    :producer => "producer_id = {me}"
+    :guest => "{me} in (producer_id, guest_id)"
+  })
 }
 
 // Everyone's, whoever is calling. package.stet lets only retiming.stet call this.

@@ -94,5 +94,12 @@ pub Migrations is db.Schema {
         create index booking_by_guest on booking (guest_id, starts_at, id)
         """,
     ),
+    db.step(
+      "index_notices",
+      """
+        create index booking_to_tell on booking (anchor_time, id)
+        where (must_tell_producer or must_tell_guest)
+        """,
+    ),
   ]
 }

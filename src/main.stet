@@ -12,6 +12,7 @@ import server/http
 import ./access { Role }
 import ./accounts
 import ./database
+import ./notices
 import ./slots
 import ./bookings
 import ./guests
@@ -26,6 +27,7 @@ fn add_routes(edit router: http.Router<Text>) {
   guests.add_routes(edit router)
   bookings.add_routes(edit router)
   slots.add_routes(edit router)
+  notices.add_routes(edit router)
   router.health("/healthz", () => true)
 }
 

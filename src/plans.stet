@@ -29,6 +29,10 @@ pub data Timing {
 pub Timing is Json { writes_null = true }
 pub Timing is Row
 
+// The producer goes by the studio's clock, and the guest by their own.
+pub type Party = producer | guest
+pub Party is Json, Row
+
 // The last time that each party was given, on their own clock. None is "it has no time for now".
 pub data Briefing {
   producer_told: WallTime?,
@@ -165,4 +169,35 @@ pub fn Plan.retimed(self, setting: Setting) -> Plan {
   if @has_begun(setting.now) { return self }
   timing = timing_of(@terms, setting)
   Plan { terms: @terms, timing, briefing: @briefing.checked_against(timing, setting) }
+}
+
+// Records what a party has been told. Returns none if that isn't the booking's time on their clock,
+// as when it has changed again since their notice was read.
+pub fn Plan.after_telling(self, party: Party, time: WallTime?) -> Plan? {
+  claim (result is none)
+    == (time != if party is :producer { @timing.studio_time } else { @timing.guest_time })
+  claim if result is some(after) { after.terms == @terms and after.timing == @timing }
+  claim if result is some(after) and party is :producer {
+    after.briefing == Briefing { ..@briefing, producer_told: time, must_tell_producer: false }
+  }
+
+  claim if result is some(after) and party is :guest {
+    after.briefing == Briefing { ..@briefing, guest_told: time, must_tell_guest: false }
+  }
+
+  briefing = match party {
+    :producer if time == @timing.studio_time => Briefing {
+      ..@briefing,
+      producer_told: time,
+      must_tell_producer: false,
+    }
+    :guest if time == @timing.guest_time => Briefing {
+      ..@briefing,
+      guest_told: time,
+      must_tell_guest: false,
+    }
+    else => return none
+  }
+
+  Plan { ..self, briefing }
 }

@@ -94,3 +94,12 @@ pub fn open_station() -> Station {
   _ = gia.set_hours("08:00", "12:00")
   Station { pat: add_person("pat", "producer"), gia, new_york }
 }
+
+// Lists the notices that a client sees, each as in "gia: 2027-03-08T09:00 to null".
+pub fn notices_for(client: TestClient) -> List<Text> {
+  reply = client.get("/notices")
+  List.filled_by(reply.int_at("items.size"), i => {
+    (told, new_time) = (reply.json_at("items.{i}.told"), reply.json_at("items.{i}.new_time"))
+    "{reply.text_at("items.{i}.name")}: {told} to {new_time}".replace("\"", "")
+  })
+}

@@ -1,0 +1,87 @@
+import keys { KeyChecks }
+import server/scenarios { Reply, wait }
+import ./station {
+  Person, Station, add_person, admin, new_york_rules, notices_for, open_station, refusal, rules,
+  test_keys, with_server,
+}
+
+with scenarios
+with Keys, KeyChecks = test_keys()
+
+fn Person.mark(self, booking_id: Int, party: Str, time: Str?) -> Reply {
+  shown = if time is some(text) { json.quote(text) } else { "null" }
+  @client.post("/bookings/{booking_id}/told", "\{\"party\":\"{party}\",\"time\":{shown}}")
+}
+
+test "a rule change lists those whose time has changed, until it's undone" {
+  with_server(() => {
+    Station { pat, gia, new_york } = open_station()
+    _ = pat.book(gia, "guest", "2027-04-06T10:00")
+    _ = pat.book(gia, "studio", "2027-04-05T15:00")
+    expect notices_for(pat.client).is_empty()
+
+    _ = admin().put("/places/{new_york}", rules("New York", "-05:00"))
+    for_gia = "gia: 2027-04-05T10:00 to 2027-04-05T09:00"
+    expect notices_for(pat.client) == [for_gia, "pat: 2027-04-06T15:00 to 2027-04-06T16:00"]
+    expect notices_for(gia.client) == [for_gia]
+    expect notices_for(add_person("gus", "guest").client).is_empty()
+
+    _ = admin().put("/places/{new_york}", new_york_rules())
+    expect notices_for(pat.client).is_empty()
+  })
+}
+
+test "a notice is only cleared by the latest time, and comes back if the time does" {
+  with_server(() => {
+    Station { pat, gia, new_york } = open_station()
+    id = pat.book(gia, "studio", "2027-03-08T14:00").int_at("id")
+    _ = admin().put("/places/{new_york}", rules("New York", "-04:00"))
+    _ = admin().put("/places/{new_york}", rules("New York", "-03:00"))
+    expect refusal(pat.mark(id, "guest", "2027-03-08T10:00")) == "409 time_changed"
+    expect pat.client.post("/bookings/{id}/told", `{"party":"guest"}`).status() == 400
+    expect notices_for(pat.client) == ["gia: 2027-03-08T09:00 to 2027-03-08T11:00"]
+
+    expect pat.mark(id, "guest", "2027-03-08T11:00").status() == 204
+    expect pat.mark(id, "guest", "2027-03-08T11:00").status() == 204
+    expect notices_for(pat.client).is_empty()
+
+    _ = admin().put("/places/{new_york}", new_york_rules())
+    expect notices_for(pat.client) == ["gia: 2027-03-08T11:00 to 2027-03-08T09:00"]
+  })
+}
+
+test "both parties are listed when a booking loses its time" {
+  with_server(() => {
+    Station { pat, gia, new_york } = open_station()
+    id = pat.book(gia, "guest", "2027-03-08T09:00").int_at("id")
+    _ = admin()
+      .put("/places/{new_york}", rules("New York", "-05:00", [("2027-03-08T14:30:00Z", "-06:00")]))
+    expect notices_for(pat.client)
+      == ["gia: 2027-03-08T09:00 to null", "pat: 2027-03-08T14:00 to null"]
+
+    first = pat.client.get("/notices?limit=1")
+    expect first.text_at("items.0.status") == "repeated_time"
+    expect pat.client.get("/notices?after={first.text_at("next")}").text_at("items.0.name") == "pat"
+
+    expect gia.mark(id, "guest", none).status() == 204
+    _ = admin().put("/places/{new_york}", new_york_rules())
+    expect notices_for(pat.client) == ["gia: null to 2027-03-08T09:00"]
+  })
+}
+
+test "a notice outlasts the interview's start, and only those concerned can clear it" {
+  with_server(() => {
+    Station { pat, gia, .. } = open_station()
+    id = pat.book(gia, "guest", "2027-03-01T10:00").int_at("id")
+    _ = gia.travel(1)
+    wait(2h)
+    expect notices_for(pat.client) == ["pat: 2027-03-01T15:00 to 2027-03-01T10:00"]
+
+    time = "2027-03-01T10:00"
+    expect add_person("gus", "guest").mark(id, "guest", time).status() == 404
+    expect add_person("pam", "producer").mark(id, "guest", time).status() == 403
+    expect gia.mark(id, "producer", time).status() == 403
+    expect add_person("ada", "admin").mark(id, "producer", time).status() == 204
+    expect notices_for(pat.client).is_empty()
+  })
+}
