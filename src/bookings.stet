@@ -12,7 +12,7 @@ import server/verbs { Verbs }
 import ./access { Bookings, Producer }
 import ./airtime { Obstacle, Setting, Span }
 import ./availability { Length }
-import ./plans { Anchor, Plan, Terms, Timing }
+import ./plans { Anchor, Plan, Planned, Terms, Timing }
 import ./refusals
 import ./stored
 import ./times { Instant, WallTime }
@@ -21,6 +21,7 @@ pub fn add_routes(edit router: http.Router<Text>) {
   router.query("GET /bookings", list_bookings)
   router.query("GET /bookings/:id", show_booking)
   router.change("POST /bookings", create_booking)
+  router.change("PUT /bookings/:id/time", move_booking)
   router.change("DELETE /bookings/:id", cancel_booking)
 }
 
@@ -73,29 +74,48 @@ fn create_booking(producer: Producer, edit tx: Tx, new: NewBooking) -> Created<B
 
   var atlas = stored.Atlas()
   setting = atlas.setting(edit tx, new.guest_id) else fail refusals.no_itinerary()
-  start = instant_on_anchor(setting, new.anchor, new.time)
-  taken = stored.airtime_near(edit tx, start, start)
-  plan =
-    plan_if_workable(setting, taken, new.anchor, Span { starts_at: start, minutes: new.minutes })
-
-  producer_id = access.account_id(producer.caller)
-  tx.insert(access.own_bookings(producer), NewRow {
-    title: new.title,
-    guest_id: new.guest_id,
-    producer_id,
-    plan,
+  plan = plan_at(edit tx, setting, Terms {
+    anchor: new.anchor,
+    anchor_time: new.time,
+    minutes: new.minutes,
   })
 
-  Created(
-    row.required(
-      tx.one<Booking>("select * from {access.own_bookings(producer)} where starts_at = {start}")
-    )
-  )
+  producer_id = access.account_id(producer.caller)
+  rows = access.own_bookings(producer)
+  tx.insert(rows, NewRow { title: new.title, guest_id: new.guest_id, producer_id, plan })
+
+  // Nothing else starts then, or the airtime would have been taken.
+  id = row.required(tx.one<Int>("select id from {rows} where starts_at = {plan.timing.starts_at}"))
+  Created(show_booking(producer.caller, edit tx, id))
 }
 
-fn instant_on_anchor(setting: Setting, anchor: Anchor, time: WallTime) -> Instant {
-  clock = plans.anchor_clock(setting, anchor)
-  clock.instant_for(time) catch refusal { fail refusals.of_time(refusal, clock, time) }
+data Move is Json { anchor: Anchor, time: WallTime }
+
+// This is also how a time that has come to occur twice is clarified.
+fn move_booking(producer: Producer, edit tx: Tx, id: Int, move: Move) -> Booking {
+  OwnBooking { guest_id, producer_id, planned } = own_booking(producer, edit tx, id)
+  var atlas = stored.Atlas()
+  setting = atlas.setting(edit tx, guest_id) else panic("a booking refers to an itinerary")
+
+  terms = Terms { anchor: move.anchor, anchor_time: move.time, minutes: planned.plan.terms.minutes }
+  var plan = planned.plan.replaced_by(plan_at(edit tx, setting, terms, except_id: id), setting)
+  if producer_id == access.account_id(producer.caller) {
+    plan = plan.after_telling(:producer, plan.timing.studio_time) else panic("that's its time")
+  }
+
+  tx.save(access.own_bookings(producer), planned, Planned { id, plan })
+  show_booking(producer.caller, edit tx, id)
+}
+
+// Transactions are serializable, so the airtime is still free when this one commits.
+fn plan_at(edit tx: Tx, setting: Setting, asked: Terms, except_id: Int? = none) -> Plan {
+  clock = plans.anchor_clock(setting, asked.anchor)
+  start = clock.instant_for(asked.anchor_time) catch refusal {
+    fail refusals.of_time(refusal, clock, asked.anchor_time)
+  }
+
+  taken = stored.airtime_near(edit tx, start, start, except_id)
+  plan_if_workable(setting, taken, asked.anchor, Span { starts_at: start, minutes: asked.minutes })
 }
 
 table explanation(obstacle: Obstacle) -> error.Error {
@@ -119,9 +139,11 @@ fn cancel_booking(producer: Producer, edit tx: Tx, id: Int) {
   tx.must_change("delete from {access.own_bookings(producer)} where id = {id}")
 }
 
+data OwnBooking is Row { guest_id: Int, producer_id: Int, planned: Planned }
+
 // A producer can see another's booking, so trying to change it gets 403 and not 404.
-fn own_booking(producer: Producer, edit tx: Tx, id: Int) -> Booking {
+fn own_booking(producer: Producer, edit tx: Tx, id: Int) -> OwnBooking {
   _ = show_booking(producer.caller, edit tx, id)
-  tx.find<Booking>(access.own_bookings(producer), id)
+  tx.find<OwnBooking>(access.own_bookings(producer), id)
     else fail error.forbidden("that's another producer's booking")
 }

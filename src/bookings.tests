@@ -2,7 +2,8 @@ import keys { KeyChecks }
 import tasks
 import server/scenarios
 import ./station {
-  Person, Station, add_person, admin, open_station, refusal, test_keys, with_server,
+  Person, Station, add_person, admin, move, notices_for, open_station, rules, refusal, test_keys,
+  with_server,
 }
 
 with scenarios
@@ -101,5 +102,39 @@ test "a retry gets its booking, even if the first reply is lost" {
     _ = simulate(only: [:lost_reply], () => careful.book(gia, "guest", "2027-03-08T09:00"))
     expect careful.book(gia, "guest", "2027-03-08T09:00").status() == 201
     expect pat.client.get("/bookings").int_at("items.size") == 1
+  })
+}
+
+test "a booking can be moved to any workable time, and whoever didn't move it is to be told" {
+  with_server(() => {
+    Station { pat, gia, .. } = open_station()
+    id = pat.book(gia, "guest", "2027-03-08T09:00").int_at("id")
+    _ = pat.book(gia, "guest", "2027-03-08T10:00")
+    expect refusal(move(pat.client, id, "guest", "2027-03-08T09:45")) == "409 airtime_taken"
+    expect refusal(move(pat.client, id, "guest", "2027-03-08T07:00")) == "409 outside_hours"
+    expect refusal(move(pat.client, id, "guest", "2027-03-14T02:00")) == "422 skipped_time"
+    for other in [gia, add_person("pam", "producer")] {
+      expect move(other.client, id, "guest", "2027-03-08T09:15").status() == 403
+    }
+
+    expect move(pat.client, id, "studio", "2027-03-08T14:00").text_at("anchor") == "studio"
+    expect notices_for(pat.client).is_empty()
+
+    expect move(pat.client, id, "studio", "2027-03-08T14:15").status() == 200
+    expect notices_for(pat.client) == ["gia: 2027-03-08T09:00 to 2027-03-08T09:15"]
+
+    expect move(admin(), id, "guest", "2027-03-08T09:00").status() == 200
+    expect notices_for(pat.client) == ["pat: 2027-03-08T14:15 to 2027-03-08T14:00"]
+  })
+}
+
+test "a time that has come to occur twice is clarified by moving the booking to it" {
+  with_server(() => {
+    Station { pat, gia, .. } = open_station()
+    id = pat.book(gia, "studio", "2027-03-08T14:00").int_at("id")
+    _ = admin().put("/places/1", rules("London", "+00:00", [("2027-03-08T14:30:00Z", "-01:00")]))
+    expect refusal(move(pat.client, id, "studio", "2027-03-08T14:00")) == "422 repeated_time"
+    expect move(pat.client, id, "studio", "2027-03-08T14:00-01:00").text_at("status") == "scheduled"
+    expect notices_for(pat.client) == ["gia: 2027-03-08T09:00 to 2027-03-08T10:00"]
   })
 }

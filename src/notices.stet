@@ -7,7 +7,7 @@ import server/http { SignedIn }
 import server/owned
 import server/verbs { Verbs }
 import ./access
-import ./plans { Party, Plan, Status }
+import ./plans { Party, Planned, Status }
 import ./times { WallTime }
 
 pub fn add_routes(edit router: http.Router<Text>) {
@@ -49,7 +49,6 @@ fn list_notices(caller: SignedIn<Text>, edit tx: Tx, paging: owned.Wanted<100>) 
 
 // `time` is the notice's `new_time`, so it has to be sent but may be null.
 data Told is Json { party: Party, time: WallTime?? }
-data Planned is Row { id: Int, plan: Plan }
 
 fn mark_told(caller: SignedIn<Text>, edit tx: Tx, id: Int, told: Told) {
   time = error.check_field("time", told.time, "is needed")

@@ -46,6 +46,10 @@ pub Briefing is Row
 pub data Plan { terms: Terms, timing: Timing, briefing: Briefing }
 pub Plan is Row
 
+// A booking's row, for a change to its plan alone.
+pub data Planned { id: Int, plan: Plan }
+pub Planned is Row
+
 pub fn anchor_clock(setting: Setting, anchor: Anchor) -> read WallClock {
   match anchor {
     :studio => setting.studio
@@ -169,6 +173,16 @@ pub fn Plan.retimed(self, setting: Setting) -> Plan {
   if @has_begun(setting.now) { return self }
   timing = timing_of(@terms, setting)
   Plan { terms: @terms, timing, briefing: @briefing.checked_against(timing, setting) }
+}
+
+// Returns `fresh` as the next plan of this booking, whose parties still know only what they did.
+pub fn Plan.replaced_by(self, fresh: Plan, setting: Setting) -> Plan {
+  claim result.terms == fresh.terms and result.timing == fresh.timing
+  claim result.briefing.producer_told == @briefing.producer_told
+  claim result.briefing.guest_told == @briefing.guest_told
+  claim result.has_right_notices(setting)
+
+  Plan { ..fresh, briefing: @briefing.checked_against(fresh.timing, setting) }
 }
 
 // Records what a party has been told. Returns none if that isn't the booking's time on their clock,

@@ -1,11 +1,11 @@
 // Brings the bookings that are still to come up to date, in the transaction that changed what they
 // depend on. Transactions are serializable, so this can't miss a booking that's being made.
 import json { Json }
-import sql { Row }
+import sql
 import server/db { Tx }
 import server/http
 import ./access { Admin, EditsGuest }
-import ./plans { Plan }
+import ./plans { Planned }
 import ./stored { Atlas }
 
 // For the routes that retime, which may have years of bookings to go through.
@@ -30,8 +30,6 @@ pub fn for_place(_: Admin, edit tx: Tx, place_id: Int) -> Retimed {
 fn still_to_come() -> sql.Writable<access.Bookings, sql.Everyone> {
   access.bookings_to_retime().where("starts_at is null or starts_at > {stored.now()}")
 }
-
-data Planned is Row { id: Int, plan: Plan }
 
 fn retime(edit tx: Tx, guest_ids: [Int]) -> Retimed {
   rows = still_to_come()

@@ -83,6 +83,11 @@ pub fn Person.book(self, guest: Person, anchor: Str, time: Str, minutes: Int = 3
   )
 }
 
+pub fn move(client: TestClient, booking_id: Int, anchor: Str, time: Str) -> Reply {
+  body = json.object().text("anchor", anchor).text("time", time).finish()
+  client.put("/bookings/{booking_id}/time", body)
+}
+
 // The studio is in London. Pat is a producer, and Gia is a guest who lives in New York and is free
 // from 08:00 to 12:00.
 pub data Station { pat: Person, gia: Person, new_york: Int }

@@ -78,10 +78,16 @@ pub fn Atlas.setting(edit self, edit tx: Tx, guest_id: Int) -> Setting? {
 }
 
 // Returns all the bookings that could overlap an interview which starts from `first` to `last`.
-pub fn airtime_near(edit tx: Tx, first: Instant, last: Instant) -> List<Span> {
+pub fn airtime_near(
+  edit tx: Tx,
+  first: Instant,
+  last: Instant,
+  except_id: Int? = none,
+) -> List<Span> {
   reach = 1m * longest_interview
   tx.all<Span>("""
     select starts_at, minutes from {access.airtime()}
     where starts_at > {first.moment() - reach} and starts_at < {last.moment() + reach}
+      and id is distinct from {except_id}
     """)
 }
