@@ -11,7 +11,7 @@ import server/row_ids { Id }
 import server/verbs { Verbs }
 import ./access { Bookings, Producer }
 import ./airtime { Obstacle, Setting, Span }
-import ./availability { Length }
+import ./availability { Length, longest_interview }
 import ./plans { Anchor, Plan, Planned, Terms, Timing }
 import ./refusals
 import ./stored
@@ -32,15 +32,38 @@ data Booking {
   producer_id: Int,
   terms: format.Flat<Terms>,
   timing: format.Flat<Timing>,
+  has_clash: Bool,
+  must_tell_producer: Bool,
+  must_tell_guest: Bool,
 }
 
 Booking is Json, Row
 
-fn show_booking(caller: SignedIn<Text>, edit tx: Tx, id: Int) -> Booking {
-  error.found(tx.find<Booking>(access.visible_bookings(caller), id))
+// A change to one guest's times can put their booking on top of another's, so clashes aren't
+// stored.
+fn visible(caller: SignedIn<Text>) -> sql.Rows<Booking> {
+  """
+    select booking.*, exists (
+      select 1 from {access.airtime()} other
+      where other.id <> booking.id
+        and other.starts_at > booking.starts_at - {1m * longest_interview}::interval
+        and other.starts_at < booking.starts_at + booking.minutes * interval '1 minute'
+        and booking.starts_at < other.starts_at + other.minutes * interval '1 minute'
+    ) as has_clash
+    from {access.visible_bookings(caller)}
+    """
 }
 
-data Filter is http.Query { guest_id: Int? = none, from: Instant? = none, until: Instant? = none }
+fn show_booking(caller: SignedIn<Text>, edit tx: Tx, id: Int) -> Booking {
+  error.found(tx.find<Booking>(visible(caller), id))
+}
+
+data Filter is http.Query {
+  guest_id: Int? = none,
+  from: Instant? = none,
+  until: Instant? = none,
+  disturbed: Bool? = none,
+}
 
 fn list_bookings(
   caller: SignedIn<Text>,
@@ -48,10 +71,18 @@ fn list_bookings(
   filter: Filter,
   paging: owned.Wanted<100>,
 ) -> Page<Booking> {
-  var rows = access.visible_bookings(caller)
+  var rows = visible(caller)
   if filter.guest_id is some(guest_id) { rows = rows.where("guest_id = {guest_id}") }
   if filter.from is some(from) { rows = rows.where("starts_at >= {from}") }
   if filter.until is some(until) { rows = rows.where("starts_at < {until}") }
+  if filter.disturbed is some(wanted) {
+    // A clash or an awkward hour stops mattering once the interview is over.
+    rows = rows.where("""
+      {wanted} = (status <> 'scheduled' or must_tell_producer or must_tell_guest
+        or (starts_at + minutes * interval '1 minute' > now() and (is_outside_hours or has_clash)))
+      """)
+  }
+
   tx.page<Booking>(rows, "starts_at, id", paging.page())
 }
 

@@ -1,9 +1,9 @@
 import keys { KeyChecks }
 import tasks
-import server/scenarios
+import server/scenarios { wait }
 import ./station {
-  Person, Station, add_person, admin, move, notices_for, open_station, rules, refusal, test_keys,
-  with_server,
+  Person, Station, add_person, add_place, admin, move, notices_for, open_station, rules, refusal,
+  test_keys, with_server,
 }
 
 with scenarios
@@ -136,5 +136,59 @@ test "a time that has come to occur twice is clarified by moving the booking to 
     expect refusal(move(pat.client, id, "studio", "2027-03-08T14:00")) == "422 repeated_time"
     expect move(pat.client, id, "studio", "2027-03-08T14:00-01:00").text_at("status") == "scheduled"
     expect notices_for(pat.client) == ["gia: 2027-03-08T09:00 to 2027-03-08T10:00"]
+  })
+}
+
+// Reads a list one booking at a time, and returns their ids.
+fn listed(query: Str) -> List<Int> {
+  var ids = List<Int>(), after = ""
+  loop {
+    page = json.parse(admin().get("/bookings?limit=1&{query}&after={after}").body)
+    for item in page.at("items").items() { ids.push(item.at("id").int()) }
+    after = page.at("next").opt_text() else return ids
+  }
+}
+
+test "bookings that come to clash, or to be outside the guest's hours, are disturbed until they end" {
+  with_server(() => {
+    Station { pat, gia, .. } = open_station()
+    _ = pat.book(gia, "guest", "2027-03-01T09:00")
+    _ = pat.book(gia, "studio", "2027-03-01T15:29")
+    _ = pat.book(gia, "studio", "2027-03-01T14:30")
+    _ = pat.book(gia, "studio", "2027-03-01T13:00")
+    expect listed("disturbed=true").is_empty()
+
+    _ = gia.travel(add_place(rules("Chicago", "-06:00")))
+    shown = List.filled_by(4, i => pat.client.get("/bookings/{i + 1}"))
+    expect shown.map(reply => reply.json_at("has_clash")) == ["true", "true", "false", "false"]
+    expect shown.map(reply => reply.json_at("is_outside_hours"))
+      == ["false", "false", "false", "true"]
+    expect listed("disturbed=true") == [4, 3, 1, 2]
+
+    _ = pat.client.post("/bookings/1/told", `{"party":"producer","time":"2027-03-01T15:00"}`)
+    for id in 2..=4 {
+      time = shown[id - 1].text_at("guest_time")
+      _ = pat.client.post(
+        "/bookings/{id}/told",
+        json.object().text("party", "guest").text("time", time).finish(),
+      )
+    }
+
+    expect listed("disturbed=true") == [4, 1, 2] and listed("disturbed=false") == [3]
+
+    _ = gia.set_hours("07:00", "12:00")
+    expect listed("disturbed=true") == [1, 2]
+    wait(7h)
+    expect listed("disturbed=true").is_empty()
+  })
+}
+
+test "bookings that have lost their times come last in a list" {
+  with_server(() => {
+    Station { pat, gia, new_york } = open_station()
+    for time in ["09:00", "11:00", "09:30"] { _ = pat.book(gia, "guest", "2027-03-08T{time}") }
+    _ = admin()
+      .put("/places/{new_york}", rules("New York", "-05:00", [("2027-03-08T14:00:00Z", "-04:00")]))
+    expect listed("") == [2, 1, 3]
   })
 }
