@@ -1,5 +1,8 @@
+import error
+import server/access_test { Customer }
 import server/scenarios { anonymous }
-import ./station { add_person, admin, test_keys, with_server }
+import server/test_db
+import ./station { Station, open_station, add_person, admin, move, test_keys, with_server }
 
 with scenarios
 with Keys, KeyChecks = test_keys()
@@ -15,4 +18,59 @@ test "only an administrator hands out tokens, and a new token ends the last one"
     expect ann.client.post(path, "").status() == 401
     expect admin().post("/accounts/99/token", "").status() == 404
   })
+}
+
+test "the database refuses a booking whose time differs from its anchor time" {
+  with_server(() => {
+    Station { pat, gia, .. } = open_station()
+    _ = pat.book(gia, "guest", "2027-03-08T09:00")
+    with db.Pool = db.new_pool(), db.Db = test_db.of_scene() {
+      expect db.execute("update booking set guest_time = '2027-03-08T10:00'") fails error.Error {
+        cause: :constraint("keeps_anchor_time"),
+        ..,
+      }
+    }
+  })
+}
+
+// Each guest has a booking, and a notice about it.
+fn set_up_guest(name: Str) -> Customer {
+  (guest, producer) = (add_person(name, "guest"), add_person("producer", "producer"))
+  _ = guest.travel(1, [("2027-04-{guest.id.zero_pad(2)}", 1), ("2027-05-01", 1)])
+  _ = guest.set_hours("08:00", "12:00")
+  day = (guest.id + 1).zero_pad(2)
+  id = producer.book(guest, "guest", "2027-03-{day}T09:00").int_at("id")
+  _ = move(producer.client, id, "guest", "2027-03-{day}T10:00")
+  _ = guest.client.post(
+    "/bookings/{id}/told",
+    "\{\"party\":\"guest\",\"time\":\"2027-03-{day}T10:00\"}",
+  )
+  _ = move(producer.client, id, "guest", "2027-03-{day}T11:00")
+  _ = guest.client.get("/guests/{guest.id}/time?local=2027-03-08T09:00")
+  _ = guest.client.get("/bookings?from=2027-03-01T00:00:00Z&until=2027-04-01T00:00:00Z")
+  _ = guest.client.get("/places/1/time?local=2027-03-08T09:00")
+  _ = producer.client.get("/guests/{guest.id}/slots?from=2027-03-20&to=2027-03-20&minutes=60")
+  Customer {
+    people: [guest.client],
+    staff: [admin(), producer.client],
+    staff_only: [
+      "/accounts/*",
+      "POST /places",
+      "PUT /places/:id",
+      "GET /guests",
+      "GET /guests/:id/slots",
+      "POST /bookings",
+      "PUT /bookings/:id/time",
+      "DELETE /bookings/:id",
+    ],
+  }
+}
+
+// This finds each route by itself, and fails if one guest can see or change another's data.
+test "each route keeps guests apart" {
+  set_time_limit(5m)
+  access_test.run(with_server, set_up_guest, [
+    :shared("GET /places/*"),
+    :shared_input("PUT /guests/:id/itinerary", "home_place_id"),
+  ])
 }
