@@ -1,0 +1,122 @@
+#!/usr/bin/env python3
+"""Sends the built server the largest requests that it allows, and retimes a full schedule.
+
+BOOKINGS sets how many bookings there are.
+"""
+import http.client, json, os, subprocess, time
+from datetime import datetime, timedelta
+
+ADMIN = "the-token-for-this-script"
+BOOKINGS = int(os.environ.get("BOOKINGS", 1500))
+DAYS = "monday tuesday wednesday thursday friday saturday sunday".split()
+START = datetime(datetime.now().year + 2, 1, 1)
+
+
+def call(method, path, body=None, status=200):
+    connection = http.client.HTTPConnection("127.0.0.1", int(os.environ["PORT"]), timeout=120)
+    headers = {"authorization": f"Bearer {ADMIN}", "content-type": "application/json"}
+    connection.request(method, path, None if body is None else json.dumps(body), headers)
+    reply = connection.getresponse()
+    text = reply.read()
+    connection.close()
+    assert reply.status == status, (method, path, reply.status, text[:300])
+    return json.loads(text) if text else None
+
+
+def timed(label, *request):
+    began = time.monotonic()
+    reply = call(*request)
+    print(f"{label}: {time.monotonic() - began:.2f} s", flush=True)
+    return reply
+
+
+def place(name, hours, count=1000):
+    """Its clock is set every day, though always to the same offset."""
+    offset = f"{hours:+03}:00"
+    changes = [{"at": f"{START + timedelta(days=n):%FT%T}Z", "offset": offset} for n in range(count)]
+    return {"name": name, "first_offset": offset, "changes": changes}
+
+
+def itinerary(places, count=500):
+    legs = [{"from": f"{START + timedelta(days=n):%F}", "place_id": places[n % len(places)]} for n in range(count)]
+    return {"home_place_id": places[0], "legs": legs}
+
+
+def hours(count=100):
+    """Always free, but only by the last seven windows."""
+    windows = [{"day": "monday", "from": "00:00", "until": "00:01"}] * (count - 7)
+    return {"hours": windows + [{"day": day, "from": "00:00", "until": "24:00"} for day in DAYS]}
+
+
+def add_guest(places, legs):
+    guest = call("POST", "/accounts", {"name": "guest", "role": "guest"}, 201)["id"]
+    call("PUT", f"/guests/{guest}/itinerary", itinerary(places, legs))
+    call("PUT", f"/guests/{guest}/hours", hours())
+    return guest
+
+
+def count_pages(path):
+    total, after = 0, ""
+    while after is not None:
+        page = call("GET", f"{path}after={after}")
+        total, after = total + len(page["items"]), page.get("next")
+    return total
+
+
+def run():
+    call("PUT", "/places/1", place("Studio", 0))
+    places = [call("POST", "/places", place(f"Place {n}", n % 24 - 11), 201)["id"] for n in range(50)]
+    busiest = add_guest(places, 500)
+    call("PUT", "/places/1", place("Studio", 0, 1001), 400)
+    call("PUT", f"/guests/{busiest}/itinerary", itinerary(places, 501), 400)
+    call("PUT", f"/guests/{busiest}/hours", hours(101), 400)
+
+    search = f"/guests/{busiest}/slots?from={START:%F}&to={START:%Y}-01-31&step=1&minutes="
+    assert len(timed("a month of slots", "GET", search + "720")["slots"]) == 31 * 24 * 60
+
+    # One booking in 50 is the busiest guest's, and each other guest has about ten.
+    guests = [add_guest(places[:3], 4) for _ in range(BOOKINGS // 10)]
+
+    def book(n):
+        guest = guests[n % len(guests)] if n % 50 else busiest
+        booking = {"title": "é" * 200, "guest_id": guest, "anchor": "studio", "minutes": 60}
+        call("POST", "/bookings", {**booking, "time": f"{START + timedelta(hours=n):%FT%H:%M}"}, 201)
+
+    began = time.monotonic()
+    for n in range(BOOKINGS):
+        book(n)
+    print(f"{BOOKINGS} bookings: {time.monotonic() - began:.2f} s", flush=True)
+    assert timed("a full month", "GET", search + "1")["slots"] == []
+
+    changed = timed("a change at the studio", "PUT", "/places/1", place("Studio", 1))
+    assert len(changed["changed_bookings"]) == BOOKINGS
+    timed("a change abroad", "PUT", f"/places/{places[0]}", place("Place 0", -10))
+    timed("a change of plans", "PUT", f"/guests/{busiest}/itinerary", itinerary(places[::-1]))
+    timed("a page of notices", "GET", "/notices")
+    timed("a page of disturbed bookings", "GET", "/bookings?disturbed=true")
+
+    call("PUT", f"/guests/{busiest}/itinerary", itinerary(places))
+    call("PUT", f"/places/{places[0]}", place("Place 0", -11))
+    assert count_pages("/notices?") == count_pages("/bookings?disturbed=true&") == BOOKINGS
+    call("PUT", "/places/1", place("Studio", 0))
+    assert timed("a search that finds nothing disturbed", "GET", "/bookings?disturbed=true")["items"] == []
+    assert count_pages("/notices?") == 0
+
+
+def wait_until_up():
+    for _ in range(600):
+        try:
+            return call("GET", "/places")
+        except ConnectionError:
+            time.sleep(0.1)
+    raise SystemExit("the server didn't start")
+
+
+with open("server.log", "w") as log:
+    server = subprocess.Popen([os.environ["PROGRAM"]], env={**os.environ, "ADMIN_TOKEN": ADMIN}, stderr=log)
+    try:
+        wait_until_up()
+        run()
+    finally:
+        server.terminate()
+        server.wait()
