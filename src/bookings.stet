@@ -22,7 +22,7 @@ pub fn add_routes(edit router: http.Router<Text>) {
   router.query("GET /bookings/:id", show_booking)
   router.change("POST /bookings", create_booking)
   router.change("PUT /bookings/:id/time", move_booking)
-  router.change("DELETE /bookings/:id", cancel_booking)
+  router.change("POST /bookings/:id/cancel", cancel_booking)
 }
 
 data Booking {
@@ -78,7 +78,7 @@ fn list_bookings(
   if filter.disturbed is some(wanted) {
     // A clash or an awkward hour stops mattering once the interview is over.
     rows = rows.where("""
-      {wanted} = (status <> 'scheduled' or must_tell_producer or must_tell_guest
+      {wanted} = (status not in ('scheduled', 'canceled') or must_tell_producer or must_tell_guest
         or (starts_at + minutes * interval '1 minute' > now() and (is_outside_hours or has_clash)))
       """)
   }
@@ -124,17 +124,31 @@ data Move is Json { anchor: Anchor, time: WallTime }
 
 // This is also how a time that has come to occur twice is clarified.
 fn move_booking(producer: Producer, edit tx: Tx, id: Int, move: Move) -> Booking {
-  OwnBooking { guest_id, producer_id, planned } = own_booking(producer, edit tx, id)
+  booking = own_booking(producer, edit tx, id)
   var atlas = stored.Atlas()
-  setting = atlas.setting(edit tx, guest_id) else panic("a booking refers to an itinerary")
+  setting = atlas.setting(edit tx, booking.guest_id) else panic("a booking refers to an itinerary")
 
-  terms = Terms { anchor: move.anchor, anchor_time: move.time, minutes: planned.plan.terms.minutes }
-  var plan = planned.plan.replaced_by(plan_at(edit tx, setting, terms, except_id: id), setting)
-  if producer_id == access.account_id(producer.caller) {
+  current = booking.planned.plan
+  terms = Terms { anchor: move.anchor, anchor_time: move.time, minutes: current.terms.minutes }
+  fresh = plan_at(edit tx, setting, terms, except_id: id)
+  save_plan(producer, edit tx, booking, current.replaced_by(fresh, setting))
+}
+
+// The row stays, since the guest has yet to be told.
+fn cancel_booking(producer: Producer, edit tx: Tx, id: Int) -> Booking {
+  booking = own_booking(producer, edit tx, id)
+  save_plan(producer, edit tx, booking, booking.planned.plan.canceled())
+}
+
+// A producer who changes their own booking needn't be told of it.
+fn save_plan(producer: Producer, edit tx: Tx, booking: OwnBooking, take new: Plan) -> Booking {
+  var plan = new
+  if booking.producer_id == access.account_id(producer.caller) {
     plan = plan.after_telling(:producer, plan.timing.studio_time) else panic("that's its time")
   }
 
-  tx.save(access.own_bookings(producer), planned, Planned { id, plan })
+  id = booking.planned.id
+  tx.save(access.own_bookings(producer), booking.planned, Planned { id, plan })
   show_booking(producer.caller, edit tx, id)
 }
 
@@ -163,11 +177,6 @@ fn plan_if_workable(setting: Setting, taken: [Span], anchor: Anchor, wanted: Spa
 
   if airtime.obstacle(setting, taken, wanted) is some(obstacle) { fail explanation(obstacle) }
   Plan(setting, anchor, wanted.starts_at, wanted.minutes)
-}
-
-fn cancel_booking(producer: Producer, edit tx: Tx, id: Int) {
-  _ = own_booking(producer, edit tx, id)
-  tx.must_change("delete from {access.own_bookings(producer)} where id = {id}")
 }
 
 data OwnBooking is Row { guest_id: Int, producer_id: Int, planned: Planned }

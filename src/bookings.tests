@@ -66,7 +66,7 @@ test "a booking has to be workable" {
     expect refusal(pat.book(gia, "studio", "2027-03-08T00:01", 720)) == "409 airtime_taken"
     expect pat.book(gia, "studio", "2027-03-09T00:00").status() == 201
 
-    expect pat.client.delete("/bookings/{id}").status() == 204
+    expect pat.client.post("/bookings/{id}/cancel", "").status() == 200
     expect pat.book(gia, "studio", "2027-03-08T23:59", 1).status() == 201
   })
 }
@@ -80,8 +80,12 @@ test "a guest sees only their own bookings, and a producer cancels only their ow
     expect gus.client.get("/bookings?guest_id={gia.id}").int_at("items.size") == 0
     expect pam.client.get("/bookings?guest_id={gus.id}").int_at("items.size") == 0
     expect gia.book(gia, "guest", "2027-03-09T09:00").status() == 403
-    expect gia.client.delete(path).status() == 403 and pam.client.delete(path).status() == 403
-    expect admin().delete(path).status() == 204 and pat.client.delete(path).status() == 404
+    for other in [gia, pam] {
+      expect other.client.post("{path}/cancel", "").status() == 403
+    }
+
+    expect admin().post("{path}/cancel", "").status() == 200
+    expect admin().post("/bookings/99/cancel", "").status() == 404
   })
 }
 

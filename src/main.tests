@@ -61,7 +61,7 @@ fn set_up_guest(name: Str) -> Customer {
       "GET /guests/:id/slots",
       "POST /bookings",
       "PUT /bookings/:id/time",
-      "DELETE /bookings/:id",
+      "POST /bookings/:id/cancel",
     ],
   }
 }

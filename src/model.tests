@@ -29,12 +29,21 @@ type Action =
   | book(Who, Ask)
   | move(Pick, Ask)
   | tell(Pick, Side)
+  | cancel(Pick)
   | pass_time
 
 type Actions = List<Action> where it.size <= 12
 
 // Each lasts an hour. `told` is indexed by Side.
-data Entry { id: Int, who: Who, side: Side, agreed: Said, start: Int?, told: List<Said?> }
+data Entry {
+  id: Int,
+  who: Who,
+  side: Side,
+  agreed: Said,
+  start: Int?,
+  told: List<Said?>,
+  is_canceled: Bool = false,
+}
 
 data Model {
   now: Int = 9,
@@ -100,7 +109,7 @@ fn Model.has_begun(self, entry: Entry) -> Bool { entry.start is some(hour) and h
 fn Model.retime(edit self) {
   for i in 0..@entries.size {
     entry = copy @entries[i]
-    if @has_begun(entry) { continue }
+    if entry.is_canceled or @has_begun(entry) { continue }
     start = @meaning(entry.who, entry.side, entry.agreed)
     @entries[i].start = if start is some(hour) and hour > @now { hour } else { none }
   }
@@ -172,6 +181,13 @@ fn Model.act(edit self, action: Action, pat: Person, guests: [Person]) {
       body = "\{\"party\":\"{party}\",\"time\":{as_json(said)}}"
       expect pat.client.post("/bookings/{entry.id}/told", body).status() == 204
       @entries[at].told[Int(side)] = said
+    }
+    :cancel(pick) => {
+      edit entry = @entries[pick % @entries.size]
+      expect pat.client.post("/bookings/{entry.id}/cancel", "").status() == 200
+      entry.is_canceled = true
+      entry.start = none
+      entry.told[0] = none
     }
     :pass_time => {
       hours = if @now == 9 { 12 } else { 1 }

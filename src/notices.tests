@@ -85,3 +85,18 @@ test "a notice outlasts the interview's start, and only those concerned can clea
     expect notices_for(pat.client).is_empty()
   })
 }
+
+test "a guest is listed until they're told that their booking is canceled, and it stays so" {
+  with_server(() => {
+    Station { pat, gia, .. } = open_station()
+    id = pat.book(gia, "guest", "2027-03-08T09:00").int_at("id")
+    expect pat.client.post("/bookings/{id}/cancel", "").text_at("status") == "canceled"
+    expect gia.travel(1).body == `{"changed_bookings":[]}`
+    expect notices_for(pat.client) == ["gia: 2027-03-08T09:00 to null"]
+
+    expect pat.mark(id, "guest", none).status() == 204
+    expect pat.client.post("/bookings/{id}/cancel", "").status() == 200
+    expect notices_for(pat.client).is_empty()
+    expect pat.client.get("/bookings?disturbed=true").int_at("items.size") == 0
+  })
+}

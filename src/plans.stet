@@ -13,8 +13,8 @@ pub Anchor is Json, Row
 pub data Terms { anchor: Anchor, anchor_time: WallTime, minutes: Length }
 pub Terms is Json, Row
 
-// The others say why the anchor time has no place in the schedule.
-pub type Status = scheduled | skipped_time | repeated_time | time_passed
+// The others say why the booking has no place in the schedule.
+pub type Status = scheduled | skipped_time | repeated_time | time_passed | canceled
 pub Status is Json, Row
 
 // What the terms come to under today's rules. Only a booking that's scheduled has these times.
@@ -132,23 +132,26 @@ pub fn Plan.new(setting: Setting, anchor: Anchor, start: Instant, minutes: Lengt
   Plan { terms, timing, briefing }
 }
 
-fn Plan.has_begun(self, now: Instant) -> Bool { @timing.starts_at is some(start) and start <= now }
+fn Plan.is_history(self, now: Instant) -> Bool {
+  @timing.status is :canceled or (@timing.starts_at is some(start) and start <= now)
+}
 
-// Returns the plan under new clock rules, travels or hours. One that has begun is history.
+// Returns the plan under new clock rules, travels or hours, unless it has begun or been canceled.
 pub fn Plan.retimed(self, setting: Setting) -> Plan {
   spec anchor = anchor_clock(setting, @terms.anchor)
-  spec has_begun = @timing.starts_at is some(old_start) and old_start <= setting.now
+  spec is_history = @timing.status is :canceled
+    or (@timing.starts_at is some(old_start) and old_start <= setting.now)
 
-  claim if has_begun { result == self }
+  claim if is_history { result == self }
 
   // The time on the anchor clock never changes, and it's when the interview really starts.
   claim result.terms == @terms
-  claim if not has_begun and result.timing.starts_at is some(start) {
+  claim if not is_history and result.timing.starts_at is some(start) {
     anchor.local_at(start) == @terms.anchor_time.local
   }
 
   // It keeps a place in the schedule whenever it can.
-  claim if not has_begun
+  claim if not is_history
       and anchor.resolve(@terms.anchor_time) is :once(start)
       and setting.now < start {
     result.timing.starts_at == start
@@ -157,20 +160,20 @@ pub fn Plan.retimed(self, setting: Setting) -> Plan {
   // The right people are listed, and the new times that they're to be given are right.
   claim result.briefing.producer_told == @briefing.producer_told
   claim result.briefing.guest_told == @briefing.guest_told
-  claim if not has_begun { result.has_right_notices(setting) }
-  claim if not has_begun and result.timing.starts_at is some(start) {
+  claim if not is_history { result.has_right_notices(setting) }
+  claim if not is_history and result.timing.starts_at is some(start) {
     leads_to(setting.studio, result.timing.studio_time, start)
       and leads_to(setting.guest.clock, result.timing.guest_time, start)
   }
 
   // The harm: a guest who isn't listed never looks up at the start to see another time on the wall.
-  claim if not has_begun
+  claim if not is_history
       and not result.briefing.must_tell_guest
       and @briefing.guest_told is some(told) {
     result.timing.starts_at is some(start) and setting.guest.clock.local_at(start) == told.local
   }
 
-  if @has_begun(setting.now) { return self }
+  if @is_history(setting.now) { return self }
   timing = timing_of(@terms, setting)
   Plan { terms: @terms, timing, briefing: @briefing.checked_against(timing, setting) }
 }
@@ -183,6 +186,21 @@ pub fn Plan.replaced_by(self, fresh: Plan, setting: Setting) -> Plan {
   claim result.has_right_notices(setting)
 
   Plan { ..fresh, briefing: @briefing.checked_against(fresh.timing, setting) }
+}
+
+// Gives up the airtime. Whoever is still expecting a time has to be told that it's off.
+pub fn Plan.canceled(self) -> Plan {
+  claim result.terms == @terms and result.timing == Timing { status: :canceled }
+  claim result.briefing.must_tell_producer == (@briefing.producer_told is not none)
+  claim result.briefing.must_tell_guest == (@briefing.guest_told is not none)
+
+  briefing = Briefing {
+    ..@briefing,
+    must_tell_producer: @briefing.producer_told is not none,
+    must_tell_guest: @briefing.guest_told is not none,
+  }
+
+  Plan { terms: @terms, timing: Timing { status: :canceled }, briefing }
 }
 
 // Records what a party has been told. Returns none if that isn't the booking's time on their clock,

@@ -28,7 +28,8 @@ pub fn for_place(_: Admin, edit tx: Tx, place_id: Int) -> Retimed {
 
 // This only saves reading the rest, which `Plan.retimed` would leave as they are.
 fn still_to_come() -> sql.Writable<access.Bookings, sql.Everyone> {
-  access.bookings_to_retime().where("starts_at is null or starts_at > {stored.now()}")
+  access.bookings_to_retime()
+    .where("status <> 'canceled' and (starts_at is null or starts_at > {stored.now()})")
 }
 
 fn retime(edit tx: Tx, guest_ids: [Int]) -> Retimed {
