@@ -196,3 +196,17 @@ test "bookings that have lost their times come last in a list" {
     expect listed("") == [2, 1, 3]
   })
 }
+
+test "a time at either end of the calendar is booked, or refused for the right reason" {
+  with_server(() => {
+    Station { pat, gia, .. } = open_station()
+    _ = gia.set_hours("00:00", "24:00")
+    expect refusal(pat.book(gia, "studio", "0001-01-01T00:00")) == "422 time_passed"
+    expect pat.book(gia, "studio", "9998-12-31T23:59", 1).text_at("guest_time")
+      == "9998-12-31T18:59"
+    expect listed("from=0001-01-01T00:00:00Z&disturbed=false") == [1]
+    for time in ["0000-06-01T09:00", "9999-01-01T00:00"] {
+      expect pat.book(gia, "studio", time).status() == 400
+    }
+  })
+}

@@ -3,7 +3,7 @@ import error
 import json { Json }
 import server/http
 import ./clocks { Refusal, WallClock }
-import ./times { WallTime }
+import ./times { Instant, WallTime, minutes_per_day }
 
 table explanation(refusal: Refusal) -> error.Error {
   :skipped      => error.new(422, "the clock skips that time", code: "skipped_time")
@@ -13,6 +13,13 @@ table explanation(refusal: Refusal) -> error.Error {
 
 // The error lists what the caller could have meant.
 pub fn of_time(refusal: Refusal, clock: WallClock, given: WallTime) -> error.Error {
+  // No instant shows a time beyond the calendar's ends, but it isn't the clock that skips it.
+  local = Int(given.local)
+  if refusal is :skipped
+      and [local - minutes_per_day, local + minutes_per_day].any(near => Instant.of(near) is none) {
+    return error.bad_request("that time is outside the years 1 to 9998")
+  }
+
   choices = clock.occurrences(given.local).map(at => (Text("choice"), "{clock.in_full(at)}"))
   error.with_sentence(explanation(refusal), "Choose another time.", choices)
 }
