@@ -15,8 +15,29 @@ SPEC.md is a brief, so these were decided without the owner.
 1. A local time that doesn't exist is refused, and one that occurs twice is never guessed at.
 2. A change of clock rules or of an itinerary never alters my booking's time on its anchor clock.
 3. An instant that I convert to local time with its offset, and back, is the same minute.
-4. If turning up at the time I was told would now be wrong, I'm on the list of people to tell. If it
-   would still be right, I'm not.
+4. If the time I was told no longer says when my interview starts, I'm on the list of people to tell.
+   If it still does, I'm not.
 5. I'm never offered or given airtime that's taken, or that's outside the guest's hours.
 6. No guest sees or changes another's travels, hours or bookings, and only an administrator changes
    clock rules.
+
+## Other rules
+- The studio's place starts as "Studio", at +00:00. Places and accounts are never deleted.
+- A place keeps its last offset forever. Nothing recurs, so each year's changes have to be entered.
+- A guest stays at a leg's place until their next leg begins, so coming home is a leg too. If the date
+  line makes a leg begin before the one dated earlier, the later-dated one wins.
+- Travel can skip or repeat times on a guest's clock, and those are treated as a rule change's are.
+- A guest with no itinerary can't be booked, and one with no hours is never free. A window ends by
+  24:00, so hours that cross midnight are two windows.
+- An interview's length is real minutes, whatever the clocks do meanwhile, and a move keeps it.
+- A booking has to start after the current minute. Once it has begun, no rule change retimes it.
+- An offset is only kept with a booking's time if that time occurred twice when it was booked. So a
+  time that comes to occur twice later has to be clarified then.
+- Both parties count as told when a booking is made. After a move or a cancellation, only a producer
+  who did it to their own booking does.
+- A notice stays after the interview's start, until it's cleared. It can't be cleared with an older time.
+- Moving a booking that has aired or been canceled books it again.
+- A converted instant loses its seconds. Any other instant has to be a whole minute.
+- Sizes: 1,000 changes for a place, 500 legs and 100 windows for a guest, 12 hours for an interview, 31
+  days for a search, 100 characters for a name and 200 for a title. Offsets are under 24 hours, instants
+  are in the years 1 to 9998, and dates in the years 2 to 9997.

@@ -1,3 +1,97 @@
 # Guests Across Changing Clocks
 
-An HTTP service on Postgres that books radio interviews with guests who travel. See SPEC.md.
+An HTTP service on Postgres that books radio interviews with guests who travel. An administrator
+keeps each place's dated clock offsets, guests supply itineraries and weekly hours, and producers
+book airtime on the studio's clock or the guest's. When a clock rule or an itinerary changes, each
+booking keeps its time on that anchor clock, and the service lists who needs to be told a new time.
+
+## Running it
+
+    stet build
+    export ADMIN_TOKEN=$(openssl rand -hex 16)
+    kit/bin/with-database tmp/main &
+
+That serves http://127.0.0.1:8080 on a development database, for which Postgres 14 or later has to be
+installed. `DATABASE_URL` names a database of your own, and `HOST` and `PORT` say where to listen.
+
+## An example
+This starts from an empty database. The administrator's token can do everything, so it plays all the parts.
+
+```sh
+api() { curl -sS -X "$1" "127.0.0.1:8080$2" -H "Authorization: Bearer $ADMIN_TOKEN" \
+  ${3:+-H content-type:application/json -d "$3"}; echo; }
+
+# Place 1 is the studio's. New York becomes place 2, and Gia account 2.
+api PUT /places/1 '{"name": "London", "first_offset": "+00:00", "changes": [
+  {"at": "2030-03-31T01:00:00Z", "offset": "+01:00"}, {"at": "2030-10-27T01:00:00Z", "offset": "+00:00"}]}'
+api POST /places '{"name": "New York", "first_offset": "-05:00", "changes": [
+  {"at": "2030-03-10T07:00:00Z", "offset": "-04:00"}]}'
+api POST /accounts '{"name": "Gia", "role": "guest"}'
+api PUT /guests/2/itinerary '{"home_place_id": 1, "legs": [{"from": "2030-03-15", "place_id": 2}]}'
+api PUT /guests/2/hours '{"hours": [{"day": "monday", "from": "09:00", "until": "11:00"}]}'
+
+# 09:00 for Gia is 13:00 in the studio.
+api GET '/guests/2/slots?from=2030-03-18&to=2030-03-18&minutes=60&step=60'
+api POST /bookings '{"title": "Tides", "guest_id": 2, "anchor": "guest", "time": "2030-03-18T09:00", "minutes": 30}'
+
+# New York drops summer time. It's still 09:00 for Gia, and her producer has to be told 14:00.
+api PUT /places/2 '{"name": "New York", "first_offset": "-05:00", "changes": []}'
+api GET /notices
+api POST /bookings/1/told '{"party": "producer", "time": "2030-03-18T14:00"}'
+
+# This occurs twice, so it's refused with both choices.
+api GET '/places/1/time?local=2030-10-27T01:30'
+```
+
+## Routes
+Send `Authorization: Bearer TOKEN`. An administrator may call every route.
+
+| Route | Who else | What it does |
+|-|-|-|
+| `POST /accounts` | | Adds a `guest`, a `producer` or an `admin` |
+| `POST /accounts/:id/token` | | Gives an account a new token, and ends its last |
+| `POST /places`, `PUT /places/:id` | | Adds a place, or replaces its name and rules |
+| `GET /places`, `GET /places/:id` | Everyone | Lists the places, or shows one's rules |
+| `GET /places/:id/time` | Everyone | Converts `?at=INSTANT` or `?local=TIME` to both |
+| `GET /guests` | Producers | Lists the guests |
+| `PUT /guests/:id/itinerary`, `…/hours` | That guest | Replaces their travels or their weekly hours |
+| `GET /guests/:id/itinerary`, `…/hours`, `…/time` | That guest, producers | Shows those, or converts on the guest's clock |
+| `GET /guests/:id/slots` | Producers | Lists workable starts for `minutes`, on the studio's dates `from` to `to`, at each `step` (15) minutes from its midnight |
+| `POST /bookings` | Producers | Books airtime, with `anchor` as `studio` or `guest` |
+| `GET /bookings`, `GET /bookings/:id` | Producers, its guest | Shows bookings by start. Filter by `guest_id`, the instants `from` and `until`, or `disturbed=true` |
+| `PUT /bookings/:id/time` | Its producer | Moves or clarifies it, given `anchor` and `time` |
+| `POST /bookings/:id/cancel` | Its producer | Cancels it |
+| `GET /notices` | Producers, a guest for their own | Lists each person to tell, with the time they were `told` and the `new_time`, on their own clock |
+| `POST /bookings/:id/told` | Its producer, its guest for their own | Clears a notice, given its `party`, and its `new_time` as `time` |
+
+- **Times.** An instant is RFC 3339. A local time is `2030-10-27T01:30`, and is clarified by its offset,
+  as in `2030-10-27T01:30+01:00`. In a query, write `+` as `%2B`. A time that's refused gets 422 with the
+  `code` `skipped_time`, `repeated_time` or `wrong_offset`, and the `choices` that could have been meant.
+- **Changes.** A `PUT` of rules, an itinerary or hours replies with the ids of its `changed_bookings`.
+- **Disturbed bookings.** A booking's `status` is `scheduled` or `canceled`, or else says what a change
+  did to its anchor time: `skipped_time`, `repeated_time` or `time_passed`. Only a scheduled one holds
+  airtime, and the others' `new_time` is null. It's disturbed if it has one of those three, if someone has
+  yet to be told, or if it isn't over and `has_clash` or `is_outside_hours`.
+- **Lists** have `items`, up to a `limit` of 100, and a `next` to pass as `after`.
+- **Retries.** A write that's repeated with the same `idempotency-key` header is done once.
+
+## What's proved, and what's tested
+Proved for all clocks and times, of the functions that make each decision:
+- A clock has the offset of its latest change, and a guest's clock follows their itinerary.
+- A local time that doesn't exist is refused, and one that occurs twice is only accepted with the offset of one occurrence.
+- An instant converted to local time with its offset, and back, is the same minute.
+- Retiming never alters a booking's anchor time, and if it leaves the booking scheduled, it starts when the anchor clock shows that time.
+  One that has begun or been canceled is left as it was.
+- After retiming any other, a party is flagged exactly when what they were last told is wrong, and the new time for them leads to the real start.
+- A booking is granted exactly when it's still to come, and each of its minutes is free for the guest and overlaps none of the bookings that were found.
+  The search finds exactly the starts that meet the same rule.
+
+The database also checks, on every write, that a scheduled booking's time on its anchor clock is its anchor time.
+
+Only tested, by examples, races, injected faults and a plain model of the whole server:
+- Reading and writing times as text, and whether a minute falls in a weekly window.
+- All of the SQL: loading clocks, finding nearby bookings and those to retime, clashes, and the lists.
+- Keeping a search to the studio's dates, who may call what, and requests that overlap.
+
+test/largest.py runs the largest requests. One change retimed 40,000 bookings in about 8 seconds. A request
+gets 30 seconds, after which the change is rolled back.

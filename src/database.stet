@@ -1,4 +1,4 @@
-// The tables. `stet test` checks every statement in the program against them.
+// The tables. Local times and offsets are kept as the text that the API shows.
 import server/db
 import server/idempotency_sql
 
