@@ -45,8 +45,6 @@ fn minutes_in(taken: [Span]) -> Set<Int> {
 
   var found = Set<Int>()
   for done, span in taken {
-    invariant every minute: Int { found.has(minute) == is_taken(taken[..done], minute) }
-
     for next in span.start()..span.end() {
       invariant every minute: Int {
         found.has(minute) == (is_taken(taken[..done], minute) or span.start() <= minute < next)

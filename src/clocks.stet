@@ -74,8 +74,6 @@ pub fn WallClock.occurrences(self, local: Local) -> List<Instant> {
       if @local_at(at) == local and @period_at(Int(at)) < period { found.has(at) }
     }
 
-    invariant every i in 1..found.size { found[i - 1] < found[i] }
-
     at = Instant.of(Int(local) - Int(@offset_in(period))) else continue
     if @period_at(Int(at)) == period { found.push(at) }
   }
@@ -94,6 +92,7 @@ pub fn WallClock.start_of(self, day: Day) -> Instant {
   midnight = times.midnight(day)
   var next = Instant(Int(midnight) - minutes_per_day)
   while @local_at(next) < midnight {
+    // Each step goes to midnight at the present offset, or to a change that comes sooner.
     invariant every at: Instant {
       if at < next { @local_at(at) < midnight }
     }

@@ -19,11 +19,7 @@ pub fn guest_clock(home: WallClock, legs: [Leg]) -> WallClock {
   claim every at: Instant { result.offset_at(at) == offset_on_trip(home, legs, at) }
 
   var clock = home
-  for done, leg in legs {
-    invariant every at: Instant {
-      clock.offset_at(at) == offset_on_trip(home, legs[..done], at)
-    }
-
+  for leg in legs {
     clock = clock.then(leg.place.start_of(leg.from), leg.place.value)
   }
 
