@@ -14,7 +14,7 @@ fn Span.start(self) -> Int { Int(@starts_at) }
 fn Span.end(self) -> Int { Int(@starts_at) + @minutes }
 
 spec fn is_taken(taken: [Span], minute: Int) -> Bool {
-  any span in taken { span.start() <= minute < span.end() }
+  any span in taken { 0 <= minute - Int(span.starts_at) < span.minutes }
 }
 
 // Each of the interview's minutes is still to come, suits the guest and is in no other booking.
@@ -28,6 +28,10 @@ pub type Obstacle = past | outside_hours | taken
 
 pub fn obstacle(setting: Setting, taken: [Span], wanted: Span) -> Obstacle? {
   claim (result is none) == is_workable(setting, taken, wanted.starts_at, wanted.minutes)
+  claim (result == :past) == (wanted.starts_at <= setting.now)
+  claim (result == :outside_hours)
+    == (setting.now < wanted.starts_at
+      and not setting.guest.is_free_for(wanted.starts_at, wanted.minutes))
 
   if wanted.starts_at <= setting.now { return :past }
   if not setting.guest.is_free_for(wanted.starts_at, wanted.minutes) { return :outside_hours }

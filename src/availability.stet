@@ -31,7 +31,28 @@ pub Window is Row {
   until as "until_time"
 }
 
+// The date on which this weekday first came in January 1970, which is when local times begin.
+spec fn first_date(day: Weekday) -> Int {
+  match day {
+    :thursday => 1
+    :friday => 2
+    :saturday => 3
+    :sunday => 4
+    :monday => 5
+    :tuesday => 6
+    :wednesday => 7
+  }
+}
+
+// A window comes round every seven days. It has the minute `from`, and not the minute `until`.
+spec fn is_in_window(window: Window, local: Local) -> Bool {
+  since_its_day_began = (Int(local) - (first_date(window.day) - 1) * 24 * 60).floor_mod(7 * 24 * 60)
+  Int(window.from) <= since_its_day_began < Int(window.until)
+}
+
 fn Window.covers(self, local: Local) -> Bool {
+  claim result == is_in_window(self, local)
+
   Int(@from) <= local.minute_of_day() < Int(@until) and local.date().weekday() == Int(@day) + 1
 }
 
@@ -40,6 +61,10 @@ pub data Guest { clock: WallClock, hours: List<Window> }
 
 // `minute` is a minute of UTC. Nobody is free after the last Instant.
 pub fn Guest.is_free_at(self, minute: Int) -> Bool {
+  claim result
+    == (Instant.of(minute) is some(at)
+      and any window in @hours { is_in_window(window, @clock.local_at(at)) })
+
   local = @clock.local_at(Instant.of(minute) else return false)
   @hours.any(window => window.covers(local))
 }

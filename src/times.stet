@@ -21,9 +21,21 @@ pub type Day = Date where 2 <= it.year <= 9997, "must be in the years 2 to 9997"
 pub data WallTime { local: Local, offset: Offset? = none }
 
 // Returns the minute in which `moment` falls.
-pub fn minute_of(moment: Moment) -> Instant? { Instant.of(moment.micros().floor_div(60_000_000)) }
+pub fn minute_of(moment: Moment) -> Instant? {
+  claim every at: Instant { (result == at) == at.includes(moment) }
 
-pub fn Instant.moment(self) -> Moment { Moment.from_seconds(Int(self) * 60) }
+  Instant.of(moment.micros().floor_div(60_000_000))
+}
+
+pub spec fn Instant.includes(self, moment: Moment) -> Bool {
+  0 <= moment.micros() - Int(self) * 60_000_000 < 60_000_000
+}
+
+pub fn Instant.moment(self) -> Moment {
+  claim result.micros() == Int(self) * 60_000_000
+
+  Moment.from_seconds(Int(self) * 60)
+}
 
 pub fn Instant.at_offset(self, offset: Offset) -> Local {
   claim Int(result) == Int(self) + Int(offset)
@@ -31,11 +43,23 @@ pub fn Instant.at_offset(self, offset: Offset) -> Local {
   Local(Int(self) + Int(offset))
 }
 
-pub fn midnight(date: Date) -> Local { Local(date.day_number() * minutes_per_day) }
+pub fn midnight(date: Date) -> Local {
+  claim Int(result) == date.day_number() * 24 * 60
 
-pub fn Local.date(self) -> Date { Date.from_day_number(Int(self).floor_div(minutes_per_day)) }
+  Local(date.day_number() * minutes_per_day)
+}
 
-pub fn Local.minute_of_day(self) -> Int { Int(self).floor_mod(minutes_per_day) }
+pub fn Local.date(self) -> Date {
+  claim 0 <= Int(self) - result.day_number() * 24 * 60 < 24 * 60
+
+  Date.from_day_number(Int(self).floor_div(minutes_per_day))
+}
+
+pub fn Local.minute_of_day(self) -> Int {
+  claim result == Int(self) - Int(midnight(@date()))
+
+  Int(self).floor_mod(minutes_per_day)
+}
 
 // ## As text
 
