@@ -117,6 +117,11 @@ pub fn WallClock.then(self, arrival: Instant, other: WallClock) -> WallClock {
   WallClock { first: @first, changes }
 }
 
+// The clock shows the same time at some other instant.
+pub spec fn WallClock.is_repeated(self, at: Instant) -> Bool {
+  any other: Instant { other != at and @local_at(other) == @local_at(at) }
+}
+
 pub type Meaning = once(Instant) | skipped | repeated
 
 // Says which instant a local time stands for. Its offset only chooses among several, so a time that
@@ -165,6 +170,10 @@ pub fn WallClock.in_brief(self, at: Instant) -> WallTime {
   claim result.local == @local_at(at)
   claim @resolve(result) == :once(at)
 
+  // An offset that nobody had to choose would make the choice for them, if the time came to occur
+  // twice later.
+  claim result.offset == if @is_repeated(at) { some(@offset_at(at)) } else { none }
+
   local = @local_at(at)
   if @occurrences(local).size == 1 { WallTime { local } } else { @in_full(at) }
 }
@@ -176,6 +185,8 @@ pub fn WallClock.instant_for(self, given: WallTime) -> Instant {
   claim if succeeds { @resolve(given) == :once(result) }
   claim if succeeds and given.offset is some(offset) { offset == @offset_at(result) }
   claim if given.offset is none and @resolve(given) is :once(_) { succeeds }
+  claim (fails Refusal.skipped) == (@resolve(given) is :skipped)
+  claim (fails Refusal.repeated) == (@resolve(given) is :repeated and given.offset is none)
 
   // Converting to local time with its offset, and back, returns the same minute.
   claim every at: Instant {

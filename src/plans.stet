@@ -51,6 +51,8 @@ pub data Planned { id: Int, plan: Plan }
 pub Planned is Row
 
 pub fn anchor_clock(setting: Setting, anchor: Anchor) -> read WallClock {
+  claim result == if anchor is :studio { setting.studio } else { setting.guest.clock }
+
   match anchor {
     :studio => setting.studio
     :guest => setting.guest.clock
@@ -62,18 +64,22 @@ spec fn leads_to(clock: WallClock, time: WallTime?, start: Instant) -> Bool {
   time is some(given) and clock.resolve(given) == :once(start)
 }
 
-fn timing_of(terms: Terms, setting: Setting) -> Timing {
-  spec meaning = anchor_clock(setting, terms.anchor).resolve(terms.anchor_time)
-  claim result.starts_at
-    == if meaning is :once(start) and setting.now < start { some(start) } else { none }
-  claim (result.status is :scheduled) == (result.starts_at is not none)
-  claim if result.starts_at is some(start) {
-    leads_to(setting.studio, result.studio_time, start)
-      and leads_to(setting.guest.clock, result.guest_time, start)
-      and result.is_outside_hours == not setting.guest.is_free_for(start, terms.minutes)
-  } else {
-    result.studio_time is none and result.guest_time is none
+// The timing is what the terms come to in this setting.
+pub spec fn Timing.follows(self, terms: Terms, setting: Setting) -> Bool {
+  match anchor_clock(setting, terms.anchor).resolve(terms.anchor_time) {
+    :skipped => self == Timing { status: :skipped_time }
+    :repeated => self == Timing { status: :repeated_time }
+    :once(start) if start <= setting.now => self == Timing { status: :time_passed }
+    :once(start) => @status is :scheduled
+      and @starts_at == start
+      and leads_to(setting.studio, @studio_time, start)
+      and leads_to(setting.guest.clock, @guest_time, start)
+      and @is_outside_hours == not setting.guest.is_free_for(start, terms.minutes)
   }
+}
+
+fn timing_of(terms: Terms, setting: Setting) -> Timing {
+  claim result.follows(terms, setting)
 
   start = match anchor_clock(setting, terms.anchor).resolve(terms.anchor_time) {
     :once(only) => only
@@ -124,7 +130,11 @@ pub fn Plan.new(setting: Setting, anchor: Anchor, start: Instant, minutes: Lengt
   claim result.timing.starts_at == start and result.terms.minutes == minutes
   claim result.terms.anchor == anchor
   claim result.terms.anchor_time.local == anchor_clock(setting, anchor).local_at(start)
+  claim (result.terms.anchor_time.offset is not none)
+    == anchor_clock(setting, anchor).is_repeated(start)
+  claim result.timing.follows(result.terms, setting)
   claim result.has_right_notices(setting)
+  claim not result.briefing.must_tell_producer and not result.briefing.must_tell_guest
 
   terms = Terms { anchor, anchor_time: anchor_clock(setting, anchor).in_brief(start), minutes }
   timing = timing_of(terms, setting)
@@ -155,6 +165,14 @@ pub fn Plan.retimed(self, setting: Setting) -> Plan {
       and anchor.resolve(@terms.anchor_time) is :once(start)
       and setting.now < start {
     result.timing.starts_at == start
+  }
+
+  // Otherwise it holds no airtime, and its status says why.
+  claim if not is_history { result.timing.follows(@terms, setting) }
+
+  // The harm: it's never put at one of two instants that show its time, unless that one was chosen.
+  claim if not is_history and result.timing.starts_at is some(start) and anchor.is_repeated(start) {
+    @terms.anchor_time.offset == anchor.offset_at(start)
   }
 
   // The right people are listed, and the new times that they're to be given are right.
@@ -191,6 +209,8 @@ pub fn Plan.replaced_by(self, fresh: Plan, setting: Setting) -> Plan {
 // Gives up the airtime. Whoever is still expecting a time has to be told that it's off.
 pub fn Plan.canceled(self) -> Plan {
   claim result.terms == @terms and result.timing == Timing { status: :canceled }
+  claim result.briefing.producer_told == @briefing.producer_told
+  claim result.briefing.guest_told == @briefing.guest_told
   claim result.briefing.must_tell_producer == (@briefing.producer_told is not none)
   claim result.briefing.must_tell_guest == (@briefing.guest_told is not none)
 
