@@ -154,6 +154,30 @@ fn save_plan(producer: Producer, edit tx: Tx, booking: OwnBooking, take new: Pla
 
 // Transactions are serializable, so the airtime is still free when this one commits.
 fn plan_at(edit tx: Tx, setting: Setting, asked: Terms, except_id: Int? = none) -> Plan {
+  spec anchor = plans.anchor_clock(setting, asked.anchor)
+
+  // It's the interview that was asked for, at the one instant that its time names.
+  claim if succeeds {
+    result.terms.anchor == asked.anchor
+      and result.terms.anchor_time.local == asked.anchor_time.local
+      and result.terms.minutes == asked.minutes
+      and result.timing.starts_at is some(start)
+      and anchor.names(asked.anchor_time, start)
+      and result.is_up_to_date(setting)
+  }
+
+  // It's granted exactly when it's workable, among the bookings that were found around that start.
+  claim every start: Instant {
+    if anchor.names(asked.anchor_time, start) and stored.airtime_near never failed {
+      any stored.airtime_near(_, first, last, left_out) returned taken {
+        first == start
+          and last == start
+          and left_out == except_id
+          and succeeds == airtime.is_workable(setting, taken, start, asked.minutes)
+      }
+    }
+  }
+
   clock = plans.anchor_clock(setting, asked.anchor)
   start = clock.instant_for(asked.anchor_time) catch refusal {
     fail refusals.of_time(refusal, clock, asked.anchor_time)
@@ -173,6 +197,12 @@ fn plan_if_workable(setting: Setting, taken: [Span], anchor: Anchor, wanted: Spa
   claim succeeds == airtime.is_workable(setting, taken, wanted.starts_at, wanted.minutes)
   claim if succeeds {
     result.timing.starts_at == wanted.starts_at and result.terms.minutes == wanted.minutes
+  }
+
+  claim if succeeds {
+    result.terms.anchor == anchor
+      and result.terms.anchor_time == plans.anchor_clock(setting, anchor).in_brief(wanted.starts_at)
+      and result.is_up_to_date(setting)
   }
 
   if airtime.obstacle(setting, taken, wanted) is some(obstacle) { fail explanation(obstacle) }

@@ -180,8 +180,16 @@ pub fn WallClock.in_brief(self, at: Instant) -> WallTime {
 
 pub type Refusal = skipped | repeated | wrong_offset
 
+// The clock shows `given` at this instant. If that has an offset it's the clock's, and if it has
+// none, no other instant could be meant.
+pub spec fn WallClock.names(self, given: WallTime, at: Instant) -> Bool {
+  @local_at(at) == given.local
+    and if given.offset is some(offset) { offset == @offset_at(at) } else { not @is_repeated(at) }
+}
+
 // Like `resolve`, for a time that someone has just given, whose offset has to be the clock's.
 pub fn WallClock.instant_for(self, given: WallTime) -> Instant {
+  claim every at: Instant { @names(given, at) == (succeeds and result == at) }
   claim if succeeds { @resolve(given) == :once(result) }
   claim if succeeds and given.offset is some(offset) { offset == @offset_at(result) }
   claim if given.offset is none and @resolve(given) is :once(_) { succeeds }

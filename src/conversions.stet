@@ -20,6 +20,23 @@ data Question is http.Query { at: Moment? = none, local: WallTime? = none }
 data Answer is Json { at: Instant, local: WallTime }
 
 fn convert(clock: WallClock, question: Question) -> Answer {
+  claim if succeeds { result.local == clock.in_full(result.at) }
+
+  // An instant converts to the minute that it falls in.
+  claim if question.at is some(moment) and question.local is none {
+    every at: Instant { at.includes(moment) == (succeeds and result.at == at) }
+  }
+
+  // A local time converts exactly when it names one instant, and is otherwise refused.
+  claim if question.at is none and question.local is some(given) {
+    every at: Instant { clock.names(given, at) == (succeeds and result.at == at) }
+  }
+
+  // So the local time in an answer converts back to the same minute.
+  claim every at: Instant {
+    if question.at is none and question.local == clock.in_full(at) { succeeds and result.at == at }
+  }
+
   at = match (question.at, question.local) {
     (some(moment), none) =>
       error.check_field("at", times.minute_of(moment), "must be in the years 1 to 9998")

@@ -65,7 +65,7 @@ spec fn leads_to(clock: WallClock, time: WallTime?, start: Instant) -> Bool {
 }
 
 // The timing is what the terms come to in this setting.
-pub spec fn Timing.follows(self, terms: Terms, setting: Setting) -> Bool {
+spec fn Timing.follows(self, terms: Terms, setting: Setting) -> Bool {
   match anchor_clock(setting, terms.anchor).resolve(terms.anchor_time) {
     :skipped => self == Timing { status: :skipped_time }
     :repeated => self == Timing { status: :repeated_time }
@@ -115,6 +115,11 @@ spec fn Plan.has_right_notices(self, setting: Setting) -> Bool {
   }
 }
 
+// Its times and its notices are both right for this setting.
+pub spec fn Plan.is_up_to_date(self, setting: Setting) -> Bool {
+  @timing.follows(@terms, setting) and @has_right_notices(setting)
+}
+
 fn Briefing.checked_against(self, timing: Timing, setting: Setting) -> Briefing {
   Briefing {
     ..self,
@@ -132,8 +137,7 @@ pub fn Plan.new(setting: Setting, anchor: Anchor, start: Instant, minutes: Lengt
   claim result.terms.anchor_time.local == anchor_clock(setting, anchor).local_at(start)
   claim (result.terms.anchor_time.offset is not none)
     == anchor_clock(setting, anchor).is_repeated(start)
-  claim result.timing.follows(result.terms, setting)
-  claim result.has_right_notices(setting)
+  claim result.is_up_to_date(setting)
   claim not result.briefing.must_tell_producer and not result.briefing.must_tell_guest
 
   terms = Terms { anchor, anchor_time: anchor_clock(setting, anchor).in_brief(start), minutes }

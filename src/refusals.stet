@@ -13,6 +13,15 @@ table explanation(refusal: Refusal) -> error.Error {
 
 // The error lists what the caller could have meant.
 pub fn of_time(refusal: Refusal, clock: WallClock, given: WallTime) -> error.Error {
+  claim result.status is 400 | 422
+  claim if result.status == 422 {
+    result.code == match refusal {
+      :skipped => "skipped_time"
+      :repeated => "repeated_time"
+      :wrong_offset => "wrong_offset"
+    }
+  }
+
   // No instant shows a time beyond the calendar's ends, but it isn't the clock that skips it.
   local = Int(given.local)
   if refusal is :skipped
