@@ -2,7 +2,7 @@
 import error
 import json { Json }
 import sql { Row }
-import server/db { Page, Tx }
+import server/db { Db, Page, Tx }
 import server/http
 import server/owned
 import server/verbs { Verbs }
@@ -34,8 +34,17 @@ fn show_itinerary(caller: SeesGuest, edit tx: Tx) -> Itinerary {
 data LegRow is Row { guest_id: Int, leg: Leg }
 
 fn replace_itinerary(caller: EditsGuest, edit tx: Tx, new: Itinerary) -> Retimed {
-  check_itinerary(edit tx, new)
+  claim never uses Db.write except [save_itinerary, retiming.for_guest]
+  claim if succeeds {
+    after save_itinerary returned _ { retiming.for_guest returned _ }
+  }
 
+  check_itinerary(edit tx, new)
+  save_itinerary(caller, edit tx, new)
+  retiming.for_guest(caller, edit tx)
+}
+
+fn save_itinerary(caller: EditsGuest, edit tx: Tx, new: Itinerary) {
   guest_id = caller.guest_id
   tx.execute("""
     insert into {access.own_itinerary(caller)} (guest_id, home_place_id)
@@ -44,7 +53,6 @@ fn replace_itinerary(caller: EditsGuest, edit tx: Tx, new: Itinerary) -> Retimed
     """)
   tx.execute("delete from {access.own_legs(caller)}")
   _ = tx.insert_all(access.own_legs(caller), new.legs.map(leg => LegRow { guest_id, leg }))
-  retiming.for_guest(caller, edit tx)
 }
 
 fn check_itinerary(edit tx: Tx, new: Itinerary) {
@@ -69,11 +77,20 @@ fn show_hours(caller: SeesGuest, edit tx: Tx) -> Hours {
 data WindowRow is Row { guest_id: Int, position: Int, window: Window }
 
 fn replace_hours(caller: EditsGuest, edit tx: Tx, new: Hours) -> Retimed {
+  claim never uses Db.write except [save_hours, retiming.for_guest]
+  claim if succeeds {
+    after save_hours returned _ { retiming.for_guest returned _ }
+  }
+
+  save_hours(caller, edit tx, new)
+  retiming.for_guest(caller, edit tx)
+}
+
+fn save_hours(caller: EditsGuest, edit tx: Tx, new: Hours) {
   rows = List.filled_by(new.hours.size, position => {
     WindowRow { guest_id: caller.guest_id, position, window: new.hours[position] }
   })
 
   tx.execute("delete from {access.own_hours(caller)}")
   _ = tx.insert_all(access.own_hours(caller), rows)
-  retiming.for_guest(caller, edit tx)
 }

@@ -19,6 +19,16 @@ import ./guests
 import ./conversions
 import ./places
 import ./refusals
+import ./retiming
+
+// Only these routes change what a booking's time depends on, and each has claims that it retimes.
+// A new place has no bookings yet.
+claim never uses access.all_places except [places.create_place, places.replace_place]
+claim never uses access.all_clock_changes except [places.create_place, places.replace_place]
+claim never uses access.own_itinerary except [guests.replace_itinerary]
+claim never uses access.own_legs except [guests.replace_itinerary]
+claim never uses access.own_hours except [guests.replace_hours]
+claim never uses access.bookings_to_retime except [retiming.for_place, retiming.for_guest]
 
 fn add_routes(edit router: http.Router<Text>) {
   accounts.add_routes(edit router)

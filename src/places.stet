@@ -2,7 +2,7 @@
 import error
 import json { Json }
 import sql { Row }
-import server/db { Page, Tx }
+import server/db { Db, Page, Tx }
 import server/http { Created, SignedIn }
 import server/owned
 import server/row_ids { Id }
@@ -63,6 +63,12 @@ fn create_place(admin: Admin, edit tx: Tx, new: NewPlace) -> Created<Place> {
 }
 
 fn replace_place(admin: Admin, edit tx: Tx, id: Int, new: NewPlace) -> Retimed {
+  // The bookings are retimed once the new rules have been written.
+  claim never uses Db.write except [save_place, retiming.for_place]
+  claim if succeeds {
+    after save_place(place_id: saved) returned _ { retiming.for_place(place_id: saved) returned _ }
+  }
+
   clock = new.clock()
   _ = error.found(tx.find<Heading>(access.places(), id))
   if tx.one<Int>("select id from {access.places()} where name = {new.name} and id <> {id}")
@@ -70,12 +76,16 @@ fn replace_place(admin: Admin, edit tx: Tx, id: Int, new: NewPlace) -> Retimed {
     fail name_taken()
   }
 
-  tx.must_change("""
-    update {access.all_places(admin)} set name = {new.name}, first_offset = {clock.first}
-    where id = {id}
-    """)
-  save_changes(admin, edit tx, id, clock)
+  save_place(admin, edit tx, id, new.name, clock)
   retiming.for_place(admin, edit tx, id)
+}
+
+fn save_place(admin: Admin, edit tx: Tx, place_id: Int, name: Str, clock: WallClock) {
+  tx.must_change("""
+    update {access.all_places(admin)} set name = {name}, first_offset = {clock.first}
+    where id = {place_id}
+    """)
+  save_changes(admin, edit tx, place_id, clock)
 }
 
 data ChangeRow is Row { place_id: Int, change: Change }
