@@ -3,7 +3,7 @@ import error
 import format
 import json { Json }
 import sql { Row }
-import server/db { Page, Tx }
+import server/db { Db, Page, Tx }
 import server/http { Created, SignedIn }
 import server/owned
 import server/row
@@ -14,7 +14,8 @@ import ./airtime { Obstacle, Setting, Span }
 import ./availability { Length, longest_interview }
 import ./plans { Anchor, Plan, Planned, Terms, Timing }
 import ./refusals
-import ./stored
+import ./schedule { NewRow }
+import ./stored { Atlas }
 import ./times { Instant, WallTime }
 
 pub fn add_routes(edit router: http.Router<Text>) {
@@ -96,14 +97,26 @@ data NewBooking is Json {
   minutes: Length,
 }
 
-data NewRow is Row { title: Text, guest_id: Int, producer_id: Int, plan: Plan }
-
 fn create_booking(producer: Producer, edit tx: Tx, new: NewBooking) -> Created<Booking> {
+  claim never uses Db.write except [schedule.add]
+  claim if succeeds { schedule.add returned _ }
+
+  // What's saved was granted for this guest, on the terms in the request.
+  claim before schedule.add(_, _, added) {
+    added.guest_id == new.guest_id
+      and last Atlas.setting(guest_id: new.guest_id) returned some(theirs)
+      and last plan_at(_, setting, asked, left_out) returned granted
+      and setting == theirs
+      and asked == Terms { anchor: new.anchor, anchor_time: new.time, minutes: new.minutes }
+      and left_out is none
+      and added.plan == granted
+  }
+
   if tx.one<Int>("select id from {access.all_guests(producer)} where id = {new.guest_id}") is none {
     fail error.new(422, "there's no guest {new.guest_id}", code: "unknown_guest")
   }
 
-  var atlas = stored.Atlas()
+  var atlas = Atlas()
   setting = atlas.setting(edit tx, new.guest_id) else fail refusals.no_itinerary()
   plan = plan_at(edit tx, setting, Terms {
     anchor: new.anchor,
@@ -113,7 +126,12 @@ fn create_booking(producer: Producer, edit tx: Tx, new: NewBooking) -> Created<B
 
   producer_id = access.account_id(producer.caller)
   rows = access.own_bookings(producer)
-  tx.insert(rows, NewRow { title: new.title, guest_id: new.guest_id, producer_id, plan })
+  schedule.add(edit tx, rows, NewRow {
+    title: new.title,
+    guest_id: new.guest_id,
+    producer_id,
+    plan,
+  })
 
   // Nothing else starts then, or the airtime would have been taken.
   id = row.required(tx.one<Int>("select id from {rows} where starts_at = {plan.timing.starts_at}"))
@@ -124,8 +142,27 @@ data Move is Json { anchor: Anchor, time: WallTime }
 
 // This is also how a time that has come to occur twice is clarified.
 fn move_booking(producer: Producer, edit tx: Tx, id: Int, move: Move) -> Booking {
+  claim never uses Db.write except [save_plan]
+  claim if succeeds { save_plan returned _ }
+
+  // What's saved was granted for the booking's guest, at the time in the request and for as long as
+  // before. Its parties still know only what they did.
+  claim before save_plan(_, _, booking, plan) {
+    last own_booking(id: id) returned found
+      and booking == found
+      and last Atlas.setting(guest_id: found.guest_id) returned some(theirs)
+      and last plan_at(_, setting, asked, left_out) returned granted
+      and setting == theirs
+      and asked.anchor == move.anchor
+      and asked.anchor_time == move.time
+      and asked.minutes == found.planned.plan.terms.minutes
+      and left_out == id
+      and plan == found.planned.plan.replaced_by(granted, setting)
+      and plan.is_up_to_date(setting)
+  }
+
   booking = own_booking(producer, edit tx, id)
-  var atlas = stored.Atlas()
+  var atlas = Atlas()
   setting = atlas.setting(edit tx, booking.guest_id) else panic("a booking refers to an itinerary")
 
   current = booking.planned.plan
@@ -136,20 +173,38 @@ fn move_booking(producer: Producer, edit tx: Tx, id: Int, move: Move) -> Booking
 
 // The row stays, since the guest has yet to be told.
 fn cancel_booking(producer: Producer, edit tx: Tx, id: Int) -> Booking {
+  claim never uses Db.write except [save_plan]
+  claim if succeeds { save_plan returned _ }
+  claim before save_plan(_, _, booking, plan) {
+    last own_booking(id: id) returned found
+      and booking == found
+      and plan == found.planned.plan.canceled()
+  }
+
   booking = own_booking(producer, edit tx, id)
   save_plan(producer, edit tx, booking, booking.planned.plan.canceled())
 }
 
 // A producer who changes their own booking needn't be told of it.
 fn save_plan(producer: Producer, edit tx: Tx, booking: OwnBooking, take new: Plan) -> Booking {
+  claim never uses Db.write except [schedule.save]
+  claim if succeeds { schedule.save returned _ }
+  claim before schedule.save(_, _, before, saved) {
+    before == booking.planned
+      and if booking.producer_id == access.account_id(producer.caller) {
+        saved == new.after_telling(:producer, new.timing.studio_time)
+      } else {
+        saved == new
+      }
+  }
+
   var plan = new
   if booking.producer_id == access.account_id(producer.caller) {
     plan = plan.after_telling(:producer, plan.timing.studio_time) else panic("that's its time")
   }
 
-  id = booking.planned.id
-  tx.save(access.own_bookings(producer), booking.planned, Planned { id, plan })
-  show_booking(producer.caller, edit tx, id)
+  schedule.save(edit tx, access.own_bookings(producer), booking.planned, plan)
+  show_booking(producer.caller, edit tx, booking.planned.id)
 }
 
 // Transactions are serializable, so the airtime is still free when this one commits.

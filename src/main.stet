@@ -28,7 +28,16 @@ claim never uses access.all_clock_changes except [places.create_place, places.re
 claim never uses access.own_itinerary except [guests.replace_itinerary]
 claim never uses access.own_legs except [guests.replace_itinerary]
 claim never uses access.own_hours except [guests.replace_hours]
+
+// Only these write a booking, and each has claims about what it saves.
 claim never uses access.bookings_to_retime except [retiming.for_place, retiming.for_guest]
+claim never uses access.bookings_to_mark except [notices.mark_told]
+
+claim never uses access.own_bookings except [
+  bookings.create_booking,
+  bookings.move_booking,
+  bookings.cancel_booking,
+]
 
 fn add_routes(edit router: http.Router<Text>) {
   accounts.add_routes(edit router)

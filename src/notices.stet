@@ -2,12 +2,13 @@
 import error
 import json { Json }
 import sql { Row }
-import server/db { Page, Tx }
+import server/db { Db, Page, Tx }
 import server/http { SignedIn }
 import server/owned
 import server/verbs { Verbs }
 import ./access
 import ./plans { Party, Planned, Status }
+import ./schedule
 import ./times { WallTime }
 
 pub fn add_routes(edit router: http.Router<Text>) {
@@ -51,11 +52,19 @@ fn list_notices(caller: SignedIn<Text>, edit tx: Tx, paging: owned.Wanted<100>) 
 data Told is Json { party: Party, time: WallTime?? }
 
 fn mark_told(caller: SignedIn<Text>, edit tx: Tx, id: Int, told: Told) {
+  claim never uses Db.write except [schedule.save]
+  claim if succeeds { schedule.save returned _ }
+
+  // It records the party and the time in the request, and changes nothing else.
+  claim before schedule.save(_, _, before, plan) {
+    told.time is some(time) and plan == before.plan.after_telling(told.party, time)
+  }
+
   time = error.check_field("time", told.time, "is needed")
   _ = error.found(tx.find<Planned>(access.visible_bookings(caller), id))
   rows = access.bookings_to_mark(caller, told.party)
   before = tx.find<Planned>(rows, id) else fail error.forbidden("that notice isn't yours to mark")
   plan = before.plan.after_telling(told.party, time)
     else fail error.conflict("that isn't the booking's time now", code: "time_changed")
-  tx.save(rows, before, Planned { id, plan })
+  schedule.save(edit tx, rows, before, plan)
 }

@@ -241,6 +241,11 @@ pub fn Plan.after_telling(self, party: Party, time: WallTime?) -> Plan? {
     after.briefing == Briefing { ..@briefing, guest_told: time, must_tell_guest: false }
   }
 
+  // So nobody comes off the list while what they know is wrong.
+  claim every setting: Setting {
+    if @is_up_to_date(setting) and result is some(after) { after.is_up_to_date(setting) }
+  }
+
   briefing = match party {
     :producer if time == @timing.studio_time => Briefing {
       ..@briefing,
