@@ -101,5 +101,100 @@ pub Migrations is db.Schema {
         where (must_tell_producer or must_tell_guest)
         """,
     ),
+
+    // No transaction may both change a clock and alter a booking's terms. These are plain triggers,
+    // so that a booking whose terms stay the same doesn't pay for the check.
+    db.step(
+      "guard_terms",
+      """
+        create function note_change_of_clocks() returns trigger language plpgsql as $$
+        begin
+          perform set_config('station.changes_clocks', 'yes', true);
+          return null;
+        end $$;
+        create trigger changes_clocks after update on place
+          execute function note_change_of_clocks();
+        create trigger changes_clocks after insert or update or delete on clock_change
+          execute function note_change_of_clocks();
+        create trigger changes_clocks after update on itinerary
+          execute function note_change_of_clocks();
+        create trigger changes_clocks after insert or update or delete on leg
+          execute function note_change_of_clocks();
+
+        create function check_terms_outlast_clocks() returns trigger language plpgsql as $$
+        begin
+          if current_setting('station.changes_clocks', true) = 'yes' then
+            raise check_violation using constraint = 'terms_outlast_clocks',
+              message = 'a change of clocks altered the terms of a booking';
+          end if;
+          return null;
+        end $$;
+        create constraint trigger terms_outlast_clocks after update on booking
+          initially deferred for each row
+          when ((old.anchor, old.anchor_time, old.minutes) <> (new.anchor, new.anchor_time, new.minutes))
+          execute function check_terms_outlast_clocks()
+        """,
+    ),
+
+    // Whenever a booking's times are written, its anchor clock has to show its anchor time at its
+    // start. This works the clocks out afresh, so it's also a check on how the server loads them.
+    // It leaves out a change of clocks, which it would slow by a third. What those save is proved.
+    db.step(
+      "guard_start",
+      """
+        create function local_at(at_place bigint, moment timestamptz) returns timestamp
+        language plpgsql stable as $$
+        begin
+          return (moment at time zone 'UTC') + coalesce(
+            (select new_offset from clock_change where place_id = at_place and at <= moment
+              order by at desc limit 1),
+            (select first_offset from place where id = at_place))::interval;
+        end $$;
+
+        -- A leg has begun if its place's clock shows its date, or did before it was set back.
+        -- An offset is under a day, so of the last three that could have begun, the earliest has.
+        create function place_of_guest(guest bigint, moment timestamptz) returns bigint
+        language plpgsql stable as $$
+        declare
+          trip leg;
+        begin
+          for trip in select * from leg
+            where guest_id = guest and from_date <= (moment at time zone 'UTC')::date + 1
+            order by from_date desc limit 3
+          loop
+            if local_at(trip.place_id, moment) >= trip.from_date then return trip.place_id; end if;
+            perform from clock_change
+            where place_id = trip.place_id and at <= moment
+              and at > (trip.from_date - 1)::timestamp at time zone 'UTC'
+              and local_at(trip.place_id, at - interval '1 minute') >= trip.from_date;
+            if found then return trip.place_id; end if;
+          end loop;
+          return (select home_place_id from itinerary where guest_id = guest);
+        end $$;
+
+        create function check_starts_at_anchor_time() returns trigger language plpgsql as $$
+        declare
+          by_studio boolean := new.anchor = 'studio';
+          shown text := case when by_studio then new.studio_time else new.guest_time end;
+          reading timestamp := local_at(
+            case when by_studio then 1 else place_of_guest(new.guest_id, new.starts_at) end,
+            new.starts_at);
+        begin
+          if reading <> left(new.anchor_time, 16)::timestamp
+            or reading - (new.starts_at at time zone 'UTC') <> nullif(substr(shown, 17), '')::interval
+          then
+            raise check_violation using constraint = 'starts_at_anchor_time',
+              message = 'a booking does not start at its anchor time';
+          end if;
+          return null;
+        end $$;
+        create constraint trigger starts_at_anchor_time
+          after insert or update of starts_at, anchor, anchor_time, studio_time, guest_time on booking
+          initially deferred for each row
+          when (new.starts_at is not null
+            and current_setting('station.changes_clocks', true) is distinct from 'yes')
+          execute function check_starts_at_anchor_time()
+        """,
+    ),
   ]
 }

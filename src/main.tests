@@ -1,8 +1,6 @@
-import error
 import server/access_test { Customer }
 import server/scenarios { anonymous }
-import server/test_db
-import ./station { Station, open_station, add_person, admin, move, test_keys, with_server }
+import ./station { add_person, admin, move, test_keys, with_server }
 
 with scenarios
 with Keys, KeyChecks = test_keys()
@@ -17,19 +15,6 @@ test "only an administrator hands out tokens, and a new token ends the last one"
     expect admin().post(path, "").status() == 201
     expect ann.client.post(path, "").status() == 401
     expect admin().post("/accounts/99/token", "").status() == 404
-  })
-}
-
-test "the database refuses a booking whose time differs from its anchor time" {
-  with_server(() => {
-    Station { pat, gia, .. } = open_station()
-    _ = pat.book(gia, "guest", "2027-03-08T09:00")
-    with db.Pool = db.new_pool(), db.Db = test_db.of_scene() {
-      expect db.execute("update booking set guest_time = '2027-03-08T10:00'") fails error.Error {
-        cause: :constraint("keeps_anchor_time"),
-        ..,
-      }
-    }
   })
 }
 

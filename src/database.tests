@@ -1,0 +1,112 @@
+// The database's own checks have to refuse writes that no route should make, and no others.
+import keys { KeyChecks }
+import sql
+import server/scenarios
+import server/test_db
+import ./station { Station, add_place, admin, open_station, rules, test_keys, with_server }
+
+with scenarios
+with Keys, KeyChecks = test_keys()
+
+type Change {}
+
+// Returns the name of the rule that refuses this statement.
+fn broken_by(statement: sql.Statement) -> Text? {
+  with db.Pool = db.new_pool(), db.Db = test_db.of_scene() {
+    _ = db.execute(statement) catch failure {
+      :constraint(name) = failure.cause else fail failure
+      return "{name}"
+    }
+  }
+
+  none
+}
+
+test "the database refuses a booking whose time differs from its anchor time" {
+  with_server(() => {
+    Station { pat, gia, .. } = open_station()
+    _ = pat.book(gia, "guest", "2027-03-08T09:00")
+    expect broken_by("update booking set guest_time = '2027-03-08T10:00'") == "keeps_anchor_time"
+  })
+}
+
+test "the database refuses a start at which the anchor clock shows another time" {
+  with_server(() => {
+    Station { pat, gia, .. } = open_station()
+    _ = gia.set_hours("00:00", "24:00")
+    expect pat.book(gia, each("guest", "studio"), "2027-03-08T09:00").status() == 201
+    expect broken_by("update booking set starts_at = starts_at + interval '1 minute'")
+      == "starts_at_anchor_time"
+
+    ten = "2027-03-08T10:00"
+    expect broken_by(
+      "update booking set anchor_time = {ten}, studio_time = {ten}, guest_time = {ten}"
+    ) == "starts_at_anchor_time"
+  })
+}
+
+test "the database refuses a start that slips from one 01:30 to the other" {
+  with_server(() => {
+    Station { pat, gia, .. } = open_station()
+    _ = gia.set_hours("00:00", "24:00")
+    (anchor, time) = each(("studio", "2027-10-31T01:30+01:00"), ("guest", "2027-11-07T01:30-04:00"))
+    expect pat.book(gia, anchor, time).status() == 201
+    expect broken_by("update booking set starts_at = starts_at + interval '1 hour'")
+      == "starts_at_anchor_time"
+  })
+}
+
+test "the database refuses a change of clocks that keeps a start by altering its anchor time" {
+  with_server(() => {
+    Station { pat, gia, new_york } = open_station()
+    chicago = add_place(rules("Chicago", "-06:00"))
+    _ = pat.book(gia, "guest", "2027-03-08T09:00")
+
+    // Each of these puts Gia's clock back an hour.
+    change: sql.Fragment<Change> = match each("place", "clock_change", "itinerary", "leg") {
+      "place" => "update place set first_offset = '-06:00' where id = {new_york}"
+      "clock_change" => "insert into clock_change values ({new_york}, now(), '-06:00')"
+      "itinerary" => "update itinerary set home_place_id = {chicago}"
+      else => "insert into leg values ({gia.id}, '2027-03-02', {chicago})"
+    }
+
+    expect broken_by("""
+      with changed as ({change})
+      update booking set anchor_time = '2027-03-08T08:00', guest_time = '2027-03-08T08:00'
+      """)
+      == "terms_outlast_clocks"
+  })
+}
+
+test "the database agrees that a leg has begun, even if its clock then goes back to the day before" {
+  with_server(() => {
+    Station { pat, gia, new_york } = open_station()
+    _ = gia.set_hours("00:00", "24:00")
+    island = add_place(rules("Island", "+00:00", [("2027-03-10T00:01:00Z", "-02:00")]))
+    _ = gia.travel(new_york, [("2027-03-10", island)])
+    for (time, start) in [("18:59", "2027-03-09T23:59:00Z"), ("23:00", "2027-03-10T01:00:00Z")] {
+      expect pat.book(gia, "guest", "2027-03-09T{time}", 1).text_at("starts_at") == start
+    }
+  })
+}
+
+test "the database agrees on where a guest is, when their legs cross the date line" {
+  with_server(() => {
+    Station { pat, gia, new_york } = open_station()
+    _ = gia.set_hours("00:00", "24:00")
+    (west, east) = (add_place(rules("West", "-23:59")), add_place(rules("East", "+23:59")))
+    _ = gia.travel(1, [
+      ("2027-03-09", new_york),
+      ("2027-03-10", west),
+      ("2027-03-11", each(west, east)),
+      ("2027-03-12", 1),
+    ])
+    query = "from=2027-03-08&to=2027-03-12&minutes=1&step=360"
+    slots = pat.client.get("/guests/{gia.id}/slots?{query}")
+    expect slots.int_at("slots.size") == 20
+    for i in 0..20 {
+      expect pat.book(gia, "guest", slots.text_at("slots.{i}.guest_time"), 1).text_at("starts_at")
+        == slots.text_at("slots.{i}.starts_at")
+    }
+  })
+}
