@@ -1,32 +1,49 @@
 // Runs generated histories on the server and on a plain model, which shares no code with it. The
-// model counts whole hours from 2027-03-01T00:00, and everything happens around that day's end, so
-// that bookings, clock changes and travels keep running into each other.
+// model counts ticks of half an hour from Monday 2027-03-01T00:00. Everything happens around that
+// day's end, so that bookings, clock changes and travels keep running into each other.
 import json
 import keys { KeyChecks }
-import server/scenarios { wait }
+import server/scenarios { Reply, wait }
 import ./station {
-  Person, add_person, add_place, admin, move, notices_for, rules, test_keys, with_server,
+  Person, add_person, add_place, admin, move, notices_for, refusal, rules, test_keys, with_server,
 }
 
 with scenarios
 with Keys, KeyChecks = test_keys()
 
-type Hour = Int where 21 <= it <= 27
-type Shift = Int where -2 <= it <= 2
-type Site = studio | abroad
+const ticks_per_day = 48
+
+type Tick = Int where 42 <= it <= 54
+type Shift = Int where -4 <= it <= 4
+type Site = studio | east | west
 type Who = gia | gus
 type Side = studio | guest
 type Pick = Int where 0 <= it <= 5
 
-data Rule { before: Shift = 0, at: Hour = 24, after: Shift = 0 }
-data Habits { home: Site = :abroad, on_march_2: Site? = none, sleeps_at_23: Bool = false }
-data Said { local: Int, offset: Int? }
-data Ask { side: Side, local: Hour, offset: Shift? }
+table Length | minutes: Int {
+  half_hour  | 30
+  moment     | 1
+  just_over  | 31
+  hour       | 60
+  long       | 150
+  longest    | 720
+}
+
+data Reset { at: Tick, shift: Shift }
+type Resets = List<Reset> where it.size <= 3
+data Rule { first: Shift = 0, resets: Resets = [] }
+
+// `legs` has where the guest goes on March 1, 2 and 3.
+data Trip { home: Site = :east, legs: [Site?; 3] = [none, none, none] }
+
+data Said { local: Int, offset: Int? = none }
+data Ask { side: Side, local: Tick, offset: Shift? = none }
 
 type Action =
   | set_rule(Site, Rule)
-  | set_habits(Who, Habits)
-  | book(Who, Ask)
+  | set_trip(Who, Trip)
+  | set_nap(Who, Tick?)
+  | book(Who, Ask, Length)
   | move(Pick, Ask)
   | tell(Pick, Side)
   | cancel(Pick)
@@ -34,231 +51,363 @@ type Action =
 
 type Actions = List<Action> where it.size <= 12
 
-// Each lasts an hour. `told` is indexed by Side.
+// `times`, `told` and `must_tell` are indexed by Side.
 data Entry {
   id: Int,
   who: Who,
   side: Side,
   agreed: Said,
-  start: Int?,
-  told: List<Said?>,
-  is_canceled: Bool = false,
+  minutes: Int,
+  status: Text = "",
+  start: Int? = none,
+  is_outside_hours: Bool = false,
+  times: List<Said?> = [none, none],
+  told: List<Said?> = [none, none],
+  must_tell: List<Bool> = [false, false],
 }
 
+// A guest is always free, but for a nap of one tick on their own clock.
 data Model {
-  now: Int = 9,
-  rules: List<Rule> = [Rule {}, Rule {}],
-  habits: List<Habits> = [Habits {}, Habits {}],
+  now: Int = 18,
+  rules: List<Rule> = [Rule {}, Rule {}, Rule {}],
+  trips: List<Trip> = [Trip {}, Trip {}],
+  naps: List<Int?> = [none, none],
   entries: List<Entry> = [],
 }
 
-fn Model.local_at_site(self, site: Site, hour: Int) -> Int {
-  rule = @rules[Int(site)]
-  hour + if hour < rule.at { rule.before } else { rule.after }
+fn ticks(from: Int, until: Int) -> List<Int> { List.filled_by(until - from, i => from + i) }
+fn ticks_of(start: Int, minutes: Int) -> List<Int> { ticks(start, start + minutes.ceil_div(30)) }
+
+fn Entry.holds(self, tick: Int) -> Bool {
+  @start is some(start) and start * 30 <= tick * 30 < start * 30 + @minutes
 }
 
-fn Model.local(self, who: Who, side: Side, hour: Int) -> Int {
-  if side is :studio { return @local_at_site(:studio, hour) }
-  habits = @habits[Int(who)]
-  if habits.on_march_2 is some(site) {
-    for earlier in 0..=hour {
-      if @local_at_site(site, earlier) >= 24 { return @local_at_site(site, hour) }
+fn Model.local_at_site(self, site: Site, tick: Int) -> Int {
+  rule = @rules[Int(site)]
+  latest = rule.resets.filter(reset => reset.at <= tick).max_by(reset => reset.at)
+  tick + (latest?.shift else rule.first)
+}
+
+fn Model.local(self, who: Who, side: Side, tick: Int) -> Int {
+  if side is :studio { return @local_at_site(:studio, tick) }
+  trip = @trips[Int(who)]
+  for day, leg in reverse trip.legs {
+    site = leg else continue
+    midnight = day * ticks_per_day
+    for earlier in midnight - 4..=tick {
+      if @local_at_site(site, earlier) >= midnight { return @local_at_site(site, tick) }
     }
   }
 
-  @local_at_site(habits.home, hour)
+  @local_at_site(trip.home, tick)
 }
 
 fn Model.showing(self, who: Who, side: Side, local: Int) -> List<Int> {
-  List.filled_by(48, hour => hour).filter(hour => @local(who, side, hour) == local)
+  ticks(local - 4, local + 5).filter(tick => @local(who, side, tick) == local)
 }
 
 fn Model.meaning(self, who: Who, side: Side, said: Said) -> Int? {
-  hours = @showing(who, side, said.local)
-  if hours.size == 1 {
-    hours[0]
+  found = @showing(who, side, said.local)
+  if found.size == 1 {
+    found[0]
   } else {
-    hours.first_where(hour => said.offset == said.local - hour)
+    found.first_where(tick => said.offset == said.local - tick)
   }
 }
 
-fn Model.say(self, who: Who, side: Side, start: Int?) -> Said? {
-  hour = try start
-  local = @local(who, side, hour)
-  Said { local, offset: if @showing(who, side, local).size > 1 { local - hour } else { none } }
+fn Model.say(self, who: Who, side: Side, tick: Int) -> Said {
+  local = @local(who, side, tick)
+  Said { local, offset: if @showing(who, side, local).size > 1 { local - tick } else { none } }
 }
 
-fn Model.is_asleep(self, who: Who, hour: Int) -> Bool {
-  @habits[Int(who)].sleeps_at_23 and @local(who, :guest, hour) % 24 == 23
+fn Model.naps_during(self, who: Who, start: Int, minutes: Int) -> Bool {
+  ticks_of(start, minutes).any(tick => @naps[Int(who)] == @local(who, :guest, tick))
 }
 
-fn Model.is_open(self, who: Who, hour: Int, except_id: Int = 0) -> Bool {
-  hour > @now
-    and not @is_asleep(who, hour)
-    and not @entries.any(entry => entry.id != except_id and entry.start == hour)
+fn Model.is_taken(self, start: Int, minutes: Int, except_id: Int) -> Bool {
+  ticks_of(start, minutes).any(tick => {
+    @entries.any(entry => entry.id != except_id and entry.holds(tick))
+  })
 }
 
-fn Model.grant(self, who: Who, ask: Ask, except_id: Int = 0) -> Int? {
-  hour = try @meaning(who, ask.side, Said { local: ask.local, offset: ask.offset })
-  if ask.offset is some(offset) and offset != ask.local - hour { return none }
-  if @is_open(who, hour, except_id) { hour } else { none }
+fn Model.has_clash(self, entry: Entry) -> Bool {
+  entry.start is some(start) and @is_taken(start, entry.minutes, entry.id)
 }
 
-fn Model.has_begun(self, entry: Entry) -> Bool { entry.start is some(hour) and hour <= @now }
+type Verdict = granted(Int) | refused(Text)
 
-fn Model.retime(edit self) {
+fn Model.judge(
+  self,
+  who: Who,
+  side: Side,
+  said: Said,
+  minutes: Int,
+  except_id: Int = 0,
+) -> Verdict {
+  found = @showing(who, side, said.local)
+  if found.is_empty() { return :refused("422 skipped_time") }
+  if found.size > 1 and said.offset is none { return :refused("422 repeated_time") }
+  start = found.first_where(tick => said.offset is none or said.offset == said.local - tick)
+    else return :refused("422 wrong_offset")
+  if start <= @now { return :refused("422 time_passed") }
+  if @naps_during(who, start, minutes) { return :refused("409 outside_hours") }
+  if @is_taken(start, minutes, except_id) { return :refused("409 airtime_taken") }
+  :granted(start)
+}
+
+// Works out all that follows from an entry's terms, and from what its parties were told.
+fn Model.worked_out(self, entry: Entry, is_canceled: Bool = false) -> Entry {
+  meant = @meaning(entry.who, entry.side, entry.agreed)
+  status: Text = match meant {
+    _ if is_canceled => "canceled"
+    some(tick) => if tick > @now { "scheduled" } else { "time_passed" }
+    none if @showing(entry.who, entry.side, entry.agreed.local).is_empty() => "skipped_time"
+    none => "repeated_time"
+  }
+
+  start = if status == "scheduled" { meant } else { none }
+  Entry {
+    ..entry,
+    status,
+    start,
+    is_outside_hours: start is some(tick) and @naps_during(entry.who, tick, entry.minutes),
+    times: Side.all.map(side => start.map(tick => @say(entry.who, side, tick))),
+    must_tell: Side.all.map(side => {
+      said = entry.told[Int(side)] else return start is not none
+      start is none or @meaning(entry.who, side, said) != start
+    }),
+  }
+}
+
+fn Entry.tell(edit self, side: Side) {
+  @told[Int(side)] = @times[Int(side)]
+  @must_tell[Int(side)] = false
+}
+
+// Returns the ids of the entries that changed.
+fn Model.retime(edit self) -> List<Int> {
+  var changed = List<Int>()
   for i in 0..@entries.size {
-    entry = copy @entries[i]
-    if entry.is_canceled or @has_begun(entry) { continue }
-    start = @meaning(entry.who, entry.side, entry.agreed)
-    @entries[i].start = if start is some(hour) and hour > @now { hour } else { none }
+    before = copy @entries[i]
+    if before.status == "canceled" or (before.start is some(tick) and tick <= @now) { continue }
+    @entries[i] = @worked_out(before)
+    if @entries[i] != before { changed.push(before.id) }
   }
-}
 
-fn Model.must_tell(self, entry: Entry, side: Side) -> Bool {
-  said = entry.told[Int(side)] else return entry.start is not none
-  entry.start is none or @meaning(entry.who, side, said) != entry.start
+  changed
 }
 
 // ## The server's side
 
-fn hour_text(hour: Int) -> Text { "2027-03-0{1 + hour / 24}T{(hour % 24).zero_pad(2)}:00" }
-fn shift_text(shift: Int) -> Text { "{if shift < 0 { "-" } else { "+" }}0{shift.abs()}:00" }
+data Cast { pat: Person, guests: List<Person> }
 
-fn Said.text(self) -> Text {
-  hour_text(@local) + if @offset is some(shift) { shift_text(shift) } else { "" }
+fn hours_text(count: Int) -> Text { "{(count / 2).zero_pad(2)}:{(count % 2 * 30).zero_pad(2)}" }
+
+fn shift_text(shift: Int) -> Text {
+  "{if shift < 0 { "-" } else { "+" }}{hours_text(shift.abs())}"
 }
 
-fn Ask.text(self) -> Text { Said { local: @local, offset: @offset }.text() }
+fn date_text(day: Int) -> Text { "2027-03-0{1 + day}" }
+
+fn tick_text(tick: Int) -> Text {
+  "{date_text(tick / ticks_per_day)}T{hours_text(tick % ticks_per_day)}"
+}
+
+fn instant_text(tick: Int) -> Text { "{tick_text(tick)}:00Z" }
+
+fn Said.text(self) -> Text {
+  tick_text(@local) + if @offset is some(shift) { shift_text(shift) } else { "" }
+}
+
+fn Ask.said(self) -> Said { Said { local: @local, offset: @offset } }
+
+fn Side.party(self) -> Str {
+  if self is :studio { "producer" } else { "guest" }
+}
 
 fn as_json(said: Said?) -> Text {
   if said is some(time) { json.quote(time.text()) } else { "null" }
 }
 
-fn Model.act(edit self, action: Action, pat: Person, guests: [Person]) {
-  match action {
-    :set_rule(site, rule) => {
-      changes = [("{hour_text(rule.at)}:00Z", shift_text(rule.after))]
-      body = rules(site.name, shift_text(rule.before), changes.map(((at, to)) => (at[..], to[..])))
-      expect admin().put("/places/{Int(site) + 1}", body).status() == 200
-      @rules[Int(site)] = rule
-      @retime()
+fn hours_around(nap: Int?) -> Text {
+  var windows = List<Text>()
+  for day, name in ["monday", "tuesday", "wednesday"] {
+    parts: List<(Int, Int)> = if nap is some(tick) and tick / ticks_per_day == day {
+      [(0, tick % ticks_per_day), (tick % ticks_per_day + 1, ticks_per_day)]
+    } else {
+      [(0, ticks_per_day)]
     }
-    :set_habits(who, habits) => {
-      var legs = List<(Str, Int)>()
-      if habits.on_march_2 is some(site) { legs.push(("2027-03-02", Int(site) + 1)) }
-      guest = guests[Int(who)]
-      expect guest.travel(Int(habits.home) + 1, legs).status() == 200
-      expect guest.set_hours("00:00", if habits.sleeps_at_23 { "23:00" } else { "24:00" }).status()
-        == 200
-      @habits[Int(who)] = habits
-      @retime()
+
+    for (from, until) in parts.filter(((from, until)) => from < until) {
+      window = json.object().text("day", name).text("from", hours_text(from))
+      windows.push(window.text("until", hours_text(until)).finish())
     }
-    :book(who, ask) => {
-      reply = pat.book(guests[Int(who)], ask.side.name, ask.text(), 60)
-      start = @grant(who, ask)
-      expect if start is none { reply.status() is 409 | 422 } else { reply.status() == 201 }
-      agreed = @say(who, ask.side, start) else return
-      told = [@say(who, :studio, start), @say(who, :guest, start)]
-      @entries.push(Entry { id: reply.int_at("id"), who, side: ask.side, agreed, start, told })
+  }
+
+  "\{\"hours\":[{windows.join(",")}]}"
+}
+
+fn Model.expect_retiming(edit self, reply: Reply) {
+  expect reply.json_at("changed_bookings") == json.encode(@retime())
+}
+
+// Returns the start, if the model grants one.
+fn expect_verdict(reply: Reply, verdict: Verdict, status: Int) -> Int? {
+  match verdict {
+    :granted(start) => {
+      expect reply.status() == status
+      start
     }
-    :move(pick, ask) => {
-      at = pick % @entries.size
-      entry = copy @entries[at]
-      reply = move(pat.client, entry.id, ask.side.name, ask.text())
-      start = @grant(entry.who, ask, entry.id)
-      expect if start is none { reply.status() is 409 | 422 } else { reply.status() == 200 }
-      agreed = @say(entry.who, ask.side, start) else return
-      told = [@say(entry.who, :studio, start), entry.told[1]]
-      @entries[at] = Entry { id: entry.id, who: entry.who, side: ask.side, agreed, start, told }
-    }
-    :tell(pick, side) => {
-      at = pick % @entries.size
-      entry = copy @entries[at]
-      if @has_begun(entry) { return }
-      said = @say(entry.who, side, entry.start)
-      party = if side is :studio { "producer" } else { "guest" }
-      body = "\{\"party\":\"{party}\",\"time\":{as_json(said)}}"
-      expect pat.client.post("/bookings/{entry.id}/told", body).status() == 204
-      @entries[at].told[Int(side)] = said
-    }
-    :cancel(pick) => {
-      edit entry = @entries[pick % @entries.size]
-      expect pat.client.post("/bookings/{entry.id}/cancel", "").status() == 200
-      entry.is_canceled = true
-      entry.start = none
-      entry.told[0] = none
-    }
-    :pass_time => {
-      hours = if @now == 9 { 12 } else { 1 }
-      wait(1h * hours)
-      @now += hours
+    :refused(why) => {
+      expect refusal(reply) == why
+      none
     }
   }
 }
 
-// The model doesn't remember the clocks under which an interview began, so of those it only checks
-// that they stay where they were.
-fn Model.compare(self, pat: Person) {
-  notices = notices_for(pat.client)
-  for entry in @entries {
-    shown = pat.client.get("/bookings/{entry.id}")
-    expect shown.text_at("anchor_time") == entry.agreed.text()
-    expect shown.json_at("starts_at")
-      == if entry.start is some(hour) { json.quote("{hour_text(hour)}:00Z") } else { "null" }
-    expect shown.json_at("has_clash")
-      == "{entry.start is not none and @entries.count(other => other.start == entry.start) > 1}"
-    if @has_begun(entry) { continue }
+fn Model.book(edit self, cast: Cast, who: Who, side: Side, said: Said, minutes: Int) {
+  reply = cast.pat.book(cast.guests[Int(who)], side.name, said.text(), minutes)
+  start = expect_verdict(reply, @judge(who, side, said, minutes), 201) else return
+  agreed = @say(who, side, start)
+  var entry = @worked_out(Entry { id: reply.int_at("id"), who, side, agreed, minutes })
+  for party in Side.all { entry.tell(party) }
+  @entries.push(entry)
+}
 
-    expect shown.json_at("is_outside_hours")
-      == "{entry.start is some(hour) and @is_asleep(entry.who, hour)}"
-    for (side, party, name) in [
-      (Side.studio, "producer", "pat"),
-      (Side.guest, "guest", entry.who.name),
-    ] {
-      now_at = as_json(@say(entry.who, side, entry.start))
-      expect shown.json_at("{side.name}_time") == now_at
-      expect shown.json_at("must_tell_{party}") == "{@must_tell(entry, side)}"
-      if @must_tell(entry, side) {
-        expect notices.has("{name}: {as_json(entry.told[Int(side)])} to {now_at}".replace("\"", ""))
+fn Model.act(edit self, cast: Cast, action: Action) {
+  match action {
+    :set_rule(site, rule) => {
+      changes = rule.resets.map(reset => (instant_text(reset.at), shift_text(reset.shift)))
+      body = rules(site.name, shift_text(rule.first), changes.map(((at, to)) => (at[..], to[..])))
+      reply = admin().put("/places/{Int(site) + 1}", body)
+      if Set.of(rule.resets.map(reset => reset.at)).size < rule.resets.size {
+        expect reply.status() == 400
+        return
+      }
+
+      @rules[Int(site)] = rule
+      @expect_retiming(reply)
+    }
+    :set_trip(who, trip) => {
+      var legs = List<(Text, Int)>()
+      for day, leg in reverse trip.legs {
+        if leg is some(site) { legs.push((date_text(day), Int(site) + 1)) }
+      }
+
+      @trips[Int(who)] = trip
+      listed = legs.map(((from, place)) => (from[..], place))
+      @expect_retiming(cast.guests[Int(who)].travel(Int(trip.home) + 1, listed))
+    }
+    :set_nap(who, nap) => {
+      guest = cast.guests[Int(who)]
+      @naps[Int(who)] = nap
+      @expect_retiming(guest.client.put("/guests/{guest.id}/hours", hours_around(nap)))
+    }
+    :book(who, ask, length) => @book(cast, who, ask.side, ask.said(), length.minutes)
+    :move(pick, ask) => {
+      at = pick % @entries.size
+      entry = copy @entries[at]
+      reply = move(cast.pat.client, entry.id, ask.side.name, ask.said().text())
+      verdict = @judge(entry.who, ask.side, ask.said(), entry.minutes, entry.id)
+      start = expect_verdict(reply, verdict, 200) else return
+      agreed = @say(entry.who, ask.side, start)
+      @entries[at] = @worked_out(Entry { ..entry, side: ask.side, agreed })
+      @entries[at].tell(:studio)
+    }
+    :tell(pick, side) => {
+      edit entry = @entries[pick % @entries.size]
+      body = "\{\"party\":\"{side.party()}\",\"time\":{as_json(entry.times[Int(side)])}}"
+      expect cast.pat.client.post("/bookings/{entry.id}/told", body).status() == 204
+      entry.tell(side)
+    }
+    :cancel(pick) => {
+      at = pick % @entries.size
+      expect cast.pat.client.post("/bookings/{@entries[at].id}/cancel", "").status() == 200
+      @entries[at] = @worked_out(@entries[at], is_canceled: true)
+      @entries[at].tell(:studio)
+    }
+    :pass_time => {
+      passed = if @now < 42 { 42 - @now } else { 1 }
+      wait(30m * passed)
+      @now += passed
+    }
+  }
+}
+
+fn Model.compare(self, cast: Cast) {
+  var notices = List<Text>()
+  for entry in @entries {
+    shown = cast.pat.client.get("/bookings/{entry.id}")
+    expect shown.text_at("anchor") == entry.side.name and shown.int_at("minutes") == entry.minutes
+    expect shown.text_at("anchor_time") == entry.agreed.text()
+    expect shown.text_at("status") == entry.status
+    expect shown.json_at("starts_at")
+      == if entry.start is some(tick) { json.quote(instant_text(tick)) } else { "null" }
+    expect shown.json_at("has_clash") == "{@has_clash(entry)}"
+    expect shown.json_at("is_outside_hours") == "{entry.is_outside_hours}"
+    for at, side in Side.all {
+      expect shown.json_at("{side.name}_time") == as_json(entry.times[at])
+      expect shown.json_at("must_tell_{side.party()}") == "{entry.must_tell[at]}"
+      if entry.must_tell[at] {
+        name = if side is :studio { "pat" } else { entry.who.name }
+        notices.push("{name}: {as_json(entry.told[at])} to {as_json(entry.times[at])}")
       }
     }
   }
 
-  if not @entries.any(entry => @has_begun(entry)) {
-    expect notices.size == @entries.sum(entry => Side.all.count(side => @must_tell(entry, side)))
-  }
+  expect notices_for(cast.pat.client).sorted()
+    == notices.map(line => line.replace("\"", "")).sorted()
 }
 
-fn Model.compare_slots(self, pat: Person, gia: Person) {
-  reply = pat.client.get("/guests/{gia.id}/slots?from=2027-03-01&to=2027-03-02&minutes=60&step=60")
-  open = List
-    .filled_by(60, hour => hour)
-    .filter(hour => { @local_at_site(:studio, hour) < 48 and @is_open(:gia, hour) })
-  expect List.filled_by(reply.int_at("slots.size"), i => reply.text_at("slots.{i}.starts_at"))
-    == open.map(hour => "{hour_text(hour)}:00Z")
+fn Model.compare_slots(self, cast: Cast, who: Who, minutes: Int) {
+  query = "from=2027-03-01&to=2027-03-02&minutes={minutes}&step=30"
+  reply = cast.pat.client.get("/guests/{cast.guests[Int(who)].id}/slots?{query}")
+  open = ticks(@now + 1, 3 * ticks_per_day).filter(tick => {
+    @local_at_site(:studio, tick) < 2 * ticks_per_day
+      and not @naps_during(who, tick, minutes)
+      and not @is_taken(tick, minutes, 0)
+  })
+
+  expect reply.json_at("slots") == "[{open.map(tick => @slot_json(who, tick)).join(",")}]"
+}
+
+fn Model.slot_json(self, who: Who, tick: Int) -> Text {
+  json.object()
+    .text("starts_at", instant_text(tick))
+    .text("studio_time", @say(who, :studio, tick).text())
+    .text("guest_time", @say(who, :guest, tick).text())
+    .finish()
+}
+
+fn play(actions: [Action]) {
+  with_server(() => {
+    for name in ["east", "west"] { _ = add_place(rules(name, "+00:00")) }
+    cast = Cast {
+      pat: add_person("pat", "producer"),
+      guests: Who.all.map(who => add_person(who.name, "guest")),
+    }
+
+    var model = Model {}
+    for who in Who.all {
+      model.act(cast, :set_trip(who, Trip {}))
+      model.act(cast, :set_nap(who, none))
+    }
+
+    // The first is as long as any can be, and ends at 22:00.
+    model.book(cast, :gus, :studio, Said { local: 20 }, 720)
+    model.book(cast, :gia, :guest, Said { local: 45 }, 60)
+    model.book(cast, :gus, :studio, Said { local: 48 }, 60)
+    for action in actions {
+      model.act(cast, action)
+      model.compare(cast)
+    }
+
+    model.compare_slots(cast, :gia, 60)
+    model.compare_slots(cast, :gus, 151)
+  })
 }
 
 test "the server agrees with a plain model" (actions: Actions) {
   set_time_limit(10m)
-  with_server(() => {
-    _ = add_place(rules("abroad", "+00:00"))
-    pat = add_person("pat", "producer")
-    guests = Who.all.map(who => add_person(who.name, "guest"))
-
-    var model = Model {}
-    opening: List<Action> = [
-      :set_habits(:gia, Habits {}),
-      :set_habits(:gus, Habits {}),
-      :book(:gia, Ask { side: :guest, local: 23, offset: none }),
-      :book(:gus, Ask { side: :studio, local: 24, offset: none }),
-    ]
-    for action in opening { model.act(action, pat, guests) }
-    for action in actions {
-      model.act(action, pat, guests)
-      model.compare(pat)
-    }
-
-    model.compare_slots(pat, guests[0])
-  })
+  play(actions)
 }
