@@ -3,7 +3,7 @@
 // day's end, so that bookings, clock changes and travels keep running into each other.
 import json
 import keys { KeyChecks }
-import server/scenarios { Reply, wait }
+import server/scenarios { Reply, TestClient, wait }
 import ./station {
   Person, add_person, add_place, admin, move, notices_for, refusal, rules, test_keys, with_server,
 }
@@ -17,6 +17,8 @@ type Tick = Int where 42 <= it <= 54
 type Shift = Int where -4 <= it <= 4
 type Site = studio | east | west
 type Who = gia | gus
+type Host = pat | pam | ada  // Two producers, and an administrator.
+type Caller = host(Host) | guest(Who)
 type Side = studio | guest
 type Pick = Int where 0 <= it <= 5
 
@@ -43,10 +45,10 @@ type Action =
   | set_rule(Site, Rule)
   | set_trip(Who, Trip)
   | set_nap(Who, Tick?)
-  | book(Who, Ask, Length)
-  | move(Pick, Ask)
-  | tell(Pick, Side)
-  | cancel(Pick)
+  | book(Host, Who, Ask, Length)
+  | move(Host, Pick, Ask)
+  | tell(Caller, Pick, Side)
+  | cancel(Host, Pick)
   | pass_time
 
 type Actions = List<Action> where it.size <= 12
@@ -54,6 +56,7 @@ type Actions = List<Action> where it.size <= 12
 // `times`, `told` and `must_tell` are indexed by Side.
 data Entry {
   id: Int,
+  host: Host,
   who: Who,
   side: Side,
   agreed: Said,
@@ -184,6 +187,17 @@ fn Entry.tell(edit self, side: Side) {
   @must_tell[Int(side)] = false
 }
 
+fn Entry.may_be_changed_by(self, host: Host) -> Bool { host == @host or host is :ada }
+
+fn Entry.is_shown_to(self, caller: Caller) -> Bool { caller is :host(_) or caller == :guest(@who) }
+
+fn Model.is_disturbed(self, entry: Entry) -> Bool {
+  if entry.must_tell.has(true) { return true }
+  start = entry.start else return entry.status != "canceled"
+  is_over = start * 30 + entry.minutes <= @now * 30
+  not is_over and (entry.is_outside_hours or @has_clash(entry))
+}
+
 // Returns the ids of the entries that changed.
 fn Model.retime(edit self) -> List<Int> {
   var changed = List<Int>()
@@ -199,7 +213,14 @@ fn Model.retime(edit self) -> List<Int> {
 
 // ## The server's side
 
-data Cast { pat: Person, guests: List<Person> }
+data Cast { hosts: List<Person>, guests: List<Person> }
+
+fn Cast.client(self, caller: Caller) -> TestClient {
+  match caller {
+    :host(host) => @hosts[Int(host)].client
+    :guest(who) => @guests[Int(who)].client
+  }
+}
 
 fn hours_text(count: Int) -> Text { "{(count / 2).zero_pad(2)}:{(count % 2 * 30).zero_pad(2)}" }
 
@@ -251,6 +272,8 @@ fn Model.expect_retiming(edit self, reply: Reply) {
   expect reply.json_at("changed_bookings") == json.encode(@retime())
 }
 
+fn expect_status(reply: Reply, status: Int) { expect reply.status() == status }
+
 // Returns the start, if the model grants one.
 fn expect_verdict(reply: Reply, verdict: Verdict, status: Int) -> Int? {
   match verdict {
@@ -265,11 +288,11 @@ fn expect_verdict(reply: Reply, verdict: Verdict, status: Int) -> Int? {
   }
 }
 
-fn Model.book(edit self, cast: Cast, who: Who, side: Side, said: Said, minutes: Int) {
-  reply = cast.pat.book(cast.guests[Int(who)], side.name, said.text(), minutes)
+fn Model.book(edit self, cast: Cast, host: Host, who: Who, side: Side, said: Said, minutes: Int) {
+  reply = cast.hosts[Int(host)].book(cast.guests[Int(who)], side.name, said.text(), minutes)
   start = expect_verdict(reply, @judge(who, side, said, minutes), 201) else return
   agreed = @say(who, side, start)
-  var entry = @worked_out(Entry { id: reply.int_at("id"), who, side, agreed, minutes })
+  var entry = @worked_out(Entry { id: reply.int_at("id"), host, who, side, agreed, minutes })
   for party in Side.all { entry.tell(party) }
   @entries.push(entry)
 }
@@ -303,28 +326,36 @@ fn Model.act(edit self, cast: Cast, action: Action) {
       @naps[Int(who)] = nap
       @expect_retiming(guest.client.put("/guests/{guest.id}/hours", hours_around(nap)))
     }
-    :book(who, ask, length) => @book(cast, who, ask.side, ask.said(), length.minutes)
-    :move(pick, ask) => {
+    :book(host, who, ask, length) => @book(cast, host, who, ask.side, ask.said(), length.minutes)
+    :move(host, pick, ask) => {
       at = pick % @entries.size
       entry = copy @entries[at]
-      reply = move(cast.pat.client, entry.id, ask.side.name, ask.said().text())
+      reply = move(cast.client(:host(host)), entry.id, ask.side.name, ask.said().text())
+      if not entry.may_be_changed_by(host) { return expect_status(reply, 403) }
       verdict = @judge(entry.who, ask.side, ask.said(), entry.minutes, entry.id)
       start = expect_verdict(reply, verdict, 200) else return
       agreed = @say(entry.who, ask.side, start)
       @entries[at] = @worked_out(Entry { ..entry, side: ask.side, agreed })
-      @entries[at].tell(:studio)
+      if host == entry.host { @entries[at].tell(:studio) }
     }
-    :tell(pick, side) => {
+    :tell(caller, pick, side) => {
       edit entry = @entries[pick % @entries.size]
       body = "\{\"party\":\"{side.party()}\",\"time\":{as_json(entry.times[Int(side)])}}"
-      expect cast.pat.client.post("/bookings/{entry.id}/told", body).status() == 204
+      reply = cast.client(caller).post("/bookings/{entry.id}/told", body)
+      if not entry.is_shown_to(caller) { return expect_status(reply, 404) }
+      may_tell = if caller is :host(host) { entry.may_be_changed_by(host) } else { side is :guest }
+      if not may_tell { return expect_status(reply, 403) }
+      expect_status(reply, 204)
       entry.tell(side)
     }
-    :cancel(pick) => {
+    :cancel(host, pick) => {
       at = pick % @entries.size
-      expect cast.pat.client.post("/bookings/{@entries[at].id}/cancel", "").status() == 200
-      @entries[at] = @worked_out(@entries[at], is_canceled: true)
-      @entries[at].tell(:studio)
+      entry = copy @entries[at]
+      reply = cast.client(:host(host)).post("/bookings/{entry.id}/cancel", "")
+      if not entry.may_be_changed_by(host) { return expect_status(reply, 403) }
+      expect_status(reply, 200)
+      @entries[at] = @worked_out(entry, is_canceled: true)
+      if host == entry.host { @entries[at].tell(:studio) }
     }
     :pass_time => {
       passed = if @now < 42 { 42 - @now } else { 1 }
@@ -334,34 +365,58 @@ fn Model.act(edit self, cast: Cast, action: Action) {
   }
 }
 
-fn Model.compare(self, cast: Cast) {
+// This is all of a booking's reply, so a new field has to be added here before a guest is sent it.
+fn Model.booking_json(self, cast: Cast, entry: Entry) -> Text {
+  start = entry.start.map(tick => json.quote(instant_text(tick)))
+  members: List<(Str, Text)> = [
+    ("id", "{entry.id}"),
+    ("title", json.quote("A talk with {entry.who.name}")),
+    ("guest_id", "{cast.guests[Int(entry.who)].id}"),
+    ("producer_id", "{cast.hosts[Int(entry.host)].id}"),
+    ("anchor", json.quote(entry.side.name)),
+    ("anchor_time", as_json(entry.agreed)),
+    ("minutes", "{entry.minutes}"),
+    ("status", json.quote(entry.status)),
+    ("starts_at", start else "null"),
+    ("studio_time", as_json(entry.times[0])),
+    ("guest_time", as_json(entry.times[1])),
+    ("is_outside_hours", "{entry.is_outside_hours}"),
+    ("has_clash", "{@has_clash(entry)}"),
+    ("must_tell_producer", "{entry.must_tell[0]}"),
+    ("must_tell_guest", "{entry.must_tell[1]}"),
+  ]
+  "\{{members.map(((name, value)) => "\"{name}\":{value}").join(",")}}"
+}
+
+fn Model.compare(self, cast: Cast, caller: Caller) {
+  client = cast.client(caller)
+  seen = @entries
+    .filter(entry => entry.is_shown_to(caller))
+    .sorted_by(entry => (entry.start is none, entry.start else 0, entry.id))
+  for (path, listed) in [
+    ("/bookings", seen),
+    ("/bookings?disturbed=true", seen.filter(entry => @is_disturbed(entry))),
+  ] {
+    expect client.get(path).json_at("items")
+      == "[{listed.map(entry => @booking_json(cast, entry)).join(",")}]"
+  }
+
   var notices = List<Text>()
-  for entry in @entries {
-    shown = cast.pat.client.get("/bookings/{entry.id}")
-    expect shown.text_at("anchor") == entry.side.name and shown.int_at("minutes") == entry.minutes
-    expect shown.text_at("anchor_time") == entry.agreed.text()
-    expect shown.text_at("status") == entry.status
-    expect shown.json_at("starts_at")
-      == if entry.start is some(tick) { json.quote(instant_text(tick)) } else { "null" }
-    expect shown.json_at("has_clash") == "{@has_clash(entry)}"
-    expect shown.json_at("is_outside_hours") == "{entry.is_outside_hours}"
+  for entry in seen {
     for at, side in Side.all {
-      expect shown.json_at("{side.name}_time") == as_json(entry.times[at])
-      expect shown.json_at("must_tell_{side.party()}") == "{entry.must_tell[at]}"
-      if entry.must_tell[at] {
-        name = if side is :studio { "pat" } else { entry.who.name }
-        notices.push("{name}: {as_json(entry.told[at])} to {as_json(entry.times[at])}")
-      }
+      if not entry.must_tell[at] or (side is :studio and caller is :guest(_)) { continue }
+      name = if side is :studio { entry.host.name } else { entry.who.name }
+      line = "{name}: {as_json(entry.told[at])} to {as_json(entry.times[at])}"
+      notices.push(line.replace("\"", ""))
     }
   }
 
-  expect notices_for(cast.pat.client).sorted()
-    == notices.map(line => line.replace("\"", "")).sorted()
+  expect notices_for(client).sorted() == notices.sorted()
 }
 
 fn Model.compare_slots(self, cast: Cast, who: Who, minutes: Int) {
   query = "from=2027-03-01&to=2027-03-02&minutes={minutes}&step=30"
-  reply = cast.pat.client.get("/guests/{cast.guests[Int(who)].id}/slots?{query}")
+  reply = cast.client(:host(:pat)).get("/guests/{cast.guests[Int(who)].id}/slots?{query}")
   open = ticks(@now + 1, 3 * ticks_per_day).filter(tick => {
     @local_at_site(:studio, tick) < 2 * ticks_per_day
       and not @naps_during(who, tick, minutes)
@@ -383,7 +438,9 @@ fn play(actions: [Action]) {
   with_server(() => {
     for name in ["east", "west"] { _ = add_place(rules(name, "+00:00")) }
     cast = Cast {
-      pat: add_person("pat", "producer"),
+      hosts: Host.all.map(
+        host => add_person(host.name, if host is :ada { "admin" } else { "producer" })
+      ),
       guests: Who.all.map(who => add_person(who.name, "guest")),
     }
 
@@ -394,12 +451,18 @@ fn play(actions: [Action]) {
     }
 
     // The first is as long as any can be, and ends at 22:00.
-    model.book(cast, :gus, :studio, Said { local: 20 }, 720)
-    model.book(cast, :gia, :guest, Said { local: 45 }, 60)
-    model.book(cast, :gus, :studio, Said { local: 48 }, 60)
+    model.book(cast, :pat, :gus, :studio, Said { local: 20 }, 720)
+    model.book(cast, :pat, :gia, :guest, Said { local: 45 }, 60)
+    model.book(cast, :pam, :gus, :studio, Said { local: 48 }, 60)
     for action in actions {
       model.act(cast, action)
-      model.compare(cast)
+      model.compare(cast, :host(:pat))
+      model.compare(cast, :guest(:gia))
+    }
+
+    model.compare(cast, :guest(:gus))
+    for entry in model.entries {
+      expect admin().get("/bookings/{entry.id}").body == model.booking_json(cast, entry)
     }
 
     model.compare_slots(cast, :gia, 60)
