@@ -187,6 +187,29 @@ test "bookings that come to clash, or to be outside the guest's hours, are distu
   })
 }
 
+test "the longest interview clashes in its first and last minutes, and not beyond them" {
+  with_server(() => {
+    Station { pat, gia, new_york } = open_station()
+    _ = gia.set_hours("00:00", "24:00")
+    long = pat.book(gia, "studio", "2027-03-08T12:00", 720).int_at("id")
+
+    // Each of these starts a minute clear of it, and moves closer when New York's clock is changed.
+    (time, minutes, offset, clashes) = each(
+      ("2027-03-08T19:01", 1, "-04:59", false),
+      ("2027-03-08T19:01", 1, "-04:58", true),
+      ("2027-03-08T06:58", 1, "-05:01", false),
+      ("2027-03-08T06:58", 1, "-05:02", true),
+      ("2027-03-07T18:59", 720, "-05:01", false),
+      ("2027-03-07T18:59", 720, "-05:02", true),
+    )
+    other = pat.book(gia, "guest", time, minutes).int_at("id")
+    _ = admin().put("/places/{new_york}", rules("New York", offset))
+    for id in [long, other] {
+      expect pat.client.get("/bookings/{id}").json_at("has_clash") == "{clashes}"
+    }
+  })
+}
+
 test "bookings that have lost their times come last in a list" {
   with_server(() => {
     Station { pat, gia, new_york } = open_station()

@@ -3,6 +3,7 @@
 // day's end, so that bookings, clock changes and travels keep running into each other.
 import json
 import keys { KeyChecks }
+import random { Rng }
 import server/scenarios { Reply, TestClient, wait }
 import ./station {
   Person, add_person, add_place, admin, move, notices_for, refusal, rules, test_keys, with_server,
@@ -434,7 +435,9 @@ fn Model.slot_json(self, who: Who, tick: Int) -> Text {
     .finish()
 }
 
-fn play(actions: [Action]) {
+// Returns the model after each action.
+fn play(actions: [Action]) -> List<Model> {
+  var history = List<Model>()
   with_server(() => {
     for name in ["east", "west"] { _ = add_place(rules(name, "+00:00")) }
     cast = Cast {
@@ -458,6 +461,7 @@ fn play(actions: [Action]) {
       model.act(cast, action)
       model.compare(cast, :host(:pat))
       model.compare(cast, :guest(:gia))
+      history.push(model)
     }
 
     model.compare(cast, :guest(:gus))
@@ -468,9 +472,73 @@ fn play(actions: [Action]) {
     model.compare_slots(cast, :gia, 60)
     model.compare_slots(cast, :gus, 151)
   })
+
+  history
 }
 
 test "the server agrees with a plain model" (actions: Actions) {
   set_time_limit(10m)
-  play(actions)
+  _ = play(actions)
+}
+
+// ## Long histories
+// Generated ones are short, so few of them get as far as changing the clocks under a full schedule.
+
+fn one_of<T: Copy>(edit rng: Rng, choices: [T]) -> T { choices[rng.below(choices.size)] }
+fn any_tick(edit rng: Rng) -> Tick { rng.between(42, 54) }
+fn any_shift(edit rng: Rng) -> Shift { rng.between(-4, 4) }
+
+fn any_ask(edit rng: Rng) -> Ask {
+  offset = if rng.chance(0.25) { some(any_shift(edit rng)) } else { none }
+  Ask { side: one_of(edit rng, Side.all), local: any_tick(edit rng), offset }
+}
+
+fn any_leg(edit rng: Rng) -> Site? {
+  if rng.chance(0.5) { one_of(edit rng, Site.all) } else { none }
+}
+
+fn any_action(edit rng: Rng) -> Action {
+  (host, who, pick) = (one_of(edit rng, Host.all), one_of(edit rng, Who.all), rng.between(0, 5))
+  site = one_of(edit rng, Site.all)
+  match rng.below(20) {
+    0..=3 => {
+      count = rng.between(0, 3)
+      resets =
+        List.filled_by(count, _ => Reset { at: any_tick(edit rng), shift: any_shift(edit rng) })
+      :set_rule(site, Rule { first: any_shift(edit rng), resets })
+    }
+    4..=5 => {
+      legs = [any_leg(edit rng), any_leg(edit rng), any_leg(edit rng)]
+      :set_trip(who, Trip { home: site, legs })
+    }
+    6 => :set_nap(who, any_tick(edit rng))
+    7..=10 => :book(host, who, any_ask(edit rng), one_of(edit rng, Length.all))
+    11..=13 => :move(host, pick, any_ask(edit rng))
+    14..=15 => :tell(:host(host), pick, one_of(edit rng, Side.all))
+    16..=17 => :tell(:guest(who), pick, one_of(edit rng, Side.all))
+    18 => :cancel(host, pick)
+    else => :pass_time
+  }
+}
+
+test "the server agrees with the model on long histories, which disturb bookings in every way" {
+  set_time_limit(10m)
+  var met = Set<Text>()
+  for seed in 1..=10 {
+    var rng = random.new(seed)
+    for model in play(List.filled_by(60, _ => any_action(edit rng))) {
+      for entry in model.entries {
+        met.add(entry.status)
+        if entry.is_outside_hours { met.add("outside hours") }
+        if model.has_clash(entry) { met.add("a clash of {entry.minutes}") }
+      }
+    }
+  }
+
+  for status in ["scheduled", "skipped_time", "repeated_time", "time_passed", "canceled"] {
+    expect met.has(status)
+  }
+
+  expect met.has("outside hours")
+  for length in Length.all { expect met.has("a clash of {length.minutes}") }
 }
