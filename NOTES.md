@@ -9,6 +9,10 @@ SPEC.md is a brief, so these were decided without the owner.
   holds no airtime, and is listed as disturbed until it's moved or canceled, or a later change mends it.
 - **What if a change makes two bookings overlap, or puts one outside its guest's hours?** The change is
   accepted, and the bookings are listed as disturbed. The service never picks a new time itself.
+- **May a guest see that their own booking clashes?** Yes, since it's their interview that's in doubt. But
+  `has_clash` tells them that someone else holds some of that airtime, and by changing their own itinerary
+  they can move a booking on their clock about, and so learn which nearby minutes are taken. If that's too
+  much, `has_clash` and its part in `disturbed` would have to be kept from guests.
 - **Is there more than one studio?** No. There's one studio clock, and one interview on air at a time.
 
 ## Rules that must always hold
@@ -19,7 +23,8 @@ SPEC.md is a brief, so these were decided without the owner.
    If it still does, I'm not.
 5. I'm never offered or given airtime that's taken, or that's outside the guest's hours.
 6. No guest sees or changes another's travels, hours or bookings, and only an administrator changes
-   clock rules.
+   clock rules. All that a guest learns of other guests is whether each of their own bookings overlaps
+   some other, and what ids give away: how many accounts and bookings were made before theirs.
 
 ## Other rules
 - The studio's place starts as "Studio", at +00:00. Places and accounts are never deleted.

@@ -1,6 +1,7 @@
 import server/access_test { Customer }
 import server/scenarios { anonymous }
-import ./station { add_person, admin, move, test_keys, with_server }
+import server/test_db
+import ./station { add_person, add_place, admin, move, rules, test_keys, with_server }
 
 with scenarios
 with Keys, KeyChecks = test_keys()
@@ -18,9 +19,11 @@ test "only an administrator hands out tokens, and a new token ends the last one"
   })
 }
 
-// Each guest has a booking, and a notice about it.
+// Each guest has two bookings, and a notice about each.
 fn set_up_guest(name: Str) -> Customer {
   (guest, producer) = (add_person(name, "guest"), add_person("producer", "producer"))
+  place = rules("Place {guest.id}", "+01:00", [("2027-06-01T00:00:00Z", "+02:00")])
+  _ = admin().put("/places/{add_place(place)}", place)
   _ = guest.travel(1, [("2027-04-{guest.id.zero_pad(2)}", 1), ("2027-05-01", 1)])
   _ = guest.set_hours("08:00", "12:00")
   day = (guest.id + 1).zero_pad(2)
@@ -31,6 +34,12 @@ fn set_up_guest(name: Str) -> Customer {
     "\{\"party\":\"guest\",\"time\":\"2027-03-{day}T10:00\"}",
   )
   _ = move(producer.client, id, "guest", "2027-03-{day}T11:00")
+  second = producer.book(guest, "guest", "2027-03-{day}T08:00").int_at("id")
+  _ = producer.client.post("/bookings/{second}/cancel", "")
+  for list in ["/bookings", "/notices", "/places"] {
+    _ = guest.client.get("{list}?after={guest.client.get("{list}?limit=1").text_at("next")}")
+  }
+
   _ = guest.client.get("/guests/{guest.id}/time?local=2027-03-08T09:00")
   _ = guest.client.get("/bookings?from=2027-03-01T00:00:00Z&until=2027-04-01T00:00:00Z")
   _ = guest.client.get("/places/1/time?local=2027-03-08T09:00")
@@ -48,14 +57,21 @@ fn set_up_guest(name: Str) -> Customer {
       "PUT /bookings/:id/time",
       "POST /bookings/:id/cancel",
     ],
+    never_changes: [
+      ([guest.client, producer.client], "select * from place"),
+      ([guest.client, producer.client], "select * from clock_change"),
+      ([guest.client], "select id, anchor, anchor_time, minutes, producer_told from booking"),
+    ],
   }
 }
 
 // This finds each route by itself, and fails if one guest can see or change another's data.
 test "each route keeps guests apart" {
   set_time_limit(5m)
-  access_test.run(with_server, set_up_guest, [
-    :shared("GET /places/*"),
-    :shared_input("PUT /guests/:id/itinerary", "home_place_id"),
-  ])
+  access_test.run(
+    with_server,
+    set_up_guest,
+    [:shared("GET /places/*"), :shared_input("PUT /guests/:id/itinerary", "home_place_id")],
+    read_rows: test_db.rows,
+  )
 }
