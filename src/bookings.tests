@@ -99,6 +99,22 @@ test "when producers book overlapping airtime at once, only one gets it" {
   })
 }
 
+test "when two moves and a new booking want the same airtime at once, only one gets it" {
+  with_server(() => {
+    Station { pat, gia, .. } = open_station()
+    ids = ["09", "10"].map(day => pat.book(gia, "guest", "2027-03-{day}T09:00").int_at("id"))
+    first = each(0..3)
+    replies = tasks.map_index(3, i => match (first + i) % 3 {
+      2 => pat.book(gia, "guest", "2027-03-08T09:29")
+      which => move(pat.client, ids[which], "guest", "2027-03-08T09:0{which}")
+    })
+
+    refused = replies.filter(reply => reply.status() >= 300)
+    expect refused.map(reply => refusal(reply)) == ["409 airtime_taken", "409 airtime_taken"]
+    expect pat.client.get("/bookings?until=2027-03-09T00:00:00Z").int_at("items.size") == 1
+  })
+}
+
 test "a retry gets its booking, even if the first reply is lost" {
   with_server(() => {
     Station { pat, gia, .. } = open_station()

@@ -1,4 +1,5 @@
 import keys { KeyChecks }
+import tasks
 import server/scenarios { Reply, wait }
 import ./station {
   Person, Station, add_person, admin, new_york_rules, notices_for, open_station, refusal, rules,
@@ -98,5 +99,25 @@ test "a guest is listed until they're told that their booking is canceled, and i
     expect pat.client.post("/bookings/{id}/cancel", "").status() == 200
     expect notices_for(pat.client).is_empty()
     expect pat.client.get("/bookings?disturbed=true").int_at("items.size") == 0
+  })
+}
+
+test "a guest who confirms a time just as it changes again stays listed" {
+  with_server(() => {
+    Station { pat, gia, new_york } = open_station()
+    id = pat.book(gia, "studio", "2027-03-08T14:00").int_at("id")
+    _ = admin().put("/places/{new_york}", rules("New York", "-04:00"))
+    first = each(0..2)
+    replies = tasks.map_index(2, i => if i == first {
+      gia.mark(id, "guest", "2027-03-08T10:00")
+    } else {
+      admin().put("/places/{new_york}", rules("New York", "-03:00"))
+    })
+
+    expect replies[1 - first].status() == 200
+    was_in_time = replies[first].status() == 204
+    expect was_in_time or refusal(replies[first]) == "409 time_changed"
+    told = if was_in_time { "10:00" } else { "09:00" }
+    expect notices_for(gia.client) == ["gia: 2027-03-08T{told} to 2027-03-08T11:00"]
   })
 }

@@ -2,7 +2,7 @@ import keys { KeyChecks }
 import tasks
 import server/scenarios { Reply, day, wait }
 import ./station {
-  Station, add_place, admin, london_rules, new_york_rules, open_station, rules, test_keys,
+  Station, add_place, admin, london_rules, move, new_york_rules, open_station, rules, test_keys,
   with_server,
 }
 
@@ -100,5 +100,22 @@ test "a rule change and its bookings are saved together, whatever fails" {
     is_saved = admin().get("/places/{new_york}").text_at("first_offset") == "-06:00"
     expect is_saved or reply.end is not :status(200)
     expect times_of(booked) == if is_saved { "15:00 09:00" } else { "14:00 09:00" }
+  })
+}
+
+test "a rule change never undoes a move or a cancellation that's made at the same time" {
+  with_server(() => {
+    Station { pat, gia, new_york } = open_station()
+    moved = pat.book(gia, "guest", "2027-03-08T09:00").int_at("id")
+    canceled = pat.book(gia, "guest", "2027-03-09T09:00")
+    first = each(0..3)
+    replies = tasks.map_index(3, i => match (first + i) % 3 {
+      0 => move(pat.client, moved, "guest", "2027-03-08T11:00")
+      1 => admin().put("/places/{new_york}", rules("New York", "-06:00"))
+      else => pat.client.post("/bookings/{canceled.int_at("id")}/cancel", "")
+    })
+
+    expect replies.all(reply => reply.status() == 200)
+    expect times_of(replies[(3 - first) % 3]) == "17:00 11:00" and times_of(canceled) == "canceled"
   })
 }
