@@ -93,8 +93,10 @@ test "when producers book overlapping airtime at once, only one gets it" {
   with_server(() => {
     Station { pat, gia, .. } = open_station()
     producers = [pat, add_person("pam", "producer"), add_person("pip", "producer")]
-    statuses =
+    statuses = simulate(only: [], () => {
       tasks.map_index(3, i => producers[i].book(gia, "guest", "2027-03-08T09:0{i}").status())
+    })
+
     expect statuses.sorted() == [201, 409, 409]
   })
 }
@@ -104,10 +106,10 @@ test "when two moves and a new booking want the same airtime at once, only one g
     Station { pat, gia, .. } = open_station()
     ids = ["09", "10"].map(day => pat.book(gia, "guest", "2027-03-{day}T09:00").int_at("id"))
     first = each(0..3)
-    replies = tasks.map_index(3, i => match (first + i) % 3 {
+    replies = simulate(only: [], () => tasks.map_index(3, i => match (first + i) % 3 {
       2 => pat.book(gia, "guest", "2027-03-08T09:29")
       which => move(pat.client, ids[which], "guest", "2027-03-08T09:0{which}")
-    })
+    }))
 
     refused = replies.filter(reply => reply.status() >= 300)
     expect refused.map(reply => refusal(reply)) == ["409 airtime_taken", "409 airtime_taken"]

@@ -108,11 +108,11 @@ test "a guest who confirms a time just as it changes again stays listed" {
     id = pat.book(gia, "studio", "2027-03-08T14:00").int_at("id")
     _ = admin().put("/places/{new_york}", rules("New York", "-04:00"))
     first = each(0..2)
-    replies = tasks.map_index(2, i => if i == first {
+    replies = simulate(only: [], () => tasks.map_index(2, i => if i == first {
       gia.mark(id, "guest", "2027-03-08T10:00")
     } else {
       admin().put("/places/{new_york}", rules("New York", "-03:00"))
-    })
+    }))
 
     expect replies[1 - first].status() == 200
     was_in_time = replies[first].status() == 204

@@ -79,11 +79,11 @@ test "a booking that's made during a rule change and a change of plans follows b
     Station { pat, gia, .. } = open_station()
     denver = add_place(rules("Denver", "-07:00"))
     first = each(0..3)
-    replies = tasks.map_index(3, i => match (first + i) % 3 {
+    replies = simulate(only: [], () => tasks.map_index(3, i => match (first + i) % 3 {
       0 => pat.book(gia, "guest", "2027-03-08T09:00")
       1 => admin().put("/places/{denver}", rules("Denver", "-06:00"))
       else => gia.travel(denver)
-    })
+    }))
 
     expect replies.map(reply => reply.status()).sorted() == [200, 200, 201]
     expect times_of(replies[(3 - first) % 3]) == "15:00 09:00"
@@ -109,11 +109,11 @@ test "a rule change never undoes a move or a cancellation that's made at the sam
     moved = pat.book(gia, "guest", "2027-03-08T09:00").int_at("id")
     canceled = pat.book(gia, "guest", "2027-03-09T09:00")
     first = each(0..3)
-    replies = tasks.map_index(3, i => match (first + i) % 3 {
+    replies = simulate(only: [], () => tasks.map_index(3, i => match (first + i) % 3 {
       0 => move(pat.client, moved, "guest", "2027-03-08T11:00")
       1 => admin().put("/places/{new_york}", rules("New York", "-06:00"))
       else => pat.client.post("/bookings/{canceled.int_at("id")}/cancel", "")
-    })
+    }))
 
     expect replies.all(reply => reply.status() == 200)
     expect times_of(replies[(3 - first) % 3]) == "17:00 11:00" and times_of(canceled) == "canceled"
