@@ -102,6 +102,15 @@ def run():
     assert timed("a search that finds nothing disturbed", "GET", "/bookings?disturbed=true")["items"] == []
     assert count_pages("/notices?") == 0
 
+    # The database works out a guest's clock for itself, and has to agree on the longest itinerary.
+    day = START + timedelta(hours=BOOKINGS, days=2)
+    search = f"/guests/{busiest}/slots?from={day:%F}&to={day + timedelta(days=29):%F}&step=1440&minutes=720"
+    slots = call("GET", search)["slots"]
+    assert len(slots) == 30
+    for slot in slots:
+        booking = {"title": "t", "guest_id": busiest, "anchor": "guest", "time": slot["guest_time"], "minutes": 720}
+        assert call("POST", "/bookings", booking, 201)["starts_at"] == slot["starts_at"]
+
 
 def wait_until_up():
     for _ in range(600):
