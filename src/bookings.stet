@@ -211,13 +211,15 @@ fn save_plan(producer: Producer, edit tx: Tx, booking: OwnBooking, take new: Pla
 fn plan_at(edit tx: Tx, setting: Setting, asked: Terms, except_id: Int? = none) -> Plan {
   spec anchor = plans.anchor_clock(setting, asked.anchor)
 
-  // It's the interview that was asked for, at the one instant that its time names.
+  // It's the interview that was asked for, at the one instant that its time names. It keeps an
+  // offset only if that time occurs twice.
   claim if succeeds {
     result.terms.anchor == asked.anchor
       and result.terms.anchor_time.local == asked.anchor_time.local
       and result.terms.minutes == asked.minutes
       and result.timing.starts_at is some(start)
       and anchor.names(asked.anchor_time, start)
+      and result.terms.anchor_time == anchor.in_brief(start)
       and result.is_up_to_date(setting)
   }
 
