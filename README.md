@@ -76,22 +76,43 @@ Send `Authorization: Bearer TOKEN`. An administrator may call every route.
 - **Retries.** A write that's repeated with the same `idempotency-key` header is done once.
 
 ## What's proved, and what's tested
-Proved for all clocks and times, of the functions that make each decision:
+The numbers are those of the rules in NOTES.md.
+
+**Proved,** for all clocks and times:
 - A clock has the offset of its latest change, and a guest's clock follows their itinerary.
-- A local time that doesn't exist is refused, and one that occurs twice is only accepted with the offset of one occurrence.
-- An instant converted to local time with its offset, and back, is the same minute.
-- Retiming never alters a booking's anchor time, and if it leaves the booking scheduled, it starts when the anchor clock shows that time.
+- (1) A local time is converted or booked only if it names one instant. One that doesn't exist is refused, and one that
+  occurs twice needs the offset of one occurrence. A booking keeps that offset only if it needed it.
+- (1) If a booking's anchor time comes to occur twice, retiming never picks an occurrence that wasn't chosen. The booking gets
+  `skipped_time`, `repeated_time` or `time_passed` exactly when that's what happened to its time.
+- (2) A route that replaces a place's rules, an itinerary or hours retimes afterward. Each booking that it finds keeps
+  its anchor, anchor time and length, and if it's left scheduled, it starts when the anchor clock shows that time.
   One that has begun or been canceled is left as it was.
-- After retiming any other, a party is flagged exactly when what they were last told is wrong, and the new time for them leads to the real start.
-- A booking is granted exactly when it's still to come, and each of its minutes is free for the guest and overlaps none of the bookings that were found.
-  The search finds exactly the starts that meet the same rule.
+- (3) An instant converted to local time with its offset, and back, is the same minute.
+- (4) When a booking is made, moved, canceled or otherwise retimed, a party is flagged exactly when what they were last
+  told is wrong, and the new time for them leads to the real start. Marking a party as told takes the booking's current time.
+- (5) A booking or a move is saved with the anchor and the time in its request. It's granted exactly when it's still to come,
+  and each of its minutes is in one of the guest's weekly windows and in none of the bookings that were found.
+- (5) A search gives exactly the starts that meet the same rule, on the studio's dates and steps that were asked for.
+  Both times of each slot name its start.
 
-The database also checks, on every write, that a scheduled booking's time on its anchor clock is its anchor time.
+**Where the proofs stop.** They follow a request from its parsed values to the record that's handed to the database, and
+don't see what a statement does. So they trust that the right clocks, hours and bookings were loaded. The compiler checks
+that no other route gets at those tables to write them, as long as src/access.stet offers no new way in.
 
-Only tested, by examples, races, injected faults and a plain model of the whole server:
-- Reading and writing times as text, and whether a minute falls in a weekly window.
-- All of the SQL: loading clocks, finding nearby bookings and those to retime, clashes, and the lists.
-- Keeping a search to the studio's dates, who may call what, and requests that overlap.
+**Checked by the database,** whoever writes:
+- (2) A transaction that changes a place's rules or an itinerary alters no booking's anchor, anchor time or length.
+- (2) Any other transaction that writes a booking's times leaves it starting when its anchor clock shows its anchor time.
+  For this the database works out the clocks by itself.
+- A scheduled booking has all of its times, and the one on its anchor clock is its anchor time.
+
+Nothing retimes the bookings if clock rules or an itinerary are edited by hand in SQL.
+
+**Only tested,** by examples, races, injected faults and a plain model of the whole server:
+- Reading and writing times as text, which rule 3 also needs over HTTP, and a refusal's `choices`.
+- All of the SQL: loading clocks, finding nearby bookings and those to retime, clashes, and the lists, including that of notices.
+- The order of slots, and requests that overlap.
+- (6) Who may call what, and what a guest can learn. src/privacy.tests plays scenes twice, with different things happening
+  to other guests, and compares what every route sends. It doesn't compare how long replies take.
 
 test/largest.py runs the largest requests. One change retimed 40,000 bookings in about 8 seconds. A request
 gets 30 seconds, after which the change is rolled back.
