@@ -88,7 +88,7 @@ The numbers are those of the rules in NOTES.md.
   its anchor, anchor time and length, and if it's left scheduled, it starts when the anchor clock shows that time.
   One that has begun or been canceled is left as it was.
 - (3) An instant converted to local time with its offset, and back, is the same minute.
-- (4) When a booking is made, moved, canceled or otherwise retimed, a party is flagged exactly when what they were last
+- (4) When a booking is made, moved, canceled, or retimed before it begins, a party is flagged exactly when what they were last
   told is wrong, and the new time for them leads to the real start. Marking a party as told takes the booking's current time.
 - (5) A booking or a move is saved with the anchor and the time in its request. It's granted exactly when it's still to come,
   and each of its minutes is in one of the guest's weekly windows and in none of the bookings that were found.
@@ -97,7 +97,7 @@ The numbers are those of the rules in NOTES.md.
 
 **Where the proofs stop.** They follow a request from its parsed values to the record that's handed to the database, and
 don't see what a statement does. So they trust that the right clocks, hours and bookings were loaded. The compiler checks
-that no other route gets at those tables to write them, as long as src/access.stet offers no new way in.
+that only the routes listed in src/main.stet write clocks, hours or bookings, as long as src/access.stet offers no new way in.
 
 **Checked by the database,** whoever writes:
 - (2) A transaction that changes a place's rules or an itinerary alters no booking's anchor, anchor time or length.
