@@ -3,31 +3,13 @@
 
 BOOKINGS sets how many bookings there are.
 """
-import http.client, json, os, subprocess, time
+import os, time
 from datetime import datetime, timedelta
+from harness import call, server, timed
 
-ADMIN = "the-token-for-this-script"
 BOOKINGS = int(os.environ.get("BOOKINGS", 1500))
 DAYS = "monday tuesday wednesday thursday friday saturday sunday".split()
 START = datetime(datetime.now().year + 2, 1, 1)
-
-
-def call(method, path, body=None, status=200):
-    connection = http.client.HTTPConnection("127.0.0.1", int(os.environ["PORT"]), timeout=120)
-    headers = {"authorization": f"Bearer {ADMIN}", "content-type": "application/json"}
-    connection.request(method, path, None if body is None else json.dumps(body), headers)
-    reply = connection.getresponse()
-    text = reply.read()
-    connection.close()
-    assert reply.status == status, (method, path, reply.status, text[:300])
-    return json.loads(text) if text else None
-
-
-def timed(label, *request):
-    began = time.monotonic()
-    reply = call(*request)
-    print(f"{label}: {time.monotonic() - began:.2f} s", flush=True)
-    return reply
 
 
 def place(name, hours, count=1000):
@@ -112,20 +94,5 @@ def run():
         assert call("POST", "/bookings", booking, 201)["starts_at"] == slot["starts_at"]
 
 
-def wait_until_up():
-    for _ in range(600):
-        try:
-            return call("GET", "/places")
-        except ConnectionError:
-            time.sleep(0.1)
-    raise SystemExit("the server didn't start")
-
-
-with open("server.log", "w") as log:
-    server = subprocess.Popen([os.environ["PROGRAM"]], env={**os.environ, "ADMIN_TOKEN": ADMIN}, stderr=log)
-    try:
-        wait_until_up()
-        run()
-    finally:
-        server.terminate()
-        server.wait()
+with server():
+    run()
