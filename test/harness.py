@@ -22,6 +22,12 @@ def timed(label, *request):
     return reply
 
 
+def sql(statements):
+    """Runs these on the server's database, for rows that are too many to add by requests."""
+    command = ["psql", "--no-psqlrc", "-qAt", "-d", os.environ["DATABASE_URL"], "-c", statements]
+    return subprocess.run(command, check=True, stdout=subprocess.PIPE, text=True).stdout.strip()
+
+
 def wait_until_up():
     for _ in range(600):
         try:
