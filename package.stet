@@ -9,4 +9,5 @@ limits src/main.stet
   only src/access may use server/tables
   only src/stored may use src/access.itineraries, src/access.legs, src/access.free_hours
   only src/retiming may use src/access.bookings_to_retime
+  only src/turns may use src/access.turn
   nobody may use db.unchecked

@@ -189,6 +189,12 @@ pub fn bookings_to_mark(
 // Everyone's, whoever is calling. package.stet lets only retiming.stet call this.
 pub fn bookings_to_retime() -> sql.Writable<Bookings, sql.Everyone> { Bookings.rows() }
 
+pub type Turn {}
+Turn is tables.Shared { name = "turn" }
+
+// Its one row is for turns.stet.
+pub fn turn() -> sql.Writable<Turn, sql.Everyone> { Turn.rows() }
+
 // The airtime that's held, without whom or what it's for.
 pub data Airtime is Row { id: Int, starts_at: Moment?, minutes: Int }
 

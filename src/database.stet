@@ -196,5 +196,9 @@ pub Migrations is db.Schema {
           execute function check_starts_at_anchor_time()
         """,
     ),
+    db.step(
+      "create_turn",
+      "create table turn (times_taken bigint not null); insert into turn values (0)",
+    ).ignorable(),
   ]
 }

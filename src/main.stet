@@ -20,6 +20,7 @@ import ./conversions
 import ./places
 import ./refusals
 import ./retiming
+import ./turns { wait_for_turn }
 
 // Only these routes change what a booking's time depends on, and each has claims that it retimes.
 // A new place has no bookings yet.
@@ -38,6 +39,16 @@ claim never uses access.own_bookings except [
   bookings.move_booking,
   bookings.cancel_booking,
 ]
+
+// Whatever retiming reads or writes, a transaction only gets to change it once it has its turn.
+claim before access.all_places inside db.change { wait_for_turn returned _ }
+claim before access.all_clock_changes inside db.change { wait_for_turn returned _ }
+claim before access.own_itinerary inside db.change { wait_for_turn returned _ }
+claim before access.own_legs inside db.change { wait_for_turn returned _ }
+claim before access.own_hours inside db.change { wait_for_turn returned _ }
+claim before access.own_bookings inside db.change { wait_for_turn returned _ }
+claim before access.bookings_to_mark inside db.change { wait_for_turn returned _ }
+claim before access.bookings_to_retime inside db.change { wait_for_turn returned _ }
 
 fn add_routes(edit router: http.Router<Text>) {
   accounts.add_routes(edit router)
