@@ -42,6 +42,7 @@ SPEC.md is a brief, so these were decided without the owner.
   who did it to their own booking does.
 - A notice stays after the interview's start, until it's cleared. It can't be cleared with an older time.
 - Moving a booking that has aired or been canceled books it again.
+- Writes to clocks, hours and bookings are done one at a time, so they wait while a change retimes the schedule.
 - A converted instant loses its seconds. Any other instant has to be a whole minute.
 - Sizes: 1,000 changes for a place, 500 legs and 100 windows for a guest, 12 hours for an interview, 31
   days for a search, 100 characters for a name and 200 for a title. Offsets are under 24 hours, instants

@@ -13,6 +13,7 @@ booking keeps its time on that anchor clock, and the service lists who needs to 
 
 That serves http://127.0.0.1:8080 on a development database, for which Postgres 14 or later has to be
 installed. `DATABASE_URL` names a database of your own, and `HOST` and `PORT` say where to listen.
+The scripts in test/ also need Python 3 and `psql`.
 
 ## An example
 This starts from an empty database. The administrator's token can do everything, so it plays all the parts.
@@ -94,6 +95,8 @@ The numbers are those of the rules in NOTES.md.
   and each of its minutes is in one of the guest's weekly windows and in none of the bookings that were found.
 - (5) A search gives exactly the starts that meet the same rule, on the studio's dates and steps that were asked for.
   Both times of each slot name its start.
+- A route only writes clocks, hours or bookings once it has waited for its turn. That this lets a long change
+  finish on a busy server is only tested, by test/busy.py.
 
 **Where the proofs stop.** They follow a request from its parsed values to the record that's handed to the database, and
 don't see what a statement does. So they trust that the right clocks, hours and bookings were loaded. The compiler checks

@@ -17,6 +17,7 @@ import ./refusals
 import ./schedule { NewRow }
 import ./stored { Atlas }
 import ./times { Instant, WallTime }
+import ./turns { wait_for_turn }
 
 pub fn add_routes(edit router: http.Router<Text>) {
   router.query("GET /bookings", list_bookings)
@@ -98,7 +99,7 @@ data NewBooking is Json {
 }
 
 fn create_booking(producer: Producer, edit tx: Tx, new: NewBooking) -> Created<Booking> {
-  claim never uses Db.write except [schedule.add]
+  claim never uses Db.write except [wait_for_turn, schedule.add]
   claim if succeeds { schedule.add returned _ }
 
   // What's saved was granted for this guest, on the terms in the request.
@@ -112,6 +113,7 @@ fn create_booking(producer: Producer, edit tx: Tx, new: NewBooking) -> Created<B
       and added.plan == granted
   }
 
+  wait_for_turn(edit tx)
   if tx.one<Int>("select id from {access.all_guests(producer)} where id = {new.guest_id}") is none {
     fail error.new(422, "there's no guest {new.guest_id}", code: "unknown_guest")
   }
@@ -142,7 +144,7 @@ data Move is Json { anchor: Anchor, time: WallTime }
 
 // This is also how a time that has come to occur twice is clarified.
 fn move_booking(producer: Producer, edit tx: Tx, id: Int, move: Move) -> Booking {
-  claim never uses Db.write except [save_plan]
+  claim never uses Db.write except [wait_for_turn, save_plan]
   claim if succeeds { save_plan returned _ }
 
   // What's saved was granted for the booking's guest, at the time in the request and for as long as
@@ -161,6 +163,7 @@ fn move_booking(producer: Producer, edit tx: Tx, id: Int, move: Move) -> Booking
       and plan.is_up_to_date(setting)
   }
 
+  wait_for_turn(edit tx)
   booking = own_booking(producer, edit tx, id)
   var atlas = Atlas()
   setting = atlas.setting(edit tx, booking.guest_id) else panic("a booking refers to an itinerary")
@@ -173,7 +176,7 @@ fn move_booking(producer: Producer, edit tx: Tx, id: Int, move: Move) -> Booking
 
 // The row stays, since the guest has yet to be told.
 fn cancel_booking(producer: Producer, edit tx: Tx, id: Int) -> Booking {
-  claim never uses Db.write except [save_plan]
+  claim never uses Db.write except [wait_for_turn, save_plan]
   claim if succeeds { save_plan returned _ }
   claim before save_plan(_, _, booking, plan) {
     last own_booking(id: id) returned found
@@ -181,6 +184,7 @@ fn cancel_booking(producer: Producer, edit tx: Tx, id: Int) -> Booking {
       and plan == found.planned.plan.canceled()
   }
 
+  wait_for_turn(edit tx)
   booking = own_booking(producer, edit tx, id)
   save_plan(producer, edit tx, booking, booking.planned.plan.canceled())
 }

@@ -10,6 +10,7 @@ import ./access { EditsGuest, Producer, SeesGuest }
 import ./availability { Window }
 import ./retiming { Retimed }
 import ./stored { Itinerary, Leg }
+import ./turns { wait_for_turn }
 
 pub fn add_routes(edit router: http.Router<Text>) {
   router.query("GET /guests", list_guests)
@@ -34,11 +35,12 @@ fn show_itinerary(caller: SeesGuest, edit tx: Tx) -> Itinerary {
 data LegRow is Row { guest_id: Int, leg: Leg }
 
 fn replace_itinerary(caller: EditsGuest, edit tx: Tx, new: Itinerary) -> Retimed {
-  claim never uses Db.write except [save_itinerary, retiming.for_guest]
+  claim never uses Db.write except [wait_for_turn, save_itinerary, retiming.for_guest]
   claim if succeeds {
     after save_itinerary returned _ { retiming.for_guest returned _ }
   }
 
+  wait_for_turn(edit tx)
   check_itinerary(edit tx, new)
   save_itinerary(caller, edit tx, new)
   retiming.for_guest(caller, edit tx)
@@ -77,11 +79,12 @@ fn show_hours(caller: SeesGuest, edit tx: Tx) -> Hours {
 data WindowRow is Row { guest_id: Int, position: Int, window: Window }
 
 fn replace_hours(caller: EditsGuest, edit tx: Tx, new: Hours) -> Retimed {
-  claim never uses Db.write except [save_hours, retiming.for_guest]
+  claim never uses Db.write except [wait_for_turn, save_hours, retiming.for_guest]
   claim if succeeds {
     after save_hours returned _ { retiming.for_guest returned _ }
   }
 
+  wait_for_turn(edit tx)
   save_hours(caller, edit tx, new)
   retiming.for_guest(caller, edit tx)
 }

@@ -71,7 +71,11 @@ test "each route keeps guests apart" {
   access_test.run(
     with_server,
     set_up_guest,
-    [:shared("GET /places/*"), :shared_input("PUT /guests/:id/itinerary", "home_place_id")],
+    [
+      :shared("GET /places/*"),
+      :shared_input("PUT /guests/:id/itinerary", "home_place_id"),
+      :shared_table("turn"),
+    ],
     read_rows: test_db.rows,
   )
 }

@@ -10,6 +10,7 @@ import ./access
 import ./plans { Party, Planned, Status }
 import ./schedule
 import ./times { WallTime }
+import ./turns { wait_for_turn }
 
 pub fn add_routes(edit router: http.Router<Text>) {
   router.query("GET /notices", list_notices)
@@ -52,7 +53,7 @@ fn list_notices(caller: SignedIn<Text>, edit tx: Tx, paging: owned.Wanted<100>) 
 data Told is Json { party: Party, time: WallTime?? }
 
 fn mark_told(caller: SignedIn<Text>, edit tx: Tx, id: Int, told: Told) {
-  claim never uses Db.write except [schedule.save]
+  claim never uses Db.write except [wait_for_turn, schedule.save]
   claim if succeeds { schedule.save returned _ }
 
   // It records the party and the time in the request, and changes nothing else.
@@ -60,6 +61,7 @@ fn mark_told(caller: SignedIn<Text>, edit tx: Tx, id: Int, told: Told) {
     told.time is some(time) and plan == before.plan.after_telling(told.party, time)
   }
 
+  wait_for_turn(edit tx)
   time = error.check_field("time", told.time, "is needed")
   _ = error.found(tx.find<Planned>(access.visible_bookings(caller), id))
   rows = access.bookings_to_mark(caller, told.party)

@@ -12,6 +12,7 @@ import ./clocks { Change, WallClock }
 import ./retiming { Retimed }
 import ./stored
 import ./times { Offset }
+import ./turns { wait_for_turn }
 
 pub fn add_routes(edit router: http.Router<Text>) {
   router.query("GET /places", list_places)
@@ -51,6 +52,7 @@ fn name_taken() -> error.Error {
 }
 
 fn create_place(admin: Admin, edit tx: Tx, new: NewPlace) -> Created<Place> {
+  wait_for_turn(edit tx)
   clock = new.clock()
   heading = tx.execute_one<Heading>("""
     insert into {access.all_places(admin)} (name, first_offset) values ({new.name}, {clock.first})
@@ -64,11 +66,12 @@ fn create_place(admin: Admin, edit tx: Tx, new: NewPlace) -> Created<Place> {
 
 fn replace_place(admin: Admin, edit tx: Tx, id: Int, new: NewPlace) -> Retimed {
   // The bookings are retimed once the new rules have been written.
-  claim never uses Db.write except [save_place, retiming.for_place]
+  claim never uses Db.write except [wait_for_turn, save_place, retiming.for_place]
   claim if succeeds {
     after save_place(place_id: saved) returned _ { retiming.for_place(place_id: saved) returned _ }
   }
 
+  wait_for_turn(edit tx)
   clock = new.clock()
   _ = error.found(tx.find<Heading>(access.places(), id))
   if tx.one<Int>("select id from {access.places()} where name = {new.name} and id <> {id}")

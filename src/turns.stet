@@ -5,9 +5,9 @@ import ./access
 
 // Waits for the transaction whose turn it is, and keeps others waiting until this one ends.
 //
-// It changes the row, where a lock might seem enough. A transaction's snapshot is older than its
-// wait, so if another had a turn in between, this one has to start again now, and not after its
-// work.
+// A lock wouldn't be enough. A transaction's snapshot is older than its wait, so it can still lose
+// to one that it waited for. Changing the row makes it start again now, and not after its work.
 pub fn wait_for_turn(edit tx: Tx) {
-  _ = tx.execute_and_count("update {access.turn()} set times_taken = times_taken + 1")
+  changed = tx.execute_and_count("update {access.turn()} set times_taken = times_taken + 1")
+  if changed != 1 { panic("a migration added the table's one row") }
 }
