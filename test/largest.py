@@ -5,7 +5,7 @@ BOOKINGS sets how many bookings there are.
 """
 import os, time
 from datetime import datetime, timedelta
-from harness import call, server, timed
+from harness import call, server, sql, timed
 
 BOOKINGS = int(os.environ.get("BOOKINGS", 1500))
 DAYS = "monday tuesday wednesday thursday friday saturday sunday".split()
@@ -19,8 +19,8 @@ def place(name, hours, count=1000):
     return {"name": name, "first_offset": offset, "changes": changes}
 
 
-def itinerary(places, count=500):
-    legs = [{"from": f"{START + timedelta(days=n):%F}", "place_id": places[n % len(places)]} for n in range(count)]
+def itinerary(places, count=500, start=START):
+    legs = [{"from": f"{start + timedelta(days=n):%F}", "place_id": places[n % len(places)]} for n in range(count)]
     return {"home_place_id": places[0], "legs": legs}
 
 
@@ -94,5 +94,24 @@ def run():
         assert call("POST", "/bookings", booking, 201)["starts_at"] == slot["starts_at"]
 
 
+def visit_most_changes():
+    """Each of 500 legs is to a place whose 1,000 changes all come while the guest is there."""
+    first_day = START.replace(year=START.year + 100)
+    places = [call("POST", "/places", place(f"Stop {n}", 0, count=0), 201)["id"] for n in range(500)]
+    sql(f"""
+        insert into clock_change
+        select id, timestamptz '{first_day}Z' + (day - 1) * interval '24 hours' + n * interval '1 minute', '+00:00'
+        from unnest(array{places}) with ordinality place (id, day), generate_series(1, 1000) n
+        """)
+    guest = add_guest(places, 0)
+    timed("a trip with the most changes", "PUT", f"/guests/{guest}/itinerary", itinerary(places, start=first_day))
+
+    noon = f"{first_day + timedelta(days=499):%F}T12:00"
+    assert timed("a time on that trip", "GET", f"/guests/{guest}/time?local={noon}")["at"] == f"{noon}:00Z"
+    booking = {"title": "t", "guest_id": guest, "anchor": "guest", "time": noon, "minutes": 720}
+    assert timed("a booking on that trip", "POST", "/bookings", booking, 201)["starts_at"] == f"{noon}:00Z"
+
+
 with server():
     run()
+    visit_most_changes()
