@@ -1,4 +1,5 @@
 // A clock on a wall, which is set forward or back now and then, and conversions to and from it.
+import cost
 import json { Json }
 import sql { Row }
 import ./times { Day, Instant, Local, Offset, WallTime, minutes_per_day }
@@ -110,6 +111,9 @@ pub fn WallClock.then(self, arrival: Instant, other: WallClock) -> WallClock {
   claim every at: Instant {
     result.offset_at(at) == if at < arrival { @offset_at(at) } else { other.offset_at(at) }
   }
+
+  // It's called for each leg of a trip, so its work mustn't grow with the legs that came before.
+  claim cost.steps() <= 4 * other.changes.size + 1000
 
   var changes = copy @changes[..@period_at(Int(arrival) - 1)]
   changes.push(Change { at: arrival, offset: other.offset_at(arrival) })
