@@ -107,15 +107,18 @@ pub fn WallClock.start_of(self, day: Day) -> Instant {
 }
 
 // Returns a clock that agrees with this one before `arrival`, and with `other` from then on.
-pub fn WallClock.then(self, arrival: Instant, other: WallClock) -> WallClock {
+pub fn WallClock.then(take self, arrival: Instant, other: WallClock) -> WallClock {
   claim every at: Instant {
-    result.offset_at(at) == if at < arrival { @offset_at(at) } else { other.offset_at(at) }
+    result.offset_at(at)
+      == if at < arrival { (old self).offset_at(at) } else { other.offset_at(at) }
   }
 
   // It's called for each leg of a trip, so its work mustn't grow with the legs that came before.
   claim cost.steps() <= 4 * other.changes.size + 1000
 
-  var changes = copy @changes[..@period_at(Int(arrival) - 1)]
+  kept = @period_at(Int(arrival) - 1)
+  var changes = take @changes
+  changes.truncate(kept)
   changes.push(Change { at: arrival, offset: other.offset_at(arrival) })
   changes.extend(other.changes[other.period_at(Int(arrival))..])
   WallClock { first: @first, changes }
