@@ -1,6 +1,6 @@
 import keys { KeyChecks }
 import server/scenarios { Reply }
-import ./station { add_place, admin, london_rules, refusal, test_keys, with_server }
+import ./station { add_place, admin, london_rules, refusal, rules, test_keys, with_server }
 
 with scenarios
 with Keys, KeyChecks = test_keys()
@@ -42,5 +42,17 @@ test "a conversion needs one question, about a place that exists" {
       == 400
     expect ask("/places/1", "at", "9999-06-01T00:00:00Z").status() == 400
     expect ask("/places/99", "at", "2027-03-01T09:00:00Z").status() == 404
+  })
+}
+
+test "a time that's skipped on the calendar's first or last day is refused as any other is" {
+  with_server(() => {
+    day = each("0001-01-01", "9998-12-31")
+    place = "/places/{add_place(rules("Edge", "+00:00", [("{day}T12:00:00Z", "+01:00")]))}"
+    reply = ask(place, "local", "{day}T12:30")
+    expect reply.status() == 422 and reply.text_at("code") == "skipped_time"
+    for beyond in ["0000-12-31T23:59", "9999-01-01T01:00"] {
+      expect ask(place, "local", beyond).status() == 400
+    }
   })
 }
