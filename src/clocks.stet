@@ -129,6 +129,13 @@ pub spec fn WallClock.is_repeated(self, at: Instant) -> Bool {
   any other: Instant { other != at and @local_at(other) == @local_at(at) }
 }
 
+// From some minute to the next, the clock goes from an earlier time to a later one.
+pub spec fn WallClock.is_jumped(self, local: Local) -> Bool {
+  any at: Instant {
+    Instant.of(Int(at) - 1) is some(before) and @local_at(before) < local < @local_at(at)
+  }
+}
+
 pub type Meaning = once(Instant) | skipped | repeated
 
 // Says which instant a local time stands for. Its offset only chooses among several, so a time that

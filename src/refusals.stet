@@ -14,6 +14,7 @@ table explanation(refusal: Refusal) -> error.Error {
 // The error lists what the caller could have meant.
 pub fn of_time(refusal: Refusal, clock: WallClock, given: WallTime) -> error.Error {
   claim result.status is 400 | 422
+  claim if refusal is not :skipped or clock.is_jumped(given.local) { result.status == 422 }
   claim if result.status == 422 {
     result.code == match refusal {
       :skipped => "skipped_time"
