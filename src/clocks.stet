@@ -136,6 +136,15 @@ pub spec fn WallClock.is_jumped(self, local: Local) -> Bool {
   }
 }
 
+pub fn WallClock.jumps_over(self, local: Local) -> Bool {
+  claim result == @is_jumped(local)
+
+  @changes.any(change => {
+    Instant.of(Int(change.at) - 1) is some(before)
+      and @local_at(before) < local < @local_at(change.at)
+  })
+}
+
 pub type Meaning = once(Instant) | skipped | repeated
 
 // Says which instant a local time stands for. Its offset only chooses among several, so a time that

@@ -3,7 +3,7 @@ import error
 import json { Json }
 import server/http
 import ./clocks { Refusal, WallClock }
-import ./times { Instant, WallTime, minutes_per_day }
+import ./times { WallTime }
 
 table explanation(refusal: Refusal) -> error.Error {
   :skipped      => error.new(422, "the clock skips that time", code: "skipped_time")
@@ -24,9 +24,7 @@ pub fn of_time(refusal: Refusal, clock: WallClock, given: WallTime) -> error.Err
   }
 
   // No instant shows a time beyond the calendar's ends, but it isn't the clock that skips it.
-  local = Int(given.local)
-  if refusal is :skipped
-      and [local - minutes_per_day, local + minutes_per_day].any(near => Instant.of(near) is none) {
+  if refusal is :skipped and not clock.jumps_over(given.local) {
     return error.bad_request("that time is outside the years 1 to 9998")
   }
 
