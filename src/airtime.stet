@@ -79,6 +79,10 @@ pub fn find_slots(setting: Setting, taken: [Span], search: Search) -> List<Insta
         and is_workable(setting, taken, start, search.minutes))
   }
 
+  claim every i in 0..result.size {
+    every j in 0..i { result[j] < result[i] }
+  }
+
   busy = minutes_in(taken)
   var slots = List<Instant>()
   var free_since = Int(search.from)

@@ -21,6 +21,10 @@ pub fn WallClock.of(first: Offset, changes: [Change]) -> WallClock? {
     clock.first == first and is_permutation(clock.changes, changes)
   }
 
+  claim (result is none) == any i in 0..changes.size {
+    any j in 0..i { changes[i].at == changes[j].at }
+  }
+
   sorted = changes.sorted_by(change => Int(change.at))
   for i in 1..sorted.size {
     if sorted[i - 1].at >= sorted[i].at { return none }

@@ -36,6 +36,7 @@ data LegRow is Row { guest_id: Int, leg: Leg }
 
 fn replace_itinerary(caller: EditsGuest, edit tx: Tx, new: Itinerary) -> Retimed {
   claim never uses Db.write except [wait_for_turn, save_itinerary, retiming.for_guest]
+  claim if succeeds { save_itinerary(new: new) returned _ }
   claim if succeeds {
     after save_itinerary returned _ { retiming.for_guest returned _ }
   }
@@ -80,6 +81,7 @@ data WindowRow is Row { guest_id: Int, position: Int, window: Window }
 
 fn replace_hours(caller: EditsGuest, edit tx: Tx, new: Hours) -> Retimed {
   claim never uses Db.write except [wait_for_turn, save_hours, retiming.for_guest]
+  claim if succeeds { save_hours(new: new) returned _ }
   claim if succeeds {
     after save_hours returned _ { retiming.for_guest returned _ }
   }

@@ -65,8 +65,13 @@ fn create_place(admin: Admin, edit tx: Tx, new: NewPlace) -> Created<Place> {
 }
 
 fn replace_place(admin: Admin, edit tx: Tx, id: Int, new: NewPlace) -> Retimed {
-  // The bookings are retimed once the new rules have been written.
+  // The rules in the request are written for this place, and then its bookings are retimed.
   claim never uses Db.write except [wait_for_turn, save_place, retiming.for_place]
+  claim if succeeds { save_place(place_id: id) returned _ }
+  claim before save_place(_, _, _, _, saved) {
+    saved.first == new.first_offset and is_permutation(saved.changes, new.changes)
+  }
+
   claim if succeeds {
     after save_place(place_id: saved) returned _ { retiming.for_place(place_id: saved) returned _ }
   }

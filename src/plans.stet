@@ -64,6 +64,12 @@ spec fn leads_to(clock: WallClock, time: WallTime?, start: Instant) -> Bool {
   time is some(given) and clock.resolve(given) == :once(start)
 }
 
+// `leads_to` lets a time that occurs once have any offset. This one could be booked as it's
+// written.
+spec fn is_exact(clock: WallClock, time: WallTime?, start: Instant) -> Bool {
+  time is some(given) and clock.names(given, start)
+}
+
 // The timing is what the terms come to in this setting.
 spec fn Timing.follows(self, terms: Terms, setting: Setting) -> Bool {
   match anchor_clock(setting, terms.anchor).resolve(terms.anchor_time) {
@@ -74,6 +80,8 @@ spec fn Timing.follows(self, terms: Terms, setting: Setting) -> Bool {
       and @starts_at == start
       and leads_to(setting.studio, @studio_time, start)
       and leads_to(setting.guest.clock, @guest_time, start)
+      and is_exact(setting.studio, @studio_time, start)
+      and is_exact(setting.guest.clock, @guest_time, start)
       and @is_outside_hours == not setting.guest.is_free_for(start, terms.minutes)
   }
 }

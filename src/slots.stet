@@ -45,6 +45,10 @@ fn Wanted.starts(self, setting: Setting, taken: [Span]) -> List<Instant> {
       == (@asks_for(setting.studio, start) and airtime.is_workable(setting, taken, start, @minutes))
   }
 
+  claim every i in 0..result.size {
+    every j in 0..i { result[j] < result[i] }
+  }
+
   airtime.find_slots(setting, taken, @search())
     .filter(start => { @from <= setting.studio.local_at(start).date() <= @to })
 }
