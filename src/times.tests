@@ -11,6 +11,17 @@ test "every offset reads back" {
   for minutes in -1439..=1439 { expect Offset.read("{Offset(minutes)}") == Offset(minutes) }
 }
 
+// The date and the time of day are written apart, so this meets each of both.
+test "every date and every minute of the day reads back" {
+  set_time_limit(120s)
+  for day in -719_528..2_932_897 {
+    minute = day * minutes_per_day + day.floor_mod(minutes_per_day)
+    given = WallTime { local: Local(minute), offset: Offset(day % minutes_per_day) }
+    expect WallTime.read("{given}") == given
+    if Instant.of(minute) is some(at) { expect Instant.read("{at}") == at }
+  }
+}
+
 test "times are counted from 1970" {
   expect instant("1970-01-02T01:01:00Z") == 1501
   expect instant("1970-01-01T00:00:00+01:00") == -60
