@@ -88,13 +88,14 @@ The numbers are those of the rules in NOTES.md.
 - (2) A route that replaces a place's rules, an itinerary or hours retimes afterward. Each booking that it finds keeps
   its anchor, anchor time and length, and if it's left scheduled, it starts when the anchor clock shows that time.
   One that has begun or been canceled is left as it was.
-- (3) An instant converted to local time with its offset, and back, is the same minute.
+- (3) An instant converted to local time with its offset, and back, is the same minute. An instant, a local time and an
+  offset each read back exactly from their text.
 - (4) When a booking is made, moved, canceled, or retimed before it begins, a party is flagged exactly when what they were last
   told is wrong, and the new time for them leads to the real start. Marking a party as told takes the booking's current time.
 - (5) A booking or a move is saved with the anchor and the time in its request. It's granted exactly when it's still to come,
   and each of its minutes is in one of the guest's weekly windows and in none of the bookings that were found.
 - (5) A search gives exactly the starts that meet the same rule, on the studio's dates and steps that were asked for.
-  Both times of each slot name its start.
+  They're in order, and both times of each slot name its start.
 - A route only writes clocks, hours or bookings once it has waited for its turn. That this lets a long change
   finish on a busy server is only tested, by test/busy.py.
 
@@ -111,9 +112,9 @@ that only the routes listed in src/main.stet write clocks, hours or bookings, as
 Nothing retimes the bookings if clock rules or an itinerary are edited by hand in SQL.
 
 **Only tested,** by examples, races, injected faults and a plain model of the whole server:
-- Reading and writing times as text, which rule 3 also needs over HTTP, and a refusal's `choices`.
+- That a time's text has the documented form, that other text is refused, and a refusal's `choices`.
 - All of the SQL: loading clocks, finding nearby bookings and those to retime, clashes, and the lists, including that of notices.
-- The order of slots, and requests that overlap.
+- Requests that overlap.
 - (6) Who may call what, and what a guest can learn. src/privacy.tests plays scenes twice, with different things happening
   to other guests, and compares what every route sends. It doesn't compare how long replies take.
 

@@ -70,7 +70,9 @@ pub fn hours_and_minutes(minutes: Int) -> Text {
 // Reads 00:00 to 23:59 as a count of minutes.
 pub fn read_hours_and_minutes(text: Str) -> Int? {
   if text.size != 5 { return none }
-  parsed = try TimeOfDay.parse(text)
+
+  // The library's claims only cover a time that has seconds.
+  parsed = try TimeOfDay.parse("{text}:00")
   Int(parsed.hour) * 60 + Int(parsed.minute)
 }
 
@@ -123,4 +125,36 @@ pub WallTime is FromText {
     if rest.size == 5 { return WallTime { local } }
     WallTime { local, offset: try Offset.read(rest[5..]) }
   }
+}
+
+// A local time that's been sent or stored means the same when it comes back, offset and all.
+pub proof fn wall_time_reads_back(given: WallTime) {
+  claim WallTime.read("{given}") == given
+
+  hours_and_minutes_read_back(given.local.minute_of_day())
+  time.date_text_round_trip(given.local.date(), [])
+  if given.offset is some(offset) { offset_reads_back(offset) }
+}
+
+pub proof fn instant_reads_back(at: Instant) {
+  claim Instant.read("{at}") == at
+
+  hours_and_minutes_read_back(Local(Int(at)).minute_of_day())
+  time.date_text_round_trip(Local(Int(at)).date(), [])
+}
+
+pub proof fn offset_reads_back(offset: Offset) {
+  claim Offset.read("{offset}") == offset
+
+  hours_and_minutes_read_back(Int(offset).abs())
+}
+
+proof fn hours_and_minutes_read_back(minutes: Int) {
+  require 0 <= minutes < minutes_per_day
+
+  claim hours_and_minutes(minutes).size == 5
+  claim read_hours_and_minutes(hours_and_minutes(minutes)) == minutes
+
+  spec full = TimeOfDay { hour: u8(minutes / 60), minute: u8(minutes % 60), second: 0, ms: 0 }
+  prove "{hours_and_minutes(minutes)}:00".bytes == full.printed()
 }
