@@ -1,9 +1,11 @@
 // The database's own checks have to refuse writes that no route should make, and no others.
 import keys { KeyChecks }
+import random { Rng }
 import sql
 import server/scenarios
 import server/test_db
 import ./station { Station, add_place, admin, open_station, rules, test_keys, with_server }
+import ./times { Instant, Offset, instant }
 
 with scenarios
 with Keys, KeyChecks = test_keys()
@@ -107,6 +109,49 @@ test "the database agrees on where a guest is, when their legs cross the date li
     for i in 0..20 {
       expect pat.book(gia, "guest", slots.text_at("slots.{i}.guest_time"), 1).text_at("starts_at")
         == slots.text_at("slots.{i}.starts_at")
+    }
+  })
+}
+
+// Everything happens at a multiple of six hours or a minute to either side, so edges keep meeting.
+fn edge(quarter_day: Int, nudge: Int) -> Instant {
+  Instant(Int(instant("2027-03-09T00:00:00Z")) + quarter_day * 6 * 60 + nudge)
+}
+
+fn any_offset(edit rng: Rng) -> Text {
+  "{Offset((rng.between(-4, 4) * 6 * 60 + rng.between(-1, 1)).clamp(-1439, 1439))}"
+}
+
+fn add_any_place(edit rng: Rng, name: Str) -> Int {
+  var changes = List<(Text, Text)>()
+  for quarter_day in 0..20 {
+    if rng.chance(0.3) {
+      changes.push(("{edge(quarter_day, rng.between(-1, 1))}", any_offset(edit rng)))
+    }
+  }
+
+  add_place(rules(name, any_offset(edit rng), changes.map(((at, to)) => (at[..], to[..]))))
+}
+
+// The database works out a guest's clock for itself, and refuses the booking if it disagrees.
+test "the database agrees with the server on a guest's clock, whatever the offsets and the legs" {
+  set_time_limit(5m)
+  var rng = random.new(each(1..=8))
+  with_server(() => {
+    Station { pat, gia, new_york } = open_station()
+    _ = gia.set_hours("00:00", "24:00")
+    var legs = List<(Str, Int)>()
+    for day in ["2027-03-10", "2027-03-11", "2027-03-12", "2027-03-13"] {
+      if rng.chance(0.8) { legs.push((day, add_any_place(edit rng, day))) }
+    }
+
+    expect gia.travel(new_york, legs).status() == 200
+    for quarter_day in 0..=20 {
+      for nudge in -1..=1 {
+        at = edge(quarter_day, nudge)
+        local = pat.client.get("/guests/{gia.id}/time?at={at}").text_at("local")
+        expect pat.book(gia, "guest", local, 1).text_at("starts_at") == "{at}"
+      }
     }
   })
 }
