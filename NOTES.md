@@ -2,6 +2,12 @@
 
 ## Open questions
 SPEC.md is a brief, so these were decided without the owner.
+- **Should a late correction bring back an interview that was due to have begun?** Today it doesn't, which
+  makes an exception to rules 2 and 4. Say that the studio's clock went back an hour, and that's only entered
+  at 08:10. The booking for 09:00 counts as begun, so nobody is listed, and 09:00 can be booked again. Its
+  producer has to move it to 09:00. A trip that's entered late does the same. The service could retime a
+  booking whenever its anchor time is still to come, but it doesn't know what really aired. So a typo, or a
+  guest who has flown west since, would then schedule an interview again and lose the record of its start.
 - **When on a travel date does a guest's clock change?** When that date begins at the destination. An
   itinerary has no times of arrival, and time in the air isn't blocked out.
 - **What if a change leaves a booking's anchor time skipped, doubled or already past?** The change is
@@ -13,14 +19,24 @@ SPEC.md is a brief, so these were decided without the owner.
   `has_clash` tells them that someone else holds some of that airtime, and by changing their own itinerary
   they can move a booking on their clock about, and so learn which nearby minutes are taken. If that's too
   much, `has_clash` and its part in `disturbed` would have to be kept from guests.
+- **Is someone who was told `01:30+00:00` listed if 01:30 comes to occur just once, at +01:00?** No, since
+  their wall clock still shows 01:30 at the start. But if they saved it as an instant, they're an hour late.
+  `anchor_time` keeps that offset too, so go by `studio_time` or `guest_time`. They could be listed instead.
+- **Should a guest who was told "no time for now" be listed again when the booking is canceled?** They
+  aren't, as there's no new time to tell. So they may still be waiting for one.
+- **Should one account's requests be limited?** They aren't, since an administrator hands out every token and
+  can end it. Writes take turns, so a guest who keeps sending a long itinerary slows everyone's. With 350
+  places of 100 changes, a booking waited half a second, and with 500 of 1,000 it waited 13 seconds. Each
+  `idempotency-key` also stores about 500 bytes for a day. A limit for each account would bound both.
 - **Is there more than one studio?** No. There's one studio clock, and one interview on air at a time.
 
 ## Rules that must always hold
 1. A local time that doesn't exist is refused, and one that occurs twice is never guessed at.
 2. A change of clock rules or of an itinerary never alters my booking's time on its anchor clock.
+   Until the booking begins, its start follows that clock.
 3. An instant that I convert to local time with its offset, and back, is the same minute.
 4. If the time I was told no longer says when my interview starts, I'm on the list of people to tell.
-   If it still does, I'm not.
+   If it still does, I'm not. A change that's made once it has begun lists nobody.
 5. I'm never offered or given airtime that's taken, or that's outside the guest's hours.
 6. No guest sees or changes another's travels, hours or bookings, and only an administrator changes
    clock rules. All that a guest learns of other guests is whether each of their own bookings overlaps
@@ -35,13 +51,16 @@ SPEC.md is a brief, so these were decided without the owner.
 - A guest with no itinerary can't be booked, and one with no hours is never free. A window ends by
   24:00, so hours that cross midnight are two windows.
 - An interview's length is real minutes, whatever the clocks do meanwhile, and a move keeps it.
-- A booking has to start after the current minute. Once it has begun, no rule change retimes it.
+- A booking has to start after the current minute. Once it has begun, no change retimes it.
 - An offset is only kept with a booking's time if that time occurred twice when it was booked. So a
   time that comes to occur twice later has to be clarified then.
 - Both parties count as told when a booking is made. After a move or a cancellation, only a producer
   who did it to their own booking does.
 - A notice stays after the interview's start, until it's cleared. It can't be cleared with an older time.
-- Moving a booking that has aired or been canceled books it again.
+- Moving a booking that has aired or been canceled books it again. Canceling one that has aired drops its
+  start, and lists its guest, as for any other.
+- `from` and `until` go by a booking's start, so they leave out those that have lost theirs, even with
+  `disturbed=true`.
 - Writes to clocks, hours and bookings are done one at a time, so they wait while a change retimes the schedule.
 - A converted instant loses its seconds. Any other instant has to be a whole minute.
 - Sizes: 1,000 changes for a place, 500 legs and 100 windows for a guest, 12 hours for an interview, 31

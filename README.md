@@ -85,13 +85,14 @@ The numbers are those of the rules in NOTES.md.
   occurs twice needs the offset of one occurrence. A booking keeps that offset only if it needed it.
 - (1) If a booking's anchor time comes to occur twice, retiming never picks an occurrence that wasn't chosen. The booking gets
   `skipped_time`, `repeated_time` or `time_passed` exactly when that's what happened to its time.
-- (2) A route that replaces a place's rules, an itinerary or hours retimes afterward. Each booking that it finds keeps
+- (2) A route that replaces a place's rules, an itinerary or hours passes on what it was sent to be saved, and retimes afterward. Each booking that it finds keeps
   its anchor, anchor time and length, and if it's left scheduled, it starts when the anchor clock shows that time.
   One that has begun or been canceled is left as it was.
 - (3) An instant converted to local time with its offset, and back, is the same minute. An instant, a local time and an
   offset each read back exactly from their text.
 - (4) When a booking is made, moved, canceled, or retimed before it begins, a party is flagged exactly when what they were last
-  told is wrong, and the new time for them leads to the real start. Marking a party as told takes the booking's current time.
+  told is wrong, and the new time for them names the real start. What they were told is judged by the wall clock, so its offset
+  only counts if that time occurs twice. Marking a party as told takes the booking's current time.
 - (5) A booking or a move is saved with the anchor and the time in its request. It's granted exactly when it's still to come,
   and each of its minutes is in one of the guest's weekly windows and in none of the bookings that were found.
 - (5) A search gives exactly the starts that meet the same rule, on the studio's dates and steps that were asked for.
@@ -119,4 +120,4 @@ Nothing retimes the bookings if clock rules or an itinerary are edited by hand i
   to other guests, and compares what every route sends. It doesn't compare how long replies take.
 
 test/largest.py runs the largest requests. One change retimed 40,000 bookings in about 8 seconds. A request
-gets 30 seconds, after which the change is rolled back.
+gets 30 seconds, after which the change is rolled back, so one can retime about 140,000. Other writes wait meanwhile.
