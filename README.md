@@ -85,9 +85,9 @@ The numbers are those of the rules in NOTES.md.
   occurs twice needs the offset of one occurrence. A booking keeps that offset only if it needed it.
 - (1) If a booking's anchor time comes to occur twice, retiming never picks an occurrence that wasn't chosen. The booking gets
   `skipped_time`, `repeated_time` or `time_passed` exactly when that's what happened to its time.
-- (2) A route that replaces a place's rules, an itinerary or hours passes on what it was sent to be saved, and retimes afterward. Each booking that it finds keeps
-  its anchor, anchor time and length, and if it's left scheduled, it starts when the anchor clock shows that time.
-  One that has begun or been canceled is left as it was.
+- (2) A route that replaces a place's rules, an itinerary or hours passes on what it was sent to be saved, and retimes afterward.
+  Each booking that it finds keeps its anchor, anchor time and length, and if it's left scheduled, it starts when the anchor
+  clock shows that time. One that has begun or been canceled is left as it was.
 - (3) An instant converted to local time with its offset, and back, is the same minute. An instant, a local time and an
   offset each read back exactly from their text.
 - (4) When a booking is made, moved, canceled, or retimed before it begins, a party is flagged exactly when what they were last
@@ -119,5 +119,5 @@ Nothing retimes the bookings if clock rules or an itinerary are edited by hand i
 - (6) Who may call what, and what a guest can learn. src/privacy.tests plays scenes twice, with different things happening
   to other guests, and compares what every route sends. It doesn't compare how long replies take.
 
-test/largest.py runs the largest requests. One change retimed 40,000 bookings in about 8 seconds. A request
-gets 30 seconds, after which the change is rolled back, so one can retime about 140,000. Other writes wait meanwhile.
+test/largest.py runs the largest requests, and test/busy.py a change among other writes. One change retimed 40,000 bookings
+in about 8 seconds, and 100,000 in 21. Other writes wait meanwhile. A request gets 30 seconds, after which the change is rolled back.
