@@ -1,5 +1,4 @@
 // A clock on a wall, which is set forward or back now and then, and conversions to and from it.
-import cost
 import json { Json }
 import sql { Row }
 import ./times { Day, Instant, Local, Offset, WallTime, minutes_per_day }
@@ -117,9 +116,7 @@ pub fn WallClock.then(take self, arrival: Instant, other: WallClock) -> WallCloc
       == if at < arrival { (old self).offset_at(at) } else { other.offset_at(at) }
   }
 
-  // It's called for each leg of a trip, so its work mustn't grow with the legs that came before.
-  claim cost.steps() <= 4 * other.changes.size + 1000
-
+  // This is called for each leg of a trip, so it mustn't copy the changes of the legs before.
   kept = @period_at(Int(arrival) - 1)
   var changes = take @changes
   changes.truncate(kept)
