@@ -3,11 +3,12 @@
 import json
 import keys { FakeKeys }
 import server/db { Schema }
-import server/scenarios { Reply, TestClient, as_user }
+import server/scenarios { Reply, TestClient, as_user, move_clock }
 import server/test_db
 import ./availability { Weekday }
 import ./database
 import ./main
+import ./times { instant }
 
 const admin_token: Str = "the admin's token for tests"
 
@@ -107,4 +108,19 @@ pub fn notices_for(client: TestClient) -> List<Text> {
     (told, new_time) = (reply.json_at("items.{i}.told"), reply.json_at("items.{i}.new_time"))
     "{reply.text_at("items.{i}.name")}: {told} to {new_time}".replace("\"", "")
   })
+}
+
+// Sets the date and the time, for the server and its database.
+pub fn skip_to(at: Str) { move_clock(instant(at).moment() - Clock.now()) }
+
+pub fn set_studio(first_offset: Str, changes: [(Str, Str)] = []) -> Reply {
+  admin().put("/places/1", rules("Studio", first_offset, changes))
+}
+
+// Adds a guest who's free at all hours, and whose home always has this offset.
+pub fn add_guest_at(name: Str, offset: Str) -> Person {
+  guest = add_person(name, "guest")
+  _ = guest.travel(add_place(rules("{name}'s home", offset)))
+  _ = guest.set_hours("00:00", "24:00")
+  guest
 }

@@ -1,0 +1,108 @@
+// A change that's entered late can leave it in doubt whether an interview has aired.
+import keys { KeyChecks }
+import server/scenarios { Reply }
+import ./station {
+  Person, add_guest_at, add_person, add_place, admin, move, notices_for, refusal, rules, set_studio,
+  skip_to, test_keys, with_server,
+}
+
+with scenarios
+with Keys, KeyChecks = test_keys()
+
+data Cast { pat: Person, gia: Person, hal: Person }
+
+// Pat books Gia for 09:00 on the studio's clock, which is 08:00Z. That's booking 1.
+fn book_gia() -> Cast {
+  _ = set_studio("+01:00")
+  (gia, hal) = (add_guest_at("gia", "+09:00"), add_guest_at("hal", "+09:00"))
+  pat = add_person("pat", "producer")
+  expect pat.book(gia, "studio", "2030-10-27T09:00").text_at("starts_at") == "2030-10-27T08:00:00Z"
+  Cast { pat, gia, hal }
+}
+
+fn put_clock_back() -> Reply { set_studio("+01:00", [("2030-10-27T01:00:00Z", "+00:00")]) }
+
+// The studio's clock went back in the night, and that's only entered at 08:10Z.
+fn leave_gia_in_doubt() -> Cast {
+  cast = book_gia()
+  skip_to("2030-10-27T08:10:00Z")
+  expect put_clock_back().json_at("changed_bookings") == "[1]"
+  cast
+}
+
+// Returns a booking's `starts_at` and `may_start_at`, as in "08:00 or 09:00".
+fn starts(booking: Reply) -> Text {
+  "{time_in(booking, "starts_at")} or {time_in(booking, "may_start_at")}"
+}
+
+fn time_in(reply: Reply, field: Str) -> Text {
+  if reply.json_at(field) == "null" { return "null" }
+  copy reply.text_at(field)[11..16]
+}
+
+fn first_booking() -> Reply { admin().get("/bookings/1") }
+
+fn disturbed() -> List<Int> {
+  reply = admin().get("/bookings?disturbed=true")
+  List.filled_by(reply.int_at("items.size"), i => reply.int_at("items.{i}.id"))
+}
+
+fn Cast.first_slots(self) -> List<Text> {
+  reply = @pat.client.get("/guests/{@hal.id}/slots?from=2030-10-27&to=2030-10-27&minutes=30")
+  List.filled_by(3, i => reply.text_at("slots.{i}.studio_time")[11..])
+}
+
+test "a clock change that's entered late puts a booking in doubt, and its airtime is held" {
+  with_server(() => {
+    cast = leave_gia_in_doubt()
+    shown = first_booking()
+    expect shown.text_at("status") == "scheduled" and starts(shown) == "08:00 or 09:00"
+    expect shown.text_at("may_start_at") == "2030-10-27T09:00:00Z"
+    expect shown.text_at("studio_time") == "2030-10-27T09:00"
+    expect shown.text_at("guest_time") == "2030-10-27T17:00"
+    expect disturbed() == [1] and notices_for(admin()).is_empty()
+    expect refusal(cast.pat.book(cast.hal, "studio", "2030-10-27T09:00")) == "409 airtime_taken"
+    expect cast.first_slots() == ["08:30", "09:30", "09:45"]
+  })
+}
+
+test "moving a booking ends its doubt" {
+  with_server(() => {
+    Cast { pat, .. } = leave_gia_in_doubt()
+    expect starts(move(pat.client, 1, "studio", "2030-10-27T09:00")) == "09:00 or null"
+    expect notices_for(admin()) == ["gia: 2030-10-27T17:00 to 2030-10-27T18:00"]
+  })
+}
+
+test "undoing the change ends the doubt" {
+  with_server(() => {
+    Cast { pat, hal, .. } = leave_gia_in_doubt()
+    skip_to("2030-10-27T08:15:00Z")
+    expect set_studio("+01:00").json_at("changed_bookings") == "[1]"
+    expect starts(first_booking()) == "08:00 or null" and disturbed().is_empty()
+    expect starts(pat.book(hal, "studio", "2030-10-27T10:00")) == "09:00 or null"
+  })
+}
+
+test "a doubt ends once its start is no longer to come" {
+  with_server(() => {
+    _ = leave_gia_in_doubt()
+    skip_to("2030-10-27T08:59:00Z")
+    expect starts(first_booking()) == "08:00 or 09:00" and disturbed() == [1]
+    skip_to("2030-10-27T09:00:00Z")
+    expect starts(first_booking()) == "08:00 or null" and disturbed().is_empty()
+  })
+}
+
+test "a trip that's entered late puts a booking in doubt" {
+  with_server(() => {
+    (pat, ivy) = (add_person("pat", "producer"), add_guest_at("ivy", "+00:00"))
+    hal = add_guest_at("hal", "+09:00")
+    _ = pat.book(ivy, "guest", "2030-03-15T09:00")
+    skip_to("2030-03-15T11:00:00Z")
+    west = add_place(rules("West", "-04:00"))
+    expect ivy.travel(2, [("2030-03-15", west)]).json_at("changed_bookings") == "[1]"
+    expect starts(ivy.client.get("/bookings/1")) == "09:00 or 13:00"
+    expect refusal(pat.book(hal, "studio", "2030-03-15T13:00")) == "409 airtime_taken"
+  })
+}
