@@ -64,6 +64,7 @@ data Entry {
   minutes: Int,
   status: Text = "",
   start: Int? = none,
+  may_start: Int? = none,
   is_outside_hours: Bool = false,
   times: List<Said?> = [none, none],
   told: List<Said?> = [none, none],
@@ -82,8 +83,8 @@ data Model {
 fn ticks(from: Int, until: Int) -> List<Int> { List.filled_by(until - from, i => from + i) }
 fn ticks_of(start: Int, minutes: Int) -> List<Int> { ticks(start, start + minutes.ceil_div(30)) }
 
-fn Entry.holds(self, tick: Int) -> Bool {
-  @start is some(start) and start * 30 <= tick * 30 < start * 30 + @minutes
+fn covers(from: Int?, minutes: Int, tick: Int) -> Bool {
+  from is some(start) and start * 30 <= tick * 30 < start * 30 + minutes
 }
 
 fn Model.local_at_site(self, site: Site, tick: Int) -> Int {
@@ -128,14 +129,20 @@ fn Model.naps_during(self, who: Who, start: Int, minutes: Int) -> Bool {
   ticks_of(start, minutes).any(tick => @naps[Int(who)] == @local(who, :guest, tick))
 }
 
-fn Model.is_taken(self, start: Int, minutes: Int, except_id: Int) -> Bool {
+fn Model.is_booked(self, start: Int, minutes: Int, except_id: Int) -> Bool {
   ticks_of(start, minutes).any(tick => {
-    @entries.any(entry => entry.id != except_id and entry.holds(tick))
+    @entries.any(entry => entry.id != except_id and covers(entry.start, entry.minutes, tick))
+  })
+}
+
+fn Model.is_taken(self, start: Int, minutes: Int, except_id: Int) -> Bool {
+  @is_booked(start, minutes, except_id) or ticks_of(start, minutes).any(tick => {
+    @entries.any(entry => entry.id != except_id and covers(entry.may_start, entry.minutes, tick))
   })
 }
 
 fn Model.has_clash(self, entry: Entry) -> Bool {
-  entry.start is some(start) and @is_taken(start, entry.minutes, entry.id)
+  entry.start is some(start) and @is_booked(start, entry.minutes, entry.id)
 }
 
 type Verdict = granted(Int) | refused(Text)
@@ -174,6 +181,7 @@ fn Model.worked_out(self, entry: Entry, is_canceled: Bool = false) -> Entry {
     ..entry,
     status,
     start,
+    may_start: none,
     is_outside_hours: start is some(tick) and @naps_during(entry.who, tick, entry.minutes),
     times: Side.all.map(side => start.map(tick => @say(entry.who, side, tick))),
     must_tell: Side.all.map(side => {
@@ -193,7 +201,7 @@ fn Entry.may_be_changed_by(self, host: Host) -> Bool { host == @host or host is 
 fn Entry.is_shown_to(self, caller: Caller) -> Bool { caller is :host(_) or caller == :guest(@who) }
 
 fn Model.is_disturbed(self, entry: Entry) -> Bool {
-  if entry.must_tell.has(true) { return true }
+  if entry.must_tell.has(true) or entry.may_start is not none { return true }
   start = entry.start else return entry.status != "canceled"
   is_over = start * 30 + entry.minutes <= @now * 30
   not is_over and (entry.is_outside_hours or @has_clash(entry))
@@ -204,8 +212,13 @@ fn Model.retime(edit self) -> List<Int> {
   var changed = List<Int>()
   for i in 0..@entries.size {
     before = copy @entries[i]
-    if before.status == "canceled" or (before.start is some(tick) and tick <= @now) { continue }
-    @entries[i] = @worked_out(before)
+    if before.status == "canceled" { continue }
+    if before.start is some(tick) and tick <= @now {
+      @entries[i].may_start = @worked_out(before).start
+    } else {
+      @entries[i] = @worked_out(before)
+    }
+
     if @entries[i] != before { changed.push(before.id) }
   }
 
@@ -362,6 +375,9 @@ fn Model.act(edit self, cast: Cast, action: Action) {
       passed = if @now < 42 { 42 - @now } else { 1 }
       wait(30m * passed)
       @now += passed
+      for edit entry in @entries {
+        if entry.may_start is some(tick) and tick <= @now { entry.may_start = none }
+      }
     }
   }
 }
@@ -541,4 +557,45 @@ test "the server agrees with the model on long histories, which disturb bookings
 
   expect met.has("outside hours")
   for length in Length.all { expect met.has("a clash of {length.minutes}") }
+}
+
+// Time passes more often in these, so that changes keep coming after bookings have begun.
+fn any_late_action(edit rng: Rng) -> Action {
+  if rng.chance(0.12) { :pass_time } else { any_action(edit rng) }
+}
+
+test "the server agrees with the model when changes are entered late" {
+  set_time_limit(10m)
+  var met = Set<Text>()
+  for seed in 1..=10 {
+    var rng = random.new(seed)
+    actions = List.filled_by(50, _ => any_late_action(edit rng))
+    history = play(actions)
+    for i in 1..history.size {
+      for at, before in history[i - 1].entries {
+        after = history[i].entries[at]
+        if before.may_start == after.may_start { continue }
+        met.add(match actions[i] {
+          :set_rule(_, _) if before.may_start is none => "set by a rule"
+          :set_rule(_, _) if after.may_start is none => "cleared by a rule"
+          :set_rule(_, _) => "altered by a rule"
+          :set_trip(_, _) => "changed by a trip"
+          :move(_, _, _) => "moved"
+          :cancel(_, _) => "canceled"
+          :pass_time => "passed"
+          else => panic("nothing else changes a doubt")
+        })
+      }
+    }
+  }
+
+  expect met.keys().sorted() == [
+    "altered by a rule",
+    "canceled",
+    "changed by a trip",
+    "cleared by a rule",
+    "moved",
+    "passed",
+    "set by a rule",
+  ]
 }

@@ -158,6 +158,9 @@ fn Plan.is_history(self, now: Instant) -> Bool {
   @timing.status is :canceled or (@timing.starts_at is some(start) and start <= now)
 }
 
+// Its length of airtime from `start` is kept from other bookings.
+spec fn Plan.holds_airtime_from(self, start: Instant) -> Bool { @timing.starts_at == start }
+
 // Returns the plan under new clock rules, travels or hours, unless it has begun or been canceled.
 pub fn Plan.retimed(self, setting: Setting) -> Plan {
   spec anchor = anchor_clock(setting, @terms.anchor)
@@ -181,6 +184,16 @@ pub fn Plan.retimed(self, setting: Setting) -> Plan {
 
   // Otherwise it holds no airtime, and its status says why.
   claim if not is_history { result.timing.follows(@terms, setting) }
+
+  // The harm: a guest who comes at the agreed time never finds its airtime given away, however late
+  // the change was entered.
+  claim every start: Instant {
+    if @timing.status is not :canceled
+        and anchor.names(@terms.anchor_time, start)
+        and setting.now < start {
+      result.holds_airtime_from(start)
+    }
+  }
 
   // The harm: it's never put at one of two instants that show its time, unless that one was chosen.
   claim if not is_history and result.timing.starts_at is some(start) and anchor.is_repeated(start) {
