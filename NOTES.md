@@ -2,12 +2,6 @@
 
 ## Open questions
 SPEC.md is a brief, so these were decided without the owner.
-- **Should a late correction bring back an interview that was due to have begun?** Today it doesn't, which
-  makes an exception to rules 2 and 4. Say that the studio's clock went back an hour, and that's only entered
-  at 08:10. The booking for 09:00 counts as begun, so nobody is listed, and 09:00 can be booked again. Its
-  producer has to move it to 09:00. A trip that's entered late does the same. The service could retime a
-  booking whenever its anchor time is still to come, but it doesn't know what really aired. So a typo, or a
-  guest who has flown west since, would then schedule an interview again and lose the record of its start.
 - **When on a travel date does a guest's clock change?** When that date begins at the destination. An
   itinerary has no times of arrival, and time in the air isn't blocked out.
 - **What if a change leaves a booking's anchor time skipped, doubled or already past?** The change is
@@ -33,7 +27,7 @@ SPEC.md is a brief, so these were decided without the owner.
 ## Rules that must always hold
 1. A local time that doesn't exist is refused, and one that occurs twice is never guessed at.
 2. A change of clock rules or of an itinerary never alters my booking's time on its anchor clock.
-   Until the booking begins, its start follows that clock.
+   Until the booking begins, its start follows that clock, and after that no change alters its start.
 3. An instant that I convert to local time with its offset, and back, is the same minute.
 4. If the time I was told no longer says when my interview starts, I'm on the list of people to tell.
    If it still does, I'm not. A change that's made once it has begun lists nobody.
@@ -41,6 +35,7 @@ SPEC.md is a brief, so these were decided without the owner.
 6. No guest sees or changes another's travels, hours or bookings, and only an administrator changes
    clock rules. All that a guest learns of other guests is whether each of their own bookings overlaps
    some other, and what ids give away: how many accounts and bookings were made before theirs.
+7. While my interview is in doubt, its airtime isn't given to anyone else.
 
 ## Other rules
 - The studio's place starts as "Studio", at +00:00. Places and accounts are never deleted.
@@ -52,6 +47,10 @@ SPEC.md is a brief, so these were decided without the owner.
   24:00, so hours that cross midnight are two windows.
 - An interview's length is real minutes, whatever the clocks do meanwhile, and a move keeps it.
 - A booking has to start after the current minute. Once it has begun, no change retimes it.
+- A begun booking whose anchor time comes to be skipped or repeated isn't in doubt, even if one of the
+  occurrences is still to come.
+- A booking in doubt also holds its airtime from `starts_at`. A change can still retime another booking
+  into the airtime from `may_start_at`, and neither then has a clash.
 - An offset is only kept with a booking's time if that time occurred twice when it was booked. So a
   time that comes to occur twice later has to be clarified then.
 - Both parties count as told when a booking is made. After a move or a cancellation, only a producer

@@ -72,7 +72,13 @@ Send `Authorization: Bearer TOKEN`. An administrator may call every route.
 - **Disturbed bookings.** A booking's `status` is `scheduled` or `canceled`, or else says what a change
   did to its anchor time: `skipped_time`, `repeated_time` or `time_passed`. Only a scheduled one holds
   airtime, and the others' `new_time` is null. It's disturbed if it has one of those three, if someone has
-  yet to be told, or if it isn't over and `has_clash` or `is_outside_hours`.
+  yet to be told, if it's in doubt, or if it isn't over and `has_clash` or `is_outside_hours`.
+- **Late changes.** If a change leaves a begun booking's anchor time naming one instant that's still to come, the
+  booking is in doubt, and `may_start_at` has that instant. It keeps its status and times, and gets no new notices.
+  Its length of airtime from `may_start_at` isn't offered or given to another booking, though one that's already
+  there stays. The doubt ends when it's moved or canceled, or when that instant comes.
+  Each later change works it out afresh, and has the booking in `changed_bookings` if `may_start_at` changes.
+  A change that's entered after both the old and the new start finds nothing.
 - **Lists** have `items`, up to a `limit` of 100, and a `next` to pass as `after`.
 - **Retries.** A write that's repeated with the same `idempotency-key` header is done once.
 
@@ -87,7 +93,9 @@ The numbers are those of the rules in NOTES.md.
   `skipped_time`, `repeated_time` or `time_passed` exactly when that's what happened to its time.
 - (2) A route that replaces a place's rules, an itinerary or hours passes on what it was sent to be saved, and retimes afterward.
   Each booking that it finds keeps its anchor, anchor time and length, and if it's left scheduled, it starts when the anchor
-  clock shows that time. One that has begun or been canceled is left as it was.
+  clock shows that time. One that's canceled is left as it was, and one that has begun keeps its status, times and notices.
+- (7) Retiming leaves a booking in doubt exactly when it has begun, and its anchor time means one instant that's still to come.
+  Moving or canceling it ends the doubt. Holding its airtime, and ending the doubt on time, are SQL, so they're only tested.
 - (3) An instant converted to local time with its offset, and back, is the same minute. An instant, a local time and an
   offset each read back exactly from their text.
 - (4) When a booking is made, moved, canceled, or retimed before it begins, a party is flagged exactly when what they were last

@@ -196,6 +196,8 @@ Turn is tables.Shared { name = "turn" }
 pub fn turn() -> sql.Writable<Turn, sql.Everyone> { Turn.rows() }
 
 // The airtime that's held, without whom or what it's for.
-pub data Airtime is Row { id: Int, starts_at: Moment?, minutes: Int }
+pub data Airtime is Row { id: Int, starts_at: Moment?, late_start: Moment?, minutes: Int }
 
-pub fn airtime() -> sql.Rows<Airtime> { "select id, starts_at, minutes from {Bookings.rows()}" }
+pub fn airtime() -> sql.Rows<Airtime> {
+  "select id, starts_at, late_start, minutes from {Bookings.rows()}"
+}

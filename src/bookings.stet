@@ -34,15 +34,17 @@ data Booking {
   producer_id: Int,
   terms: format.Flat<Terms>,
   timing: format.Flat<Timing>,
+  may_start_at: Instant?,
   has_clash: Bool,
   must_tell_producer: Bool,
   must_tell_guest: Bool,
 }
 
-Booking is Json, Row
+Booking is Json { writes_null = true }
+Booking is Row
 
 // A change to one guest's times can put their booking on top of another's, so clashes aren't
-// stored.
+// stored. A doubt runs out with no write to its row.
 fn visible(caller: SignedIn<Text>) -> sql.Rows<Booking> {
   """
     select booking.*, exists (
@@ -51,7 +53,8 @@ fn visible(caller: SignedIn<Text>) -> sql.Rows<Booking> {
         and other.starts_at > booking.starts_at - {1m * longest_interview}::interval
         and other.starts_at < booking.starts_at + booking.minutes * interval '1 minute'
         and booking.starts_at < other.starts_at + other.minutes * interval '1 minute'
-    ) as has_clash
+    ) as has_clash,
+      case when booking.late_start > {stored.now()} then booking.late_start end as may_start_at
     from {access.visible_bookings(caller)}
     """
 }
@@ -81,6 +84,7 @@ fn list_bookings(
     // A clash or an awkward hour stops mattering once the interview is over.
     rows = rows.where("""
       {wanted} = (status not in ('scheduled', 'canceled') or must_tell_producer or must_tell_guest
+        or may_start_at is not null
         or (starts_at + minutes * interval '1 minute' > now() and (is_outside_hours or has_clash)))
       """)
   }
@@ -161,6 +165,7 @@ fn move_booking(producer: Producer, edit tx: Tx, id: Int, move: Move) -> Booking
       and left_out == id
       and plan == found.planned.plan.replaced_by(granted, setting)
       and plan.is_up_to_date(setting)
+      and plan.late_start is none
   }
 
   wait_for_turn(edit tx)
@@ -225,14 +230,16 @@ fn plan_at(edit tx: Tx, setting: Setting, asked: Terms, except_id: Int? = none) 
       and anchor.names(asked.anchor_time, start)
       and result.terms.anchor_time == anchor.in_brief(start)
       and result.is_up_to_date(setting)
+      and result.late_start is none
   }
 
   // It's granted exactly when it's workable, among the bookings that were found around that start.
   claim every start: Instant {
     if anchor.names(asked.anchor_time, start) and stored.airtime_near never failed {
-      any stored.airtime_near(_, first, last, left_out) returned taken {
+      any stored.airtime_near(_, first, last, now, left_out) returned taken {
         first == start
           and last == start
+          and now == setting.now
           and left_out == except_id
           and succeeds == airtime.is_workable(setting, taken, start, asked.minutes)
       }
@@ -244,7 +251,7 @@ fn plan_at(edit tx: Tx, setting: Setting, asked: Terms, except_id: Int? = none) 
     fail refusals.of_time(refusal, clock, asked.anchor_time)
   }
 
-  taken = stored.airtime_near(edit tx, start, start, except_id)
+  taken = stored.airtime_near(edit tx, start, start, setting.now, except_id)
   plan_if_workable(setting, taken, asked.anchor, Span { starts_at: start, minutes: asked.minutes })
 }
 
@@ -264,6 +271,7 @@ fn plan_if_workable(setting: Setting, taken: [Span], anchor: Anchor, wanted: Spa
     result.terms.anchor == anchor
       and result.terms.anchor_time == plans.anchor_clock(setting, anchor).in_brief(wanted.starts_at)
       and result.is_up_to_date(setting)
+      and result.late_start is none
   }
 
   if airtime.obstacle(setting, taken, wanted) is some(obstacle) { fail explanation(obstacle) }

@@ -200,5 +200,12 @@ pub Migrations is db.Schema {
       "create_turn",
       "create table turn (times_taken bigint not null); insert into turn values (0)",
     ).ignorable(),
+    db.step(
+      "add_late_start",
+      """
+        alter table booking add column late_start timestamptz;
+        create index booking_in_doubt on booking (late_start) where late_start is not null
+        """,
+    ),
   ]
 }

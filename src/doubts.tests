@@ -1,5 +1,6 @@
 // A change that's entered late can leave it in doubt whether an interview has aired.
 import keys { KeyChecks }
+import tasks
 import server/scenarios { Reply }
 import ./station {
   Person, add_guest_at, add_person, add_place, admin, move, notices_for, refusal, rules, set_studio,
@@ -104,5 +105,92 @@ test "a trip that's entered late puts a booking in doubt" {
     expect ivy.travel(2, [("2030-03-15", west)]).json_at("changed_bookings") == "[1]"
     expect starts(ivy.client.get("/bookings/1")) == "09:00 or 13:00"
     expect refusal(pat.book(hal, "studio", "2030-03-15T13:00")) == "409 airtime_taken"
+  })
+}
+
+test "canceling a booking ends its doubt, and no change brings that back" {
+  with_server(() => {
+    Cast { pat, hal, .. } = leave_gia_in_doubt()
+    expect starts(pat.client.post("/bookings/1/cancel", "")) == "null or null"
+    expect put_clock_back().json_at("changed_bookings") == "[]"
+    expect starts(pat.book(hal, "studio", "2030-10-27T09:00")) == "09:00 or null"
+  })
+}
+
+test "a booking is only reported when a change sets, alters or clears its doubt" {
+  with_server(() => {
+    Cast { gia, .. } = leave_gia_in_doubt()
+    expect put_clock_back().json_at("changed_bookings") == "[]"
+    expect gia.set_hours("00:00", "01:00").json_at("changed_bookings") == "[]"
+    expect set_studio("-00:30").json_at("changed_bookings") == "[1]"
+    expect starts(first_booking()) == "08:00 or 09:30"
+
+    skip_to("2030-10-27T09:30:00Z")
+    expect set_studio("+01:00").json_at("changed_bookings") == "[]"
+    expect set_studio("-01:00").json_at("changed_bookings") == "[1]"
+    expect starts(first_booking()) == "08:00 or 10:00"
+  })
+}
+
+test "a late change finds nothing if the anchor time is then skipped, repeated or past" {
+  with_server(() => {
+    _ = book_gia()
+    skip_to("2030-10-27T08:10:00Z")
+    (at, offset) = each(("07:30", "+02:00"), ("08:30", "+00:00"), ("01:00", "+00:50"))
+    expect set_studio("+01:00", [("2030-10-27T{at}:00Z", offset)]).json_at("changed_bookings")
+      == "[]"
+    expect starts(first_booking()) == "08:00 or null"
+  })
+}
+
+test "a booking that's already at the later start stays, and neither clashes" {
+  with_server(() => {
+    Cast { pat, hal, .. } = book_gia()
+    expect starts(pat.book(hal, "guest", "2030-10-27T18:00")) == "09:00 or null"
+    skip_to("2030-10-27T08:10:00Z")
+    expect put_clock_back().json_at("changed_bookings") == "[1,2]"
+    shown = [first_booking(), admin().get("/bookings/2")]
+    expect shown.map(booking => starts(booking)) == ["08:00 or 09:00", "09:00 or null"]
+    expect shown.all(booking => booking.json_at("has_clash") == "false")
+    expect refusal(move(pat.client, 1, "studio", "2030-10-27T09:00")) == "409 airtime_taken"
+    expect refusal(move(pat.client, 2, "studio", "2030-10-27T09:29")) == "409 airtime_taken"
+  })
+}
+
+test "the longest doubt is found in its last minute, and holds all of the longest interview" {
+  with_server(() => {
+    _ = set_studio("+23:59")
+    (pat, gia) = (add_person("pat", "producer"), add_guest_at("gia", "+09:00"))
+    expect pat.book(gia, "studio", "2030-10-27T00:00", 720).text_at("starts_at")
+      == "2030-10-26T00:01:00Z"
+    skip_to("2030-10-27T23:58:00Z")
+    expect set_studio("-23:59").json_at("changed_bookings") == "[1]"
+    expect first_booking().text_at("may_start_at") == "2030-10-27T23:59:00Z"
+    expect refusal(pat.book(gia, "studio", "2030-10-27T11:59", 1)) == "409 airtime_taken"
+    expect pat.book(gia, "studio", "2030-10-27T12:00", 1).status() == 201
+  })
+}
+
+test "a booking that's made during a late change never gets the airtime that's in doubt" {
+  with_server(() => {
+    Cast { pat, hal, .. } = book_gia()
+    skip_to("2030-10-27T08:10:00Z")
+    first = each(0..2)
+    replies = simulate(only: [], () => tasks.map_index(2, i => if i == first {
+      put_clock_back()
+    } else {
+      pat.book(hal, "guest", "2030-10-27T18:00")
+    }))
+
+    // If Hal's came first, it was already there, and the change gave it a new time at the studio.
+    booked = replies[1 - first]
+    if booked.status() == 201 {
+      expect booked.text_at("studio_time") == "2030-10-27T10:00"
+      expect replies[first].json_at("changed_bookings") == "[1,2]"
+    } else {
+      expect refusal(booked) == "409 airtime_taken"
+    }
+
+    expect starts(first_booking()) == "08:00 or 09:00"
   })
 }

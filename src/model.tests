@@ -385,6 +385,7 @@ fn Model.act(edit self, cast: Cast, action: Action) {
 // This is all of a booking's reply, so a new field has to be added here before a guest is sent it.
 fn Model.booking_json(self, cast: Cast, entry: Entry) -> Text {
   start = entry.start.map(tick => json.quote(instant_text(tick)))
+  may_start = entry.may_start.map(tick => json.quote(instant_text(tick)))
   members: List<(Str, Text)> = [
     ("id", "{entry.id}"),
     ("title", json.quote("A talk with {entry.who.name}")),
@@ -398,6 +399,7 @@ fn Model.booking_json(self, cast: Cast, entry: Entry) -> Text {
     ("studio_time", as_json(entry.times[0])),
     ("guest_time", as_json(entry.times[1])),
     ("is_outside_hours", "{entry.is_outside_hours}"),
+    ("may_start_at", may_start else "null"),
     ("has_clash", "{@has_clash(entry)}"),
     ("must_tell_producer", "{entry.must_tell[0]}"),
     ("must_tell_guest", "{entry.must_tell[1]}"),
@@ -559,17 +561,30 @@ test "the server agrees with the model on long histories, which disturb bookings
   for length in Length.all { expect met.has("a clash of {length.minutes}") }
 }
 
-// Time passes more often in these, so that changes keep coming after bookings have begun.
+// These favor what can begin or end a doubt.
 fn any_late_action(edit rng: Rng) -> Action {
-  if rng.chance(0.12) { :pass_time } else { any_action(edit rng) }
+  (site, pick) = (one_of(edit rng, Site.all), rng.between(1, 3))
+  match rng.below(20) {
+    0..=1 => :pass_time
+    2..=7 => :set_rule(site, Rule { first: any_shift(edit rng) })
+    8..=9 => :set_trip(:gia, Trip { home: site })
+    10..=11 =>
+      :move(:ada, pick, Ask { side: one_of(edit rng, Side.all), local: any_tick(edit rng) })
+    12 => :cancel(:ada, pick)
+    else => any_action(edit rng)
+  }
 }
 
 test "the server agrees with the model when changes are entered late" {
   set_time_limit(10m)
   var met = Set<Text>()
-  for seed in 1..=10 {
+  for seed in 1..=14 {
     var rng = random.new(seed)
-    actions = List.filled_by(50, _ => any_late_action(edit rng))
+
+    // This makes it midnight, when three bookings have only just begun.
+    var actions: List<Action> = [:book(:pam, :gia, Ask { side: :guest, local: 47 }, :half_hour)]
+    actions.grow_by(7, :pass_time)
+    actions += List.filled_by(25, _ => any_late_action(edit rng))
     history = play(actions)
     for i in 1..history.size {
       for at, before in history[i - 1].entries {

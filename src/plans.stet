@@ -4,7 +4,7 @@ import sql { Row }
 import ./airtime { Setting }
 import ./availability { Length }
 import ./clocks { WallClock }
-import ./times { Instant, WallTime }
+import ./times { Instant, WallTime, minutes_per_day }
 
 pub type Anchor = studio | guest
 pub Anchor is Json, Row
@@ -43,7 +43,9 @@ pub data Briefing {
 
 pub Briefing is Row
 
-pub data Plan { terms: Terms, timing: Timing, briefing: Briefing }
+// A change that's entered once a booking has begun can put its anchor time at a `late_start`. Until
+// then, it's in doubt whether the interview has aired.
+pub data Plan { terms: Terms, timing: Timing, briefing: Briefing, late_start: Instant? = none }
 pub Plan is Row
 
 // A booking's row, for a change to its plan alone.
@@ -147,6 +149,7 @@ pub fn Plan.new(setting: Setting, anchor: Anchor, start: Instant, minutes: Lengt
     == anchor_clock(setting, anchor).is_repeated(start)
   claim result.is_up_to_date(setting)
   claim not result.briefing.must_tell_producer and not result.briefing.must_tell_guest
+  claim result.late_start is none
 
   terms = Terms { anchor, anchor_time: anchor_clock(setting, anchor).in_brief(start), minutes }
   timing = timing_of(terms, setting)
@@ -154,20 +157,49 @@ pub fn Plan.new(setting: Setting, anchor: Anchor, start: Instant, minutes: Lengt
   Plan { terms, timing, briefing }
 }
 
-fn Plan.is_history(self, now: Instant) -> Bool {
-  @timing.status is :canceled or (@timing.starts_at is some(start) and start <= now)
+// Returns none unless the booking is in doubt.
+fn Plan.may_start_at(self, now: Instant) -> Instant? {
+  if @late_start is some(start) and now < start { start } else { none }
+}
+
+// No change can affect a booking that began this many minutes ago.
+pub const longest_doubt = 2 * minutes_per_day
+
+pub proof fn no_doubt_is_longer(time: WallTime, before: WallClock, after: WallClock) {
+  claim if before.resolve(time) is :once(start) and after.resolve(time) is :once(late_start) {
+    Int(late_start) < Int(start) + longest_doubt
+  }
 }
 
 // Its length of airtime from `start` is kept from other bookings.
-spec fn Plan.holds_airtime_from(self, start: Instant) -> Bool { @timing.starts_at == start }
+spec fn Plan.holds_airtime_from(self, start: Instant) -> Bool {
+  @timing.starts_at == start or @late_start == start
+}
 
-// Returns the plan under new clock rules, travels or hours, unless it has begun or been canceled.
+// Returns the plan under new clock rules, travels or hours. One that has begun keeps its times, and
+// only its doubt is worked out.
 pub fn Plan.retimed(self, setting: Setting) -> Plan {
   spec anchor = anchor_clock(setting, @terms.anchor)
   spec is_history = @timing.status is :canceled
     or (@timing.starts_at is some(old_start) and old_start <= setting.now)
 
-  claim if is_history { result == self }
+  claim if @timing.status is :canceled { result == self }
+  claim if is_history { result == Plan { ..self, late_start: result.late_start } }
+
+  // It's in doubt exactly when it has begun, and its anchor time means one instant that's to come.
+  claim every start: Instant {
+    if @timing.status is not :canceled {
+      (result.may_start_at(setting.now) == start)
+        == (is_history
+          and anchor.resolve(@terms.anchor_time) == :once(start)
+          and setting.now < start)
+    }
+  }
+
+  // A doubt that has run out isn't a change to report.
+  claim if is_history and result.may_start_at(setting.now) == @may_start_at(setting.now) {
+    result == self
+  }
 
   // The time on the anchor clock never changes, and it's when the interview really starts.
   claim result.terms == @terms
@@ -216,14 +248,19 @@ pub fn Plan.retimed(self, setting: Setting) -> Plan {
     result.timing.starts_at is some(start) and setting.guest.clock.local_at(start) == told.local
   }
 
-  if @is_history(setting.now) { return self }
+  if @timing.status is :canceled { return self }
   timing = timing_of(@terms, setting)
+  if @timing.starts_at is some(start) and start <= setting.now {
+    if timing.starts_at == @may_start_at(setting.now) { return self }
+    return Plan { ..self, late_start: timing.starts_at }
+  }
+
   Plan { terms: @terms, timing, briefing: @briefing.checked_against(timing, setting) }
 }
 
 // Returns `fresh` as the next plan of this booking, whose parties still know only what they did.
 pub fn Plan.replaced_by(self, fresh: Plan, setting: Setting) -> Plan {
-  claim result.terms == fresh.terms and result.timing == fresh.timing
+  claim result == Plan { ..fresh, briefing: result.briefing }
   claim result.briefing.producer_told == @briefing.producer_told
   claim result.briefing.guest_told == @briefing.guest_told
   claim result.has_right_notices(setting)
@@ -234,6 +271,7 @@ pub fn Plan.replaced_by(self, fresh: Plan, setting: Setting) -> Plan {
 // Gives up the airtime. Whoever is still expecting a time has to be told that it's off.
 pub fn Plan.canceled(self) -> Plan {
   claim result.terms == @terms and result.timing == Timing { status: :canceled }
+  claim result.late_start is none
   claim result.briefing.producer_told == @briefing.producer_told
   claim result.briefing.guest_told == @briefing.guest_told
   claim result.briefing.must_tell_producer == (@briefing.producer_told is not none)
@@ -253,7 +291,7 @@ pub fn Plan.canceled(self) -> Plan {
 pub fn Plan.after_telling(self, party: Party, time: WallTime?) -> Plan? {
   claim (result is none)
     == (time != if party is :producer { @timing.studio_time } else { @timing.guest_time })
-  claim if result is some(after) { after.terms == @terms and after.timing == @timing }
+  claim if result is some(after) { after == Plan { ..self, briefing: after.briefing } }
   claim if result is some(after) and party is :producer {
     after.briefing == Briefing { ..@briefing, producer_told: time, must_tell_producer: false }
   }

@@ -68,7 +68,7 @@ test "a clarified time stays clarified, and stands if it comes to occur just onc
   expect all_summer.to_tell() == "guest"
 }
 
-test "an interview that has begun is left alone" {
+test "an interview that has begun is left alone, if its anchor time has passed too" {
   late = Setting { ..with_guest_clock(london()), now: instant("2027-03-15T14:00:00Z") }
   expect on_march_15(:guest).retimed(late) == on_march_15(:guest)
 }

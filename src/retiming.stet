@@ -1,12 +1,12 @@
-// Brings the bookings that are still to come up to date, in the transaction that changed what they
-// depend on. Transactions are serializable, so this can't miss a booking that's being made.
+// Brings the bookings that may be still to come up to date, in the transaction that changed what
+// they depend on. Transactions are serializable, so this can't miss a booking that's being made.
 import json { Json }
 import sql
 import server/db { Db, Tx }
 import server/http
 import ./access { Admin, EditsGuest }
 import ./airtime { Setting }
-import ./plans { Planned }
+import ./plans { Planned, longest_doubt }
 import ./schedule
 import ./stored { Atlas }
 
@@ -28,7 +28,7 @@ pub fn for_place(_: Admin, edit tx: Tx, place_id: Int) -> Retimed {
   claim never uses Db.write except [retime]
   claim if succeeds { retime returned _ }
 
-  var rows = still_to_come()
+  var rows = may_be_to_come()
   if place_id != stored.studio_id {
     rows = rows.where("guest_id = any({stored.visitors(edit tx, place_id)})")
   }
@@ -39,9 +39,10 @@ pub fn for_place(_: Admin, edit tx: Tx, place_id: Int) -> Retimed {
 type Rows = sql.Writable<access.Bookings, sql.Everyone>
 
 // This only saves reading the rest, which `Plan.retimed` would leave as they are.
-fn still_to_come() -> Rows {
+fn may_be_to_come() -> Rows {
+  since = stored.now().moment() - 1m * longest_doubt
   access.bookings_to_retime()
-    .where("status <> 'canceled' and (starts_at is null or starts_at > {stored.now()})")
+    .where("status <> 'canceled' and (starts_at is null or starts_at > {since})")
 }
 
 fn bookings_of(edit tx: Tx, rows: Rows, guest_id: Int) -> List<Planned> {
@@ -54,7 +55,7 @@ fn retime(edit tx: Tx, guest_ids: [Int]) -> Retimed {
     every id in guest_ids { retime_guest(guest_id: id) returned _ }
   }
 
-  rows = still_to_come()
+  rows = may_be_to_come()
   var atlas = Atlas(), changed = List<Int>()
   for guest_id in guest_ids {
     changed.append(retime_guest(edit tx, rows, edit atlas, guest_id))

@@ -77,16 +77,22 @@ pub fn Atlas.setting(edit self, edit tx: Tx, guest_id: Int) -> Setting? {
   Setting { studio: @place(edit tx, studio_id).value, guest, now: now() }
 }
 
-// Returns all the bookings that could overlap an interview which starts from `first` to `last`.
+// Returns all the airtime that could overlap an interview which starts from `first` to `last`. A
+// booking that's in doubt `now` holds two spans.
 pub fn airtime_near(
   edit tx: Tx,
   first: Instant,
   last: Instant,
+  now: Instant,
   except_id: Int? = none,
 ) -> List<Span> {
   reach = 1m * longest_interview
   tx.all<Span>("""
-    select starts_at, minutes from {access.airtime()}
+    select starts_at, minutes from (
+      select id, starts_at, minutes from {access.airtime()} booked
+      union all
+      select id, late_start, minutes from {access.airtime()} in_doubt where late_start > {now}
+    ) held
     where starts_at > {first.moment() - reach} and starts_at < {last.moment() + reach}
       and id is distinct from {except_id}
     """)
