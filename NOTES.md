@@ -51,6 +51,7 @@ SPEC.md is a brief, so these were decided without the owner.
   occurrences is still to come.
 - A booking in doubt also holds its airtime from `starts_at`. A change can still retime another booking
   into the airtime from `may_start_at`, and neither then has a clash.
+- Confirming that a booking aired clears none of its notices.
 - An offset is only kept with a booking's time if that time occurred twice when it was booked. So a
   time that comes to occur twice later has to be clarified then.
 - Both parties count as told when a booking is made. After a move or a cancellation, only a producer

@@ -62,6 +62,7 @@ Send `Authorization: Bearer TOKEN`. An administrator may call every route.
 | `GET /bookings`, `GET /bookings/:id` | Producers, its guest | Shows bookings by start. Filter by `guest_id`, the instants `from` and `until`, or `disturbed=true` |
 | `PUT /bookings/:id/time` | Its producer | Moves or clarifies it, given `anchor` and `time` |
 | `POST /bookings/:id/cancel` | Its producer | Cancels it |
+| `POST /bookings/:id/aired` | Its producer | Confirms that a booking in doubt did air. Any other gets 409 `not_in_doubt` |
 | `GET /notices` | Producers, a guest for their own | Lists each person to tell, with the time they were `told` and the `new_time`, on their own clock |
 | `POST /bookings/:id/told` | Its producer, its guest for their own | Clears a notice, given its `party`, and its `new_time` as `time` |
 
@@ -76,8 +77,9 @@ Send `Authorization: Bearer TOKEN`. An administrator may call every route.
 - **Late changes.** If a change leaves a begun booking's anchor time naming one instant that's still to come, the
   booking is in doubt, and `may_start_at` has that instant. It keeps its status and times, and gets no new notices.
   Its length of airtime from `may_start_at` isn't offered or given to another booking, though one that's already
-  there stays. The doubt ends when it's moved or canceled, or when that instant comes.
+  there stays. The doubt ends when it's moved, canceled or confirmed as `aired`, or when that instant comes.
   Each later change works it out afresh, and has the booking in `changed_bookings` if `may_start_at` changes.
+  One that's confirmed as aired is never in doubt again, unless it's been moved since.
   A change that's entered after both the old and the new start finds nothing.
 - **Lists** have `items`, up to a `limit` of 100, and a `next` to pass as `after`.
 - **Retries.** A write that's repeated with the same `idempotency-key` header is done once.
@@ -94,8 +96,9 @@ The numbers are those of the rules in NOTES.md.
 - (2) A route that replaces a place's rules, an itinerary or hours passes on what it was sent to be saved, and retimes afterward.
   Each booking that it finds keeps its anchor, anchor time and length, and if it's left scheduled, it starts when the anchor
   clock shows that time. One that's canceled is left as it was, and one that has begun keeps its status, times and notices.
-- (7) Retiming leaves a booking in doubt exactly when it has begun, and its anchor time means one instant that's still to come.
-  Moving or canceling it ends the doubt. Holding its airtime, and ending the doubt on time, are SQL, so they're only tested.
+- (7) Retiming leaves a booking in doubt exactly when it has begun, isn't canceled or confirmed as aired, and its anchor time means
+  one instant that's still to come. Moving, canceling or confirming it ends the doubt, and only one that's in doubt can be confirmed.
+  Holding its airtime, and showing `may_start_at` until it comes, are SQL, so they're only tested.
 - (3) An instant converted to local time with its offset, and back, is the same minute. An instant, a local time and an
   offset each read back exactly from their text.
 - (4) When a booking is made, moved, canceled, or retimed before it begins, a party is flagged exactly when what they were last

@@ -25,6 +25,7 @@ pub fn add_routes(edit router: http.Router<Text>) {
   router.change("POST /bookings", create_booking)
   router.change("PUT /bookings/:id/time", move_booking)
   router.change("POST /bookings/:id/cancel", cancel_booking)
+  router.change("POST /bookings/:id/aired", confirm_aired)
 }
 
 data Booking {
@@ -165,7 +166,7 @@ fn move_booking(producer: Producer, edit tx: Tx, id: Int, move: Move) -> Booking
       and left_out == id
       and plan == found.planned.plan.replaced_by(granted, setting)
       and plan.is_up_to_date(setting)
-      and plan.late_start is none
+      and plan.is_unquestioned()
   }
 
   wait_for_turn(edit tx)
@@ -192,6 +193,25 @@ fn cancel_booking(producer: Producer, edit tx: Tx, id: Int) -> Booking {
   wait_for_turn(edit tx)
   booking = own_booking(producer, edit tx, id)
   save_plan(producer, edit tx, booking, booking.planned.plan.canceled())
+}
+
+// This gives nobody a time, so it doesn't clear the producer's notice as `save_plan` would.
+fn confirm_aired(producer: Producer, edit tx: Tx, id: Int) -> Booking {
+  claim never uses Db.write except [wait_for_turn, schedule.save]
+  claim if succeeds { schedule.save returned _ }
+  claim before schedule.save(_, _, before, plan) {
+    last own_booking(id: id) returned found
+      and before == found.planned
+      and last stored.now returned now
+      and plan == before.plan.after_airing(now)
+  }
+
+  wait_for_turn(edit tx)
+  before = own_booking(producer, edit tx, id).planned
+  plan = before.plan.after_airing(stored.now())
+    else fail error.conflict("that booking isn't in doubt", code: "not_in_doubt")
+  schedule.save(edit tx, access.own_bookings(producer), before, plan)
+  show_booking(producer.caller, edit tx, id)
 }
 
 // A producer who changes their own booking needn't be told of it.
@@ -230,7 +250,7 @@ fn plan_at(edit tx: Tx, setting: Setting, asked: Terms, except_id: Int? = none) 
       and anchor.names(asked.anchor_time, start)
       and result.terms.anchor_time == anchor.in_brief(start)
       and result.is_up_to_date(setting)
-      and result.late_start is none
+      and result.is_unquestioned()
   }
 
   // It's granted exactly when it's workable, among the bookings that were found around that start.
@@ -271,7 +291,7 @@ fn plan_if_workable(setting: Setting, taken: [Span], anchor: Anchor, wanted: Spa
     result.terms.anchor == anchor
       and result.terms.anchor_time == plans.anchor_clock(setting, anchor).in_brief(wanted.starts_at)
       and result.is_up_to_date(setting)
-      and result.late_start is none
+      and result.is_unquestioned()
   }
 
   if airtime.obstacle(setting, taken, wanted) is some(obstacle) { fail explanation(obstacle) }

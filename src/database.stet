@@ -207,5 +207,9 @@ pub Migrations is db.Schema {
         create index booking_in_doubt on booking (late_start) where late_start is not null
         """,
     ),
+    db.step(
+      "add_confirmed_aired",
+      "alter table booking add column is_confirmed_aired boolean not null default false",
+    ),
   ]
 }

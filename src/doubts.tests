@@ -1,7 +1,7 @@
 // A change that's entered late can leave it in doubt whether an interview has aired.
 import keys { KeyChecks }
 import tasks
-import server/scenarios { Reply }
+import server/scenarios { Reply, TestClient }
 import ./station {
   Person, add_guest_at, add_person, add_place, admin, move, notices_for, refusal, rules, set_studio,
   skip_to, test_keys, with_server,
@@ -42,6 +42,8 @@ fn time_in(reply: Reply, field: Str) -> Text {
 }
 
 fn first_booking() -> Reply { admin().get("/bookings/1") }
+
+fn confirm_aired(client: TestClient) -> Reply { client.post("/bookings/1/aired", "") }
 
 fn disturbed() -> List<Int> {
   reply = admin().get("/bookings?disturbed=true")
@@ -92,10 +94,11 @@ test "a doubt ends once its start is no longer to come" {
     expect starts(first_booking()) == "08:00 or 09:00" and disturbed() == [1]
     skip_to("2030-10-27T09:00:00Z")
     expect starts(first_booking()) == "08:00 or null" and disturbed().is_empty()
+    expect refusal(confirm_aired(admin())) == "409 not_in_doubt"
   })
 }
 
-test "a trip that's entered late puts a booking in doubt" {
+test "a trip that's entered late puts a booking in doubt, until its producer says that it aired" {
   with_server(() => {
     (pat, ivy) = (add_person("pat", "producer"), add_guest_at("ivy", "+00:00"))
     hal = add_guest_at("hal", "+09:00")
@@ -105,6 +108,59 @@ test "a trip that's entered late puts a booking in doubt" {
     expect ivy.travel(2, [("2030-03-15", west)]).json_at("changed_bookings") == "[1]"
     expect starts(ivy.client.get("/bookings/1")) == "09:00 or 13:00"
     expect refusal(pat.book(hal, "studio", "2030-03-15T13:00")) == "409 airtime_taken"
+
+    for other in [ivy, hal, add_person("pam", "producer")] {
+      expect confirm_aired(other.client).status() == 403
+    }
+
+    expect pat.client.post("/bookings/99/aired", "").status() == 404
+    aired = confirm_aired(pat.client)
+    expect aired.status() == 200 and starts(aired) == "09:00 or null"
+    expect notices_for(admin()).is_empty() and disturbed().is_empty()
+    expect pat.book(hal, "studio", "2030-03-15T13:00").status() == 201
+    expect refusal(confirm_aired(pat.client)) == "409 not_in_doubt"
+
+    far_west = add_place(rules("Far West", "-07:00"))
+    expect ivy.travel(2, [("2030-03-15", far_west)]).json_at("changed_bookings") == "[]"
+  })
+}
+
+test "a booking that has aired can be in doubt again once it's been moved" {
+  with_server(() => {
+    Cast { pat, .. } = leave_gia_in_doubt()
+    expect confirm_aired(admin()).status() == 200
+    expect move(pat.client, 1, "studio", "2030-10-27T09:00").status() == 200
+    expect refusal(confirm_aired(pat.client)) == "409 not_in_doubt"
+    skip_to("2030-10-27T09:00:00Z")
+    expect set_studio("-01:00").json_at("changed_bookings") == "[1]"
+    expect starts(first_booking()) == "09:00 or 10:00"
+  })
+}
+
+test "a notice from before a booking began outlasts its doubt" {
+  with_server(() => {
+    Cast { pat, .. } = book_gia()
+    _ = move(admin(), 1, "studio", "2030-10-27T08:45")
+    listed = notices_for(admin())
+    expect listed.size == 2
+    skip_to("2030-10-27T08:10:00Z")
+    expect put_clock_back().json_at("changed_bookings") == "[1]" and notices_for(admin()) == listed
+    expect confirm_aired(pat.client).status() == 200 and notices_for(admin()) == listed
+  })
+}
+
+test "a change that's made as the producer confirms doesn't bring the doubt back" {
+  with_server(() => {
+    Cast { pat, .. } = leave_gia_in_doubt()
+    first = each(0..2)
+    replies = simulate(only: [], () => tasks.map_index(2, i => if i == first {
+      confirm_aired(pat.client)
+    } else {
+      set_studio("-01:00")
+    }))
+
+    expect replies.all(reply => reply.status() == 200)
+    expect starts(first_booking()) == "08:00 or null"
   })
 }
 

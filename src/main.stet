@@ -38,6 +38,7 @@ claim never uses access.own_bookings except [
   bookings.create_booking,
   bookings.move_booking,
   bookings.cancel_booking,
+  bookings.confirm_aired,
 ]
 
 // Whatever retiming reads or writes, a transaction only gets to change it once it has its turn.

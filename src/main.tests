@@ -1,7 +1,9 @@
 import server/access_test { Customer }
-import server/scenarios { anonymous }
+import server/scenarios { anonymous, wait }
 import server/test_db
-import ./station { add_person, add_place, admin, move, rules, test_keys, with_server }
+import ./station { Person, add_person, add_place, admin, move, rules, test_keys, with_server }
+import ./stored
+import ./times { Offset, WallTime }
 
 with scenarios
 with Keys, KeyChecks = test_keys()
@@ -19,13 +21,23 @@ test "only an administrator hands out tokens, and a new token ends the last one"
   })
 }
 
-// Each guest has two bookings, and a notice about each.
+// The guest lives at +01:00 until a booking has begun, so a move west will put that in doubt.
+fn begin_interview(guest: Person, producer: Person, home: Int) {
+  _ = guest.travel(home)
+  soon = WallTime { local: stored.now().at_offset(Offset(61)) }
+  expect producer.book(guest, "guest", "{soon}", 1).status() == 201
+  wait(1m)
+}
+
+// Each guest has a booking in doubt, and two others with a notice about each.
 fn set_up_guest(name: Str) -> Customer {
   (guest, producer) = (add_person(name, "guest"), add_person("producer", "producer"))
   place = rules("Place {guest.id}", "+01:00", [("2027-06-01T00:00:00Z", "+02:00")])
-  _ = admin().put("/places/{add_place(place)}", place)
-  _ = guest.travel(1, [("2027-04-{guest.id.zero_pad(2)}", 1), ("2027-05-01", 1)])
+  place_id = add_place(place)
+  _ = admin().put("/places/{place_id}", place)
   _ = guest.set_hours("08:00", "12:00")
+  begin_interview(guest, producer, place_id)
+  _ = guest.travel(1, [("2027-04-{guest.id.zero_pad(2)}", 1), ("2027-05-01", 1)])
   day = (guest.id + 1).zero_pad(2)
   id = producer.book(guest, "guest", "2027-03-{day}T09:00").int_at("id")
   _ = move(producer.client, id, "guest", "2027-03-{day}T10:00")
@@ -56,6 +68,7 @@ fn set_up_guest(name: Str) -> Customer {
       "POST /bookings",
       "PUT /bookings/:id/time",
       "POST /bookings/:id/cancel",
+      "POST /bookings/:id/aired",
     ],
     never_changes: [
       ([guest.client, producer.client], "select * from place"),
@@ -74,6 +87,7 @@ test "each route keeps guests apart" {
     [
       :shared("GET /places/*"),
       :shared_input("PUT /guests/:id/itinerary", "home_place_id"),
+      :shared_input("PUT /guests/:id/itinerary", "place_id"),
       :shared_table("turn"),
     ],
     read_rows: test_db.rows,

@@ -50,6 +50,7 @@ type Action =
   | move(Host, Pick, Ask)
   | tell(Caller, Pick, Side)
   | cancel(Host, Pick)
+  | confirm_aired(Host, Pick)
   | pass_time
 
 type Actions = List<Action> where it.size <= 12
@@ -65,6 +66,7 @@ data Entry {
   status: Text = "",
   start: Int? = none,
   may_start: Int? = none,
+  has_aired: Bool = false,
   is_outside_hours: Bool = false,
   times: List<Said?> = [none, none],
   told: List<Said?> = [none, none],
@@ -212,7 +214,7 @@ fn Model.retime(edit self) -> List<Int> {
   var changed = List<Int>()
   for i in 0..@entries.size {
     before = copy @entries[i]
-    if before.status == "canceled" { continue }
+    if before.status == "canceled" or before.has_aired { continue }
     if before.start is some(tick) and tick <= @now {
       @entries[i].may_start = @worked_out(before).start
     } else {
@@ -349,7 +351,7 @@ fn Model.act(edit self, cast: Cast, action: Action) {
       verdict = @judge(entry.who, ask.side, ask.said(), entry.minutes, entry.id)
       start = expect_verdict(reply, verdict, 200) else return
       agreed = @say(entry.who, ask.side, start)
-      @entries[at] = @worked_out(Entry { ..entry, side: ask.side, agreed })
+      @entries[at] = @worked_out(Entry { ..entry, side: ask.side, agreed, has_aired: false })
       if host == entry.host { @entries[at].tell(:studio) }
     }
     :tell(caller, pick, side) => {
@@ -370,6 +372,19 @@ fn Model.act(edit self, cast: Cast, action: Action) {
       expect_status(reply, 200)
       @entries[at] = @worked_out(entry, is_canceled: true)
       if host == entry.host { @entries[at].tell(:studio) }
+    }
+    :confirm_aired(host, pick) => {
+      at = pick % @entries.size
+      entry = copy @entries[at]
+      reply = cast.client(:host(host)).post("/bookings/{entry.id}/aired", "")
+      if not entry.may_be_changed_by(host) { return expect_status(reply, 403) }
+      if entry.may_start is none {
+        expect refusal(reply) == "409 not_in_doubt"
+        return
+      }
+
+      @entries[at] = Entry { ..entry, may_start: none, has_aired: true }
+      expect reply.status() == 200 and reply.body == @booking_json(cast, @entries[at])
     }
     :pass_time => {
       passed = if @now < 42 { 42 - @now } else { 1 }
@@ -571,6 +586,7 @@ fn any_late_action(edit rng: Rng) -> Action {
     10..=11 =>
       :move(:ada, pick, Ask { side: one_of(edit rng, Side.all), local: any_tick(edit rng) })
     12 => :cancel(:ada, pick)
+    13..=14 => :confirm_aired(one_of(edit rng, Host.all), pick)
     else => any_action(edit rng)
   }
 }
@@ -578,13 +594,17 @@ fn any_late_action(edit rng: Rng) -> Action {
 test "the server agrees with the model when changes are entered late" {
   set_time_limit(10m)
   var met = Set<Text>()
-  for seed in 1..=14 {
+  for seed in 1..=20 {
     var rng = random.new(seed)
 
-    // This makes it midnight, when three bookings have only just begun.
+    // At midnight three bookings have only just begun, and then their clocks are set back.
     var actions: List<Action> = [:book(:pam, :gia, Ask { side: :guest, local: 47 }, :half_hour)]
     actions.grow_by(7, :pass_time)
-    actions += List.filled_by(25, _ => any_late_action(edit rng))
+    for site in [Site.studio, Site.east] {
+      actions.push(:set_rule(site, Rule { first: rng.between(-4, -1) }))
+    }
+
+    actions += List.filled_by(10, _ => any_late_action(edit rng))
     history = play(actions)
     for i in 1..history.size {
       for at, before in history[i - 1].entries {
@@ -597,6 +617,7 @@ test "the server agrees with the model when changes are entered late" {
           :set_trip(_, _) => "changed by a trip"
           :move(_, _, _) => "moved"
           :cancel(_, _) => "canceled"
+          :confirm_aired(_, _) => "aired"
           :pass_time => "passed"
           else => panic("nothing else changes a doubt")
         })
@@ -605,6 +626,7 @@ test "the server agrees with the model when changes are entered late" {
   }
 
   expect met.keys().sorted() == [
+    "aired",
     "altered by a rule",
     "canceled",
     "changed by a trip",

@@ -44,8 +44,15 @@ pub data Briefing {
 pub Briefing is Row
 
 // A change that's entered once a booking has begun can put its anchor time at a `late_start`. Until
-// then, it's in doubt whether the interview has aired.
-pub data Plan { terms: Terms, timing: Timing, briefing: Briefing, late_start: Instant? = none }
+// then, it's in doubt whether the interview has aired, unless its producer confirms that it has.
+pub data Plan {
+  terms: Terms,
+  timing: Timing,
+  briefing: Briefing,
+  late_start: Instant? = none,
+  is_confirmed_aired: Bool = false,
+}
+
 pub Plan is Row
 
 // A booking's row, for a change to its plan alone.
@@ -138,6 +145,9 @@ fn Briefing.checked_against(self, timing: Timing, setting: Setting) -> Briefing 
   }
 }
 
+// It isn't in doubt, but a late change could make it so.
+pub spec fn Plan.is_unquestioned(self) -> Bool { @late_start is none and not @is_confirmed_aired }
+
 // Plans an interview that both parties have just agreed to.
 pub fn Plan.new(setting: Setting, anchor: Anchor, start: Instant, minutes: Length) -> Plan {
   require setting.now < start
@@ -149,7 +159,7 @@ pub fn Plan.new(setting: Setting, anchor: Anchor, start: Instant, minutes: Lengt
     == anchor_clock(setting, anchor).is_repeated(start)
   claim result.is_up_to_date(setting)
   claim not result.briefing.must_tell_producer and not result.briefing.must_tell_guest
-  claim result.late_start is none
+  claim result.is_unquestioned()
 
   terms = Terms { anchor, anchor_time: anchor_clock(setting, anchor).in_brief(start), minutes }
   timing = timing_of(terms, setting)
@@ -182,13 +192,14 @@ pub fn Plan.retimed(self, setting: Setting) -> Plan {
   spec anchor = anchor_clock(setting, @terms.anchor)
   spec is_history = @timing.status is :canceled
     or (@timing.starts_at is some(old_start) and old_start <= setting.now)
+  spec is_closed = @timing.status is :canceled or (is_history and @is_confirmed_aired)
 
-  claim if @timing.status is :canceled { result == self }
+  claim if is_closed { result == self }
   claim if is_history { result == Plan { ..self, late_start: result.late_start } }
 
   // It's in doubt exactly when it has begun, and its anchor time means one instant that's to come.
   claim every start: Instant {
-    if @timing.status is not :canceled {
+    if not is_closed {
       (result.may_start_at(setting.now) == start)
         == (is_history
           and anchor.resolve(@terms.anchor_time) == :once(start)
@@ -220,9 +231,7 @@ pub fn Plan.retimed(self, setting: Setting) -> Plan {
   // The harm: a guest who comes at the agreed time never finds its airtime given away, however late
   // the change was entered.
   claim every start: Instant {
-    if @timing.status is not :canceled
-        and anchor.names(@terms.anchor_time, start)
-        and setting.now < start {
+    if not is_closed and anchor.names(@terms.anchor_time, start) and setting.now < start {
       result.holds_airtime_from(start)
     }
   }
@@ -251,7 +260,7 @@ pub fn Plan.retimed(self, setting: Setting) -> Plan {
   if @timing.status is :canceled { return self }
   timing = timing_of(@terms, setting)
   if @timing.starts_at is some(start) and start <= setting.now {
-    if timing.starts_at == @may_start_at(setting.now) { return self }
+    if @is_confirmed_aired or timing.starts_at == @may_start_at(setting.now) { return self }
     return Plan { ..self, late_start: timing.starts_at }
   }
 
@@ -284,6 +293,17 @@ pub fn Plan.canceled(self) -> Plan {
   }
 
   Plan { terms: @terms, timing: Timing { status: :canceled }, briefing }
+}
+
+// Records that the interview did air at its start. Returns none if that isn't in doubt.
+pub fn Plan.after_airing(self, now: Instant) -> Plan? {
+  claim (result is not none) == (@late_start is some(start) and now < start)
+  claim if result is some(after) {
+    after == Plan { ..self, late_start: none, is_confirmed_aired: true }
+  }
+
+  if @may_start_at(now) is none { return none }
+  Plan { ..self, late_start: none, is_confirmed_aired: true }
 }
 
 // Records what a party has been told. Returns none if that isn't the booking's time on their clock,
