@@ -2,8 +2,8 @@ import keys { KeyChecks }
 import tasks
 import server/scenarios { Reply, wait }
 import ./station {
-  Person, Station, add_person, admin, new_york_rules, notices_for, open_station, refusal, rules,
-  test_keys, with_server,
+  Person, Station, add_guest_at, add_person, admin, new_york_rules, notices_for, open_station,
+  refusal, rules, set_studio, test_keys, with_server,
 }
 
 with scenarios
@@ -119,5 +119,28 @@ test "a guest who confirms a time just as it changes again stays listed" {
     expect was_in_time or refusal(replies[first]) == "409 time_changed"
     told = if was_in_time { "10:00" } else { "09:00" }
     expect notices_for(gia.client) == ["gia: 2027-03-08T{told} to 2027-03-08T11:00"]
+  })
+}
+
+test "someone who was told an offset is listed once it's wrong, and not before" {
+  with_server(() => {
+    _ = set_studio("+01:00", [("2030-10-27T01:00:00Z", "+00:00")])
+    (pat, gia) = (add_person("pat", "producer"), add_guest_at("gia", "+09:00"))
+    _ = pat.book(gia, "studio", "2030-10-27T01:30+00:00")
+
+    _ = set_studio("+01:00", [("2030-10-20T01:00:00Z", "+00:00")])
+    expect pat.client.get("/bookings/1").text_at("starts_at") == "2030-10-27T01:30:00Z"
+    expect notices_for(pat.client).is_empty()
+
+    _ = set_studio("+01:00")
+    shown = pat.client.get("/bookings/1")
+    expect shown.text_at("starts_at") == "2030-10-27T00:30:00Z"
+    expect shown.text_at("anchor_time") == "2030-10-27T01:30+00:00"
+    for_gia = "gia: 2030-10-27T10:30 to 2030-10-27T09:30"
+    expect notices_for(pat.client) == [for_gia, "pat: 2030-10-27T01:30+00:00 to 2030-10-27T01:30"]
+
+    expect pat.mark(1, "producer", "2030-10-27T01:30").status() == 204
+    expect set_studio("+01:00").json_at("changed_bookings") == "[]"
+    expect notices_for(pat.client) == [for_gia]
   })
 }
