@@ -188,7 +188,9 @@ fn Model.worked_out(self, entry: Entry, is_canceled: Bool = false) -> Entry {
     times: Side.all.map(side => start.map(tick => @say(entry.who, side, tick))),
     must_tell: Side.all.map(side => {
       said = entry.told[Int(side)] else return start is not none
-      start is none or @meaning(entry.who, side, said) != start
+      tick = start else return true
+      @meaning(entry.who, side, said) != tick
+        or (said.offset is some(shift) and said.local - shift != tick)
     }),
   }
 }

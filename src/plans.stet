@@ -79,6 +79,10 @@ spec fn is_exact(clock: WallClock, time: WallTime?, start: Instant) -> Bool {
   time is some(given) and clock.names(given, start)
 }
 
+spec fn is_another_instant(time: WallTime?, start: Instant) -> Bool {
+  time is some(given) and given.offset is some(offset) and Int(given.local) - Int(offset) != Int(start)
+}
+
 // The timing is what the terms come to in this setting.
 spec fn Timing.follows(self, terms: Terms, setting: Setting) -> Bool {
   match anchor_clock(setting, terms.anchor).resolve(terms.anchor_time) {
@@ -123,9 +127,9 @@ fn is_misled(clock: WallClock, told: WallTime?, starts_at: Instant?) -> Bool {
 // Each party is to be told exactly when the last thing that they heard is now wrong.
 spec fn Plan.has_right_notices(self, setting: Setting) -> Bool {
   if @timing.starts_at is some(start) {
-    @briefing.must_tell_producer == not leads_to(setting.studio, @briefing.producer_told, start)
+    @briefing.must_tell_producer == not is_exact(setting.studio, @briefing.producer_told, start)
       and @briefing.must_tell_guest
-        == not leads_to(setting.guest.clock, @briefing.guest_told, start)
+        == not is_exact(setting.guest.clock, @briefing.guest_told, start)
   } else {
     @briefing.must_tell_producer == (@briefing.producer_told is not none)
       and @briefing.must_tell_guest == (@briefing.guest_told is not none)
@@ -255,6 +259,12 @@ pub fn Plan.retimed(self, setting: Setting) -> Plan {
       and not result.briefing.must_tell_guest
       and @briefing.guest_told is some(told) {
     result.timing.starts_at is some(start) and setting.guest.clock.local_at(start) == told.local
+  }
+
+  // Nor is either party early or late, if they saved a time with its offset as an instant.
+  claim if not is_history and result.timing.starts_at is some(start) {
+    (result.briefing.must_tell_producer or not is_another_instant(@briefing.producer_told, start))
+      and (result.briefing.must_tell_guest or not is_another_instant(@briefing.guest_told, start))
   }
 
   if @timing.status is :canceled { return self }
