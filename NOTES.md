@@ -13,9 +13,6 @@ SPEC.md is a brief, so these were decided without the owner.
   `has_clash` tells them that someone else holds some of that airtime, and by changing their own itinerary
   they can move a booking on their clock about, and so learn which nearby minutes are taken. If that's too
   much, `has_clash` and its part in `disturbed` would have to be kept from guests.
-- **Is someone who was told `01:30+00:00` listed if 01:30 comes to occur just once, at +01:00?** No, since
-  their wall clock still shows 01:30 at the start. But if they saved it as an instant, they're an hour late.
-  `anchor_time` keeps that offset too, so go by `studio_time` or `guest_time`. They could be listed instead.
 - **Should a guest who was told "no time for now" be listed again when the booking is canceled?** They
   aren't, as there's no new time to tell. So they may still be waiting for one.
 - **Should one account's requests be limited?** They aren't, since an administrator hands out every token and
@@ -29,8 +26,8 @@ SPEC.md is a brief, so these were decided without the owner.
 2. A change of clock rules or of an itinerary never alters my booking's time on its anchor clock.
    Until the booking begins, its start follows that clock, and after that no change alters its start.
 3. An instant that I convert to local time with its offset, and back, is the same minute.
-4. If the time I was told no longer says when my interview starts, I'm on the list of people to tell.
-   If it still does, I'm not. A change that's made once it has begun lists nobody.
+4. If the time I was told, with any offset, no longer says when my interview starts, I'm on the list of
+   people to tell. If it still does, I'm not. A change that's made once it has begun lists nobody.
 5. I'm never offered or given airtime that's taken, or that's outside the guest's hours.
 6. No guest sees or changes another's travels, hours or bookings, and only an administrator changes
    clock rules. All that a guest learns of other guests is whether each of their own bookings overlaps
@@ -53,7 +50,8 @@ SPEC.md is a brief, so these were decided without the owner.
   into the airtime from `may_start_at`, and neither then has a clash.
 - Confirming that a booking aired clears none of its notices.
 - An offset is only kept with a booking's time if that time occurred twice when it was booked. So a
-  time that comes to occur twice later has to be clarified then.
+  time that comes to occur twice later has to be clarified then. `anchor_time` keeps its offset even if
+  the clock no longer has it, so go by `studio_time` or `guest_time`.
 - Both parties count as told when a booking is made. After a move or a cancellation, only a producer
   who did it to their own booking does.
 - A notice stays after the interview's start, until it's cleared. It can't be cleared with an older time.

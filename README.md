@@ -102,8 +102,8 @@ The numbers are those of the rules in NOTES.md.
 - (3) An instant converted to local time with its offset, and back, is the same minute. An instant, a local time and an
   offset each read back exactly from their text.
 - (4) When a booking is made, moved, canceled, or retimed before it begins, a party is flagged exactly when what they were last
-  told is wrong, and the new time for them names the real start. What they were told is judged by the wall clock, so its offset
-  only counts if that time occurs twice. Marking a party as told takes the booking's current time.
+  told is wrong, and the new time for them names the real start. If they were told an offset, it has to be the clock's
+  at the start. Marking a party as told takes the booking's current time.
 - (5) A booking or a move is saved with the anchor and the time in its request. It's granted exactly when it's still to come,
   and each of its minutes is in one of the guest's weekly windows and in none of the bookings that were found.
 - (5) A search gives exactly the starts that meet the same rule, on the studio's dates and steps that were asked for.

@@ -211,5 +211,20 @@ pub Migrations is db.Schema {
       "add_confirmed_aired",
       "alter table booking add column is_confirmed_aired boolean not null default false",
     ),
+
+    // An older build left these people off the list. The offset begins at a time's 17th character.
+    db.step(
+      "list_wrong_offsets",
+      """
+        update booking set must_tell_producer = true
+        where starts_at > now()
+          and left(producer_told, 16)::timestamp - (starts_at at time zone 'UTC')
+            <> nullif(substr(producer_told, 17), '')::interval;
+        update booking set must_tell_guest = true
+        where starts_at > now()
+          and left(guest_told, 16)::timestamp - (starts_at at time zone 'UTC')
+            <> nullif(substr(guest_told, 17), '')::interval
+        """,
+    ).ignorable(),
   ]
 }

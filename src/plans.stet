@@ -68,19 +68,16 @@ pub fn anchor_clock(setting: Setting, anchor: Anchor) -> read WallClock {
   }
 }
 
-// Someone who goes by `time` on this clock is there at `start`, and needn't guess.
-spec fn leads_to(clock: WallClock, time: WallTime?, start: Instant) -> Bool {
-  time is some(given) and clock.resolve(given) == :once(start)
-}
-
-// `leads_to` lets a time that occurs once have any offset. This one could be booked as it's
-// written.
+// Someone who goes by `time` on this clock is there at `start`, and needn't guess. Any offset in it
+// is the clock's.
 spec fn is_exact(clock: WallClock, time: WallTime?, start: Instant) -> Bool {
   time is some(given) and clock.names(given, start)
 }
 
 spec fn is_another_instant(time: WallTime?, start: Instant) -> Bool {
-  time is some(given) and given.offset is some(offset) and Int(given.local) - Int(offset) != Int(start)
+  time is some(given)
+    and given.offset is some(offset)
+    and Int(given.local) - Int(offset) != Int(start)
 }
 
 // The timing is what the terms come to in this setting.
@@ -91,8 +88,6 @@ spec fn Timing.follows(self, terms: Terms, setting: Setting) -> Bool {
     :once(start) if start <= setting.now => self == Timing { status: :time_passed }
     :once(start) => @status is :scheduled
       and @starts_at == start
-      and leads_to(setting.studio, @studio_time, start)
-      and leads_to(setting.guest.clock, @guest_time, start)
       and is_exact(setting.studio, @studio_time, start)
       and is_exact(setting.guest.clock, @guest_time, start)
       and @is_outside_hours == not setting.guest.is_free_for(start, terms.minutes)
@@ -118,10 +113,12 @@ fn timing_of(terms: Terms, setting: Setting) -> Timing {
   }
 }
 
-// It isn't enough to compare readings, since an interview can move from one 01:30 to the other.
+// It isn't enough to compare readings, since an interview can move from one 01:30 to the other. And
+// unlike an anchor time's, an offset that was told has to be right even if the time occurs once.
 fn is_misled(clock: WallClock, told: WallTime?, starts_at: Instant?) -> Bool {
   start = starts_at else return told is not none
-  clock.resolve(told else return true) != :once(start)
+  time = told else return true
+  time != clock.in_full(start) and time != clock.in_brief(start)
 }
 
 // Each party is to be told exactly when the last thing that they heard is now wrong.
@@ -250,8 +247,8 @@ pub fn Plan.retimed(self, setting: Setting) -> Plan {
   claim result.briefing.guest_told == @briefing.guest_told
   claim if not is_history { result.has_right_notices(setting) }
   claim if not is_history and result.timing.starts_at is some(start) {
-    leads_to(setting.studio, result.timing.studio_time, start)
-      and leads_to(setting.guest.clock, result.timing.guest_time, start)
+    is_exact(setting.studio, result.timing.studio_time, start)
+      and is_exact(setting.guest.clock, result.timing.guest_time, start)
   }
 
   // The harm: a guest who isn't listed never looks up at the start to see another time on the wall.

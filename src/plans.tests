@@ -65,7 +65,7 @@ test "a clarified time stays clarified, and stands if it comes to occur just onc
 
   all_summer = plan.retimed(Setting { ..monday_mornings(), studio: clock("+01:00") })
   expect all_summer.timing.starts_at == instant("2027-10-31T00:30:00Z")
-  expect all_summer.to_tell() == "guest"
+  expect all_summer.to_tell() == "both"
 }
 
 test "an interview that has begun is left alone, if its anchor time has passed too" {

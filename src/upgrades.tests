@@ -1,0 +1,52 @@
+// Starts the server on bookings that an older build wrote.
+import keys { KeyChecks }
+import sql
+import server/db { Schema }
+import server/scenarios
+import server/test_db
+import ./database
+import ./main
+import ./station { admin, notices_for, set_studio, test_keys }
+
+with scenarios
+with Keys, KeyChecks = test_keys()
+
+// The studio is at +01:00. Gia is account 2 and lives at -03:30, and Pat is account 3.
+const old_station: Sql = """
+  update place set first_offset = '+01:00';
+  insert into place (name, first_offset) values ('Home', '-03:30');
+  insert into account (name, role) values ('gia', 'guest'), ('pat', 'producer');
+  insert into itinerary values (2, 2)
+  """
+
+// The older build's last migration was "create_turn".
+fn with_old_bookings(bookings: Sql, scene: fn()) {
+  test_db.run(main.main, database.Migrations.steps[..11], inserts: [old_station, bookings], scene)
+}
+
+// Nobody is listed for any of these, and the last has aired.
+const told_offsets: Sql = """
+  insert into booking (title, guest_id, producer_id, anchor, anchor_time, minutes, status, starts_at,
+    studio_time, guest_time, is_outside_hours, producer_told, guest_told, must_tell_producer,
+    must_tell_guest)
+  select 't', 2, 3, 'studio', day || 'T12:00', 30, 'scheduled', (day || 'T11:00Z')::timestamptz,
+    day || 'T12:00', day || 'T07:30', true, day || 'T12:00' || producer, day || 'T07:30' || guest,
+    false, false
+  from (values
+    ('2030-10-01', '', ''),
+    ('2030-10-02', '+01:00', '-03:30'),
+    ('2030-10-03', '+00:00', ''),
+    ('2030-10-04', '', '-02:30'),
+    ('2026-10-05', '+00:00', '-02:30')
+  ) told (day, producer, guest)
+  """
+
+test "whoever was left with a wrong offset is listed, if the interview is still to come" {
+  with_old_bookings(told_offsets, () => {
+    expect notices_for(admin()) == [
+      "pat: 2030-10-03T12:00+00:00 to 2030-10-03T12:00",
+      "gia: 2030-10-04T07:30-02:30 to 2030-10-04T07:30",
+    ]
+    expect set_studio("+01:00").json_at("changed_bookings") == "[]"
+  })
+}
