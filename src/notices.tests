@@ -1,8 +1,8 @@
 import keys { KeyChecks }
 import tasks
-import server/scenarios { Reply, wait }
+import server/scenarios { Reply, TestClient, wait }
 import ./station {
-  Person, Station, add_guest_at, add_person, admin, new_york_rules, notices_for, open_station,
+  Person, Station, add_guest_at, add_person, admin, move, new_york_rules, notices_for, open_station,
   refusal, rules, set_studio, test_keys, with_server,
 }
 
@@ -142,5 +142,57 @@ test "someone who was told an offset is listed once it's wrong, and not before" 
     expect pat.mark(1, "producer", "2030-10-27T01:30").status() == 204
     expect set_studio("+01:00").json_at("changed_bookings") == "[]"
     expect notices_for(pat.client) == [for_gia]
+  })
+}
+
+// Booking 1's time comes to be skipped, and both parties are told that it has no time for now.
+fn leave_gia_waiting() -> (Person, Person) {
+  (pat, gia) = (add_person("pat", "producer"), add_guest_at("gia", "+09:00"))
+  _ = pat.book(gia, "studio", "2030-03-31T01:30")
+  _ = set_studio("+00:00", [("2030-03-31T01:00:00Z", "+01:00")])
+  expect pat.client.get("/bookings/1").text_at("status") == "skipped_time"
+  for party in ["producer", "guest"] { expect pat.mark(1, party, none).status() == 204 }
+  expect notices_for(pat.client).is_empty()
+  (pat, gia)
+}
+
+fn cancel(client: TestClient) { expect client.post("/bookings/1/cancel", "").status() == 200 }
+
+test "a guest who's waiting for a time is listed when the booking is canceled, just once" {
+  with_server(() => {
+    (pat, gia) = leave_gia_waiting()
+    cancel(pat.client)
+    expect notices_for(pat.client) == ["gia: null to null"]
+    expect gia.client.get("/notices").text_at("items.0.status") == "canceled"
+
+    expect pat.mark(1, "guest", none).status() == 204
+    cancel(each(pat.client, admin()))
+    expect notices_for(pat.client).is_empty()
+  })
+}
+
+test "a producer who's waiting for a time is listed too, if an administrator cancels" {
+  with_server(() => {
+    (pat, _) = leave_gia_waiting()
+    cancel(admin())
+    expect notices_for(pat.client) == ["gia: null to null", "pat: null to null"]
+  })
+}
+
+test "after a canceled booking is booked again, what counts is the last thing each party heard" {
+  with_server(() => {
+    (pat, gia) = leave_gia_waiting()
+    cancel(pat.client)
+    _ = gia.mark(1, "guest", none)
+    _ = move(admin(), 1, "studio", "2030-03-31T03:30")
+    cancel(admin())
+    expect notices_for(pat.client).is_empty()
+
+    // This time Gia hears that it's on again, though it has no time for now.
+    _ = move(admin(), 1, "studio", "2030-03-31T03:30")
+    _ = set_studio("+00:00", [("2030-03-31T03:00:00Z", "+01:00")])
+    expect gia.mark(1, "guest", none).status() == 204
+    cancel(admin())
+    expect notices_for(pat.client) == ["gia: null to null"]
   })
 }
