@@ -55,7 +55,7 @@ type Action =
 
 type Actions = List<Action> where it.size <= 12
 
-// `times`, `told` and `must_tell` are indexed by Side.
+// The lists are indexed by Side. `told_status` is the status when that side was last told.
 data Entry {
   id: Int,
   host: Host,
@@ -70,6 +70,7 @@ data Entry {
   is_outside_hours: Bool = false,
   times: List<Said?> = [none, none],
   told: List<Said?> = [none, none],
+  told_status: List<Text> = ["", ""],
   must_tell: List<Bool> = [false, false],
 }
 
@@ -187,6 +188,7 @@ fn Model.worked_out(self, entry: Entry, is_canceled: Bool = false) -> Entry {
     is_outside_hours: start is some(tick) and @naps_during(entry.who, tick, entry.minutes),
     times: Side.all.map(side => start.map(tick => @say(entry.who, side, tick))),
     must_tell: Side.all.map(side => {
+      if is_canceled { return entry.told_status[Int(side)] != "canceled" }
       said = entry.told[Int(side)] else return start is not none
       tick = start else return true
       @meaning(entry.who, side, said) != tick
@@ -197,6 +199,7 @@ fn Model.worked_out(self, entry: Entry, is_canceled: Bool = false) -> Entry {
 
 fn Entry.tell(edit self, side: Side) {
   @told[Int(side)] = @times[Int(side)]
+  @told_status[Int(side)] = @status
   @must_tell[Int(side)] = false
 }
 

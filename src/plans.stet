@@ -348,3 +348,13 @@ pub fn Plan.after_telling(self, party: Party, time: WallTime?) -> Plan? {
 
   Plan { ..self, briefing }
 }
+
+// The harm: nobody is left waiting for a canceled interview. Whatever they last heard of it, they're
+// listed unless it had been canceled by then.
+pub proof fn cancellation_is_passed_on(plan: Plan, party: Party, time: WallTime?) {
+  claim if plan.after_telling(party, time) is some(told) {
+    after = told.canceled().briefing
+    is_listed = if party is :producer { after.must_tell_producer } else { after.must_tell_guest }
+    is_listed == (plan.timing.status is not :canceled)
+  }
+}
