@@ -13,8 +13,6 @@ SPEC.md is a brief, so these were decided without the owner.
   `has_clash` tells them that someone else holds some of that airtime, and by changing their own itinerary
   they can move a booking on their clock about, and so learn which nearby minutes are taken. If that's too
   much, `has_clash` and its part in `disturbed` would have to be kept from guests.
-- **Should a guest who was told "no time for now" be listed again when the booking is canceled?** They
-  aren't, as there's no new time to tell. So they may still be waiting for one.
 - **Should one account's requests be limited?** They aren't, since an administrator hands out every token and
   can end it. Writes take turns, so a guest who keeps sending a long itinerary slows everyone's. With 350
   places of 100 changes, a booking waited half a second, and with 500 of 1,000 it waited 13 seconds. Each
@@ -28,6 +26,7 @@ SPEC.md is a brief, so these were decided without the owner.
 3. An instant that I convert to local time with its offset, and back, is the same minute.
 4. If the time I was told, with any offset, no longer says when my interview starts, I'm on the list of
    people to tell. If it still does, I'm not. A change that's made once it has begun lists nobody.
+   If it's canceled, I'm listed unless that's the last thing I was told.
 5. I'm never offered or given airtime that's taken, or that's outside the guest's hours.
 6. No guest sees or changes another's travels, hours or bookings, and only an administrator changes
    clock rules. All that a guest learns of other guests is whether each of their own bookings overlaps
@@ -55,6 +54,9 @@ SPEC.md is a brief, so these were decided without the owner.
 - Both parties count as told when a booking is made. After a move or a cancellation, only a producer
   who did it to their own booking does.
 - A notice stays after the interview's start, until it's cleared. It can't be cleared with an older time.
+- Someone who last heard that a booking is canceled is listed if it's booked again, while it has a time.
+- On a booking that was canceled before cancellations were recorded as told, whoever had no notice counts
+  as told of it.
 - Moving a booking that has aired or been canceled books it again. Canceling one that has aired drops its
   start, and lists its guest, as for any other.
 - `from` and `until` go by a booking's start, so they leave out those that have lost theirs, even with

@@ -81,6 +81,8 @@ Send `Authorization: Bearer TOKEN`. An administrator may call every route.
   Each later change works it out afresh, and has the booking in `changed_bookings` if `may_start_at` changes.
   One that's confirmed as aired is never in doubt again, unless it's been moved since.
   A change that's entered after both the old and the new start finds nothing.
+- **Cancellations.** Each party is listed for a canceled booking, unless that's the last thing they were told.
+  Clearing its notice, with a null `time`, records that, and so does a producer's canceling their own booking.
 - **Lists** have `items`, up to a `limit` of 100, and a `next` to pass as `after`.
 - **Retries.** A write that's repeated with the same `idempotency-key` header is done once.
 
@@ -101,9 +103,10 @@ The numbers are those of the rules in NOTES.md.
   Holding its airtime, and showing `may_start_at` until it comes, are SQL, so they're only tested.
 - (3) An instant converted to local time with its offset, and back, is the same minute. An instant, a local time and an
   offset each read back exactly from their text.
-- (4) When a booking is made, moved, canceled, or retimed before it begins, a party is flagged exactly when what they were last
+- (4) When a booking is made, moved, or retimed before it begins, a party is flagged exactly when what they were last
   told is wrong, and the new time for them names the real start. If they were told an offset, it has to be the clock's
   at the start. Marking a party as told takes the booking's current time.
+- (4) Canceling a booking flags each party, unless it was already canceled when they were last marked as told.
 - (5) A booking or a move is saved with the anchor and the time in its request. It's granted exactly when it's still to come,
   and each of its minutes is in one of the guest's weekly windows and in none of the bookings that were found.
 - (5) A search gives exactly the starts that meet the same rule, on the studio's dates and steps that were asked for.

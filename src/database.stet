@@ -226,5 +226,18 @@ pub Migrations is db.Schema {
             <> nullif(substr(guest_told, 17), '')::interval
         """,
     ).ignorable(),
+
+    // Whoever has no notice of an earlier cancellation counts as told, so it never gets a new one.
+    db.step(
+      "add_told_canceled",
+      """
+        alter table booking
+          add column producer_told_canceled boolean not null default false,
+          add column guest_told_canceled boolean not null default false;
+        update booking
+        set producer_told_canceled = not must_tell_producer, guest_told_canceled = not must_tell_guest
+        where status = 'canceled'
+        """,
+    ),
   ]
 }

@@ -33,15 +33,27 @@ pub Timing is Row
 pub type Party = producer | guest
 pub Party is Json, Row
 
-// The last time that each party was given, on their own clock. None is "it has no time for now".
+// The last time that each party was given, on their own clock. None is "it has no time for now",
+// unless they were told that it's canceled.
 pub data Briefing {
   producer_told: WallTime?,
   guest_told: WallTime?,
+  producer_told_canceled: Bool = false,
+  guest_told_canceled: Bool = false,
   must_tell_producer: Bool = false,
   must_tell_guest: Bool = false,
 }
 
 pub Briefing is Row
+
+// Neither party has been told anything since `before`.
+spec fn Briefing.knows_same_as(self, before: Briefing) -> Bool {
+  self == Briefing {
+    ..before,
+    must_tell_producer: @must_tell_producer,
+    must_tell_guest: @must_tell_guest,
+  }
+}
 
 // A change that's entered once a booking has begun can put its anchor time at a `late_start`. Until
 // then, it's in doubt whether the interview has aired, unless its producer confirms that it has.
@@ -160,6 +172,7 @@ pub fn Plan.new(setting: Setting, anchor: Anchor, start: Instant, minutes: Lengt
     == anchor_clock(setting, anchor).is_repeated(start)
   claim result.is_up_to_date(setting)
   claim not result.briefing.must_tell_producer and not result.briefing.must_tell_guest
+  claim not result.briefing.producer_told_canceled and not result.briefing.guest_told_canceled
   claim result.is_unquestioned()
 
   terms = Terms { anchor, anchor_time: anchor_clock(setting, anchor).in_brief(start), minutes }
@@ -170,6 +183,8 @@ pub fn Plan.new(setting: Setting, anchor: Anchor, start: Instant, minutes: Lengt
 
 // Returns none unless the booking is in doubt.
 fn Plan.may_start_at(self, now: Instant) -> Instant? {
+  claim every start: Instant { (result == start) == (@late_start == start and now < start) }
+
   if @late_start is some(start) and now < start { start } else { none }
 }
 
@@ -243,8 +258,7 @@ pub fn Plan.retimed(self, setting: Setting) -> Plan {
   }
 
   // The right people are listed, and the new times that they're to be given are right.
-  claim result.briefing.producer_told == @briefing.producer_told
-  claim result.briefing.guest_told == @briefing.guest_told
+  claim result.briefing.knows_same_as(@briefing)
   claim if not is_history { result.has_right_notices(setting) }
   claim if not is_history and result.timing.starts_at is some(start) {
     is_exact(setting.studio, result.timing.studio_time, start)
@@ -277,26 +291,25 @@ pub fn Plan.retimed(self, setting: Setting) -> Plan {
 // Returns `fresh` as the next plan of this booking, whose parties still know only what they did.
 pub fn Plan.replaced_by(self, fresh: Plan, setting: Setting) -> Plan {
   claim result == Plan { ..fresh, briefing: result.briefing }
-  claim result.briefing.producer_told == @briefing.producer_told
-  claim result.briefing.guest_told == @briefing.guest_told
+  claim result.briefing.knows_same_as(@briefing)
   claim result.has_right_notices(setting)
 
   Plan { ..fresh, briefing: @briefing.checked_against(fresh.timing, setting) }
 }
 
-// Gives up the airtime. Whoever is still expecting a time has to be told that it's off.
+// Gives up the airtime. Each party has to be told that it's off, unless that's what they last
+// heard.
 pub fn Plan.canceled(self) -> Plan {
   claim result.terms == @terms and result.timing == Timing { status: :canceled }
   claim result.late_start is none
-  claim result.briefing.producer_told == @briefing.producer_told
-  claim result.briefing.guest_told == @briefing.guest_told
-  claim result.briefing.must_tell_producer == (@briefing.producer_told is not none)
-  claim result.briefing.must_tell_guest == (@briefing.guest_told is not none)
+  claim result.briefing.knows_same_as(@briefing)
+  claim result.briefing.must_tell_producer == not @briefing.producer_told_canceled
+  claim result.briefing.must_tell_guest == not @briefing.guest_told_canceled
 
   briefing = Briefing {
     ..@briefing,
-    must_tell_producer: @briefing.producer_told is not none,
-    must_tell_guest: @briefing.guest_told is not none,
+    must_tell_producer: not @briefing.producer_told_canceled,
+    must_tell_guest: not @briefing.guest_told_canceled,
   }
 
   Plan { terms: @terms, timing: Timing { status: :canceled }, briefing }
@@ -320,11 +333,21 @@ pub fn Plan.after_telling(self, party: Party, time: WallTime?) -> Plan? {
     == (time != if party is :producer { @timing.studio_time } else { @timing.guest_time })
   claim if result is some(after) { after == Plan { ..self, briefing: after.briefing } }
   claim if result is some(after) and party is :producer {
-    after.briefing == Briefing { ..@briefing, producer_told: time, must_tell_producer: false }
+    after.briefing == Briefing {
+      ..@briefing,
+      producer_told: time,
+      producer_told_canceled: @timing.status is :canceled,
+      must_tell_producer: false,
+    }
   }
 
   claim if result is some(after) and party is :guest {
-    after.briefing == Briefing { ..@briefing, guest_told: time, must_tell_guest: false }
+    after.briefing == Briefing {
+      ..@briefing,
+      guest_told: time,
+      guest_told_canceled: @timing.status is :canceled,
+      must_tell_guest: false,
+    }
   }
 
   // So nobody comes off the list while what they know is wrong.
@@ -336,11 +359,13 @@ pub fn Plan.after_telling(self, party: Party, time: WallTime?) -> Plan? {
     :producer if time == @timing.studio_time => Briefing {
       ..@briefing,
       producer_told: time,
+      producer_told_canceled: @timing.status is :canceled,
       must_tell_producer: false,
     }
     :guest if time == @timing.guest_time => Briefing {
       ..@briefing,
       guest_told: time,
+      guest_told_canceled: @timing.status is :canceled,
       must_tell_guest: false,
     }
     else => return none
@@ -349,8 +374,8 @@ pub fn Plan.after_telling(self, party: Party, time: WallTime?) -> Plan? {
   Plan { ..self, briefing }
 }
 
-// The harm: nobody is left waiting for a canceled interview. Whatever they last heard of it, they're
-// listed unless it had been canceled by then.
+// The harm: nobody is left waiting for a canceled interview. Whatever they last heard of it,
+// they're listed unless it had been canceled by then.
 pub proof fn cancellation_is_passed_on(plan: Plan, party: Party, time: WallTime?) {
   claim if plan.after_telling(party, time) is some(told) {
     after = told.canceled().briefing

@@ -50,3 +50,27 @@ test "whoever was left with a wrong offset is listed, if the interview is still 
     expect set_studio("+01:00").json_at("changed_bookings") == "[]"
   })
 }
+
+// Gia has yet to hear that the first is canceled. The last only has no time for now.
+const without_times: sql.Sql = """
+  insert into booking (title, guest_id, producer_id, anchor, anchor_time, minutes, status,
+    is_outside_hours, guest_told, must_tell_producer, must_tell_guest)
+  select 't', 2, 3, 'studio', '2030-10-01T12:00', 30, status, false, told, false, told is not null
+  from (values ('canceled', '2030-10-01T07:30'), ('canceled', null), ('skipped_time', null))
+    old (status, told)
+  """
+
+test "a booking that was already canceled keeps its notices, even if it's canceled again" {
+  with_old_bookings(without_times, () => {
+    pending: Text = "gia: 2030-10-01T07:30 to null"
+    expect notices_for(admin()) == [pending]
+    for id in [1, 2] {
+      expect admin().post("/bookings/{id}/cancel", "").status() == 200
+    }
+
+    expect notices_for(admin()) == [pending]
+
+    expect admin().post("/bookings/3/cancel", "").status() == 200
+    expect notices_for(admin()) == [pending, "gia: null to null", "pat: null to null"]
+  })
+}
