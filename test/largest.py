@@ -112,6 +112,33 @@ def visit_most_changes():
     assert timed("a booking on that trip", "POST", "/bookings", booking, 201)["starts_at"] == f"{noon}:00Z"
 
 
+def doubt_most_bookings():
+    """The longest step back that a clock can take catches nearly two days of one-minute interviews."""
+    count = 47 * 60
+    guest = add_guest([1], 0)
+    call("PUT", "/places/1", {"name": "Studio", "first_offset": "+23:59", "changes": []})
+    sql(f"""
+        insert into booking (title, guest_id, producer_id, anchor, anchor_time, minutes, status, starts_at,
+          studio_time, guest_time, is_outside_hours, producer_told, guest_told, must_tell_producer, must_tell_guest)
+        select 't', {guest}, 1, 'studio', shown, 1, 'scheduled', at, shown, shown, false, shown, shown, false, false
+        from generate_series(1, {count}) n,
+          lateral (select date_trunc('minute', now()) - n * interval '1 minute') start (at),
+          to_char(at at time zone 'UTC' + interval '23:59', 'YYYY-MM-DD"T"HH24:MI') shown
+        """)
+    timed("a change that's entered late", "PUT", "/places/1", {"name": "Studio", "first_offset": "-23:59", "changes": []})
+    in_doubt = f"/bookings?disturbed=true&guest_id={guest}&"
+    assert count_pages(in_doubt) == count
+
+    # Confirming that one of them aired frees just its minute.
+    booking = call("GET", in_doubt)["items"][-1]
+    date = booking["anchor_time"][:10]
+    search = f"/guests/{guest}/slots?from={date}&to={date}&step=1&minutes=1"
+    before = timed("slots among the doubts", "GET", search)["slots"]
+    timed("a booking that aired", "POST", f"/bookings/{booking['id']}/aired")
+    assert [slot["starts_at"] for slot in call("GET", search)["slots"] if slot not in before] == [booking["may_start_at"]]
+
+
 with server():
     run()
     visit_most_changes()
+    doubt_most_bookings()
