@@ -85,6 +85,8 @@ Send `Authorization: Bearer TOKEN`. An administrator may call every route.
   Clearing its notice, with a null `time`, records that, and so does a producer's canceling their own booking.
 - **Lists** have `items`, up to a `limit` of 100, and a `next` to pass as `after`.
 - **Retries.** A write that's repeated with the same `idempotency-key` header is done once.
+- **Accounts have no limit on requests.** Writes take turns, so one account that floods them slows everyone's.
+  An administrator can stop it by giving it a new token.
 
 ## What's proved, and what's tested
 The numbers are those of the rules in NOTES.md.
