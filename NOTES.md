@@ -23,7 +23,7 @@
 6. No guest sees or changes another's travels, hours or bookings, and only an administrator changes
    clock rules. All that a guest learns of other guests is whether each of their own bookings overlaps
    some other, and what ids give away: how many accounts and bookings were made before theirs.
-7. While my interview is in doubt, its airtime isn't offered or given to anyone else by a booking or a move.
+7. While my interview is in doubt, its airtime isn't given to anyone else.
 
 ## Other rules
 - There's one studio, so there's one studio clock and one interview on air at a time. Its place starts as

@@ -107,7 +107,7 @@ The numbers are those of the rules in NOTES.md.
   offset each read back exactly from their text.
 - (4) When a booking is made, moved, or retimed before it begins, a party is flagged exactly when what they were last
   told is wrong, and the new time for them names the real start. If they were told an offset, it has to be the clock's
-  at the start. Marking a party as told takes the booking's current time.
+  at the start. While it has no time, only those who were last told one are flagged. Marking a party as told takes the booking's current time.
 - (4) Canceling a booking flags each party, unless it was already canceled when they were last marked as told.
 - (5) A booking or a move is saved with the anchor and the time in its request. It's granted exactly when it's still to come,
   and each of its minutes is in one of the guest's weekly windows and in none of the bookings that were found.
