@@ -1,21 +1,18 @@
 # Notes
 
 ## Open questions
-- **Should clearing a notice say which status was passed on?** "No time for now" and "canceled" are both
-  cleared with null. So if a booking is canceled between someone's reading its notice and clearing it, that
-  party counts as told of the cancellation. Sending the notice's `status` back would close that gap.
-- **Should a doubt hold its airtime until the interview would end?** It ends at `may_start_at`, and its
-  airtime is free from then. So if the producer hasn't answered, and the guest does go on air then, the rest
-  of their interview can be booked by someone else.
-- **Should a booking that a change retimes into airtime that's in doubt be flagged for it?** It isn't. It's
-  treated as one that was already there, so it stays and neither has a clash. Rule 7 can't stop that, since
-  no change is refused and no anchor time is altered.
+- **Should a journey that's entered during an interview flag it?** It doesn't. `is_in_transit` is set as
+  `is_outside_hours` is, and no change alters that once a booking has begun. So rule 8 only lists an
+  interview that hadn't begun when the change was made.
+- **May an itinerary with a journey have two legs with the same `from`?** It may, if they begin in order,
+  since the list says which comes last. With only dated legs, that still gets 400.
 
 ## Rules that must always hold
-1. A local time that doesn't exist is refused, and one that occurs twice is never guessed at.
-2. A change of clock rules or of an itinerary never alters my booking's time on its anchor clock.
+1. A local time that doesn't exist is refused, and one that occurs twice on the ground is never guessed at.
+   README.md has the limits for a journey's own times, when a later change skips or repeats them.
+2. No journey, and no change of clock rules or of an itinerary, alters my booking's time on its anchor clock.
    Until the booking begins, its start follows that clock, and after that no change alters its start.
-3. An instant that I convert to local time with its offset, and back, is the same minute.
+3. Any instant, even in the air, converts to my local time with its offset, and back, to the same minute.
 4. If the time I was told, with any offset, no longer says when my interview starts, I'm on the list of
    people to tell. If it still does, I'm not. A change that's made once it has begun lists nobody.
    If it's canceled, I'm listed unless that's the last thing I was told.
@@ -24,19 +21,28 @@
    clock rules. All that a guest learns of other guests is whether each of their own bookings overlaps
    some other, and what ids give away: how many accounts and bookings were made before theirs.
 7. While my interview is in doubt, its airtime isn't given to anyone else.
+8. I'm never offered or given an interview while I'm in transit, and one that a change leaves there is
+   listed as disturbed.
 
 ## Other rules
 - There's one studio, so there's one studio clock and one interview on air at a time. Its place starts as
   "Studio", at +00:00. Places and accounts are never deleted.
 - A change is never refused for its effect on bookings. One whose anchor time it leaves skipped, repeated
   or past is disturbed until it's moved or canceled, or a later change mends it.
-- Bookings that come to overlap, or to be outside their guest's hours, are listed as disturbed. The service
-  never picks a new time.
+- Bookings that come to overlap, or to be in transit or outside their guest's hours, are listed as disturbed.
+  The service never picks a new time.
 - A guest may see that their own booking clashes, and ids are serial.
 - A place keeps its last offset forever. Nothing recurs, so each year's changes have to be entered.
-- A guest's clock changes when the travel date begins at the destination. Time in the air isn't blocked out.
-- A guest stays at a leg's place until their next leg begins, so coming home is a leg too. If the date
-  line makes a leg begin before the one dated earlier, the later-dated one wins.
+- A dated leg changes a guest's clock when its date begins at the destination, and blocks out no time.
+  A journey changes it on arrival, so in the air their hours are read on the old place's clock.
+- A guest stays at a leg's place until their next leg, so coming home is a leg too. An itinerary with only
+  dated legs is put in order of date, and if the date line makes a leg begin before the one dated earlier,
+  the later-dated one wins.
+- A journey keeps any offset that it was sent with, needed or not, and that chooses if its time comes to
+  occur twice. Minutes that were left out read back as 0, and a null in a leg gets 400.
+- If a change makes a clock skip a journey's time more than once, it takes the skip that makes the journey
+  longer. One that's pushed beyond the years 1 to 9998 counts as their first or last minute.
+- An itinerary is refused for an unknown place first, then for its first bad time, and then for its order.
 - Travel can skip or repeat times on a guest's clock, and those are treated as a rule change's are.
 - A guest with no itinerary can't be booked, and one with no hours is never free. A window ends by
   24:00, so hours that cross midnight are two windows.
@@ -45,13 +51,16 @@
 - A begun booking whose anchor time comes to be skipped, or repeated with no offset to choose by, isn't in
   doubt, even if one of the occurrences is still to come.
 - A booking in doubt also holds its airtime from `starts_at`.
+- A doubt ends at `may_start_at`, and its airtime is free from then, even if the guest does go on air.
+- A booking that a change retimes into airtime that's in doubt stays there, and neither has a clash.
 - Confirming that a booking aired clears none of its notices.
 - An offset is only kept with a booking's time if that time occurred twice when it was booked. So a
   time that comes to occur twice later has to be clarified then. `anchor_time` keeps its offset even if
   the clock no longer has it, so go by `studio_time` or `guest_time`.
 - Both parties count as told when a booking is made. After a move or a cancellation, only a producer
   who did it to their own booking does.
-- A notice stays after the interview's start, until it's cleared. It can't be cleared with an older time.
+- A notice stays after the interview's start, until it's cleared. It can't be cleared with an older time,
+  or with a `status` that's no longer the booking's.
 - Someone who last heard that a booking is canceled is listed if it's booked again, while it has a time.
 - In an older build's data, whoever has no notice of a canceled booking counts as told of it, and a wrong
   offset is listed if the interview is still to come. A late change that it missed is found by the next
