@@ -43,7 +43,7 @@ fn set_up_guest(name: Str) -> Customer {
   _ = move(producer.client, id, "guest", "2027-03-{day}T10:00")
   _ = guest.client.post(
     "/bookings/{id}/told",
-    "\{\"party\":\"guest\",\"time\":\"2027-03-{day}T10:00\"}",
+    "\{\"party\":\"guest\",\"time\":\"2027-03-{day}T10:00\",\"status\":\"scheduled\"}",
   )
   _ = move(producer.client, id, "guest", "2027-03-{day}T11:00")
   second = producer.book(guest, "guest", "2027-03-{day}T08:00").int_at("id")

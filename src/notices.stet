@@ -49,8 +49,9 @@ fn list_notices(caller: SignedIn<Text>, edit tx: Tx, paging: owned.Wanted<100>) 
   tx.page<Notice>(rows, "anchor_time, booking_id, party", paging.page())
 }
 
-// `time` is the notice's `new_time`, so it has to be sent but may be null.
-data Told is Json { party: Party, time: WallTime?? }
+// `time` is the notice's `new_time`, so it has to be sent but may be null. Its `status` says
+// whether that null was passed on as "it's canceled" or as "it has no time for now".
+data Told is Json { party: Party, time: WallTime??, status: Status? = none }
 
 fn mark_told(caller: SignedIn<Text>, edit tx: Tx, id: Int, told: Told) {
   claim never uses Db.write except [wait_for_turn, schedule.save]
@@ -61,11 +62,20 @@ fn mark_told(caller: SignedIn<Text>, edit tx: Tx, id: Int, told: Told) {
     told.time is some(time) and plan == before.plan.after_telling(told.party, time)
   }
 
+  // Nobody counts as told of a status other than the one that was passed on.
+  claim before schedule.save(_, _, _, plan) {
+    told.status is none or told.status == plan.timing.status
+  }
+
   wait_for_turn(edit tx)
   time = error.check_field("time", told.time, "is needed")
   _ = error.found(tx.find<Planned>(access.visible_bookings(caller), id))
   rows = access.bookings_to_mark(caller, told.party)
   before = tx.find<Planned>(rows, id) else fail error.forbidden("that notice isn't yours to mark")
+  if told.status is some(status) and status != before.plan.timing.status {
+    fail error.conflict("that isn't the booking's status now", code: "time_changed")
+  }
+
   plan = before.plan.after_telling(told.party, time)
     else fail error.conflict("that isn't the booking's time now", code: "time_changed")
   schedule.save(edit tx, rows, before, plan)

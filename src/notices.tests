@@ -196,3 +196,24 @@ test "after a canceled booking is booked again, what counts is the last thing ea
     expect notices_for(pat.client) == ["gia: null to null"]
   })
 }
+
+test "a notice isn't cleared with a status that the booking no longer has" {
+  with_server(() => {
+    (pat, gia) = leave_gia_waiting()
+    cancel(pat.client)
+    path = "/bookings/1/told"
+    for stale in [
+      `{"party":"guest","time":null,"status":"skipped_time"}`,
+      `{"party":"guest","time":"2030-03-31T10:30","status":"canceled"}`,
+    ] {
+      expect refusal(gia.client.post(path, stale)) == "409 time_changed"
+    }
+
+    expect gia.client.post(path, `{"party":"guest","time":null,"status":"off"}`).status() == 400
+    expect notices_for(pat.client) == ["gia: null to null"]
+
+    expect gia.client.post(path, `{"party":"guest","time":null,"status":"canceled"}`).status()
+      == 204
+    expect notices_for(pat.client).is_empty()
+  })
+}
