@@ -1,7 +1,7 @@
 // A clock on a wall, which is set forward or back now and then, and conversions to and from it.
 import json { Json }
 import sql { Row }
-import ./times { Day, Instant, Local, Offset, WallTime, minutes_per_day }
+import ./times { Day, Instant, Local, Offset, Stretch, WallTime, minutes_per_day }
 
 // From `at` on, the clock keeps this offset.
 pub data Change { at: Instant, offset: Offset }
@@ -9,7 +9,13 @@ pub Change is Json
 pub Change is Row { offset as "new_offset" }
 
 // The changes divide time into periods. Period 0 comes before them all, and has the `first` offset.
-pub type WallClock { pub readonly first: Offset, pub readonly changes: List<Change> }
+// A guest's clock keeps running during their `flights`, but the times that it shows then don't
+// count as occurring.
+pub type WallClock {
+  pub readonly first: Offset,
+  pub readonly changes: List<Change>,
+  pub readonly flights: List<Stretch> = [],
+}
   claim every i in 0..@changes.size {
     every j in i + 1..@changes.size { @changes[i].at < @changes[j].at }
   }
@@ -17,7 +23,7 @@ pub type WallClock { pub readonly first: Offset, pub readonly changes: List<Chan
 // The changes may come in any order. Returns none if two are at the same instant.
 pub fn WallClock.of(first: Offset, changes: [Change]) -> WallClock? {
   claim if result is some(clock) {
-    clock.first == first and is_permutation(clock.changes, changes)
+    clock.first == first and is_permutation(clock.changes, changes) and clock.flights.is_empty()
   }
 
   claim (result is none) == any i in 0..changes.size {
@@ -62,8 +68,14 @@ pub fn WallClock.local_at(self, at: Instant) -> Local {
   at.at_offset(@offset_at(at))
 }
 
-// Returns every instant at which the clock shows `local`, from the earliest.
-pub fn WallClock.occurrences(self, local: Local) -> List<Instant> {
+pub fn WallClock.is_in_air(self, at: Instant) -> Bool {
+  claim result == any flight in @flights { flight.from <= Int(at) < flight.until }
+
+  @flights.any(flight => flight.has(Int(at)))
+}
+
+// Returns every instant at which the clock shows `local`, even in the air, from the earliest.
+pub fn WallClock.instants_showing(self, local: Local) -> List<Instant> {
   claim every at: Instant { result.has(at) == (@local_at(at) == local) }
   claim every i in 1..result.size { result[i - 1] < result[i] }
 
@@ -83,6 +95,19 @@ pub fn WallClock.occurrences(self, local: Local) -> List<Instant> {
   }
 
   found
+}
+
+// The clock shows `local` at this instant, on the ground.
+pub spec fn WallClock.occurs_at(self, local: Local, at: Instant) -> Bool {
+  @local_at(at) == local and not @is_in_air(at)
+}
+
+// Returns them from the earliest.
+pub fn WallClock.occurrences(self, local: Local) -> List<Instant> {
+  claim every at: Instant { result.has(at) == @occurs_at(local, at) }
+  claim every i in 1..result.size { result[i - 1] < result[i] }
+
+  @instants_showing(local).filter(at => not @is_in_air(at))
 }
 
 // Returns the first instant at which the clock shows this day. If its midnight is skipped, or the
@@ -116,18 +141,27 @@ pub fn WallClock.then(take self, arrival: Instant, other: WallClock) -> WallCloc
       == if at < arrival { (old self).offset_at(at) } else { other.offset_at(at) }
   }
 
+  claim result.flights == (old self).flights
+
   // This is called for each leg of a trip, so it mustn't copy the changes of the legs before.
   kept = @period_at(Int(arrival) - 1)
   var changes = take @changes
   changes.truncate(kept)
   changes.push(Change { at: arrival, offset: other.offset_at(arrival) })
   changes.extend(other.changes[other.period_at(Int(arrival))..])
-  WallClock { first: @first, changes }
+  WallClock { first: @first, changes, flights: take @flights }
 }
 
-// The clock shows the same time at some other instant.
+pub fn WallClock.with_flights(take self, take flights: List<Stretch>) -> WallClock {
+  claim every at: Instant { result.offset_at(at) == (old self).offset_at(at) }
+  claim result.flights == old flights
+
+  WallClock { first: @first, changes: take @changes, flights }
+}
+
+// The time that the clock shows at this instant occurs at some other.
 pub spec fn WallClock.is_repeated(self, at: Instant) -> Bool {
-  any other: Instant { other != at and @local_at(other) == @local_at(at) }
+  any other: Instant { other != at and @occurs_at(@local_at(at), other) }
 }
 
 // From some minute to the next, the clock goes from an earlier time to a later one.
@@ -148,36 +182,50 @@ pub fn WallClock.jumps_over(self, local: Local) -> Bool {
 
 pub type Meaning = once(Instant) | skipped | repeated
 
-// Says which instant a local time stands for. Its offset only chooses among several, so a time that
-// was clarified under earlier rules still stands if the clock now shows it just once.
+// The clock shows this time with this very offset, whether on the ground or in the air.
+pub spec fn WallClock.shows_in_full(self, time: WallTime, at: Instant) -> Bool {
+  @local_at(at) == time.local and time.offset == @offset_at(at)
+}
+
+// Says which instant a local time stands for. An offset that the clock doesn't show with it is
+// ignored, so a time that was clarified under earlier rules still stands if it now occurs just
+// once.
 pub fn WallClock.resolve(self, time: WallTime) -> Meaning {
-  claim (result is :skipped) == every at: Instant { @local_at(at) != time.local }
-  claim if result is :once(meant) { @local_at(meant) == time.local }
+  claim (result is :skipped) == every at: Instant {
+    not @occurs_at(time.local, at) and not @shows_in_full(time, at)
+  }
+
+  claim if result is :once(meant) { @occurs_at(time.local, meant) or @shows_in_full(time, meant) }
 
   // It never guesses.
   claim every other: Instant {
-    if result is :once(meant) and other != meant and @local_at(other) == time.local {
+    if result is :once(meant) and other != meant and @occurs_at(time.local, other) {
       time.offset == @offset_at(meant)
     }
   }
 
   // It doesn't ask for more than it needs.
   claim every at: Instant {
-    if @local_at(at) == time.local and time.offset == @offset_at(at) { result == :once(at) }
+    if @shows_in_full(time, at) { result == :once(at) }
   }
 
   claim if result is :repeated {
     any one: Instant {
       any other: Instant {
-        one != other and @local_at(one) == time.local and @local_at(other) == time.local
+        one != other and @occurs_at(time.local, one) and @occurs_at(time.local, other)
       }
     }
   }
 
+  if time.offset is some(offset)
+      and Instant.of(Int(time.local) - Int(offset)) is some(at)
+      and @offset_at(at) == offset {
+    return :once(at)
+  }
+
   candidates = @occurrences(time.local)
   if candidates.is_empty() { return :skipped }
-  if candidates.size == 1 { return :once(candidates[0]) }
-  :once(candidates.first_where(at => time.offset == @offset_at(at)) else return :repeated)
+  if candidates.size == 1 { :once(candidates[0]) } else { :repeated }
 }
 
 // Returns the local time at `at`, with its offset.
@@ -188,6 +236,8 @@ pub fn WallClock.in_full(self, at: Instant) -> WallTime {
   WallTime { local: @local_at(at), offset: @offset_at(at) }
 }
 
+pub spec fn WallClock.needs_offset(self, at: Instant) -> Bool { @is_in_air(at) or @is_repeated(at) }
+
 // Returns the local time at `at` as you'd tell it to someone: with its offset only if that's
 // needed.
 pub fn WallClock.in_brief(self, at: Instant) -> WallTime {
@@ -196,19 +246,19 @@ pub fn WallClock.in_brief(self, at: Instant) -> WallTime {
 
   // An offset that nobody had to choose would make the choice for them, if the time came to occur
   // twice later.
-  claim result.offset == if @is_repeated(at) { some(@offset_at(at)) } else { none }
+  claim result.offset == if @needs_offset(at) { some(@offset_at(at)) } else { none }
 
   local = @local_at(at)
-  if @occurrences(local).size == 1 { WallTime { local } } else { @in_full(at) }
+  if @is_in_air(at) or @occurrences(local).size > 1 { @in_full(at) } else { WallTime { local } }
 }
 
 pub type Refusal = skipped | repeated | wrong_offset
 
 // The clock shows `given` at this instant. If that has an offset it's the clock's, and if it has
-// none, no other instant could be meant.
+// none, this is its one occurrence.
 pub spec fn WallClock.names(self, given: WallTime, at: Instant) -> Bool {
   @local_at(at) == given.local
-    and if given.offset is some(offset) { offset == @offset_at(at) } else { not @is_repeated(at) }
+    and if given.offset is some(offset) { offset == @offset_at(at) } else { not @needs_offset(at) }
 }
 
 // Like `resolve`, for a time that someone has just given, whose offset has to be the clock's.

@@ -56,3 +56,32 @@ test "any instant comes back from its text" (first: Offset, changes: List<Change
   rules = WallClock.of(first, changes) else return
   expect rules.instant_for(wall("{rules.in_full(at)}")) == at
 }
+
+// It's in the air from 11:00 in Sydney until 06:30 on the same date in Los Angeles.
+fn over_the_pacific() -> WallClock {
+  (departure, arrival) = (instant("2030-03-15T00:00:00Z"), instant("2030-03-15T13:30:00Z"))
+  clock("+11:00")
+    .then(arrival, clock("-07:00"))
+    .with_flights([Stretch { from: Int(departure), until: Int(arrival) }])
+}
+
+test "a time needs its offset in the air, and on the ground only if it occurs there twice" {
+  for (at, local) in [
+    ("2030-03-14T23:59:00Z", "2030-03-15T10:59+11:00"),
+    ("2030-03-15T00:00:00Z", "2030-03-15T11:00+11:00"),
+    ("2030-03-15T13:29:00Z", "2030-03-16T00:29+11:00"),
+    ("2030-03-15T13:30:00Z", "2030-03-15T06:30-07:00"),
+    ("2030-03-15T18:00:00Z", "2030-03-15T11:00"),
+  ] {
+    expect over_the_pacific().in_brief(instant(at)) == wall(local)
+    expect over_the_pacific().instant_for(wall(local)) == instant(at)
+  }
+
+  expect over_the_pacific().instant_for(wall("2030-03-15T10:59")) fails Refusal.repeated
+}
+
+test "a time that's only shown in the air is skipped, unless it has the clock's offset" {
+  aloft = clock("+00:00").with_flights([Stretch { from: 0, until: 60 }])
+  expect aloft.resolve(wall(each("1970-01-01T00:30", "1970-01-01T00:30+01:00"))) == :skipped
+  expect aloft.instant_for(wall("1970-01-01T00:30+00:00")) == Instant(30)
+}

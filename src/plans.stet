@@ -169,7 +169,7 @@ pub fn Plan.new(setting: Setting, anchor: Anchor, start: Instant, minutes: Lengt
   claim result.terms.anchor == anchor
   claim result.terms.anchor_time.local == anchor_clock(setting, anchor).local_at(start)
   claim (result.terms.anchor_time.offset is not none)
-    == anchor_clock(setting, anchor).is_repeated(start)
+    == anchor_clock(setting, anchor).needs_offset(start)
   claim result.is_up_to_date(setting)
   claim not result.briefing.must_tell_producer and not result.briefing.must_tell_guest
   claim not result.briefing.producer_told_canceled and not result.briefing.guest_told_canceled
@@ -252,8 +252,11 @@ pub fn Plan.retimed(self, setting: Setting) -> Plan {
     }
   }
 
-  // The harm: it's never put at one of two instants that show its time, unless that one was chosen.
-  claim if not is_history and result.timing.starts_at is some(start) and anchor.is_repeated(start) {
+  // The harm: it's never put at one of two occurrences of its time, or where that's only shown in
+  // the air, unless that instant was chosen.
+  claim if not is_history
+      and result.timing.starts_at is some(start)
+      and anchor.needs_offset(start) {
     @terms.anchor_time.offset == anchor.offset_at(start)
   }
 

@@ -3,7 +3,7 @@ import error
 import json { Json }
 import server/http
 import ./clocks { Refusal, WallClock }
-import ./times { WallTime }
+import ./times { Instant, WallTime }
 
 table explanation(refusal: Refusal) -> error.Error {
   :skipped      => error.new(422, "the clock skips that time", code: "skipped_time")
@@ -15,6 +15,10 @@ table explanation(refusal: Refusal) -> error.Error {
 pub fn of_time(refusal: Refusal, clock: WallClock, given: WallTime) -> error.Error {
   claim result.status is 400 | 422
   claim if refusal is not :skipped or clock.is_jumped(given.local) { result.status == 422 }
+  claim every at: Instant {
+    if clock.local_at(at) == given.local { result.status == 422 }
+  }
+
   claim if result.status == 422 {
     result.code == match refusal {
       :skipped => "skipped_time"
@@ -24,7 +28,9 @@ pub fn of_time(refusal: Refusal, clock: WallClock, given: WallTime) -> error.Err
   }
 
   // No instant shows a time beyond the calendar's ends, but it isn't the clock that skips it.
-  if refusal is :skipped and not clock.jumps_over(given.local) {
+  if refusal is :skipped
+      and not clock.jumps_over(given.local)
+      and clock.instants_showing(given.local).is_empty() {
     return error.bad_request("that time is outside the years 1 to 9998")
   }
 

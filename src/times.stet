@@ -20,6 +20,11 @@ pub type Day = Date where 2 <= it.year <= 9997, "must be in the years 2 to 9997"
 // A local time as someone gives it. The offset says which is meant, if the clock shows it twice.
 pub data WallTime { local: Local, offset: Offset? = none }
 
+// The minutes of UTC from `from` up to `until`. It may be empty, or reach beyond any Instant.
+pub data Stretch { from: Int, until: Int }
+
+pub fn Stretch.has(self, minute: Int) -> Bool { @from <= minute < @until }
+
 // Returns the minute in which `moment` falls.
 pub fn minute_of(moment: Moment) -> Instant? {
   claim every at: Instant { (result == at) == at.includes(moment) }
