@@ -17,23 +17,32 @@ spec fn is_taken(taken: [Span], minute: Int) -> Bool {
   any span in taken { 0 <= minute - Int(span.starts_at) < span.minutes }
 }
 
-// Each of the interview's minutes is still to come, suits the guest and is in no other booking.
-pub spec fn is_workable(setting: Setting, taken: [Span], start: Instant, minutes: Int) -> Bool {
-  setting.now < start and every minute in Int(start)..Int(start) + minutes {
-    setting.guest.is_free_at(minute) and not is_taken(taken, minute)
-  }
+// The minute is in the guest's hours, isn't in transit and is in no booking.
+spec fn is_open(guest: Guest, taken: [Span], minute: Int) -> Bool {
+  guest.is_free_at(minute) and not guest.is_in_transit_at(minute) and not is_taken(taken, minute)
 }
 
-pub type Obstacle = past | outside_hours | taken
+// Each of the interview's minutes is open, and still to come.
+pub spec fn is_workable(setting: Setting, taken: [Span], start: Instant, minutes: Int) -> Bool {
+  setting.now < start
+    and every minute in Int(start)..Int(start) + minutes { is_open(setting.guest, taken, minute) }
+}
+
+pub type Obstacle = past | in_transit | outside_hours | taken
 
 pub fn obstacle(setting: Setting, taken: [Span], wanted: Span) -> Obstacle? {
   claim (result is none) == is_workable(setting, taken, wanted.starts_at, wanted.minutes)
   claim (result == :past) == (wanted.starts_at <= setting.now)
+  claim (result == :in_transit)
+    == (setting.now < wanted.starts_at
+      and setting.guest.is_in_transit_during(wanted.starts_at, wanted.minutes))
   claim (result == :outside_hours)
     == (setting.now < wanted.starts_at
+      and not setting.guest.is_in_transit_during(wanted.starts_at, wanted.minutes)
       and not setting.guest.is_free_for(wanted.starts_at, wanted.minutes))
 
   if wanted.starts_at <= setting.now { return :past }
+  if setting.guest.is_in_transit_during(wanted.starts_at, wanted.minutes) { return :in_transit }
   if not setting.guest.is_free_for(wanted.starts_at, wanted.minutes) { return :outside_hours }
   if taken.first_where(span => span.start() < wanted.end() and wanted.start() < span.end())
       is some(other) {
@@ -88,13 +97,8 @@ pub fn find_slots(setting: Setting, taken: [Span], search: Search) -> List<Insta
   var free_since = Int(search.from)
   for last in Int(search.from)..Int(search.until) + search.minutes - 1 {
     invariant Int(search.from) <= free_since <= last
-    invariant every minute in free_since..last {
-      setting.guest.is_free_at(minute) and not is_taken(taken, minute)
-    }
-
-    invariant free_since == Int(search.from)
-      or not setting.guest.is_free_at(free_since - 1)
-      or is_taken(taken, free_since - 1)
+    invariant every minute in free_since..last { is_open(setting.guest, taken, minute) }
+    invariant free_since == Int(search.from) or not is_open(setting.guest, taken, free_since - 1)
     invariant every start: Instant {
       slots.has(start)
         == (Int(start) + search.minutes <= last
@@ -103,7 +107,9 @@ pub fn find_slots(setting: Setting, taken: [Span], search: Search) -> List<Insta
     }
 
     first = last + 1 - search.minutes
-    if busy.has(last) or not setting.guest.is_free_at(last) {
+    if busy.has(last)
+        or not setting.guest.is_free_at(last)
+        or setting.guest.is_in_transit_at(last) {
       free_since = last + 1
     } else if free_since <= first {
       start = Instant(first)

@@ -1,6 +1,6 @@
 import ./availability { window }
 import ./clocks { clock, london, new_york }
-import ./times { instant }
+import ./times { Stretch, instant }
 
 // The guest is in New York, and free from 09:00 to 11:00 on Mondays.
 pub fn monday_mornings() -> Setting {
@@ -42,4 +42,31 @@ test "slots are on the studio's grid, and still to come" {
 
   expect studio_times(setting, [], "2027-03-01T00:00:00Z", "2027-03-02T00:00:00Z")
     == ["2027-03-01T20:30"]
+}
+
+pub fn in_transit(from: Str, until: Str) -> Setting {
+  var setting = monday_mornings()
+  setting.guest.transits.push(Stretch { from: Int(instant(from)), until: Int(instant(until)) })
+  setting
+}
+
+test "an interview may touch a transit, but have no minute in it" {
+  setting = in_transit("2027-03-08T14:30:00Z", "2027-03-08T15:00:00Z")
+  expect obstacle(setting, [], span("2027-03-08T14:00:00Z", 30)) is none
+  expect obstacle(setting, [], span("2027-03-08T14:00:00Z", each(31, 120))) == :in_transit
+  expect obstacle(setting, [], span("2027-03-08T14:59:00Z", 1)) == :in_transit
+  expect studio_times(setting, [], "2027-03-08T00:00:00Z", "2027-03-09T00:00:00Z")
+    == ["2027-03-08T15:00"]
+}
+
+test "a transit is the first obstacle to an interview that's still to come" {
+  setting = in_transit("2027-03-01T00:00:00Z", "2027-03-02T00:00:00Z")
+  late = span("2027-03-01T23:00:00Z", 30)
+  expect obstacle(setting, [late], late) == :in_transit
+  expect obstacle(setting, [], span("2027-03-01T09:00:00Z", 30)) == :past
+}
+
+test "a transit that takes no time is no obstacle" {
+  setting = in_transit("2027-03-08T14:30:00Z", "2027-03-08T14:30:00Z")
+  expect obstacle(setting, [], span("2027-03-08T14:00:00Z", 60)) is none
 }

@@ -1,8 +1,9 @@
-// When a guest can be interviewed: in weekly hours that are read on their clock, wherever they are.
+// When a guest can be interviewed: in weekly hours that are read on their clock, wherever they are,
+// unless they're in transit.
 import json { Json }
 import sql { Row }
 import ./clocks { WallClock }
-import ./times { Instant, Local, minutes_per_day }
+import ./times { Instant, Local, Stretch, minutes_per_day }
 
 pub type Weekday = monday | tuesday | wednesday | thursday | friday | saturday | sunday
 pub Weekday is Json, Row
@@ -57,7 +58,7 @@ fn Window.covers(self, local: Local) -> Bool {
 }
 
 // Windows may overlap or touch, and an interview can run from one into the next.
-pub data Guest { clock: WallClock, hours: List<Window> }
+pub data Guest { clock: WallClock, hours: List<Window>, transits: List<Stretch> = [] }
 
 // `minute` is a minute of UTC. Nobody is free after the last Instant.
 pub fn Guest.is_free_at(self, minute: Int) -> Bool {
@@ -67,6 +68,12 @@ pub fn Guest.is_free_at(self, minute: Int) -> Bool {
 
   local = @clock.local_at(Instant.of(minute) else return false)
   @hours.any(window => window.covers(local))
+}
+
+pub fn Guest.is_in_transit_at(self, minute: Int) -> Bool {
+  claim result == any transit in @transits { transit.from <= minute < transit.until }
+
+  @transits.any(transit => transit.has(minute))
 }
 
 // How many minutes an interview takes. They really pass, whatever the clocks do meanwhile.
@@ -82,4 +89,10 @@ pub fn Guest.is_free_for(self, start: Instant, minutes: Length) -> Bool {
   }
 
   true
+}
+
+pub fn Guest.is_in_transit_during(self, start: Instant, minutes: Length) -> Bool {
+  claim result == any minute in Int(start)..Int(start) + minutes { @is_in_transit_at(minute) }
+
+  @transits.any(transit => max(transit.from, Int(start)) < min(transit.until, Int(start) + minutes))
 }

@@ -82,11 +82,12 @@ fn list_bookings(
   if filter.from is some(from) { rows = rows.where("starts_at >= {from}") }
   if filter.until is some(until) { rows = rows.where("starts_at < {until}") }
   if filter.disturbed is some(wanted) {
-    // A clash or an awkward hour stops mattering once the interview is over.
+    // A clash, a journey or an awkward hour stops mattering once the interview is over.
     rows = rows.where("""
       {wanted} = (status not in ('scheduled', 'canceled') or must_tell_producer or must_tell_guest
         or may_start_at is not null
-        or (starts_at + minutes * interval '1 minute' > now() and (is_outside_hours or has_clash)))
+        or (starts_at + minutes * interval '1 minute' > now()
+          and (is_outside_hours or is_in_transit or has_clash)))
       """)
   }
 
@@ -277,6 +278,7 @@ fn plan_at(edit tx: Tx, setting: Setting, asked: Terms, except_id: Int? = none) 
 
 table explanation(obstacle: Obstacle) -> error.Error {
   :past          => error.new(422, "that time has passed", code: "time_passed")
+  :in_transit    => error.conflict("the guest is in transit then", code: "in_transit")
   :outside_hours => error.conflict("that's outside the guest's hours", code: "outside_hours")
   :taken         => error.conflict("that airtime is taken", code: "airtime_taken")
 }

@@ -239,5 +239,9 @@ pub Migrations is db.Schema {
         where status = 'canceled'
         """,
     ),
+    db.step(
+      "add_in_transit",
+      "alter table booking add column is_in_transit boolean not null default false",
+    ),
   ]
 }

@@ -419,6 +419,7 @@ fn Model.booking_json(self, cast: Cast, entry: Entry) -> Text {
     ("studio_time", as_json(entry.times[0])),
     ("guest_time", as_json(entry.times[1])),
     ("is_outside_hours", "{entry.is_outside_hours}"),
+    ("is_in_transit", "false"),
     ("may_start_at", may_start else "null"),
     ("has_clash", "{@has_clash(entry)}"),
     ("must_tell_producer", "{entry.must_tell[0]}"),

@@ -24,6 +24,7 @@ pub data Timing {
   studio_time: WallTime? = none,
   guest_time: WallTime? = none,
   is_outside_hours: Bool = false,
+  is_in_transit: Bool = false,
 }
 
 pub Timing is Json { writes_null = true }
@@ -103,6 +104,7 @@ spec fn Timing.follows(self, terms: Terms, setting: Setting) -> Bool {
       and is_exact(setting.studio, @studio_time, start)
       and is_exact(setting.guest.clock, @guest_time, start)
       and @is_outside_hours == not setting.guest.is_free_for(start, terms.minutes)
+      and @is_in_transit == setting.guest.is_in_transit_during(start, terms.minutes)
   }
 }
 
@@ -122,6 +124,7 @@ fn timing_of(terms: Terms, setting: Setting) -> Timing {
     studio_time: setting.studio.in_brief(start),
     guest_time: setting.guest.clock.in_brief(start),
     is_outside_hours: not setting.guest.is_free_for(start, terms.minutes),
+    is_in_transit: setting.guest.is_in_transit_during(start, terms.minutes),
   }
 }
 

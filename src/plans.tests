@@ -1,4 +1,4 @@
-import ./airtime { monday_mornings }
+import ./airtime { in_transit, monday_mornings }
 import ./availability { Guest }
 import ./clocks { clock, london }
 import ./times { instant, wall }
@@ -71,4 +71,12 @@ test "a clarified time stays clarified, and stands if it comes to occur just onc
 test "an interview that has begun is left alone, if its anchor time has passed too" {
   late = Setting { ..with_guest_clock(london()), now: instant("2027-03-15T14:00:00Z") }
   expect on_march_15(:guest).retimed(late) == on_march_15(:guest)
+}
+
+test "a booking that's left in transit is flagged and keeps its times, until that's undone" {
+  booked = on_march_15(each(Anchor.all))
+  plan = booked.retimed(in_transit("2027-03-15T14:29:00Z", "2027-03-15T20:00:00Z"))
+  expect plan.timing == Timing { ..booked.timing, is_in_transit: true }
+  expect plan.to_tell() == "nobody"
+  expect plan.retimed(monday_mornings()) == booked
 }
