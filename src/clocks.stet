@@ -164,19 +164,22 @@ pub spec fn WallClock.is_repeated(self, at: Instant) -> Bool {
   any other: Instant { other != at and @occurs_at(@local_at(at), other) }
 }
 
-// From some minute to the next, the clock goes from an earlier time to a later one.
-pub spec fn WallClock.is_jumped(self, local: Local) -> Bool {
-  any at: Instant {
-    Instant.of(Int(at) - 1) is some(before) and @local_at(before) < local < @local_at(at)
-  }
+// From the minute before `at`, the clock goes from a time that's earlier than `local` to a later
+// one.
+pub spec fn WallClock.jumps_at(self, local: Local, at: Instant) -> Bool {
+  Instant.of(Int(at) - 1) is some(before) and @local_at(before) < local < @local_at(at)
 }
 
-pub fn WallClock.jumps_over(self, local: Local) -> Bool {
-  claim result == @is_jumped(local)
+pub spec fn WallClock.is_jumped(self, local: Local) -> Bool {
+  any at: Instant { @jumps_at(local, at) }
+}
 
-  @changes.any(change => {
-    Instant.of(Int(change.at) - 1) is some(before)
-      and @local_at(before) < local < @local_at(change.at)
+pub fn WallClock.jumps_over(self, local: Local) -> List<Instant> {
+  claim every at: Instant { result.has(at) == @jumps_at(local, at) }
+  claim result.is_empty() == not @is_jumped(local)
+
+  @changes.map(change => change.at).filter(at => {
+    Instant.of(Int(at) - 1) is some(before) and @local_at(before) < local < @local_at(at)
   })
 }
 

@@ -29,7 +29,7 @@ pub fn of_time(refusal: Refusal, clock: WallClock, given: WallTime) -> error.Err
 
   // No instant shows a time beyond the calendar's ends, but it isn't the clock that skips it.
   if refusal is :skipped
-      and not clock.jumps_over(given.local)
+      and clock.jumps_over(given.local).is_empty()
       and clock.instants_showing(given.local).is_empty() {
     return error.bad_request("that time is outside the years 1 to 9998")
   }

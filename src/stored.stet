@@ -4,7 +4,7 @@ import sql { Row }
 import server/db { Tx }
 import ./access
 import ./airtime { Setting, Span }
-import ./availability { Guest, Window, longest_interview }
+import ./availability { Window, longest_interview }
 import ./clocks { Change, WallClock }
 import ./times { Day, Instant, Offset }
 import ./travel
@@ -60,11 +60,15 @@ fn Atlas.place(edit self, edit tx: Tx, id: Int) -> Frozen<WallClock> {
   clock
 }
 
+fn Atlas.legs(edit self, edit tx: Tx, trip: Itinerary) -> List<travel.Leg> {
+  trip.legs.map(leg => travel.Leg { way: :dated(leg.from), place: @place(edit tx, leg.place_id) })
+}
+
 // Returns none if the guest has no itinerary.
 pub fn Atlas.guest_clock(edit self, edit tx: Tx, guest_id: Int) -> WallClock? {
   trip = try itinerary(edit tx, guest_id)
-  legs = trip.legs.map(leg => travel.Leg { from: leg.from, place: @place(edit tx, leg.place_id) })
-  travel.guest_clock(@place(edit tx, trip.home_place_id).value, legs)
+  home = @place(edit tx, trip.home_place_id)
+  travel.guest_clock(home.value, @legs(edit tx, trip))
 }
 
 pub fn now() -> Instant {
@@ -73,7 +77,9 @@ pub fn now() -> Instant {
 
 // Returns none if the guest has no itinerary.
 pub fn Atlas.setting(edit self, edit tx: Tx, guest_id: Int) -> Setting? {
-  guest = Guest { clock: try @guest_clock(edit tx, guest_id), hours: hours(edit tx, guest_id) }
+  trip = try itinerary(edit tx, guest_id)
+  home = @place(edit tx, trip.home_place_id)
+  guest = travel.guest(home.value, @legs(edit tx, trip), hours(edit tx, guest_id))
   Setting { studio: @place(edit tx, studio_id).value, guest, now: now() }
 }
 

@@ -7,6 +7,9 @@ pub const minutes_per_day = 24 * 60
 pub type Instant = distinct Int
   where -719_162 * minutes_per_day <= Int(it) < 2_932_532 * minutes_per_day
 
+pub const first_instant = Instant(-719_162 * minutes_per_day)
+pub const last_instant = Instant(2_932_532 * minutes_per_day - 1)
+
 // What a clock shows, as minutes since it showed 1970-01-01T00:00. It's in the years 0 to 9999.
 pub type Local = distinct Int
   where -719_528 * minutes_per_day <= Int(it) < 2_932_897 * minutes_per_day

@@ -1,27 +1,86 @@
 // A guest's own clock, which is that of wherever they are. Flying east makes it skip some times,
 // and flying west makes it repeat some, just as a change of the rules does.
+import ./availability { Guest, Window }
 import ./clocks { WallClock }
+import ./journeys { Flight, Journey }
 import ./times { Day, Instant }
 
-// The guest is at this place from when `from` begins there, until their next leg begins.
-pub data Leg { from: Day, place: Frozen<WallClock> }
+pub type Way = dated(Day) | journey(Journey)
 
-// The guest is at the last leg that has begun, and at home before any has. Across the date line, a
-// leg can begin before the one that's dated a day earlier, which then never takes effect.
+// The guest is at this place from when the date begins there, or the journey arrives, until their
+// next leg.
+pub data Leg { way: Way, place: Frozen<WallClock> }
+
+fn Leg.arrival(self) -> Instant {
+  claim if @way is :dated(from) { result == @place.start_of(from) }
+  claim if @way is :journey(journey) { result == journey.arrival(@place.value) }
+
+  match @way {
+    :dated(from) => @place.start_of(from)
+    :journey(journey) => journey.arrival(@place.value)
+  }
+}
+
+// Returns the clock of the place that a guest sets out from, after these legs.
+fn origin_after(home: WallClock, earlier: [Leg]) -> read WallClock {
+  claim result == if earlier.last() is some(previous) { previous.place.value } else { home }
+
+  if earlier.is_empty() { home } else { earlier[earlier.size - 1].place.value }
+}
+
+fn flights(home: WallClock, legs: [Leg]) -> List<Flight> {
+  claim every flight: Flight {
+    result.has(flight) == any i, leg in legs {
+      leg.way is :journey(journey)
+        and flight == journey.flight(origin_after(home, legs[..i]), leg.place.value)
+    }
+  }
+
+  var found = List<Flight>()
+  for i, leg in legs {
+    :journey(journey) = leg.way else continue
+    found.push(journey.flight(origin_after(home, legs[..i]), leg.place.value))
+  }
+
+  found
+}
+
+// The guest has the clock of the last leg that has arrived or begun, and their home's before any
+// has. Across the date line, or after a change of rules, a leg can do that before the one that's
+// listed ahead of it, whose clock then never takes effect.
 spec fn offset_on_trip(home: WallClock, legs: [Leg], at: Instant) -> times.Offset {
   last = legs.last() else return home.offset_at(at)
-  if last.place.start_of(last.from) <= at { return last.place.offset_at(at) }
+  if last.arrival() <= at { return last.place.offset_at(at) }
   offset_on_trip(home, legs[..legs.size - 1], at)
 }
 
-// The legs are in order of date.
 pub fn guest_clock(home: WallClock, legs: [Leg]) -> WallClock {
   claim every at: Instant { result.offset_at(at) == offset_on_trip(home, legs, at) }
-
-  var clock = home
-  for leg in legs {
-    clock = clock.then(leg.place.start_of(leg.from), leg.place.value)
+  claim every at: Instant {
+    result.is_in_air(at)
+      == any flight in flights(home, legs) { flight.departure <= at < flight.arrival }
   }
 
-  clock
+  var clock = home
+  for leg in legs { clock = clock.then(leg.arrival(), leg.place.value) }
+
+  clock.with_flights(flights(home, legs).map(flight => flight.in_air()))
+}
+
+pub fn guest(home: WallClock, legs: [Leg], hours: [Window]) -> Guest {
+  claim result.clock == guest_clock(home, legs) and result.hours == hours
+  claim every minute: Int {
+    result.is_in_transit_at(minute) == any flight in flights(home, legs) {
+      Int(flight.departure) - flight.minutes_before <= minute
+        and minute < Int(flight.arrival) + flight.minutes_after
+    }
+  }
+
+  // The harm: nobody counts as able to talk while they're in the air.
+  claim every at: Instant {
+    if result.clock.is_in_air(at) { result.is_in_transit_at(Int(at)) }
+  }
+
+  transits = flights(home, legs).map(flight => flight.in_transit())
+  Guest { clock: guest_clock(home, legs), hours, transits }
 }
