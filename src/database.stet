@@ -243,5 +243,96 @@ pub Migrations is db.Schema {
       "add_in_transit",
       "alter table booking add column is_in_transit boolean not null default false",
     ),
+
+    // An older build can neither read a journey nor save a leg with its position.
+    db.step(
+      "add_journeys",
+      """
+        alter table leg
+          add column position integer,
+          add column departs text,
+          add column arrives text,
+          add column minutes_before integer,
+          add column minutes_after integer;
+        update leg set position = ranked.position
+        from (
+          select guest_id, from_date,
+            row_number() over (partition by guest_id order by from_date) - 1 as position
+          from leg
+        ) ranked
+        where (leg.guest_id, leg.from_date) = (ranked.guest_id, ranked.from_date);
+        alter table leg drop constraint leg_pkey, add primary key (guest_id, position);
+        alter table leg
+          alter column from_date drop not null,
+          add constraint is_dated_or_a_journey check (
+            num_nonnulls(departs, arrives, minutes_before, minutes_after)
+              = case when from_date is null then 4 else 0 end)
+        """,
+    ).block_rollback(),
+
+    // This brings the check in "guard_start" up to date.
+    db.step(
+      "guard_start_on_journeys",
+      """
+        -- It's the occurrence with the offset that was given, or else the last occurrence, or the
+        -- last skip, or the calendar's last minute.
+        create function arrival_at(at_place bigint, arrives text) returns timestamptz
+        language plpgsql stable as $$
+        declare
+          reading timestamptz;
+          given interval := nullif(substr(arrives, 17), '')::interval;
+        begin
+          -- Postgres can't read the year 0, which is before any booking.
+          if arrives like '0000%' then return '-infinity'; end if;
+          reading := left(arrives, 16)::timestamp at time zone 'UTC';
+          return (
+            with setting (since, ahead) as (
+              select timestamptz '-infinity', first_offset::interval from place where id = at_place
+              union all
+              select at, new_offset::interval from clock_change where place_id = at_place
+            ), period as (
+              select since, ahead,
+                reading - ahead >= since and reading - ahead
+                  < lead(since, 1, timestamptz '9999-01-01T00:00Z') over in_order as shows_it,
+                reading - ahead < since and reading - lag(ahead) over in_order >= since as skips_it
+              from setting window in_order as (order by since)
+            )
+            select coalesce(
+              max(reading - ahead) filter (where shows_it and ahead = given),
+              max(reading - ahead) filter (where shows_it),
+              max(since) filter (where skips_it),
+              timestamptz '9998-12-31T23:59Z')
+            from period);
+        end $$;
+
+        -- An offset is under a day, so no leg of a later date than `latest` has arrived or begun.
+        create or replace function place_of_guest(guest bigint, moment timestamptz) returns bigint
+        language plpgsql stable as $$
+        declare
+          trip leg;
+          latest date := (moment at time zone 'UTC')::date + 1;
+        begin
+          for trip in select * from leg
+            where guest_id = guest and (from_date <= latest
+              or left(arrives, 10) collate "C" <= (select to_char(latest::timestamp, 'YYYY-MM-DD')))
+            order by position desc
+          loop
+            if trip.arrives is not null then
+              if arrival_at(trip.place_id, trip.arrives) <= moment then return trip.place_id; end if;
+              continue;
+            end if;
+
+            -- A leg has begun if its place's clock shows its date, or did before it was set back.
+            if local_at(trip.place_id, moment) >= trip.from_date then return trip.place_id; end if;
+            perform from clock_change
+            where place_id = trip.place_id and at <= moment
+              and at > (trip.from_date - 1)::timestamp at time zone 'UTC'
+              and local_at(trip.place_id, at - interval '1 minute') >= trip.from_date;
+            if found then return trip.place_id; end if;
+          end loop;
+          return (select home_place_id from itinerary where guest_id = guest);
+        end $$
+        """,
+    ),
   ]
 }

@@ -69,7 +69,7 @@ test "the database refuses a change of clocks that keeps a start by altering its
       "place" => "update place set first_offset = '-06:00' where id = {new_york}"
       "clock_change" => "insert into clock_change values ({new_york}, now(), '-06:00')"
       "itinerary" => "update itinerary set home_place_id = {chicago}"
-      else => "insert into leg values ({gia.id}, '2027-03-02', {chicago})"
+      else => "insert into leg values ({gia.id}, '2027-03-02', {chicago}, 0)"
     }
 
     expect broken_by("""

@@ -32,7 +32,7 @@ fn show_itinerary(caller: SeesGuest, edit tx: Tx) -> Itinerary {
   error.found(stored.itinerary(edit tx, caller.guest_id))
 }
 
-data LegRow is Row { guest_id: Int, leg: Leg }
+data LegRow is Row { guest_id: Int, position: Int, leg: Leg }
 
 fn replace_itinerary(caller: EditsGuest, edit tx: Tx, new: Itinerary) -> Retimed {
   claim never uses Db.write except [wait_for_turn, save_itinerary, retiming.for_guest]
@@ -49,17 +49,19 @@ fn replace_itinerary(caller: EditsGuest, edit tx: Tx, new: Itinerary) -> Retimed
 
 fn save_itinerary(caller: EditsGuest, edit tx: Tx, new: Itinerary) {
   guest_id = caller.guest_id
+  legs = new.legs_to_keep()
+  rows = List.filled_by(legs.size, position => LegRow { guest_id, position, leg: legs[position] })
   tx.execute("""
     insert into {access.own_itinerary(caller)} (guest_id, home_place_id)
     values ({guest_id}, {new.home_place_id})
     on conflict (guest_id) do update set home_place_id = excluded.home_place_id
     """)
   tx.execute("delete from {access.own_legs(caller)}")
-  _ = tx.insert_all(access.own_legs(caller), new.legs.map(leg => LegRow { guest_id, leg }))
+  _ = tx.insert_all(access.own_legs(caller), rows)
 }
 
 fn check_itinerary(edit tx: Tx, new: Itinerary) {
-  if Set.of(new.legs.map(leg => leg.from)).size < new.legs.size {
+  if not new.has_journey() and Set.of(new.legs.map(leg => leg.from)).size < new.legs.size {
     fail error.with_field(error.bad_request("has two on the same date"), "legs")
   }
 

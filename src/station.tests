@@ -59,12 +59,17 @@ pub fn add_place(body: Str) -> Int { admin().post("/places", body).int_at("id") 
 // Returns a reply's status and error code, as in "409 name_taken".
 pub fn refusal(reply: Reply) -> Text { "{reply.status()} {reply.text_at("code")}" }
 
+// Each leg is JSON.
+pub fn Person.send_legs(self, home: Int, legs: [Text]) -> Reply {
+  body = "\{\"home_place_id\":{home},\"legs\":[{legs.join(",")}]}"
+  @client.put("/guests/{@id}/itinerary", body)
+}
+
 // Each leg is a date and a place.
 pub fn Person.travel(self, home: Int, legs: [(Str, Int)] = []) -> Reply {
   listed =
     legs.map(((from, place)) => json.object().text("from", from).int("place_id", place).finish())
-  body = "\{\"home_place_id\":{home},\"legs\":[{listed.join(",")}]}"
-  @client.put("/guests/{@id}/itinerary", body)
+  @send_legs(home, listed)
 }
 
 // Sets the same hours for each day of the week.

@@ -74,3 +74,16 @@ test "a booking that was already canceled keeps its notices, even if it's cancel
     expect notices_for(admin()) == [pending, "gia: null to null", "pat: null to null"]
   })
 }
+
+const dated_legs: Sql = """
+  insert into leg values (2, '2030-10-20', 2), (2, '2030-10-03', 1), (2, '2030-10-25', 1)
+  """
+
+test "legs keep their order of date, and no booking starts out in transit" {
+  inserts = [old_station, told_offsets, dated_legs]
+  test_db.run(main.main, database.Migrations.steps[..15], inserts: inserts, () => {
+    expect admin().get("/guests/2/itinerary").json_at("legs")
+      == `[{"from":"2030-10-03","place_id":1},{"from":"2030-10-20","place_id":2},{"from":"2030-10-25","place_id":1}]`
+    expect admin().get("/bookings/1").json_at("is_in_transit") == "false"
+  })
+}

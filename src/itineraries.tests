@@ -1,0 +1,249 @@
+// Journeys, through the server. A time with no date is on 2030-03-15.
+import json
+import keys { KeyChecks }
+import server/scenarios { Reply }
+import ./station {
+  Person, add_person, add_place, admin, move, notices_for, refusal, rules, test_keys, with_server,
+}
+
+with scenarios
+with Keys, KeyChecks = test_keys()
+
+const london = 1
+const new_york = 2
+const sydney = 3
+const los_angeles = 4
+
+const day: Str = "2030-03-15T"
+
+fn brief(text: Str) -> Text { text.replace(day, "").replace("\"", "") }
+
+fn journey(departs: Str, arrives: Str, place_id: Int, airports: (Int, Int)? = none) -> Text {
+  leg = json.object()
+    .text("departs", day + departs)
+    .text("arrives", day + arrives)
+    .int("place_id", place_id)
+  (before, after) = airports else return leg.finish()
+  leg.int("minutes_before", before).int("minutes_after", after).finish()
+}
+
+fn on_time() -> Text { journey("11:00", "15:00", new_york, (120, 60)) }
+fn delayed() -> Text { journey("13:30", "17:30", new_york, (120, 60)) }
+
+fn add_guest(name: Str, home: Int, legs: [Text]) -> Person {
+  guest = add_person(name, "guest")
+  _ = guest.set_hours("08:00", "20:00")
+  expect guest.send_legs(home, legs).status() == 200
+  guest
+}
+
+// Returns Pat, a producer, and Gia, who's in the air from 11:00Z until 19:00Z.
+fn send_gia_to_new_york() -> (Person, Person) {
+  for (name, offset) in [("New York", "-04:00"), ("Sydney", "+11:00"), ("Los Angeles", "-07:00")] {
+    _ = add_place(rules(name, offset))
+  }
+
+  (add_person("pat", "producer"), add_guest("gia", london, [on_time()]))
+}
+
+fn set_new_york(first_offset: Str, changes: [(Str, Str)] = []) -> Reply {
+  admin().put("/places/{new_york}", rules("New York", first_offset, changes))
+}
+
+fn Person.legs(self) -> Text { @client.get("/guests/{@id}/itinerary").json_at("legs") }
+
+fn Person.convert(self, name: Str, time: Str) -> Reply {
+  @client.get("/guests/{@id}/time?{name}={day}{time.percent_encode()}")
+}
+
+// Lists the day's slots, each as its start and its time for the guest.
+fn Person.slots(self) -> List<Text> {
+  reply = admin().get("/guests/{@id}/slots?from=2030-03-15&to=2030-03-15&minutes=30&step=30")
+  List.filled_by(reply.int_at("slots.size"), i => {
+    brief("{reply.text_at("slots.{i}.starts_at")} {reply.text_at("slots.{i}.guest_time")}")
+  })
+}
+
+// Returns a booking's status, start, time for the guest, and flags.
+fn booking(id: Int) -> Text {
+  shown = admin().get("/bookings/{id}")
+  values = ["status", "starts_at", "guest_time"].map(name => shown.json_at(name))
+  flags = ["is_in_transit", "is_outside_hours"].filter(name => shown.json_at(name) == "true")
+  brief((values + flags.map(name => Text(name))).join(" "))
+}
+
+fn disturbed() -> List<Int> {
+  reply = admin().get("/bookings?disturbed=true")
+  List.filled_by(reply.int_at("items.size"), i => reply.int_at("items.{i}.id")).sorted()
+}
+
+fn notices() -> List<Text> { notices_for(admin()).map(notice => brief(notice)) }
+
+test "a travel day's slots leave out the journey, and follow each place's clock" {
+  with_server(() => {
+    (_, gia) = send_gia_to_new_york()
+    evening = List.filled_by(8, i => {
+      minutes = (i % 2 * 30).zero_pad(2)
+      "{20 + i / 2}:{minutes}:00Z {16 + i / 2}:{minutes}"
+    })
+
+    expect gia.slots()[..2] == ["08:00:00Z 08:00", "08:30:00Z 08:30"]
+    expect gia.slots()[2..] == evening
+  })
+}
+
+test "an interview isn't booked or moved into transit" {
+  with_server(() => {
+    (pat, gia) = send_gia_to_new_york()
+    id = pat.book(gia, "guest", day + "08:30").int_at("id")
+    for (anchor, time) in [
+      ("guest", "08:31"),
+      ("guest", "15:30"),
+      ("guest", "16:00+00:00"),
+      ("studio", "12:00"),
+    ] {
+      expect refusal(pat.book(gia, anchor, day + time)) == "409 in_transit"
+      expect refusal(move(pat.client, id, anchor, day + time)) == "409 in_transit"
+    }
+
+    aloft = pat.book(gia, "guest", day + "12:00")
+    expect refusal(aloft) == "422 skipped_time" and aloft.json_at("choices") == "[]"
+  })
+}
+
+test "an instant in the air is only named with its offset" {
+  with_server(() => {
+    (_, gia) = send_gia_to_new_york()
+    expect gia.convert("at", "16:00:00Z").text_at("local") == day + "16:00+00:00"
+    expect gia.convert("local", "16:00+00:00").text_at("at") == day + "16:00:00Z"
+    expect gia.convert("local", "16:00").text_at("at") == day + "20:00:00Z"
+    expect refusal(gia.convert("local", "12:00")) == "422 skipped_time"
+
+    wrong = gia.convert("local", "16:00+01:00")
+    expect refusal(wrong) == "422 wrong_offset"
+      and brief(wrong.json_at("choices")) == "[16:00-04:00]"
+  })
+}
+
+fn book_the_evening(pat: Person, gia: Person) {
+  for (anchor, time) in [
+    ("guest", "16:00"),
+    ("studio", "21:00"),
+    ("studio", "22:00"),
+    ("studio", "22:30"),
+  ] {
+    expect pat.book(gia, anchor, day + time).status() == 201
+  }
+}
+
+test "a delayed flight disturbs the bookings that it reaches, until it's undone" {
+  with_server(() => {
+    (pat, gia) = send_gia_to_new_york()
+    book_the_evening(pat, gia)
+    expect gia.send_legs(london, [delayed()]).json_at("changed_bookings") == "[1,2,3]"
+    expect disturbed() == [1, 2, 3]
+    expect booking(1) == "skipped_time null null"
+    expect booking(2) == "scheduled 21:00:00Z 21:00+00:00 is_in_transit is_outside_hours"
+    expect booking(3) == "scheduled 22:00:00Z 18:00 is_in_transit"
+    expect notices() == ["gia: 16:00 to null", "pat: 20:00 to null", "gia: 17:00 to 21:00+00:00"]
+
+    gus = add_guest("gus", new_york, [])
+    expect refusal(pat.book(gus, "studio", day + "22:00")) == "409 airtime_taken"
+
+    expect gia.send_legs(london, [on_time()]).json_at("changed_bookings") == "[1,2,3]"
+    expect disturbed().is_empty()
+  })
+}
+
+test "a booking in transit is disturbed until it's over" {
+  with_server(() => {
+    (pat, gia) = send_gia_to_new_york()
+    _ = pat.book(gia, "studio", day + "22:00")
+    _ = gia.send_legs(london, [delayed()])
+    station.skip_to(day + "22:29:00Z")
+    expect disturbed() == [1]
+    station.skip_to(day + "22:30:00Z")
+    expect disturbed().is_empty()
+  })
+}
+
+test "across the date line, only a time that occurs twice on the ground needs its offset" {
+  with_server(() => {
+    (pat, _) = send_gia_to_new_york()
+    hal = add_guest("hal", sydney, [journey("11:00", "06:30", los_angeles)])
+    expect pat.book(hal, "guest", day + "12:00").text_at("starts_at") == day + "19:00:00Z"
+    twice = pat.book(hal, "guest", day + "10:00")
+    expect refusal(twice) == "422 repeated_time"
+    expect brief(twice.json_at("choices")) == "[10:00+11:00,10:00-07:00]"
+
+    id = pat.book(hal, "guest", day + "10:00+11:00").int_at("id")
+    expect booking(id) == "scheduled 2030-03-14T23:00:00Z 10:00+11:00"
+    _ = hal.send_legs(sydney, [journey("09:00", "06:30", los_angeles)])
+    expect booking(id) == "scheduled 2030-03-14T23:00:00Z 10:00+11:00 is_in_transit"
+    expect notices().is_empty()
+  })
+}
+
+test "a journey keeps its local times when the rules change, and bookings are retimed" {
+  with_server(() => {
+    (pat, gia) = send_gia_to_new_york()
+    _ = pat.book(gia, "studio", day + "20:00")
+    expect set_new_york("-05:00").json_at("changed_bookings") == "[1]"
+    expect booking(1) == "scheduled 20:00:00Z 15:00 is_in_transit"
+    expect notices() == ["gia: 16:00 to 15:00"]
+    expect gia.legs() == "[{on_time()}]"
+  })
+}
+
+test "an arrival that comes to be repeated is the later one, and one that's skipped is the skip" {
+  with_server(() => {
+    (pat, gia) = send_gia_to_new_york()
+    _ = set_new_york("-04:00", [("2030-03-15T19:30:00Z", "-05:00")])
+    expect gia.slots()[2] == "21:00:00Z 16:00"
+
+    _ = set_new_york("-04:00", [("2030-03-15T18:30:00Z", "-03:00")])
+    expect gia.slots()[2] == "19:30:00Z 16:30"
+    expect pat.book(gia, "guest", day + "16:30").status() == 201
+  })
+}
+
+test "a guest who only heard that a delay left no time isn't counted as told of a cancellation" {
+  with_server(() => {
+    (pat, gia) = send_gia_to_new_york()
+    book_the_evening(pat, gia)
+    _ = gia.send_legs(london, [delayed()])
+    _ = admin().post("/bookings/1/cancel", "")
+    stale = `{"party":"guest","time":null,"status":"skipped_time"}`
+    expect refusal(pat.client.post("/bookings/1/told", stale)) == "409 time_changed"
+    expect notices().has("gia: 16:00 to null")
+
+    fresh =
+      each(`{"party":"guest","time":null,"status":"canceled"}`, `{"party":"guest","time":null}`)
+    expect pat.client.post("/bookings/1/told", fresh).status() == 204
+    expect not notices().has("gia: 16:00 to null")
+  })
+}
+
+test "a leg is either dated or a journey" {
+  with_server(() => {
+    (_, gia) = send_gia_to_new_york()
+    for leg in [
+      Text(`{"place_id":2}`),
+      `{"place_id":2,"from":"2030-03-15","departs":"2030-03-15T11:00"}`,
+      `{"place_id":2,"from":"2030-03-15","departs":"2030-03-15T11:00","arrives":"2030-03-15T15:00"}`,
+      `{"place_id":2,"from":null,"departs":"2030-03-15T11:00","arrives":"2030-03-15T15:00"}`,
+      `{"place_id":2,"from":"2030-03-15","arrives":"2030-03-15T15:00"}`,
+      `{"place_id":2,"from":"2030-03-15","minutes_before":0}`,
+      `{"place_id":2,"from":"2030-03-15","minutes_after":0}`,
+      `{"place_id":2,"departs":"2030-03-15T11:00"}`,
+      `{"place_id":2,"arrives":"2030-03-15T15:00"}`,
+      journey("11:00", "15:00", new_york, (0, 721)),
+      journey("11:00", "15:00", new_york, (-1, 0)),
+    ] {
+      expect gia.send_legs(london, [leg]).status() == 400
+    }
+
+    expect gia.legs() == "[{on_time()}]"
+    expect gia.send_legs(london, [journey("11:00", "15:00", new_york, (720, 720))]).status() == 200
+  })
+}
