@@ -8,8 +8,12 @@ import server/owned
 import server/verbs { Verbs }
 import ./access { EditsGuest, Producer, SeesGuest }
 import ./availability { Window }
+import ./clocks { WallClock }
+import ./refusals
 import ./retiming { Retimed }
 import ./stored { Itinerary, Leg }
+import ./times { Instant, WallTime }
+import ./travel
 import ./turns { wait_for_turn }
 
 pub fn add_routes(edit router: http.Router<Text>) {
@@ -36,6 +40,7 @@ data LegRow is Row { guest_id: Int, position: Int, leg: Leg }
 
 fn replace_itinerary(caller: EditsGuest, edit tx: Tx, new: Itinerary) -> Retimed {
   claim never uses Db.write except [wait_for_turn, save_itinerary, retiming.for_guest]
+  claim before save_itinerary(_, _, saved) { check_itinerary(new: saved) returned _ }
   claim if succeeds { save_itinerary(new: new) returned _ }
   claim if succeeds {
     after save_itinerary returned _ { retiming.for_guest returned _ }
@@ -61,6 +66,8 @@ fn save_itinerary(caller: EditsGuest, edit tx: Tx, new: Itinerary) {
 }
 
 fn check_itinerary(edit tx: Tx, new: Itinerary) {
+  claim if succeeds and new.has_journey() { check_journeys returned _ }
+
   if not new.has_journey() and Set.of(new.legs.map(leg => leg.from)).size < new.legs.size {
     fail error.with_field(error.bad_request("has two on the same date"), "legs")
   }
@@ -69,6 +76,48 @@ fn check_itinerary(edit tx: Tx, new: Itinerary) {
   known = tx.all<Int>("select id from {access.places()} where id = any({named})")
   if named.first_where(id => not known.has(id)) is some(id) {
     fail error.new(422, "there's no place {id}", code: "unknown_place")
+  }
+
+  if new.has_journey() {
+    var atlas = stored.Atlas()
+    home = atlas.place(edit tx, new.home_place_id)
+    check_journeys(home.value, atlas.legs(edit tx, new))
+  }
+}
+
+spec fn names_an_instant(clock: WallClock, given: WallTime) -> Bool {
+  any at: Instant { clock.names(given, at) }
+}
+
+fn check_journeys(home: WallClock, legs: [travel.Leg]) {
+  claim succeeds
+    == (travel.is_in_order(home, legs) and every i, leg in legs {
+      if leg.way is :journey(journey) {
+        names_an_instant(travel.origin_after(home, legs[..i]), journey.departs)
+          and names_an_instant(leg.place.value, journey.arrives)
+      }
+    })
+
+  for i, leg in legs {
+    :journey(journey) = leg.way else continue
+    check_time("legs[{i}].departs", travel.origin_after(home, legs[..i]), journey.departs)
+    check_time("legs[{i}].arrives", leg.place.value, journey.arrives)
+  }
+
+  if not travel.is_in_order(home, legs) {
+    fail error.new(
+      422,
+      "a journey must arrive after it departs, and each leg must follow the one before",
+      code: "legs_out_of_order",
+    )
+  }
+}
+
+fn check_time(field: Str, clock: WallClock, given: WallTime) {
+  claim succeeds == names_an_instant(clock, given)
+
+  _ = clock.instant_for(given) catch refusal {
+    fail error.with_field(refusals.of_time(refusal, clock, given), field)
   }
 }
 

@@ -1,6 +1,7 @@
 // Journeys, through the server. A time with no date is on 2030-03-15.
 import json
 import keys { KeyChecks }
+import tasks
 import server/scenarios { Reply }
 import ./station {
   Person, add_person, add_place, admin, move, notices_for, refusal, rules, test_keys, with_server,
@@ -25,6 +26,10 @@ fn journey(departs: Str, arrives: Str, place_id: Int, airports: (Int, Int)? = no
     .int("place_id", place_id)
   (before, after) = airports else return leg.finish()
   leg.int("minutes_before", before).int("minutes_after", after).finish()
+}
+
+fn dated(from: Str, place_id: Int) -> Text {
+  json.object().text("from", from).int("place_id", place_id).finish()
 }
 
 fn on_time() -> Text { journey("11:00", "15:00", new_york, (120, 60)) }
@@ -78,6 +83,10 @@ fn disturbed() -> List<Int> {
 }
 
 fn notices() -> List<Text> { notices_for(admin()).map(notice => brief(notice)) }
+
+fn bad_time(reply: Reply) -> Text {
+  brief("{refusal(reply)} {reply.text_at("field")} {reply.json_at("choices")}")
+}
 
 test "a travel day's slots leave out the journey, and follow each place's clock" {
   with_server(() => {
@@ -200,6 +209,8 @@ test "an arrival that comes to be repeated is the later one, and one that's skip
     (pat, gia) = send_gia_to_new_york()
     _ = set_new_york("-04:00", [("2030-03-15T19:30:00Z", "-05:00")])
     expect gia.slots()[2] == "21:00:00Z 16:00"
+    expect bad_time(gia.send_legs(london, [on_time()]))
+      == "422 repeated_time legs[0].arrives [15:00-04:00,15:00-05:00]"
 
     _ = set_new_york("-04:00", [("2030-03-15T18:30:00Z", "-03:00")])
     expect gia.slots()[2] == "19:30:00Z 16:30"
@@ -245,5 +256,90 @@ test "a leg is either dated or a journey" {
 
     expect gia.legs() == "[{on_time()}]"
     expect gia.send_legs(london, [journey("11:00", "15:00", new_york, (720, 720))]).status() == 200
+  })
+}
+
+test "an itinerary with a journey has to be in order" {
+  with_server(() => {
+    (_, gia) = send_gia_to_new_york()
+    (onward, back) = (journey("15:00", "18:00", los_angeles), dated("2030-03-20", london))
+    expect gia.send_legs(london, [on_time(), onward, back]).status() == 200
+    kept = "[{on_time()},{journey("15:00", "18:00", los_angeles, (0, 0))},{back}]"
+    expect gia.legs() == kept
+
+    for legs in [
+      [on_time(), journey("14:59", "18:00", los_angeles), back],
+      [on_time(), onward, dated("2030-03-16", london)],
+      [journey("11:00", "07:00", new_york), onward, back],
+      [journey("11:00", "06:00", new_york), onward, back],
+      [back, on_time(), onward],
+      [on_time(), back, dated("2030-03-19", sydney)],
+    ] {
+      expect refusal(gia.send_legs(london, legs)) == "422 legs_out_of_order"
+      expect gia.legs() == kept
+    }
+  })
+}
+
+test "beside a journey, dated legs go by when they begin, and not by their dates" {
+  with_server(() => {
+    (_, gia) = send_gia_to_new_york()
+    (first, second) = (dated("2030-03-15", sydney), dated("2030-03-15", london))
+    expect refusal(gia.send_legs(new_york, [second, first, on_time()])) == "422 legs_out_of_order"
+    expect gia.send_legs(new_york, [first, second, on_time()]).status() == 200
+
+    // She has already had that morning in Sydney.
+    expect gia.slots()[..2] == ["08:00:00Z 08:00+00:00", "08:30:00Z 08:30+00:00"]
+  })
+}
+
+test "a journey's time is refused as any other is, by its field, and an offset clarifies it" {
+  with_server(() => {
+    (_, gia) = send_gia_to_new_york()
+    _ = set_new_york("-04:00", [
+      ("2030-03-15T21:00:00Z", "-05:00"),
+      ("2030-03-15T23:00:00Z", "-04:00"),
+    ])
+    for (departs, arrives, why) in [
+      ("16:30", "20:00", "422 repeated_time legs[1].departs [16:30-04:00,16:30-05:00]"),
+      ("18:30", "20:00", "422 skipped_time legs[1].departs []"),
+      ("15:30+00:00", "20:00", "422 wrong_offset legs[1].departs [15:30-04:00]"),
+      ("15:30", "20:00-04:00", "422 wrong_offset legs[1].arrives [20:00-07:00]"),
+    ] {
+      expect bad_time(gia.send_legs(london, [on_time(), journey(departs, arrives, los_angeles)]))
+        == why
+    }
+
+    for arrives in ["soon", "9999-06-01T12:00"] {
+      reply = gia.send_legs(london, [on_time().replace(day + "15:00", arrives)])
+      expect reply.status() == 400 and reply.text_at("field") == "legs[0].arrives"
+    }
+
+    expect refusal(gia.send_legs(london, [journey("11:00", "15:00", 99)])) == "422 unknown_place"
+
+    onward = journey("16:30-05:00", "20:00-07:00", los_angeles, (0, 0))
+    expect gia.send_legs(london, [on_time(), onward]).status() == 200
+    expect gia.legs() == "[{on_time()},{onward}]"
+    expect gia.slots()[2..] == ["20:00:00Z 16:00-04:00", "20:30:00Z 16:30", "21:00:00Z 16:00-05:00"]
+  })
+}
+
+test "a booking that's made just as a flight is delayed is either refused or flagged" {
+  with_server(() => {
+    (pat, gia) = send_gia_to_new_york()
+    first = each(0..2)
+    replies = simulate(only: [], () => tasks.map_index(2, i => if i == first {
+      pat.book(gia, "studio", day + "22:00")
+    } else {
+      gia.send_legs(london, [delayed()])
+    }))
+
+    if replies[first].status() == 201 {
+      expect booking(replies[first].int_at("id")) == "scheduled 22:00:00Z 18:00 is_in_transit"
+      expect replies[1 - first].json_at("changed_bookings") == json.encode(disturbed())
+    } else {
+      expect refusal(replies[first]) == "409 in_transit"
+      expect replies[1 - first].json_at("changed_bookings") == "[]"
+    }
   })
 }

@@ -1,3 +1,4 @@
+import json
 import server/access_test { Customer }
 import server/scenarios { anonymous, wait }
 import server/test_db
@@ -29,6 +30,11 @@ fn begin_interview(guest: Person, producer: Person, home: Int) {
   wait(1m)
 }
 
+fn journey_on(date: Str) -> Text {
+  leg = json.object().text("departs", "{date}T11:00").text("arrives", "{date}T15:00")
+  leg.int("place_id", 1).int("minutes_before", 120).int("minutes_after", 60).finish()
+}
+
 // Each guest has a booking in doubt, and two others with a notice about each.
 fn set_up_guest(name: Str) -> Customer {
   (guest, producer) = (add_person(name, "guest"), add_person("producer", "producer"))
@@ -38,6 +44,7 @@ fn set_up_guest(name: Str) -> Customer {
   _ = guest.set_hours("08:00", "12:00")
   begin_interview(guest, producer, place_id)
   _ = guest.travel(1, [("2027-04-{guest.id.zero_pad(2)}", 1), ("2027-05-01", 1)])
+  expect guest.send_legs(1, [journey_on("2027-04-{guest.id.zero_pad(2)}")]).status() == 200
   day = (guest.id + 1).zero_pad(2)
   id = producer.book(guest, "guest", "2027-03-{day}T09:00").int_at("id")
   _ = move(producer.client, id, "guest", "2027-03-{day}T10:00")

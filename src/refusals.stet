@@ -42,14 +42,16 @@ pub fn no_itinerary() -> error.Error {
   error.conflict("the guest hasn't supplied an itinerary", code: "no_itinerary")
 }
 
-data WithChoices is Json { error: Text, code: Text, choices: List<Text> }
+data WithChoices is Json { error: Text, code: Text, field: Text?, choices: List<Text> }
 
 // Writes every error as the library does, but adds the choices to those that have them.
 pub fn to_response(request: http.Request, failure: error.Error) -> http.Response {
   (_, values) = failure.sentence() else return http.json_errors(request, failure)
+  field = error.field_of(failure)
   body = WithChoices {
     error: failure.public_message(),
     code: failure.client_code(),
+    field: if field.is_empty() { none } else { field },
     choices: values.map(((_, choice)) => choice),
   }
 

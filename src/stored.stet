@@ -91,14 +91,14 @@ pub type Atlas { known: Map<Int, Frozen<WallClock>> = Map() }
 
 pub fn Atlas.new() -> Atlas { Atlas {} }
 
-fn Atlas.place(edit self, edit tx: Tx, id: Int) -> Frozen<WallClock> {
+pub fn Atlas.place(edit self, edit tx: Tx, id: Int) -> Frozen<WallClock> {
   if @known.get(id) is some(clock) { return clock }
   clock = Frozen.of(place_clock(edit tx, id) else panic("places are never deleted"))
   @known[id] = clock
   clock
 }
 
-fn Atlas.legs(edit self, edit tx: Tx, trip: Itinerary) -> List<travel.Leg> {
+pub fn Atlas.legs(edit self, edit tx: Tx, trip: Itinerary) -> List<travel.Leg> {
   trip.legs.map(leg => travel.Leg { way: leg.way(), place: @place(edit tx, leg.place_id) })
 }
 

@@ -22,10 +22,36 @@ fn Leg.arrival(self) -> Instant {
 }
 
 // Returns the clock of the place that a guest sets out from, after these legs.
-fn origin_after(home: WallClock, earlier: [Leg]) -> read WallClock {
+pub fn origin_after(home: WallClock, earlier: [Leg]) -> read WallClock {
   claim result == if earlier.last() is some(previous) { previous.place.value } else { home }
 
   if earlier.is_empty() { home } else { earlier[earlier.size - 1].place.value }
+}
+
+// A dated leg takes no time.
+fn Leg.departure(self, origin: WallClock) -> Instant {
+  :journey(journey) = @way else return @arrival()
+  journey.flight(origin, @place.value).departure
+}
+
+pub fn is_in_order(home: WallClock, legs: [Leg]) -> Bool {
+  claim result == every i, leg in legs {
+    match leg.way {
+      :dated(from) => i == 0 or legs[i - 1].arrival() <= leg.place.start_of(from)
+      :journey(journey) => {
+        flight = journey.flight(origin_after(home, legs[..i]), leg.place.value)
+        flight.departure < flight.arrival and (i == 0 or legs[i - 1].arrival() <= flight.departure)
+      }
+    }
+  }
+
+  for i, leg in legs {
+    departure = leg.departure(origin_after(home, legs[..i]))
+    if leg.way is :journey(_) and leg.arrival() <= departure { return false }
+    if i > 0 and departure < legs[i - 1].arrival() { return false }
+  }
+
+  true
 }
 
 fn flights(home: WallClock, legs: [Leg]) -> List<Flight> {
