@@ -42,9 +42,18 @@ data Trip { home: Site = :east, legs: [Site?; 3] = [none, none, none] }
 data Said { local: Int, offset: Int? = none }
 data Ask { side: Side, local: Tick, offset: Shift? = none }
 
+// `before` and `after` are ticks at the airports.
+data Flight { departs: Tick, arrives: Tick, offsets: [Shift?; 2], before: Few, after: Few }
+type Few = Int where 0 <= it <= 2
+type Way = on_day(Few) | by_air(Flight)
+data Stop { site: Site, way: Way }
+type Stops = List<Stop> where it.size <= 3
+data Route { home: Site = :east, stops: Stops = [] }
+
 type Action =
   | set_rule(Site, Rule)
   | set_trip(Who, Trip)
+  | set_route(Who, Route)
   | set_nap(Who, Tick?)
   | book(Host, Who, Ask, Length)
   | move(Host, Pick, Ask)
@@ -68,6 +77,7 @@ data Entry {
   may_start: Int? = none,
   has_aired: Bool = false,
   is_outside_hours: Bool = false,
+  is_in_transit: Bool = false,
   times: List<Said?> = [none, none],
   told: List<Said?> = [none, none],
   told_status: List<Text> = ["", ""],
@@ -78,7 +88,7 @@ data Entry {
 data Model {
   now: Int = 18,
   rules: List<Rule> = [Rule {}, Rule {}, Rule {}],
-  trips: List<Trip> = [Trip {}, Trip {}],
+  routes: List<Route> = [Route {}, Route {}],
   naps: List<Int?> = [none, none],
   entries: List<Entry> = [],
 }
@@ -96,36 +106,99 @@ fn Model.local_at_site(self, site: Site, tick: Int) -> Int {
   tick + (latest?.shift else rule.first)
 }
 
-fn Model.local(self, who: Who, side: Side, tick: Int) -> Int {
-  if side is :studio { return @local_at_site(:studio, tick) }
-  trip = @trips[Int(who)]
-  for day, leg in reverse trip.legs {
-    site = leg else continue
-    midnight = day * ticks_per_day
-    for earlier in midnight - 4..=tick {
-      if @local_at_site(site, earlier) >= midnight { return @local_at_site(site, tick) }
+fn Flight.departure(self) -> Said { Said { local: @departs, offset: @offsets[0] } }
+fn Flight.arrival(self) -> Said { Said { local: @arrives, offset: @offsets[1] } }
+
+fn Route.site_before(self, i: Int) -> Site {
+  if i == 0 { @home } else { @stops[i - 1].site }
+}
+
+fn Model.showing_at_site(self, site: Site, local: Int) -> List<Int> {
+  ticks(local - 4, local + 5).filter(tick => @local_at_site(site, tick) == local)
+}
+
+// Returns the ticks that a journey's time could count as, in order.
+fn Model.readings(self, site: Site, said: Said) -> List<Int> {
+  found = @showing_at_site(site, said.local)
+  if found.first_where(tick => said.offset == said.local - tick) is some(tick) { return [tick] }
+  if not found.is_empty() { return found }
+  ticks(said.local - 4, said.local + 5).filter(tick => {
+    @local_at_site(site, tick - 1) < said.local < @local_at_site(site, tick)
+  })
+}
+
+// Returns when a stop's leg departs and arrives. A dated one does both at once.
+fn Model.passage(self, route: Route, i: Int) -> (Int, Int) {
+  stop = route.stops[i]
+  match stop.way {
+    :on_day(day) => {
+      var tick = day * ticks_per_day - 4
+      while @local_at_site(stop.site, tick) < day * ticks_per_day { tick += 1 }
+      (tick, tick)
+    }
+    :by_air(flight) => {
+      arrival = @readings(stop.site, flight.arrival()).reversed()[0]
+      (min(@readings(route.site_before(i), flight.departure())[0], arrival), arrival)
+    }
+  }
+}
+
+fn Model.is_in_order(self, route: Route) -> Bool {
+  ticks(0, route.stops.size).all(i => {
+    (departure, arrival) = @passage(route, i)
+    (route.stops[i].way is :on_day(_) or departure < arrival)
+      and (i == 0 or @passage(route, i - 1).1 <= departure)
+  })
+}
+
+fn Model.is_under_way(self, who: Who, tick: Int, counts_airports: Bool = false) -> Bool {
+  route = @routes[Int(who)]
+  for i, stop in route.stops {
+    :by_air(flight) = stop.way else continue
+    (departure, arrival) = @passage(route, i)
+    if departure <= tick < arrival { return true }
+    if counts_airports and departure - flight.before <= tick < arrival + flight.after {
+      return true
     }
   }
 
-  @local_at_site(trip.home, tick)
+  false
+}
+
+fn Model.travels_during(self, who: Who, start: Int, minutes: Int) -> Bool {
+  ticks_of(start, minutes).any(tick => @is_under_way(who, tick, counts_airports: true))
+}
+
+fn Model.local(self, who: Who, side: Side, tick: Int) -> Int {
+  if side is :studio { return @local_at_site(:studio, tick) }
+  route = @routes[Int(who)]
+  for i, stop in reverse route.stops {
+    if @passage(route, i).1 <= tick { return @local_at_site(stop.site, tick) }
+  }
+
+  @local_at_site(route.home, tick)
 }
 
 fn Model.showing(self, who: Who, side: Side, local: Int) -> List<Int> {
-  ticks(local - 4, local + 5).filter(tick => @local(who, side, tick) == local)
+  ticks(local - 4, local + 5).filter(tick => {
+    @local(who, side, tick) == local and (side is :studio or not @is_under_way(who, tick))
+  })
+}
+
+// Returns the tick that a time names by its offset, which may be in the air.
+fn Model.pinned(self, who: Who, side: Side, said: Said) -> Int? {
+  tick = said.local - (try said.offset)
+  if @local(who, side, tick) == said.local { tick } else { none }
 }
 
 fn Model.meaning(self, who: Who, side: Side, said: Said) -> Int? {
   found = @showing(who, side, said.local)
-  if found.size == 1 {
-    found[0]
-  } else {
-    found.first_where(tick => said.offset == said.local - tick)
-  }
+  @pinned(who, side, said) else if found.size == 1 { some(found[0]) } else { none }
 }
 
 fn Model.say(self, who: Who, side: Side, tick: Int) -> Said {
   local = @local(who, side, tick)
-  Said { local, offset: if @showing(who, side, local).size > 1 { local - tick } else { none } }
+  Said { local, offset: if @showing(who, side, local) != [tick] { local - tick } else { none } }
 }
 
 fn Model.naps_during(self, who: Who, start: Int, minutes: Int) -> Bool {
@@ -150,6 +223,28 @@ fn Model.has_clash(self, entry: Entry) -> Bool {
 
 type Verdict = granted(Int) | refused(Text)
 
+// `found` has the time's occurrences.
+fn fault_in(said: Said, found: [Int]) -> Text? {
+  if found.is_empty() { return "422 skipped_time" }
+  if found.size > 1 and said.offset is none { return "422 repeated_time" }
+  if said.offset is some(shift) and not found.has(said.local - shift) { return "422 wrong_offset" }
+  none
+}
+
+fn Model.fault_in_route(self, route: Route) -> Text? {
+  for i, stop in route.stops {
+    :by_air(flight) = stop.way else continue
+    for (site, said) in [
+      (route.site_before(i), flight.departure()),
+      (stop.site, flight.arrival()),
+    ] {
+      if fault_in(said, @showing_at_site(site, said.local)) is some(why) { return why }
+    }
+  }
+
+  if @is_in_order(route) { none } else { "422 legs_out_of_order" }
+}
+
 fn Model.judge(
   self,
   who: Who,
@@ -159,11 +254,11 @@ fn Model.judge(
   except_id: Int = 0,
 ) -> Verdict {
   found = @showing(who, side, said.local)
-  if found.is_empty() { return :refused("422 skipped_time") }
-  if found.size > 1 and said.offset is none { return :refused("422 repeated_time") }
-  start = found.first_where(tick => said.offset is none or said.offset == said.local - tick)
-    else return :refused("422 wrong_offset")
+  pinned = @pinned(who, side, said)
+  if pinned is none and fault_in(said, found) is some(why) { return :refused(why) }
+  start = pinned else found[0]
   if start <= @now { return :refused("422 time_passed") }
+  if @travels_during(who, start, minutes) { return :refused("409 in_transit") }
   if @naps_during(who, start, minutes) { return :refused("409 outside_hours") }
   if @is_taken(start, minutes, except_id) { return :refused("409 airtime_taken") }
   :granted(start)
@@ -186,6 +281,7 @@ fn Model.worked_out(self, entry: Entry, is_canceled: Bool = false) -> Entry {
     start,
     may_start: none,
     is_outside_hours: start is some(tick) and @naps_during(entry.who, tick, entry.minutes),
+    is_in_transit: start is some(tick) and @travels_during(entry.who, tick, entry.minutes),
     times: Side.all.map(side => start.map(tick => @say(entry.who, side, tick))),
     must_tell: Side.all.map(side => {
       if is_canceled { return entry.told_status[Int(side)] != "canceled" }
@@ -211,7 +307,7 @@ fn Model.is_disturbed(self, entry: Entry) -> Bool {
   if entry.must_tell.has(true) or entry.may_start is not none { return true }
   start = entry.start else return entry.status != "canceled"
   is_over = start * 30 + entry.minutes <= @now * 30
-  not is_over and (entry.is_outside_hours or @has_clash(entry))
+  not is_over and (entry.is_outside_hours or entry.is_in_transit or @has_clash(entry))
 }
 
 // Returns the ids of the entries that changed.
@@ -262,6 +358,19 @@ fn Said.text(self) -> Text {
 }
 
 fn Ask.said(self) -> Said { Said { local: @local, offset: @offset } }
+
+fn Stop.leg_json(self) -> Text {
+  leg = json.object().int("place_id", Int(@site) + 1)
+  match @way {
+    :on_day(day) => leg.text("from", date_text(day)).finish()
+    :by_air(flight) => leg
+      .text("departs", flight.departure().text())
+      .text("arrives", flight.arrival().text())
+      .int("minutes_before", 30 * flight.before)
+      .int("minutes_after", 30 * flight.after)
+      .finish()
+  }
+}
 
 fn Side.party(self) -> Str {
   if self is :studio { "producer" } else { "guest" }
@@ -333,14 +442,29 @@ fn Model.act(edit self, cast: Cast, action: Action) {
       @expect_retiming(reply)
     }
     :set_trip(who, trip) => {
-      var legs = List<(Text, Int)>()
+      var legs = List<(Text, Int)>(), stops = List<Stop>()
       for day, leg in reverse trip.legs {
-        if leg is some(site) { legs.push((date_text(day), Int(site) + 1)) }
+        site = leg else continue
+        legs.push((date_text(day), Int(site) + 1))
+        stops.insert(0, Stop { site, way: :on_day(day) })
       }
 
-      @trips[Int(who)] = trip
+      @routes[Int(who)] = Route { home: trip.home, stops }
       listed = legs.map(((from, place)) => (from[..], place))
       @expect_retiming(cast.guests[Int(who)].travel(Int(trip.home) + 1, listed))
+    }
+    :set_route(who, route) => {
+      // That's what `set_trip` sends.
+      if route.stops.all(stop => stop.way is :on_day(_)) { return }
+      legs = route.stops.map(stop => stop.leg_json())
+      reply = cast.guests[Int(who)].send_legs(Int(route.home) + 1, legs)
+      if @fault_in_route(route) is some(why) {
+        expect refusal(reply) == why
+        return
+      }
+
+      @routes[Int(who)] = route
+      @expect_retiming(reply)
     }
     :set_nap(who, nap) => {
       guest = cast.guests[Int(who)]
@@ -419,7 +543,7 @@ fn Model.booking_json(self, cast: Cast, entry: Entry) -> Text {
     ("studio_time", as_json(entry.times[0])),
     ("guest_time", as_json(entry.times[1])),
     ("is_outside_hours", "{entry.is_outside_hours}"),
-    ("is_in_transit", "false"),
+    ("is_in_transit", "{entry.is_in_transit}"),
     ("may_start_at", may_start else "null"),
     ("has_clash", "{@has_clash(entry)}"),
     ("must_tell_producer", "{entry.must_tell[0]}"),
@@ -460,6 +584,7 @@ fn Model.compare_slots(self, cast: Cast, who: Who, minutes: Int) {
   open = ticks(@now + 1, 3 * ticks_per_day).filter(tick => {
     @local_at_site(:studio, tick) < 2 * ticks_per_day
       and not @naps_during(who, tick, minutes)
+      and not @travels_during(who, tick, minutes)
       and not @is_taken(tick, minutes, 0)
   })
 
@@ -640,5 +765,89 @@ test "the server agrees with the model when changes are entered late" {
     "moved",
     "passed",
     "set by a rule",
+  ]
+}
+
+fn any_flight(edit rng: Rng, earliest: Int) -> Stop {
+  departs = earliest + rng.between(0, 3)
+  offsets = List.filled_by(2, _ => if rng.chance(0.1) { some(any_shift(edit rng)) } else { none })
+  flight = Flight {
+    departs,
+    arrives: departs + rng.between(0, 3),
+    offsets: [offsets[0], offsets[1]],
+    before: rng.between(0, 2),
+    after: rng.between(0, 2),
+  }
+
+  Stop { site: one_of(edit rng, Site.all), way: :by_air(flight) }
+}
+
+// These favor journeys, and the changes of rules that move them.
+fn any_travel_action(edit rng: Rng) -> Action {
+  site = one_of(edit rng, Site.all)
+  match rng.below(10) {
+    0..=2 => {
+      var stops: List<Stop> = [any_flight(edit rng, 42)]
+      if rng.chance(0.3) {
+        stops.push(Stop { site: one_of(edit rng, Site.all), way: :on_day(1) })
+      }
+
+      if rng.chance(0.5) { stops.push(any_flight(edit rng, 48)) }
+      :set_route(one_of(edit rng, Who.all), Route { home: site, stops })
+    }
+    3..=4 => {
+      reset = Reset { at: any_tick(edit rng), shift: any_shift(edit rng) }
+      :set_rule(site, Rule { first: rng.between(-1, 1), resets: [reset] })
+    }
+    else => any_action(edit rng)
+  }
+}
+
+// Says what changes of the rules have done to a route.
+fn Model.oddities(self, route: Route) -> List<Text> {
+  var found = List<Text>()
+  for i, stop in route.stops {
+    (departure, arrival) = @passage(route, i)
+    if i > 0 and arrival < @passage(route, i - 1).1 { found.push("out of order") }
+    :by_air(flight) = stop.way else continue
+    if departure < @readings(route.site_before(i), flight.departure())[0] { found.push("backward") }
+    for (name, site, local) in [
+      ("departure", route.site_before(i), flight.departs),
+      ("arrival", stop.site, flight.arrives),
+    ] {
+      count = @showing_at_site(site, local).size
+      if count != 1 {
+        found.push("{name} {if count == 0 { "skipped" } else { "repeated" }}")
+      }
+    }
+  }
+
+  found
+}
+
+test "the server agrees with the model on journeys, whatever changes of the rules do to them" {
+  set_time_limit(10m)
+  var met = Set<Text>()
+  for seed in 1..=12 {
+    var rng = random.new(seed)
+    for model in play(List.filled_by(60, _ => any_travel_action(edit rng))) {
+      for route in model.routes { met.extend(model.oddities(route)) }
+      for entry in model.entries {
+        if entry.start is some(tick) and entry.is_in_transit {
+          met.add(if model.is_under_way(entry.who, tick) { "in the air" } else { "in transit" })
+        }
+      }
+    }
+  }
+
+  expect met.keys().sorted() == [
+    "arrival repeated",
+    "arrival skipped",
+    "backward",
+    "departure repeated",
+    "departure skipped",
+    "in the air",
+    "in transit",
+    "out of order",
   ]
 }
