@@ -94,5 +94,8 @@ pub fn Guest.is_free_for(self, start: Instant, minutes: Length) -> Bool {
 pub fn Guest.is_in_transit_during(self, start: Instant, minutes: Length) -> Bool {
   claim result == any minute in Int(start)..Int(start) + minutes { @is_in_transit_at(minute) }
 
-  @transits.any(transit => max(transit.from, Int(start)) < min(transit.until, Int(start) + minutes))
+  (from, until) = (Int(start), Int(start) + minutes)
+  found = @transits.first_where(transit => max(transit.from, from) < min(transit.until, until))
+  prove if found is some(transit) { @is_in_transit_at(max(transit.from, from)) }
+  found is not none
 }

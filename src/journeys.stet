@@ -75,6 +75,9 @@ pub fn Journey.flight(self, origin: WallClock, destination: WallClock) -> Flight
   claim result.departure == min(earliest(origin, @departs), result.arrival)
   claim result.minutes_before == @minutes_before and result.minutes_after == @minutes_after
 
+  // No change of rules has to be refused for what it does to a journey.
+  claim never panics
+
   // The harm: whichever occurrences the airline goes by, the real flight is within this one.
   claim every at: Instant {
     if @departs.offset is none and origin.occurs_at(@departs.local, at) { result.departure <= at }

@@ -263,6 +263,17 @@ pub fn Plan.retimed(self, setting: Setting) -> Plan {
     @terms.anchor_time.offset == anchor.offset_at(start)
   }
 
+  // The harm: a booking that isn't flagged has no minute in any of its guest's transits.
+  claim if not is_history
+      and result.timing.starts_at is some(start)
+      and not result.timing.is_in_transit {
+    every transit in setting.guest.transits {
+      every minute in transit.from..transit.until {
+        minute < Int(start) or Int(start) + @terms.minutes <= minute
+      }
+    }
+  }
+
   // The right people are listed, and the new times that they're to be given are right.
   claim result.briefing.knows_same_as(@briefing)
   claim if not is_history { result.has_right_notices(setting) }

@@ -30,22 +30,32 @@ pub fn origin_after(home: WallClock, earlier: [Leg]) -> read WallClock {
 
 // A dated leg takes no time.
 fn Leg.departure(self, origin: WallClock) -> Instant {
+  claim if @way is :dated(_) { result == @arrival() }
+  claim if @way is :journey(journey) { result == journey.flight(origin, @place.value).departure }
+
   :journey(journey) = @way else return @arrival()
   journey.flight(origin, @place.value).departure
 }
 
 pub fn is_in_order(home: WallClock, legs: [Leg]) -> Bool {
   claim result == every i, leg in legs {
-    match leg.way {
-      :dated(from) => i == 0 or legs[i - 1].arrival() <= leg.place.start_of(from)
-      :journey(journey) => {
-        flight = journey.flight(origin_after(home, legs[..i]), leg.place.value)
-        flight.departure < flight.arrival and (i == 0 or legs[i - 1].arrival() <= flight.departure)
+    departure = leg.departure(origin_after(home, legs[..i]))
+    (leg.way is :dated(_) or departure < leg.arrival())
+      and (i == 0 or legs[i - 1].arrival() <= departure)
+  }
+
+  // The harm: a guest is never on two journeys at once, however far apart they're listed.
+  claim if result {
+    every i, leg in legs {
+      every j in 0..i {
+        legs[j].arrival() <= leg.departure(origin_after(home, legs[..i]))
       }
     }
   }
 
   for i, leg in legs {
+    invariant every j in 0..i { legs[j].arrival() <= legs[i - 1].arrival() }
+
     departure = leg.departure(origin_after(home, legs[..i]))
     if leg.way is :journey(_) and leg.arrival() <= departure { return false }
     if i > 0 and departure < legs[i - 1].arrival() { return false }
