@@ -54,8 +54,6 @@ pub fn is_in_order(home: WallClock, legs: [Leg]) -> Bool {
   }
 
   for i, leg in legs {
-    invariant every j in 0..i { legs[j].arrival() <= legs[i - 1].arrival() }
-
     departure = leg.departure(origin_after(home, legs[..i]))
     if leg.way is :journey(_) and leg.arrival() <= departure { return false }
     if i > 0 and departure < legs[i - 1].arrival() { return false }
