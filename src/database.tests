@@ -1,11 +1,12 @@
 // The database's own checks have to refuse writes that no route should make, and no others.
+import json
 import keys { KeyChecks }
 import random { Rng }
 import sql
 import server/scenarios
 import server/test_db
-import ./station { Station, add_place, admin, open_station, rules, test_keys, with_server }
-import ./times { Instant, Offset, instant }
+import ./station { Person, Station, add_place, admin, open_station, rules, test_keys, with_server }
+import ./times { Instant, Offset, WallTime, instant }
 
 with scenarios
 with Keys, KeyChecks = test_keys()
@@ -122,7 +123,7 @@ fn any_offset(edit rng: Rng) -> Text {
   "{Offset((rng.between(-4, 4) * 6 * 60 + rng.between(-1, 1)).clamp(-1439, 1439))}"
 }
 
-fn add_any_place(edit rng: Rng, name: Str) -> Int {
+fn any_rules(edit rng: Rng, name: Str) -> Text {
   var changes = List<(Text, Text)>()
   for quarter_day in 0..20 {
     if rng.chance(0.3) {
@@ -130,7 +131,7 @@ fn add_any_place(edit rng: Rng, name: Str) -> Int {
     }
   }
 
-  add_place(rules(name, any_offset(edit rng), changes.map(((at, to)) => (at[..], to[..]))))
+  rules(name, any_offset(edit rng), changes.map(((at, to)) => (at[..], to[..])))
 }
 
 // The database works out a guest's clock for itself, and refuses the booking if it disagrees.
@@ -142,7 +143,7 @@ test "the database agrees with the server on a guest's clock, whatever the offse
     _ = gia.set_hours("00:00", "24:00")
     var legs = List<(Str, Int)>()
     for day in ["2027-03-10", "2027-03-11", "2027-03-12", "2027-03-13"] {
-      if rng.chance(0.8) { legs.push((day, add_any_place(edit rng, day))) }
+      if rng.chance(0.8) { legs.push((day, add_place(any_rules(edit rng, day)))) }
     }
 
     expect gia.travel(new_york, legs).status() == 200
@@ -152,6 +153,64 @@ test "the database agrees with the server on a guest's clock, whatever the offse
         local = pat.client.get("/guests/{gia.id}/time?at={at}").text_at("local")
         expect pat.book(gia, "guest", local, 1).text_at("starts_at") == "{at}"
       }
+    }
+  })
+}
+
+fn journey(departs: Str, arrives: Str, place_id: Int) -> Text {
+  json.object().text("departs", departs).text("arrives", arrives).int("place_id", place_id).finish()
+}
+
+// Compares the guest's time as the server and the database each work it out.
+fn expect_same_clock(guest: Person, at: Instant) {
+  shown = guest.client.get("/guests/{guest.id}/time?at={at}").text_at("local")
+  with db.Pool = db.new_pool(), db.Db = test_db.of_scene() {
+    reading = db.one<Text>("select local_at(place_of_guest({guest.id}, {at}), {at})::text")
+    expect reading == "{shown[..10]} {shown[11..16]}:00"
+  }
+}
+
+test "the database agrees on when a journey arrives, whatever the rules come to be" {
+  set_time_limit(5m)
+  var rng = random.new(each(1..=12))
+  with_server(() => {
+    Station { gia, .. } = open_station()
+    places = List.filled_by(4, i => add_place(rules("Stop {i}", "+00:00")))
+    legs = List.filled_by(4, i => {
+      offset = if rng.chance(0.5) { some(Offset(0)) } else { none }
+      departs = WallTime { local: edge(3 + 3 * i, 0).at_offset(0) }
+      arrives = WallTime { local: edge(4 + 3 * i, rng.between(-1, 1)).at_offset(0), offset }
+      journey("{departs}", "{arrives}", places[i])
+    })
+
+    expect gia.send_legs(1, legs).status() == 200
+    for i, id in places {
+      expect admin().put("/places/{id}", any_rules(edit rng, "Stop {i}")).status() == 200
+    }
+
+    for quarter_day in 0..=20 {
+      for nudge in -1..=1 { expect_same_clock(gia, edge(quarter_day, nudge)) }
+    }
+  })
+}
+
+test "the database agrees on journeys at the calendar's ends, and on those pushed beyond them" {
+  with_server(() => {
+    Station { pat, gia, new_york } = open_station()
+    (west, east) = (add_place(rules("West", "-04:00")), add_place(rules("East", "+01:00")))
+    legs = [
+      journey("0000-12-31T20:00", "0000-12-31T23:00", west),
+      journey("9998-12-31T12:00", "9999-01-01T00:30", east),
+    ]
+    expect gia.send_legs(new_york, legs).status() == 200
+    expect pat.book(gia, "guest", "2027-03-08T09:00").text_at("starts_at") == "2027-03-08T13:00:00Z"
+
+    expect admin().put("/places/{west}", rules("West", "+02:00")).json_at("changed_bookings")
+      == "[1]"
+    expect admin().put("/places/{east}", rules("East", "-01:00")).json_at("changed_bookings")
+      == "[]"
+    for at in ["2027-03-08T09:00:00Z", "9998-12-31T23:58:00Z", "9998-12-31T23:59:00Z"] {
+      expect_same_clock(gia, instant(at))
     }
   })
 }

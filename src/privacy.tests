@@ -51,6 +51,10 @@ test "a guest can't tell another's travels, hours or bookings, if none overlaps 
       expect station.pat.book(gus, "studio", "2027-03-08T13:30").status() == 201
       booked = station.pat.book(gus, "studio", "2027-03-08T14:30")
       expect gus.travel(1, [("2027-03-07", station.new_york)]).int_at("changed_bookings.size") == 2
+
+      // And this leaves both in transit, with Gia's between them.
+      flight: Text = `{"departs":"2027-03-08T13:00","arrives":"2027-03-08T16:00","place_id":1}`
+      expect gus.send_legs(1, [flight]).int_at("changed_bookings.size") == 2
       booked
     })
 
