@@ -178,9 +178,16 @@ pub fn WallClock.jumps_over(self, local: Local) -> List<Instant> {
   claim every at: Instant { result.has(at) == @jumps_at(local, at) }
   claim result.is_empty() == not @is_jumped(local)
 
-  @changes.map(change => change.at).filter(at => {
-    Instant.of(Int(at) - 1) is some(before) and @local_at(before) < local < @local_at(at)
-  })
+  // This is called for each time of a trip, so it doesn't search for each change's period.
+  var found = List<Instant>()
+  for period, change in @changes {
+    before = Instant.of(Int(change.at) - 1) else continue
+    if before.at_offset(@offset_in(period)) < local < change.at.at_offset(change.offset) {
+      found.push(change.at)
+    }
+  }
+
+  found
 }
 
 pub type Meaning = once(Instant) | skipped | repeated

@@ -88,21 +88,23 @@ spec fn offset_on_trip(home: WallClock, legs: [Leg], at: Instant) -> times.Offse
   offset_on_trip(home, legs[..legs.size - 1], at)
 }
 
-pub fn guest_clock(home: WallClock, legs: [Leg]) -> WallClock {
+fn joined_clock(home: WallClock, legs: [Leg]) -> WallClock {
   claim every at: Instant { result.offset_at(at) == offset_on_trip(home, legs, at) }
-  claim every at: Instant {
-    result.is_in_air(at)
-      == any flight in flights(home, legs) { flight.departure <= at < flight.arrival }
-  }
 
   var clock = home
   for leg in legs { clock = clock.then(leg.arrival(), leg.place.value) }
 
-  clock.with_flights(flights(home, legs).map(flight => flight.in_air()))
+  clock
 }
 
 pub fn guest(home: WallClock, legs: [Leg], hours: [Window]) -> Guest {
-  claim result.clock == guest_clock(home, legs) and result.hours == hours
+  claim result.hours == hours
+  claim every at: Instant { result.clock.offset_at(at) == offset_on_trip(home, legs, at) }
+  claim every at: Instant {
+    result.clock.is_in_air(at)
+      == any flight in flights(home, legs) { flight.departure <= at < flight.arrival }
+  }
+
   claim every minute: Int {
     result.is_in_transit_at(minute) == any flight in flights(home, legs) {
       Int(flight.departure) - flight.minutes_before <= minute
@@ -115,6 +117,17 @@ pub fn guest(home: WallClock, legs: [Leg], hours: [Window]) -> Guest {
     if result.clock.is_in_air(at) { result.is_in_transit_at(Int(at)) }
   }
 
-  transits = flights(home, legs).map(flight => flight.in_transit())
-  Guest { clock: guest_clock(home, legs), hours, transits }
+  flown = flights(home, legs)
+  clock = joined_clock(home, legs).with_flights(flown.map(flight => flight.in_air()))
+  Guest { clock, hours, transits: flown.map(flight => flight.in_transit()) }
+}
+
+pub fn guest_clock(home: WallClock, legs: [Leg]) -> WallClock {
+  claim every at: Instant { result.offset_at(at) == offset_on_trip(home, legs, at) }
+  claim every at: Instant {
+    result.is_in_air(at)
+      == any flight in flights(home, legs) { flight.departure <= at < flight.arrival }
+  }
+
+  guest(home, legs, []).clock
 }
