@@ -13,7 +13,8 @@ booking keeps its time on that anchor clock, and the service lists who needs to 
 
 That serves http://127.0.0.1:8080 on a development database, for which Postgres 14 or later has to be
 installed. `DATABASE_URL` names a database of your own, and `HOST` and `PORT` say where to listen.
-The scripts in test/ also need Python 3 and `psql`.
+The scripts in test/ also need Python 3 and `psql`. Stop any build from before journeys before you start
+this one. It can't use the database once that's been migrated.
 
 ## An example
 This starts from an empty database. The administrator's token can do everything, so it plays all the parts.
@@ -42,6 +43,11 @@ api POST /bookings/1/told '{"party": "producer", "time": "2030-03-18T14:00"}'
 
 # This occurs twice, so it's refused with both choices.
 api GET '/places/1/time?local=2030-10-27T01:30'
+
+# Gia gives the times of her flight. At 16:00 UTC she's in the air, and still on London's clock.
+api PUT /guests/2/itinerary '{"home_place_id": 1, "legs": [{"departs": "2030-03-15T11:00",
+  "arrives": "2030-03-15T15:00", "place_id": 2, "minutes_before": 120, "minutes_after": 60}]}'
+api GET '/guests/2/time?at=2030-03-15T16:00:00Z'
 ```
 
 ## Routes
@@ -64,16 +70,33 @@ Send `Authorization: Bearer TOKEN`. An administrator may call every route.
 | `POST /bookings/:id/cancel` | Its producer | Cancels it |
 | `POST /bookings/:id/aired` | Its producer | Confirms that a booking in doubt did air. Any other gets 409 `not_in_doubt` |
 | `GET /notices` | Producers, a guest for their own | Lists each person to tell, with the time they were `told` and the `new_time`, on their own clock |
-| `POST /bookings/:id/told` | Its producer, its guest for their own | Clears a notice, given its `party`, and its `new_time` as `time` |
+| `POST /bookings/:id/told` | Its producer, its guest for their own | Clears a notice, given its `party`, and its `new_time` as `time`. Also send its `status`, to get 409 `time_changed` if that has changed since |
 
 - **Times.** An instant is RFC 3339. A local time is `2030-10-27T01:30`, and is clarified by its offset,
   as in `2030-10-27T01:30+01:00`. In a query, write `+` as `%2B`. A time that's refused gets 422 with the
   `code` `skipped_time`, `repeated_time` or `wrong_offset`, and the `choices` that could have been meant.
+- **Legs.** A leg has a `place_id`, and either the date `from` or a journey's `departs` and `arrives`. It departs on the clock
+  of the previous leg's place, or home, and arrives on its own. Those are read as any local time is, and a refusal's `field`
+  names which. A journey may add `minutes_before` and `minutes_after` for airports, from 0 to 720. An itinerary with a journey
+  is kept in the order given. It gets 422 `legs_out_of_order` if a journey doesn't arrive after it departs, or a leg departs
+  or begins before the previous one has arrived or begun.
+- **In the air.** From departure until arrival, a guest keeps the old place's clock, but only minutes on the ground count as
+  occurrences of a local time. An instant in the air is always shown with its offset, and that text names it.
+- **In transit.** That's from `minutes_before` departure until `minutes_after` arrival. An interview with any minute there isn't
+  offered, and gets 409 `in_transit`, ahead of `outside_hours` and `airtime_taken`. If a change leaves a booking there before it
+  has begun, it has `is_in_transit` and keeps its airtime.
+- **Limits on journeys.** A journey keeps its local times when clock rules change, so its instants follow the rules, and
+  bookings are retimed. No change is refused for this, so:
+  - A journey's time that comes to be skipped counts as the instant of the skip.
+  - One that comes to occur twice, with no offset to choose by, takes whichever makes the journey longer.
+  - A journey that would arrive before it departs counts as departing when it arrives.
+  - If legs fall out of order, the clock follows the last in the list that has arrived or begun. Every journey's time in the
+    air and in transit still counts.
 - **Changes.** A `PUT` of rules, an itinerary or hours replies with the ids of its `changed_bookings`.
 - **Disturbed bookings.** A booking's `status` is `scheduled` or `canceled`, or else says what a change
   did to its anchor time: `skipped_time`, `repeated_time` or `time_passed`. Only a scheduled one holds
   airtime, and the others' `new_time` is null. It's disturbed if it has one of those three, if someone has
-  yet to be told, if it's in doubt, or if it isn't over and `has_clash` or `is_outside_hours`.
+  yet to be told, if it's in doubt, or if it isn't over and `has_clash`, `is_outside_hours` or `is_in_transit`.
 - **Late changes.** If a change leaves a begun booking's anchor time naming one instant that's still to come, the
   booking is in doubt, and `may_start_at` has that instant. It keeps its status and times, and gets no new notices.
   Its length of airtime from `may_start_at` isn't offered or given to another booking, though one that's already
@@ -93,8 +116,13 @@ The numbers are those of the rules in NOTES.md.
 
 **Proved,** for all clocks and times:
 - A clock has the offset of its latest change, and a guest's clock follows their itinerary.
+- A journey's instants keep to the limits above, whatever the rules are. A guest is in the air, or in transit, exactly when one of
+  their journeys says so, and is never in the air without being in transit.
+- An itinerary with a journey is only saved after a check of its legs. That passes exactly when each time names one instant and
+  the legs are in order, and then no two journeys overlap.
 - (1) A local time is converted or booked only if it names one instant. One that doesn't exist is refused, and one that
-  occurs twice needs the offset of one occurrence. A booking keeps that offset only if it needed it.
+  occurs twice on the ground needs the offset of one occurrence. An instant in the air is only named with its offset.
+  A booking keeps that offset only if it needed it.
 - (1) If a booking's anchor time comes to occur twice, retiming never picks an occurrence that wasn't chosen. The booking gets
   `skipped_time`, `repeated_time` or `time_passed` exactly when that's what happened to its time.
 - (2) A route that replaces a place's rules, an itinerary or hours passes on what it was sent to be saved, and retimes afterward.
@@ -103,16 +131,19 @@ The numbers are those of the rules in NOTES.md.
 - (7) Retiming leaves a booking in doubt exactly when it has begun, isn't canceled or confirmed as aired, and its anchor time means
   one instant that's still to come. Moving, canceling or confirming it ends the doubt, and only one that's in doubt can be confirmed.
   Holding its airtime, and showing `may_start_at` until it comes, are SQL, so they're only tested.
-- (3) An instant converted to local time with its offset, and back, is the same minute. An instant, a local time and an
-  offset each read back exactly from their text.
+- (3) An instant converted to local time with its offset, and back, is the same minute, even in the air. An instant, a local
+  time and an offset each read back exactly from their text.
 - (4) When a booking is made, moved, or retimed before it begins, a party is flagged exactly when what they were last
   told is wrong, and the new time for them names the real start. If they were told an offset, it has to be the clock's
-  at the start. While it has no time, only those who were last told one are flagged. Marking a party as told takes the booking's current time.
+  at the start. While it has no time, only those who were last told one are flagged. Marking a party as told takes the booking's current time,
+  and its current status if one is sent.
 - (4) Canceling a booking flags each party, unless it was already canceled when they were last marked as told.
-- (5) A booking or a move is saved with the anchor and the time in its request. It's granted exactly when it's still to come,
-  and each of its minutes is in one of the guest's weekly windows and in none of the bookings that were found.
-- (5) A search gives exactly the starts that meet the same rule, on the studio's dates and steps that were asked for.
+- (5, 8) A booking or a move is saved with the anchor and the time in its request. It's granted exactly when it's still to come,
+  and each of its minutes is in one of the guest's weekly windows, in none of their transits and in none of the bookings that were found.
+- (5, 8) A search gives exactly the starts that meet the same rule, on the studio's dates and steps that were asked for.
   They're in order, and both times of each slot name its start.
+- (8) Retiming gives a scheduled booking that hasn't begun `is_in_transit` exactly when one of its minutes is in transit.
+  Listing it as disturbed is SQL, so that's only tested.
 - A route only writes clocks, hours or bookings once it has waited for its turn. That this lets a long change
   finish on a busy server is only tested, by test/busy.py.
 
@@ -129,7 +160,8 @@ that only the routes listed in src/main.stet write clocks, hours or bookings, as
 Nothing retimes the bookings if clock rules or an itinerary are edited by hand in SQL.
 
 **Only tested,** by examples, races, injected faults and a plain model of the whole server:
-- That a time's text has the documented form, that other text is refused, and a refusal's `choices`.
+- That a time's text has the documented form, that other text is refused, and a refusal's `choices` and `field`.
+- Which mixtures of fields make a leg, and that legs are saved and loaded with their own times, minutes, places and order.
 - All of the SQL: loading clocks, finding nearby bookings and those to retime, clashes, and the lists, including that of notices.
 - Requests that overlap.
 - (6) Who may call what, and what a guest can learn. src/privacy.tests plays scenes twice, with different things happening
@@ -137,3 +169,4 @@ Nothing retimes the bookings if clock rules or an itinerary are edited by hand i
 
 test/largest.py runs the largest requests, and test/busy.py a change among other writes. One change retimed 40,000 bookings
 in about 8 seconds, and 100,000 in 21. Other writes wait meanwhile. A request gets 30 seconds, after which the change is rolled back.
+With 500 journeys, each to a place that has 1,000 changes, a request about that guest takes 1 to 2 seconds.
