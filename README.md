@@ -169,4 +169,4 @@ Nothing retimes the bookings if clock rules or an itinerary are edited by hand i
 
 test/largest.py runs the largest requests, and test/busy.py a change among other writes. One change retimed 40,000 bookings
 in about 8 seconds, and 100,000 in 21. Other writes wait meanwhile. A request gets 30 seconds, after which the change is rolled back.
-With 500 journeys, each to a place that has 1,000 changes, a request about that guest takes 1 to 2 seconds.
+test/journeys.py gives a guest 500 journeys, each to a place that has 1,000 changes. A request about them takes up to 2 seconds.
