@@ -1,11 +1,11 @@
 # Notes
 
 ## Open questions
-- **Should a journey that's entered during an interview flag it?** It doesn't. `is_in_transit` is set as
-  `is_outside_hours` is, and no change alters that once a booking has begun. So rule 8 only lists an
-  interview that hadn't begun when the change was made.
-- **May an itinerary with a journey have two legs with the same `from`?** It may, if they begin in order,
-  since the list says which comes last. With only dated legs, that still gets 400.
+- **Should a guest see other guests' bookings in `clashes_with`?** They don't. The ticket asks for the list in
+  every reply, but rule 6 forbids that, and the ticket doesn't lift it. So a guest's list has only their own
+  bookings, and may be empty while `has_clash` is true.
+- **Should a retry of making, moving or canceling a booking show it as it is now?** It still gets its first
+  reply, whose `clashes_with` is always empty, even if a clash has come since. Rule 9 is taken to be about reads.
 
 ## Rules that must always hold
 1. A local time that doesn't exist is refused, and one that occurs twice on the ground is never guessed at.
@@ -22,7 +22,9 @@
    some other, and what ids give away: how many accounts and bookings were made before theirs.
 7. While my interview is in doubt, its airtime isn't given to anyone else.
 8. I'm never offered or given an interview while I'm in transit, and one that a change leaves there is
-   listed as disturbed.
+   listed as disturbed. A journey that's entered once the interview has begun doesn't flag it.
+9. As a producer, I'm shown every booking that overlaps the one I'm reading.
+10. I'm never shown a clash with a booking that no longer overlaps it.
 
 ## Other rules
 - There's one studio, so there's one studio clock and one interview on air at a time. Its place starts as
@@ -31,13 +33,19 @@
   or past is disturbed until it's moved or canceled, or a later change mends it.
 - Bookings that come to overlap, or to be in transit or outside their guest's hours, are listed as disturbed.
   The service never picks a new time.
-- A guest may see that their own booking clashes, and ids are serial.
+- A guest may see that their own booking clashes, and ids are serial. If it clashes with another of their
+  own, they're shown that one, with its producer's name.
+- Bookings that overlap still list each other once they're over.
+- A retry of confirming that a booking aired shows the booking as it is now, since the first reply could
+  list a clash that has ended.
 - A place keeps its last offset forever. Nothing recurs, so each year's changes have to be entered.
 - A dated leg changes a guest's clock when its date begins at the destination, and blocks out no time.
   A journey changes it on arrival, so in the air their hours are read on the old place's clock.
 - A guest stays at a leg's place until their next leg, so coming home is a leg too. An itinerary with only
   dated legs is put in order of date, and if the date line makes a leg begin before the one dated earlier,
   the later-dated one wins.
+- An itinerary with a journey may have two legs with the same `from`, if they begin in order. With only
+  dated legs, that gets 400.
 - A journey keeps any offset that it was sent with, needed or not, and that chooses if its time comes to
   occur twice. Minutes that were left out read back as 0, and a null in a leg gets 400.
 - If a change makes a clock skip a journey's time more than once, it takes the skip that makes the journey
