@@ -12,6 +12,7 @@ import server/row_ids
 import server/tables
 import server/verbs
 import ./plans { Party }
+import ./times { Instant }
 
 // ## Callers
 // In order of rank, since the library knows a role by its number.
@@ -164,6 +165,29 @@ pub Bookings is row_ids.Table {
 pub fn visible_bookings(caller: SignedIn<Text>) -> sql.Rows<Bookings> {
   if caller.role > Int(Role.guest) { return Bookings.rows().read_only() }
   Bookings.rows().where("guest_id = {account_id(caller)}").read_only()
+}
+
+pub data Summary {
+  id: row_ids.Id<Bookings>,
+  title: Text,
+  guest_name: Text,
+  producer_name: Text,
+  starts_at: Instant?,
+  minutes: Int,
+}
+
+pub Summary is Json
+pub Summary is Row
+
+// A guest can't read other accounts, but here they get the names of their own bookings' producers.
+pub fn visible_summaries(caller: SignedIn<Text>) -> sql.Rows<Summary> {
+  """
+    select booking.id, booking.title, guest.name as guest_name, producer.name as producer_name,
+      booking.starts_at, booking.minutes
+    from {visible_bookings(caller)}
+    join {Accounts.rows()} guest on guest.id = booking.guest_id
+    join {Accounts.rows()} producer on producer.id = booking.producer_id
+    """
 }
 
 // Those that a producer may change. An administrator may change any.

@@ -9,7 +9,7 @@ import server/owned
 import server/row
 import server/row_ids { Id }
 import server/verbs { Verbs }
-import ./access { Bookings, Producer }
+import ./access { Bookings, Producer, Summary }
 import ./airtime { Obstacle, Setting, Span }
 import ./availability { Length, longest_interview }
 import ./plans { Anchor, Plan, Planned, Terms, Timing }
@@ -37,31 +37,51 @@ data Booking {
   timing: format.Flat<Timing>,
   may_start_at: Instant?,
   has_clash: Bool,
+  clashes_with: List<Summary> = [],
   must_tell_producer: Bool,
   must_tell_guest: Bool,
 }
 
 Booking is Json { writes_null = true }
-Booking is Row
+Booking is Row { skip clashes_with }
+Booking is row_ids.Searchable
+
+// Whether the rows `booking` and `other` clash. The longest interview bounds the index's search.
+fn overlap() -> sql.Fragment<access.Airtime> {
+  """
+    other.id <> booking.id
+      and other.starts_at > booking.starts_at - {1m * longest_interview}::interval
+      and other.starts_at < booking.starts_at + booking.minutes * interval '1 minute'
+      and booking.starts_at < other.starts_at + other.minutes * interval '1 minute'
+    """
+}
 
 // A change to one guest's times can put their booking on top of another's, so clashes aren't
 // stored. A doubt runs out with no write to its row.
 fn visible(caller: SignedIn<Text>) -> sql.Rows<Booking> {
   """
-    select booking.*, exists (
-      select 1 from {access.airtime()} other
-      where other.id <> booking.id
-        and other.starts_at > booking.starts_at - {1m * longest_interview}::interval
-        and other.starts_at < booking.starts_at + booking.minutes * interval '1 minute'
-        and booking.starts_at < other.starts_at + other.minutes * interval '1 minute'
-    ) as has_clash,
+    select booking.*,
+      exists (select 1 from {access.airtime()} other where {overlap()}) as has_clash,
       case when booking.late_start > {stored.now()} then booking.late_start end as may_start_at
     from {access.visible_bookings(caller)}
     """
 }
 
+// This lists only bookings that the caller may see, so a guest can have a clash and an empty list.
+fn Booking.load_clashes(edit self, caller: SignedIn<Text>, edit tx: Tx) {
+  if not @has_clash { return }
+  @clashes_with = tx.all<Summary>("""
+    select other.*
+    from {access.airtime()} booking join {access.visible_summaries(caller)} other on {overlap()}
+    where booking.id = {@id}
+    order by other.starts_at, other.id
+    """)
+}
+
 fn show_booking(caller: SignedIn<Text>, edit tx: Tx, id: Int) -> Booking {
-  error.found(tx.find<Booking>(visible(caller), id))
+  var booking = error.found(tx.find<Booking>(visible(caller), id))
+  booking.load_clashes(caller, edit tx)
+  booking
 }
 
 data Filter is http.Query {
@@ -91,7 +111,9 @@ fn list_bookings(
       """)
   }
 
-  tx.page<Booking>(rows, "starts_at, id", paging.page())
+  var page = tx.page<Booking>(rows, "starts_at, id", paging.page())
+  for edit booking in page.items { booking.load_clashes(caller, edit tx) }
+  page
 }
 
 type Title = Text where 1 <= it.char_count() <= 200
@@ -304,7 +326,7 @@ data OwnBooking is Row { guest_id: Int, producer_id: Int, planned: Planned }
 
 // A producer can see another's booking, so trying to change it gets 403 and not 404.
 fn own_booking(producer: Producer, edit tx: Tx, id: Int) -> OwnBooking {
-  _ = show_booking(producer.caller, edit tx, id)
+  _ = error.found(tx.find<Planned>(access.visible_bookings(producer.caller), id))
   tx.find<OwnBooking>(access.own_bookings(producer), id)
     else fail error.forbidden("that's another producer's booking")
 }

@@ -223,7 +223,9 @@ test "the longest interview clashes in its first and last minutes, and not beyon
     other = pat.book(gia, "guest", time, minutes).int_at("id")
     _ = admin().put("/places/{new_york}", rules("New York", offset))
     for id in [long, other] {
-      expect pat.client.get("/bookings/{id}").json_at("has_clash") == "{clashes}"
+      shown = pat.client.get("/bookings/{id}")
+      expect shown.json_at("has_clash") == "{clashes}"
+      expect shown.int_at("clashes_with.size") == if clashes { 1 } else { 0 }
     }
   })
 }

@@ -208,6 +208,7 @@ test "a booking that's already at the later start stays, and neither clashes" {
     shown = [first_booking(), admin().get("/bookings/2")]
     expect shown.map(booking => starts(booking)) == ["08:00 or 09:00", "09:00 or null"]
     expect shown.all(booking => booking.json_at("has_clash") == "false")
+    expect shown.all(booking => booking.json_at("clashes_with") == "[]")
     expect refusal(move(pat.client, 1, "studio", "2030-10-27T09:00")) == "409 airtime_taken"
     expect refusal(move(pat.client, 2, "studio", "2030-10-27T09:29")) == "409 airtime_taken"
   })

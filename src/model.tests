@@ -303,6 +303,21 @@ fn Entry.may_be_changed_by(self, host: Host) -> Bool { host == @host or host is 
 
 fn Entry.is_shown_to(self, caller: Caller) -> Bool { caller is :host(_) or caller == :guest(@who) }
 
+fn Entry.shares_a_tick_with(self, other: Entry) -> Bool {
+  start = @start else return false
+  ticks_of(start, @minutes).any(tick => covers(other.start, other.minutes, tick))
+}
+
+fn Model.seen_by(self, caller: Caller) -> List<Entry> {
+  @entries
+    .filter(entry => entry.is_shown_to(caller))
+    .sorted_by(entry => (entry.start is none, entry.start else 0, entry.id))
+}
+
+fn Model.clashes(self, caller: Caller, entry: Entry) -> List<Entry> {
+  @seen_by(caller).filter(other => other.id != entry.id and other.shares_a_tick_with(entry))
+}
+
 fn Model.is_disturbed(self, entry: Entry) -> Bool {
   if entry.must_tell.has(true) or entry.may_start is not none { return true }
   start = entry.start else return entry.status != "canceled"
@@ -513,7 +528,7 @@ fn Model.act(edit self, cast: Cast, action: Action) {
       }
 
       @entries[at] = Entry { ..entry, may_start: none, has_aired: true }
-      expect reply.status() == 200 and reply.body == @booking_json(cast, @entries[at])
+      expect reply.status() == 200 and reply.body == @booking_json(cast, :host(host), @entries[at])
     }
     :pass_time => {
       passed = if @now < 42 { 42 - @now } else { 1 }
@@ -526,8 +541,19 @@ fn Model.act(edit self, cast: Cast, action: Action) {
   }
 }
 
+fn Entry.clash_json(self) -> Text {
+  json.object()
+    .int("id", @id)
+    .text("title", "A talk with {@who.name}")
+    .text("guest_name", @who.name)
+    .text("producer_name", @host.name)
+    .text("starts_at", instant_text(@start else panic("it can't clash without a start")))
+    .int("minutes", @minutes)
+    .finish()
+}
+
 // This is all of a booking's reply, so a new field has to be added here before a guest is sent it.
-fn Model.booking_json(self, cast: Cast, entry: Entry) -> Text {
+fn Model.booking_json(self, cast: Cast, caller: Caller, entry: Entry) -> Text {
   start = entry.start.map(tick => json.quote(instant_text(tick)))
   may_start = entry.may_start.map(tick => json.quote(instant_text(tick)))
   members: List<(Str, Text)> = [
@@ -546,6 +572,7 @@ fn Model.booking_json(self, cast: Cast, entry: Entry) -> Text {
     ("is_in_transit", "{entry.is_in_transit}"),
     ("may_start_at", may_start else "null"),
     ("has_clash", "{@has_clash(entry)}"),
+    ("clashes_with", "[{@clashes(caller, entry).map(other => other.clash_json()).join(",")}]"),
     ("must_tell_producer", "{entry.must_tell[0]}"),
     ("must_tell_guest", "{entry.must_tell[1]}"),
   ]
@@ -554,15 +581,13 @@ fn Model.booking_json(self, cast: Cast, entry: Entry) -> Text {
 
 fn Model.compare(self, cast: Cast, caller: Caller) {
   client = cast.client(caller)
-  seen = @entries
-    .filter(entry => entry.is_shown_to(caller))
-    .sorted_by(entry => (entry.start is none, entry.start else 0, entry.id))
+  seen = @seen_by(caller)
   for (path, listed) in [
     ("/bookings", seen),
     ("/bookings?disturbed=true", seen.filter(entry => @is_disturbed(entry))),
   ] {
     expect client.get(path).json_at("items")
-      == "[{listed.map(entry => @booking_json(cast, entry)).join(",")}]"
+      == "[{listed.map(entry => @booking_json(cast, caller, entry)).join(",")}]"
   }
 
   var notices = List<Text>()
@@ -630,7 +655,8 @@ fn play(actions: [Action]) -> List<Model> {
 
     model.compare(cast, :guest(:gus))
     for entry in model.entries {
-      expect admin().get("/bookings/{entry.id}").body == model.booking_json(cast, entry)
+      expect admin().get("/bookings/{entry.id}").body
+        == model.booking_json(cast, :host(:ada), entry)
     }
 
     model.compare_slots(cast, :gia, 60)
@@ -643,6 +669,15 @@ fn play(actions: [Action]) -> List<Model> {
 test "the server agrees with a plain model" (actions: Actions) {
   set_time_limit(10m)
   _ = play(actions)
+}
+
+test "the server agrees with the model when a guest may see only some of a booking's clashes" {
+  model = play([
+    :book(:ada, :gia, Ask { side: :studio, local: 47 }, :half_hour),
+    :set_rule(:east, Rule { first: -2 }),
+  ])[1]
+  expect model.clashes(:host(:pat), model.entries[1]).map(other => other.id) == [4, 3]
+  expect model.clashes(:guest(:gia), model.entries[1]).map(other => other.id) == [4]
 }
 
 // ## Long histories

@@ -86,6 +86,7 @@ test "a guest whose booking clashes can't tell with whom or what, when, or why" 
       },
     )
     expect station.gia.client.get("/bookings/{id}").json_at("has_clash") == "true"
+    expect station.gia.client.get("/bookings/{id}").json_at("clashes_with") == "[]"
     expect station.gia.client.post("/bookings/{id + 1}/aired", "").status() == 403
     worlds.also_get(filters(gus) + filters(gil))
   })

@@ -1,0 +1,163 @@
+// What a booking clashes with. Times are on 2030-03-20, and the studio is in London, at +00:00.
+import json
+import keys { KeyChecks }
+import server/scenarios { Reply }
+import ./station {
+  Person, add_person, add_place, admin, move, notices_for, rules, test_keys, with_server,
+}
+
+with scenarios
+with Keys, KeyChecks = test_keys()
+
+const london = 1
+const new_york = 2
+const paris = 3
+
+const tides = 1
+const moths = 2
+
+const just_tides: Str = `[{"id":1,"title":"Tides","guest_name":"Gia","producer_name":"Pat","starts_at":"2030-03-20T18:00:00Z","minutes":60}]`
+
+const just_moths: Str = `[{"id":2,"title":"Moths","guest_name":"Gus","producer_name":"Pia","starts_at":"2030-03-20T18:30:00Z","minutes":30}]`
+
+data Cast { pat: Person, pia: Person, gia: Person, gus: Person, hal: Person }
+
+fn add_guest(name: Str) -> Person {
+  guest = add_person(name, "guest")
+  _ = guest.travel(london)
+  _ = guest.set_hours("00:00", "24:00")
+  guest
+}
+
+// Returns the id of a new booking, which never has a clash.
+fn book(
+  producer: Person,
+  title: Str,
+  guest: Person,
+  time: Str,
+  anchor: Str = "guest",
+  minutes: Int = 30,
+) -> Int {
+  body = json.object().text("title", title).int("guest_id", guest.id).text("anchor", anchor)
+  reply = producer.client.post(
+    "/bookings",
+    body.text("time", "2030-03-20T{time}").int("minutes", minutes).finish(),
+  )
+  expect reply.status() == 201 and reply.json_at("clashes_with") == "[]"
+  reply.int_at("id")
+}
+
+fn book_tides_and_moths() -> Cast {
+  _ = add_place(rules("New York", "-04:00"))
+  _ = add_place(rules("Paris", "+01:00"))
+  (pat, pia) = (add_person("Pat", "producer"), add_person("Pia", "producer"))
+  (gia, gus, hal) = (add_guest("Gia"), add_guest("Gus"), add_guest("Hal"))
+  expect book(pat, "Tides", gia, "18:00", "studio", 60) == tides
+  expect book(pia, "Moths", gus, "14:30") == moths
+  Cast { pat, pia, gia, gus, hal }
+}
+
+fn Person.go_to(self, place_id: Int) -> Reply { @travel(london, [("2030-03-19", place_id)]) }
+
+fn clash_ids(booking: Reply) -> List<Int> {
+  List.filled_by(booking.int_at("clashes_with.size"), i => booking.int_at("clashes_with.{i}.id"))
+}
+
+fn Person.clashes_of(self, id: Int) -> List<Int> { clash_ids(@client.get("/bookings/{id}")) }
+
+test "two bookings that come to overlap list each other, for any producer or administrator" {
+  with_server(() => {
+    Cast { pat, pia, gus, .. } = book_tides_and_moths()
+    expect gus.go_to(new_york).json_at("changed_bookings") == "[{moths}]"
+    for client in [pat.client, pia.client, admin()] {
+      expect client.get("/bookings/{tides}").json_at("clashes_with") == just_moths
+      expect client.get("/bookings/{moths}").json_at("clashes_with") == just_tides
+      disturbed = client.get("/bookings?disturbed=true")
+      expect disturbed.int_at("items.size") == 2
+      expect disturbed.json_at("items.0.clashes_with") == just_moths
+      expect disturbed.json_at("items.1.clashes_with") == just_tides
+    }
+
+    expect notices_for(pat.client) == ["Pia: 2030-03-20T14:30 to 2030-03-20T18:30"]
+  })
+}
+
+test "a clash is listed even if a filter or a page leaves the other booking out" {
+  with_server(() => {
+    Cast { pat, gia, gus, .. } = book_tides_and_moths()
+    _ = gus.go_to(new_york)
+    for query in ["guest_id={gia.id}", "limit=1", "until=2030-03-20T18:30:00Z"] {
+      page = pat.client.get("/bookings?{query}")
+      expect page.int_at("items.size") == 1 and page.int_at("items.0.id") == tides
+      expect page.json_at("items.0.clashes_with") == just_moths
+    }
+  })
+}
+
+test "clashes are in order of start, and bookings that only touch aren't listed" {
+  with_server(() => {
+    Cast { pat, pia, gus, .. } = book_tides_and_moths()
+    (earlier, touching) = (book(pia, "Crows", gus, "13:45"), book(pia, "Dunes", gus, "15:00"))
+    _ = gus.go_to(new_york)
+    expect pat.clashes_of(tides) == [earlier, moths]
+    expect pat.clashes_of(moths) == [tides] and pat.clashes_of(earlier) == [tides]
+    expect pat.clashes_of(touching).is_empty()
+  })
+}
+
+test "clashes that start together are in order of id" {
+  with_server(() => {
+    Cast { pat, gus, hal, .. } = book_tides_and_moths()
+    eels = book(pat, "Eels", hal, "19:30")
+    _ = hal.go_to(paris)
+    _ = gus.go_to(new_york)
+    expect pat.clashes_of(tides) == [moths, eels]
+    expect pat.clashes_of(moths) == [tides, eels]
+  })
+}
+
+test "moving a booking clear empties both lists" {
+  with_server(() => {
+    Cast { pat, gus, .. } = book_tides_and_moths()
+    _ = gus.go_to(new_york)
+    expect clash_ids(move(pat.client, tides, "studio", "2030-03-20T17:30")).is_empty()
+    expect pat.clashes_of(moths).is_empty()
+  })
+}
+
+test "canceling a booking empties both lists" {
+  with_server(() => {
+    Cast { pat, pia, gus, .. } = book_tides_and_moths()
+    _ = gus.go_to(new_york)
+    expect clash_ids(pia.client.post("/bookings/{moths}/cancel", "")).is_empty()
+    expect pat.clashes_of(tides).is_empty()
+  })
+}
+
+test "a booking that has lost its start clashes with nothing" {
+  with_server(() => {
+    Cast { pat, gus, .. } = book_tides_and_moths()
+    _ = gus.go_to(new_york)
+    flight: Text = `{"departs":"2030-03-20T11:00","arrives":"2030-03-20T15:00","place_id":2}`
+    _ = gus.send_legs(london, [flight])
+    expect pat.client.get("/bookings/{moths}").text_at("status") == "skipped_time"
+    expect pat.clashes_of(tides).is_empty() and pat.clashes_of(moths).is_empty()
+  })
+}
+
+test "a guest is shown a clash with their own booking, but never with another guest's" {
+  with_server(() => {
+    Cast { pat, pia, gia, gus, .. } = book_tides_and_moths()
+    kites = book(pia, "Kites", gia, "14:00")
+    _ = gia.go_to(new_york)
+    just_kites = `[{"id":3,"title":"Kites","guest_name":"Gia","producer_name":"Pia","starts_at":"2030-03-20T18:00:00Z","minutes":30}]`
+    expect gia.client.get("/bookings/{tides}").json_at("clashes_with") == just_kites
+
+    _ = gus.go_to(new_york)
+    expect pat.clashes_of(tides) == [kites, moths]
+    expect gia.clashes_of(tides) == [kites]
+    expect gia.client.get("/bookings").json_at("items.0.clashes_with") == just_kites
+    his = gus.client.get("/bookings/{moths}")
+    expect his.json_at("has_clash") == "true" and clash_ids(his).is_empty()
+  })
+}
