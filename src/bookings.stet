@@ -25,7 +25,9 @@ pub fn add_routes(edit router: http.Router<Text>) {
   router.change("POST /bookings", create_booking)
   router.change("PUT /bookings/:id/time", move_booking)
   router.change("POST /bookings/:id/cancel", cancel_booking)
-  router.change("POST /bookings/:id/aired", confirm_aired)
+
+  // No other write's reply can have a clash. This one is made afresh for a retry, as that may end.
+  router.change_then("POST /bookings/:id/aired", confirm_aired, show_aired)
 }
 
 data Booking {
@@ -218,8 +220,10 @@ fn cancel_booking(producer: Producer, edit tx: Tx, id: Int) -> Booking {
   save_plan(producer, edit tx, booking, booking.planned.plan.canceled())
 }
 
+data Aired is Json { id: Int }
+
 // This gives nobody a time, so it doesn't clear the producer's notice as `save_plan` would.
-fn confirm_aired(producer: Producer, edit tx: Tx, id: Int) -> Booking {
+fn confirm_aired(producer: Producer, edit tx: Tx, id: Int) -> http.Noted<db.NoNote, Aired> {
   claim never uses Db.write except [wait_for_turn, schedule.save]
   claim if succeeds { schedule.save returned _ }
   claim before schedule.save(_, _, before, plan) {
@@ -234,7 +238,11 @@ fn confirm_aired(producer: Producer, edit tx: Tx, id: Int) -> Booking {
   plan = before.plan.after_airing(stored.now())
     else fail error.conflict("that booking isn't in doubt", code: "not_in_doubt")
   schedule.save(edit tx, access.own_bookings(producer), before, plan)
-  show_booking(producer.caller, edit tx, id)
+  http.Noted { note: (), reply: Aired { id } }
+}
+
+fn show_aired(producer: Producer, edit tx: Tx, aired: Aired) -> Booking? {
+  show_booking(producer.caller, edit tx, aired.id)
 }
 
 // A producer who changes their own booking needn't be told of it.

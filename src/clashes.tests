@@ -1,9 +1,11 @@
 // What a booking clashes with. Times are on 2030-03-20, and the studio is in London, at +00:00.
 import json
 import keys { KeyChecks }
+import tasks
 import server/scenarios { Reply }
 import ./station {
-  Person, add_person, add_place, admin, move, notices_for, rules, test_keys, with_server,
+  Person, add_person, add_place, admin, move, notices_for, rules, set_studio, skip_to, test_keys,
+  with_server,
 }
 
 with scenarios
@@ -159,5 +161,48 @@ test "a guest is shown a clash with their own booking, but never with another gu
     expect gia.client.get("/bookings").json_at("items.0.clashes_with") == just_kites
     his = gus.client.get("/bookings/{moths}")
     expect his.json_at("has_clash") == "true" and clash_ids(his).is_empty()
+  })
+}
+
+test "a page that's read while a clash begins or ends shows it on both bookings, or on neither" {
+  with_server(() => {
+    Cast { pat, gus, .. } = book_tides_and_moths()
+    (from, to) = each((london, new_york), (new_york, london))
+    _ = gus.go_to(from)
+    before = pat.client.get("/bookings").body
+    first = each(0..2)
+    replies = simulate(only: [], () => tasks.map_index(2, i => if i == first {
+      pat.client.get("/bookings")
+    } else {
+      gus.go_to(to)
+    }))
+
+    after = pat.client.get("/bookings").body
+    expect before != after and [before, after].has(replies[first].body)
+  })
+}
+
+test "confirming that a booking aired shows its clashes, and a retry doesn't show one that has ended" {
+  with_server(() => {
+    Cast { pat, pia, gus, .. } = book_tides_and_moths()
+    _ = gus.go_to(new_york)
+    skip_to("2030-03-20T18:10:00Z")
+    _ = set_studio("-01:00")
+    careful = pat.client.with_header("idempotency-key", "k")
+    expect careful.post("/bookings/{tides}/aired", "").json_at("clashes_with") == just_moths
+
+    _ = pia.client.post("/bookings/{moths}/cancel", "")
+    retry = careful.post("/bookings/{tides}/aired", "")
+    expect retry.status() == 200 and clash_ids(retry).is_empty()
+    expect retry.body == pat.client.get("/bookings/{tides}").body
+  })
+}
+
+test "bookings that overlap still list each other once they're over" {
+  with_server(() => {
+    Cast { pat, gus, .. } = book_tides_and_moths()
+    _ = gus.go_to(new_york)
+    skip_to("2030-03-21T00:00:00Z")
+    expect pat.clashes_of(tides) == [moths] and pat.clashes_of(moths) == [tides]
   })
 }
