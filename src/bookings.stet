@@ -19,8 +19,11 @@ import ./stored { Atlas }
 import ./times { Instant, WallTime }
 import ./turns { wait_for_turn }
 
+// A page of the longest interviews, each with a clash in every minute, can be over 100 MB.
+const page_limits = http.Options { cpu: 2s, memory: 1 << 30 }
+
 pub fn add_routes(edit router: http.Router<Text>) {
-  router.query("GET /bookings", list_bookings)
+  router.with(page_limits, group => group.query("GET /bookings", list_bookings))
   router.query("GET /bookings/:id", show_booking)
   router.change("POST /bookings", create_booking)
   router.change("PUT /bookings/:id/time", move_booking)

@@ -1,0 +1,43 @@
+#!/usr/bin/env python3
+"""Reads a full page of the longest interviews from the built server, each with a clash in every minute."""
+from harness import server, sql, timed
+from largest import START, add_guest
+
+PAGE, MINUTES = 100, 720
+TITLE, NAME = "🎙" * 200, "🎙" * 100
+
+
+def fill_airtime(guest, minutes):
+    """Adds bookings end to end, whatever is there already. Making them clash by requests would take minutes."""
+    sql(f"""
+        insert into booking (title, guest_id, producer_id, anchor, anchor_time, minutes, status, starts_at,
+          studio_time, guest_time, is_outside_hours, producer_told, guest_told, must_tell_producer, must_tell_guest)
+        select '{TITLE}', {guest}, 1, 'studio', shown, {minutes}, 'scheduled', at at time zone 'UTC',
+          shown, shown, false, shown, shown, false, false
+        from generate_series(0, {PAGE * MINUTES - 1}, {minutes}) n,
+          lateral (select timestamp '{START}' + n * interval '1 minute') start (at),
+          to_char(at, 'YYYY-MM-DD"T"HH24:MI') shown
+        """)
+
+
+def clash_ids(booking):
+    return [other["id"] for other in booking["clashes_with"]]
+
+
+def read_most_clashes():
+    long, short = add_guest([1], 0), add_guest([1], 0)
+    fill_airtime(long, MINUTES)
+    fill_airtime(short, 1)
+    sql(f"update account set name = '{NAME}'; analyze account, booking")
+
+    page = timed("a page of the longest", "GET", f"/bookings?guest_id={long}")["items"]
+    assert [clash_ids(booking) for booking in page] == [
+        [PAGE + n * MINUTES + minute + 1 for minute in range(MINUTES)] for n in range(PAGE)
+    ]
+    assert timed("one of the longest", "GET", "/bookings/1") == page[0]
+    page = timed("a page of the shortest", "GET", f"/bookings?disturbed=true&guest_id={short}")["items"]
+    assert [clash_ids(booking) for booking in page] == [[1]] * PAGE
+
+
+with server():
+    read_most_clashes()
