@@ -97,6 +97,10 @@ Send `Authorization: Bearer TOKEN`. An administrator may call every route.
   did to its anchor time: `skipped_time`, `repeated_time` or `time_passed`. Only a scheduled one holds
   airtime, and the others' `new_time` is null. It's disturbed if it has one of those three, if someone has
   yet to be told, if it's in doubt, or if it isn't over and `has_clash`, `is_outside_hours` or `is_in_transit`.
+- **Clashes.** A booking's `clashes_with` lists those that it overlaps, by start and then id, even if a filter or a page leaves
+  them out. Each has its `id`, `title`, `guest_name`, `producer_name`, `starts_at` and `minutes`. Bookings that only touch don't
+  clash, nor does one with no start, and `may_start_at` plays no part. A guest's list has only their own bookings, so it can be
+  empty while `has_clash` is true.
 - **Late changes.** If a change leaves a begun booking's anchor time naming one instant that's still to come, the
   booking is in doubt, and `may_start_at` has that instant. It keeps its status and times, and gets no new notices.
   Its length of airtime from `may_start_at` isn't offered or given to another booking, though one that's already
@@ -107,7 +111,8 @@ Send `Authorization: Bearer TOKEN`. An administrator may call every route.
 - **Cancellations.** Each party is listed for a canceled booking, unless that's the last thing they were told.
   Clearing its notice, with a null `time`, records that, and so does a producer's canceling their own booking.
 - **Lists** have `items`, up to a `limit` of 100, and a `next` to pass as `after`.
-- **Retries.** A write that's repeated with the same `idempotency-key` header is done once.
+- **Retries.** A write that's repeated with the same `idempotency-key` header is done once, and gets its first reply.
+  But a repeat of `aired` shows the booking as it is now.
 - **Accounts have no limit on requests.** Writes take turns, so one account that floods them slows everyone's.
   An administrator can stop it by giving it a new token.
 
@@ -162,7 +167,8 @@ Nothing retimes the bookings if clock rules or an itinerary are edited by hand i
 **Only tested,** by examples, races, injected faults and a plain model of the whole server:
 - That a time's text has the documented form, that other text is refused, and a refusal's `choices` and `field`.
 - Which mixtures of fields make a leg, and that legs are saved and loaded with their own times, minutes, places and order.
-- All of the SQL: loading clocks, finding nearby bookings and those to retime, clashes, and the lists, including that of notices.
+- All of the SQL: loading clocks, finding nearby bookings and those to retime, and the lists, including that of notices.
+- (9, 10) Which bookings clash, and what `clashes_with` shows of them.
 - Requests that overlap.
 - (6) Who may call what, and what a guest can learn. src/privacy.tests plays scenes twice, with different things happening
   to other guests, and compares what every route sends. It doesn't compare how long replies take.
@@ -170,3 +176,6 @@ Nothing retimes the bookings if clock rules or an itinerary are edited by hand i
 test/largest.py runs the largest requests, and test/busy.py a change among other writes. One change retimed 40,000 bookings
 in about 8 seconds, and 100,000 in 21. Other writes wait meanwhile. A request gets 30 seconds, after which the change is rolled back.
 test/journeys.py gives a guest 500 journeys, each to a place that has 1,000 changes. A request about them takes up to 2 seconds.
+test/clashes.py reads a page with 72,000 clashes and the longest names, in about a second and 400 MB of memory. No list of clashes
+is cut short, so a page that needs over 1 GiB gets 507, and has to be read with a smaller `limit`. That took 300,000 such clashes,
+and 150,000 fit.
