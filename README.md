@@ -123,38 +123,41 @@ The numbers are those of the rules in NOTES.md.
 - A clock has the offset of its latest change, and a guest's clock follows their itinerary.
 - A journey's instants keep to the limits above, whatever the rules are. A guest is in the air, or in transit, exactly when one of
   their journeys says so, and is never in the air without being in transit.
-- An itinerary with a journey is only saved after a check of its legs. That passes exactly when each time names one instant and
-  the legs are in order, and then no two journeys overlap.
+- An itinerary with a journey is refused unless each time names one instant and the legs are in order, so no two journeys overlap.
+  The check itself is proved. That it's run on the legs that were sent is only tested.
 - (1) A local time is converted or booked only if it names one instant. One that doesn't exist is refused, and one that
   occurs twice on the ground needs the offset of one occurrence. An instant in the air is only named with its offset.
   A booking keeps that offset only if it needed it.
 - (1) If a booking's anchor time comes to occur twice, retiming never picks an occurrence that wasn't chosen. The booking gets
   `skipped_time`, `repeated_time` or `time_passed` exactly when that's what happened to its time.
-- (2) A route that replaces a place's rules, an itinerary or hours passes on what it was sent to be saved, and retimes afterward.
-  Each booking that it finds keeps its anchor, anchor time and length, and if it's left scheduled, it starts when the anchor
-  clock shows that time. One that's canceled is left as it was, and one that has begun keeps its status, times and notices.
+- (2) Replacing a place's rules, an itinerary or hours is always followed by retiming. A retimed booking keeps its anchor, anchor
+  time and length. If it hasn't begun and is left scheduled, it starts when the anchor clock shows that time. One that's canceled
+  is left as it was, and one that has begun keeps its status, times and notices.
 - (7) Retiming leaves a booking in doubt exactly when it has begun, isn't canceled or confirmed as aired, and its anchor time means
   one instant that's still to come. Moving, canceling or confirming it ends the doubt, and only one that's in doubt can be confirmed.
-  Holding its airtime, and showing `may_start_at` until it comes, are SQL, so they're only tested.
+  Holding its airtime, and showing `may_start_at` until it comes, are only tested.
 - (3) An instant converted to local time with its offset, and back, is the same minute, even in the air. An instant, a local
   time and an offset each read back exactly from their text.
-- (4) When a booking is made, moved, or retimed before it begins, a party is flagged exactly when what they were last
-  told is wrong, and the new time for them names the real start. If they were told an offset, it has to be the clock's
-  at the start. While it has no time, only those who were last told one are flagged. Marking a party as told takes the booking's current time,
-  and its current status if one is sent.
-- (4) Canceling a booking flags each party, unless it was already canceled when they were last marked as told.
-- (5, 8) A booking or a move is saved with the anchor and the time in its request. It's granted exactly when it's still to come,
-  and each of its minutes is in one of the guest's weekly windows, in none of their transits and in none of the bookings that were found.
-- (5, 8) A search gives exactly the starts that meet the same rule, on the studio's dates and steps that were asked for.
+- (4) When a booking is made, moved, or retimed before it begins, its producer or guest has to be told exactly when the time they
+  last heard, with any offset, is wrong. The new time for them names the real start. If a change leaves it with no time, those
+  who last heard a time have to be told.
+- (4) Canceling a booking means that each party has to be told, unless the last they heard was that it's canceled, or
+  they're the producer who canceled it.
+- (4) A notice is only cleared by giving the booking's current time. If a status is given too, it has to be the current one.
+- (5, 8) A booking or a move is saved with the anchor and the time in its request. That time is workable exactly when it's still
+  to come, and each minute of the interview is in the guest's hours, isn't in transit and isn't taken. No other time is granted.
+- (5, 8) A search gives exactly the workable starts, on the studio's dates and steps that were asked for.
   They're in order, and both times of each slot name its start.
 - (8) Retiming gives a scheduled booking that hasn't begun `is_in_transit` exactly when one of its minutes is in transit.
-  Listing it as disturbed is SQL, so that's only tested.
+  Listing it as disturbed is only tested.
 - A route only writes clocks, hours or bookings once it has waited for its turn. That this lets a long change
   finish on a busy server is only tested, by test/busy.py.
 
-**Where the proofs stop.** They follow a request from its parsed values to the record that's handed to the database, and
-don't see what a statement does. So they trust that the right clocks, hours and bookings were loaded. The compiler checks
-that only the routes listed in src/main.stet write clocks, hours or bookings, as long as src/access.stet offers no new way in.
+**Where the proofs stop.** They don't see what the database does. They trust that the right clocks, hours and bookings were
+loaded, so finding the airtime that's taken, and the bookings that a change affects, is only tested. They follow a booking as far
+as the record that's saved, but don't show that rules, itineraries and hours are saved as they were sent. Nor do they show that a
+route accepts every good request. The compiler checks that only the routes listed in src/main.stet write clocks, hours or
+bookings, as long as src/access.stet offers no new way in.
 
 **Checked by the database,** whoever writes:
 - (2) A transaction that changes a place's rules or an itinerary alters no booking's anchor, anchor time or length.
@@ -166,7 +169,8 @@ Nothing retimes the bookings if clock rules or an itinerary are edited by hand i
 
 **Only tested,** by examples, races, injected faults and a plain model of the whole server:
 - That a time's text has the documented form, that other text is refused, and a refusal's `choices` and `field`.
-- Which mixtures of fields make a leg, and that legs are saved and loaded with their own times, minutes, places and order.
+- Which mixtures of fields make a leg, and that rules, hours and legs are saved and loaded as they were sent.
+- Which ids are in `changed_bookings`.
 - All of the SQL: loading clocks, finding nearby bookings and those to retime, and the lists, including that of notices.
 - (9, 10) Which bookings clash, and what `clashes_with` shows of them.
 - Requests that overlap.
