@@ -2,8 +2,8 @@ import keys { KeyChecks }
 import tasks
 import server/scenarios { wait }
 import ./station {
-  Person, Station, add_person, add_place, admin, move, notices_for, open_station, rules, refusal,
-  test_keys, with_server,
+  Person, Station, add_local_guest, add_person, add_place, admin, move, notices_for, open_station,
+  rules, refusal, test_keys, with_server,
 }
 
 with scenarios
@@ -237,6 +237,44 @@ test "bookings that have lost their times come last in a list" {
     _ = admin()
       .put("/places/{new_york}", rules("New York", "-05:00", [("2027-03-08T14:00:00Z", "-04:00")]))
     expect listed("") == [2, 1, 3]
+  })
+}
+
+// Gia's flight skips the time of booking 1, and leaves booking 2 in transit. Returns Pat.
+fn fly_over_two_bookings() -> Person {
+  (pat, gia) = (add_person("pat", "producer"), add_local_guest("gia"))
+  _ = pat.book(gia, "guest", "2030-03-20T14:30")
+  _ = pat.book(gia, "studio", "2030-03-20T18:00")
+  _ = add_place(rules("New York", "-04:00"))
+  _ = gia.send_legs(1, [`{"departs":"2030-03-20T11:00","arrives":"2030-03-20T15:00","place_id":2}`])
+  expect pat.client.get("/bookings/1").text_at("status") == "skipped_time"
+  expect pat.client.get("/bookings/2").json_at("is_in_transit") == "true"
+  pat
+}
+
+const day_of_flight: Str = "from=2030-03-20T00:00:00Z&until=2030-03-21T00:00:00Z"
+const day_after_flight: Str = "from=2030-03-21T00:00:00Z&until=2030-03-22T00:00:00Z"
+
+test "a day's disturbed bookings include those that lost a start on that day" {
+  with_server(() => {
+    _ = fly_over_two_bookings()
+    expect listed("disturbed=true&{day_of_flight}") == [2, 1]
+    expect listed("disturbed=true&{day_after_flight}").is_empty()
+    expect listed("disturbed=true&from=2030-03-20T14:30:00Z") == [2, 1]
+    expect listed("disturbed=true&until=2030-03-20T14:30:00Z").is_empty()
+    expect listed(day_of_flight) == [2]
+  })
+}
+
+test "a booking that lost a start and is then canceled stays on its day, until its guest is told" {
+  with_server(() => {
+    pat = fly_over_two_bookings()
+    expect pat.client.post("/bookings/1/cancel", "").status() == 200
+    expect listed("disturbed=true&{day_of_flight}") == [2, 1]
+    expect listed("disturbed=true&{day_after_flight}").is_empty()
+    expect pat.client.post("/bookings/1/told", `{"party":"guest","time":null}`).status() == 204
+    expect listed("disturbed=true&{day_of_flight}") == [2]
+    expect listed("disturbed=false&{day_of_flight}").is_empty()
   })
 }
 

@@ -129,3 +129,11 @@ pub fn add_guest_at(name: Str, offset: Str) -> Person {
   _ = guest.set_hours("00:00", "24:00")
   guest
 }
+
+// Adds a guest who's free at all hours, and who lives where the studio is.
+pub fn add_local_guest(name: Str) -> Person {
+  guest = add_person(name, "guest")
+  _ = guest.travel(1)
+  _ = guest.set_hours("00:00", "24:00")
+  guest
+}

@@ -75,6 +75,19 @@ test "a booking that was already canceled keeps its notices, even if it's cancel
   })
 }
 
+test "a disturbed booking that lost a start under an older build is listed on any day" {
+  with_old_bookings(without_times, () => {
+    day = "from=2041-01-01T00:00:00Z&until=2041-01-02T00:00:00Z"
+    if each(false, true) {
+      expect admin().post("/bookings/3/cancel", "").status() == 200
+    }
+
+    page = admin().get("/bookings?disturbed=true&{day}")
+    expect List.filled_by(page.int_at("items.size"), i => page.int_at("items.{i}.id")) == [1, 3]
+    expect admin().get("/bookings?{day}").json_at("items") == "[]"
+  })
+}
+
 const dated_legs: Sql = """
   insert into leg values (2, '2030-10-20', 2), (2, '2030-10-03', 1), (2, '2030-10-25', 1)
   """
