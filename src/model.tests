@@ -74,6 +74,7 @@ data Entry {
   minutes: Int,
   status: Text = "",
   start: Int? = none,
+  last_start: Int = 0,
   may_start: Int? = none,
   has_aired: Bool = false,
   is_outside_hours: Bool = false,
@@ -279,6 +280,7 @@ fn Model.worked_out(self, entry: Entry, is_canceled: Bool = false) -> Entry {
     ..entry,
     status,
     start,
+    last_start: start else entry.last_start,
     may_start: none,
     is_outside_hours: start is some(tick) and @naps_during(entry.who, tick, entry.minutes),
     is_in_transit: start is some(tick) and @travels_during(entry.who, tick, entry.minutes),
@@ -603,6 +605,22 @@ fn Model.compare(self, cast: Cast, caller: Caller) {
   expect notices_for(client).sorted() == notices.sorted()
 }
 
+// Asks for each tick at which a booking has lost its start.
+fn Model.compare_windows(self, cast: Cast, caller: Caller, disturbed: Bool?) {
+  filter = if disturbed is some(wanted) { "&disturbed={wanted}" } else { "" }
+  for tick in Set.of(@entries.filter(entry => entry.start is none).map(entry => entry.last_start)) {
+    listed = @seen_by(caller).filter(entry => match disturbed {
+      some(true) => @is_disturbed(entry) and entry.last_start == tick
+      some(false) => not @is_disturbed(entry) and entry.start == tick
+      none => entry.start == tick
+    })
+
+    path = "/bookings?from={instant_text(tick)}&until={instant_text(tick + 1)}{filter}"
+    expect cast.client(caller).get(path).json_at("items")
+      == "[{listed.map(entry => @booking_json(cast, caller, entry)).join(",")}]"
+  }
+}
+
 fn Model.compare_slots(self, cast: Cast, who: Who, minutes: Int) {
   query = "from=2027-03-01&to=2027-03-02&minutes={minutes}&step=30"
   reply = cast.client(:host(:pat)).get("/guests/{cast.guests[Int(who)].id}/slots?{query}")
@@ -650,10 +668,14 @@ fn play(actions: [Action]) -> List<Model> {
       model.act(cast, action)
       model.compare(cast, :host(:pat))
       model.compare(cast, :guest(:gia))
+      model.compare_windows(cast, :host(:pat), disturbed: true)
       history.push(model)
     }
 
     model.compare(cast, :guest(:gus))
+    model.compare_windows(cast, :guest(:gus), disturbed: true)
+    model.compare_windows(cast, :host(:pat), disturbed: false)
+    model.compare_windows(cast, :host(:pat), disturbed: none)
     for entry in model.entries {
       expect admin().get("/bookings/{entry.id}").body
         == model.booking_json(cast, :host(:ada), entry)
