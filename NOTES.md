@@ -25,6 +25,7 @@
    listed as disturbed. A journey that's entered once the interview has begun doesn't flag it.
 9. As a producer, I'm shown every booking that overlaps the one I'm reading.
 10. I'm never shown a clash with a booking that no longer overlaps it.
+11. When I ask what's disturbed on a day, I'm also shown the disturbed bookings that lost their start on that day.
 
 ## Other rules
 - There's one studio, so there's one studio clock and one interview on air at a time. Its place starts as
@@ -75,8 +76,6 @@
   change that retimes that guest's bookings.
 - Moving a booking that has aired or been canceled books it again. Canceling one that has aired drops its
   start, and lists its guest, as for any other.
-- `from` and `until` go by a booking's start, so they leave out those that have lost theirs, even with
-  `disturbed=true`.
 - Writes to clocks, hours and bookings are done one at a time, so they wait while a change retimes the schedule.
 - A converted instant loses its seconds. Any other instant has to be a whole minute.
 - Sizes: 1,000 changes for a place, 500 legs and 100 windows for a guest, 12 hours for an interview, 31

@@ -97,6 +97,9 @@ Send `Authorization: Bearer TOKEN`. An administrator may call every route.
   did to its anchor time: `skipped_time`, `repeated_time` or `time_passed`. Only a scheduled one holds
   airtime, and the others' `new_time` is null. It's disturbed if it has one of those three, if someone has
   yet to be told, if it's in doubt, or if it isn't over and `has_clash`, `is_outside_hours` or `is_in_transit`.
+- **`from` and `until`** go by a booking's start, and leave out one that has none. But with `disturbed=true`, that one goes by
+  the start that it last had, even if it's canceled, and still comes last. If it lost its start under an older build, it passes
+  any `from` and `until`.
 - **Clashes.** A booking's `clashes_with` lists those that it overlaps, by start and then id, even if a filter or a page leaves
   them out. Each has its `id`, `title`, `guest_name`, `producer_name`, `starts_at` and `minutes`. Bookings that only touch don't
   clash, nor does one with no start, and `may_start_at` plays no part. A guest's list has only their own bookings, so it can be
@@ -150,6 +153,7 @@ The numbers are those of the rules in NOTES.md.
   They're in order, and both times of each slot name its start.
 - (8) Retiming gives a scheduled booking that hasn't begun `is_in_transit` exactly when one of its minutes is in transit.
   Listing it as disturbed is only tested.
+- (11) A booking that loses its start, to retiming or a cancellation, keeps the last that it had. Filtering by that is only tested.
 - A route only writes clocks, hours or bookings once it has waited for its turn. That this lets a long change
   finish on a busy server is only tested, by test/busy.py.
 

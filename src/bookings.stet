@@ -61,9 +61,12 @@ fn overlap() -> sql.Fragment<access.Airtime> {
     """
 }
 
+// A list can be filtered by more than it shows.
+data Visible is Row { booking: Booking, lost_start: Instant? }
+
 // A change to one guest's times can put their booking on top of another's, so clashes aren't
 // stored. A doubt runs out with no write to its row.
-fn visible(caller: SignedIn<Text>) -> sql.Rows<Booking> {
+fn visible(caller: SignedIn<Text>) -> sql.Rows<Visible> {
   """
     select booking.*,
       exists (select 1 from {access.airtime()} other where {overlap()}) as has_clash,
@@ -96,16 +99,28 @@ data Filter is http.Query {
   disturbed: Bool? = none,
 }
 
+// In a list of disturbed bookings, one with no start goes by the start that it lost. If that isn't
+// known, it could have been at any time.
+fn Filter.in_period(self, rows: sql.Rows<Visible>) -> sql.Rows<Visible> {
+  if @from is none and @until is none { return rows }
+  from = @from else times.first_instant
+  until = @until?.moment() else (times.last_instant.moment() + 1m)
+  starts: sql.Where<Visible> = "starts_at >= {from} and starts_at < {until}"
+  if @disturbed != true { return rows.where(starts) }
+  rows.where_any([
+    starts,
+    "starts_at is null and (lost_start is null or (lost_start >= {from} and lost_start < {until}))",
+  ])
+}
+
 fn list_bookings(
   caller: SignedIn<Text>,
   edit tx: Tx,
   filter: Filter,
   paging: owned.Wanted<100>,
 ) -> Page<Booking> {
-  var rows = visible(caller)
+  var rows = filter.in_period(visible(caller))
   if filter.guest_id is some(guest_id) { rows = rows.where("guest_id = {guest_id}") }
-  if filter.from is some(from) { rows = rows.where("starts_at >= {from}") }
-  if filter.until is some(until) { rows = rows.where("starts_at < {until}") }
   if filter.disturbed is some(wanted) {
     // A clash, a journey or an awkward hour stops mattering once the interview is over.
     rows = rows.where("""

@@ -334,5 +334,6 @@ pub Migrations is db.Schema {
         end $$
         """,
     ),
+    db.step("add_lost_start", "alter table booking add column lost_start timestamptz"),
   ]
 }

@@ -64,9 +64,13 @@ pub data Plan {
   briefing: Briefing,
   late_start: Instant? = none,
   is_confirmed_aired: Bool = false,
+  lost_start: Instant? = none,  // The start that it last had, while it has none.
 }
 
 pub Plan is Row
+
+// Returns none if it lost its start under an older build, which didn't keep that.
+fn Plan.last_start(self) -> Instant? { @timing.starts_at else @lost_start }
 
 // A booking's row, for a change to its plan alone.
 pub data Planned { id: Int, plan: Plan }
@@ -246,6 +250,7 @@ pub fn Plan.retimed(self, setting: Setting) -> Plan {
 
   // Otherwise it holds no airtime, and its status says why.
   claim if not is_history { result.timing.follows(@terms, setting) }
+  claim if result.timing.starts_at is none { result.lost_start == @last_start() }
 
   // The harm: a guest who comes at the agreed time never finds its airtime given away, however late
   // the change was entered.
@@ -302,7 +307,12 @@ pub fn Plan.retimed(self, setting: Setting) -> Plan {
     return Plan { ..self, late_start: timing.starts_at }
   }
 
-  Plan { terms: @terms, timing, briefing: @briefing.checked_against(timing, setting) }
+  Plan {
+    terms: @terms,
+    timing,
+    briefing: @briefing.checked_against(timing, setting),
+    lost_start: if timing.starts_at is none { @last_start() } else { none },
+  }
 }
 
 // Returns `fresh` as the next plan of this booking, whose parties still know only what they did.
@@ -319,6 +329,7 @@ pub fn Plan.replaced_by(self, fresh: Plan, setting: Setting) -> Plan {
 pub fn Plan.canceled(self) -> Plan {
   claim result.terms == @terms and result.timing == Timing { status: :canceled }
   claim result.late_start is none
+  claim result.lost_start == @last_start()
   claim result.briefing.knows_same_as(@briefing)
   claim result.briefing.must_tell_producer == not @briefing.producer_told_canceled
   claim result.briefing.must_tell_guest == not @briefing.guest_told_canceled
@@ -329,7 +340,7 @@ pub fn Plan.canceled(self) -> Plan {
     must_tell_guest: not @briefing.guest_told_canceled,
   }
 
-  Plan { terms: @terms, timing: Timing { status: :canceled }, briefing }
+  Plan { terms: @terms, timing: Timing { status: :canceled }, briefing, lost_start: @last_start() }
 }
 
 // Records that the interview did air at its start. Returns none if that isn't in doubt.
