@@ -6,7 +6,7 @@ import server/scenarios
 import server/test_db
 import ./database
 import ./main
-import ./station { admin, notices_for, set_studio, test_keys }
+import ./station { add_local_guest, add_person, admin, notices_for, refusal, set_studio, test_keys }
 
 with scenarios
 with Keys, KeyChecks = test_keys()
@@ -85,6 +85,21 @@ test "a disturbed booking that lost a start under an older build is listed on an
     page = admin().get("/bookings?disturbed=true&{day}")
     expect List.filled_by(page.int_at("items.size"), i => page.int_at("items.{i}.id")) == [1, 3]
     expect admin().get("/bookings?{day}").json_at("items") == "[]"
+  })
+}
+
+const waiting: Sql = """
+  insert into clock_change values (1, '2030-10-27T01:00Z', '+00:00');
+  insert into booking (title, guest_id, producer_id, anchor, anchor_time, minutes, status,
+    is_outside_hours, must_tell_producer, must_tell_guest)
+  values ('t', 2, 3, 'studio', '2030-10-27T01:30', 30, 'repeated_time', false, false, false)
+  """
+
+test "a booking that was already waiting to be clarified gets its hold when it's next retimed" {
+  with_old_bookings(waiting, () => {
+    expect admin().put("/guests/2/hours", `{"hours":[]}`).json_at("changed_bookings") == "[1]"
+    (pam, gus) = (add_person("pam", "producer"), add_local_guest("gus"))
+    expect refusal(pam.book(gus, "studio", "2030-10-27T01:30+00:00")) == "409 airtime_taken"
   })
 }
 
