@@ -76,6 +76,7 @@ data Entry {
   start: Int? = none,
   last_start: Int = 0,
   may_start: Int? = none,
+  holds: List<Int> = [],
   has_aired: Bool = false,
   is_outside_hours: Bool = false,
   is_in_transit: Bool = false,
@@ -212,9 +213,13 @@ fn Model.is_booked(self, start: Int, minutes: Int, except_id: Int) -> Bool {
   })
 }
 
+fn Entry.may_cover(self, tick: Int) -> Bool {
+  covers(@may_start, @minutes, tick) or @holds.any(start => covers(start, @minutes, tick))
+}
+
 fn Model.is_taken(self, start: Int, minutes: Int, except_id: Int) -> Bool {
   @is_booked(start, minutes, except_id) or ticks_of(start, minutes).any(tick => {
-    @entries.any(entry => entry.id != except_id and covers(entry.may_start, entry.minutes, tick))
+    @entries.any(entry => entry.id != except_id and entry.may_cover(tick))
   })
 }
 
@@ -282,6 +287,11 @@ fn Model.worked_out(self, entry: Entry, is_canceled: Bool = false) -> Entry {
     start,
     last_start: start else entry.last_start,
     may_start: none,
+    holds: if status == "repeated_time" {
+      @showing(entry.who, entry.side, entry.agreed.local)
+    } else {
+      []
+    },
     is_outside_hours: start is some(tick) and @naps_during(entry.who, tick, entry.minutes),
     is_in_transit: start is some(tick) and @travels_during(entry.who, tick, entry.minutes),
     times: Side.all.map(side => start.map(tick => @say(entry.who, side, tick))),

@@ -260,6 +260,15 @@ pub fn Plan.retimed(self, setting: Setting) -> Plan {
     }
   }
 
+  // Nor does one who has yet to choose an occurrence, whichever they choose.
+  claim every start: Instant {
+    if not is_history
+        and result.timing.status is :repeated_time
+        and anchor.occurs_at(@terms.anchor_time.local, start) {
+      result.holds_airtime_from(start)
+    }
+  }
+
   // The harm: it's never put at one of two occurrences of its time, or where that's only shown in
   // the air, unless that instant was chosen.
   claim if not is_history
