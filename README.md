@@ -94,9 +94,14 @@ Send `Authorization: Bearer TOKEN`. An administrator may call every route.
     air and in transit still counts.
 - **Changes.** A `PUT` of rules, an itinerary or hours replies with the ids of its `changed_bookings`.
 - **Disturbed bookings.** A booking's `status` is `scheduled` or `canceled`, or else says what a change
-  did to its anchor time: `skipped_time`, `repeated_time` or `time_passed`. Only a scheduled one holds
-  airtime, and the others' `new_time` is null. It's disturbed if it has one of those three, if someone has
+  did to its anchor time: `skipped_time`, `repeated_time` or `time_passed`. Only a scheduled one has
+  a start, and the others' `new_time` is null. It's disturbed if it has one of those three, if someone has
   yet to be told, if it's in doubt, or if it isn't over and `has_clash`, `is_outside_hours` or `is_in_transit`.
+- **Holds.** A `repeated_time` booking holds its length of airtime from each occurrence of its anchor time on the ground. That
+  isn't offered, and any other booking or move there gets 409 `airtime_taken`. A booking that's already there, or that a change
+  puts there, stays, and neither has a clash. Moving or canceling it ends the hold. Each change works the hold out afresh, and has
+  the booking in `changed_bookings` if that differs. One that an older build left waiting holds nothing until it's next retimed.
+  Sending the studio's rules again retimes them all.
 - **`from` and `until`** go by a booking's start, and leave out one that has none. But with `disturbed=true`, that one goes by
   the start that it last had, even if it's canceled, and still comes last. If it lost its start under an older build, it passes
   any `from` and `until`.
@@ -139,6 +144,8 @@ The numbers are those of the rules in NOTES.md.
 - (7) Retiming leaves a booking in doubt exactly when it has begun, isn't canceled or confirmed as aired, and its anchor time means
   one instant that's still to come. Moving, canceling or confirming it ends the doubt, and only one that's in doubt can be confirmed.
   Holding its airtime, and showing `may_start_at` until it comes, are only tested.
+- (7) Retiming gives a `repeated_time` booking a hold at exactly its time's occurrences on the ground, and gives no other booking
+  one. Moving or canceling it ends the hold. Keeping other bookings out of that airtime is only tested.
 - (3) An instant converted to local time with its offset, and back, is the same minute, even in the air. An instant, a local
   time and an offset each read back exactly from their text.
 - (4) When a booking is made, moved, or retimed before it begins, its producer or guest has to be told exactly when the time they

@@ -11,7 +11,7 @@ import server/http { SignedIn, Staff }
 import server/row_ids
 import server/tables
 import server/verbs
-import ./plans { Party }
+import ./plans { Party, Status }
 import ./times { Instant }
 
 // ## Callers
@@ -220,8 +220,15 @@ Turn is tables.Shared { name = "turn" }
 pub fn turn() -> sql.Writable<Turn, sql.Everyone> { Turn.rows() }
 
 // The airtime that's held, without whom or what it's for.
-pub data Airtime is Row { id: Int, starts_at: Moment?, late_start: Moment?, minutes: Int }
+pub data Airtime is Row {
+  id: Int,
+  status: Status,
+  starts_at: Moment?,
+  late_start: Moment?,
+  held_starts: List<Moment>,
+  minutes: Int,
+}
 
 pub fn airtime() -> sql.Rows<Airtime> {
-  "select id, starts_at, late_start, minutes from {Bookings.rows()}"
+  "select id, status, starts_at, late_start, held_starts, minutes from {Bookings.rows()}"
 }

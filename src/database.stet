@@ -335,5 +335,12 @@ pub Migrations is db.Schema {
         """,
     ),
     db.step("add_lost_start", "alter table booking add column lost_start timestamptz"),
+    db.step(
+      "add_held_starts",
+      """
+        alter table booking add column held_starts timestamptz[] not null default '\{}';
+        create index booking_to_clarify on booking ((held_starts[1])) where status = 'repeated_time'
+        """,
+    ),
   ]
 }

@@ -64,7 +64,8 @@ pub data Plan {
   briefing: Briefing,
   late_start: Instant? = none,
   is_confirmed_aired: Bool = false,
-  lost_start: Instant? = none,  // The start that it last had, while it has none.
+  lost_start: Instant? = none,      // The start that it last had, while it has none.
+  held_starts: List<Instant> = [],  // Its time's occurrences, in order, while it's to be clarified.
 }
 
 pub Plan is Row
@@ -165,8 +166,10 @@ fn Briefing.checked_against(self, timing: Timing, setting: Setting) -> Briefing 
   }
 }
 
-// It isn't in doubt, but a late change could make it so.
-pub spec fn Plan.is_unquestioned(self) -> Bool { @late_start is none and not @is_confirmed_aired }
+// It only holds airtime from its start. It isn't in doubt, but a late change could make it so.
+pub spec fn Plan.is_unquestioned(self) -> Bool {
+  @held_starts.is_empty() and @late_start is none and not @is_confirmed_aired
+}
 
 // Plans an interview that both parties have just agreed to.
 pub fn Plan.new(setting: Setting, anchor: Anchor, start: Instant, minutes: Length) -> Plan {
@@ -206,7 +209,7 @@ pub proof fn no_doubt_is_longer(time: WallTime, before: WallClock, after: WallCl
 
 // Its length of airtime from `start` is kept from other bookings.
 spec fn Plan.holds_airtime_from(self, start: Instant) -> Bool {
-  @timing.starts_at == start or @late_start == start
+  @timing.starts_at == start or @late_start == start or @held_starts.has(start)
 }
 
 // Returns the plan under new clock rules, travels or hours. One that has begun keeps its times, and
@@ -248,9 +251,20 @@ pub fn Plan.retimed(self, setting: Setting) -> Plan {
     result.timing.starts_at == start
   }
 
-  // Otherwise it holds no airtime, and its status says why.
+  // Otherwise it has no start, and its status says why.
   claim if not is_history { result.timing.follows(@terms, setting) }
   claim if result.timing.starts_at is none { result.lost_start == @last_start() }
+
+  // Only occurrences that it has to choose from are held, and they're in order.
+  claim if not is_history {
+    every start in result.held_starts {
+      result.timing.status is :repeated_time and anchor.occurs_at(@terms.anchor_time.local, start)
+    }
+  }
+
+  claim if not is_history {
+    every i in 1..result.held_starts.size { result.held_starts[i - 1] < result.held_starts[i] }
+  }
 
   // The harm: a guest who comes at the agreed time never finds its airtime given away, however late
   // the change was entered.
@@ -321,6 +335,11 @@ pub fn Plan.retimed(self, setting: Setting) -> Plan {
     timing,
     briefing: @briefing.checked_against(timing, setting),
     lost_start: if timing.starts_at is none { @last_start() } else { none },
+    held_starts: if timing.status is :repeated_time {
+      anchor_clock(setting, @terms.anchor).occurrences(@terms.anchor_time.local)
+    } else {
+      []
+    },
   }
 }
 
@@ -337,7 +356,7 @@ pub fn Plan.replaced_by(self, fresh: Plan, setting: Setting) -> Plan {
 // heard.
 pub fn Plan.canceled(self) -> Plan {
   claim result.terms == @terms and result.timing == Timing { status: :canceled }
-  claim result.late_start is none
+  claim result.late_start is none and result.held_starts.is_empty()
   claim result.lost_start == @last_start()
   claim result.briefing.knows_same_as(@briefing)
   claim result.briefing.must_tell_producer == not @briefing.producer_told_canceled
@@ -408,7 +427,7 @@ pub fn Plan.after_telling(self, party: Party, time: WallTime?) -> Plan? {
     else => return none
   }
 
-  Plan { ..self, briefing }
+  Plan { ..copy self, briefing }
 }
 
 // The harm: nobody is left waiting for a canceled interview. Whatever they last heard of it,

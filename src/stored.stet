@@ -7,7 +7,7 @@ import ./airtime { Setting, Span }
 import ./availability { Window, longest_interview }
 import ./clocks { Change, WallClock }
 import ./journeys { AirportMinutes, Journey }
-import ./times { Day, Instant, Offset, WallTime }
+import ./times { Day, Instant, Offset, WallTime, widest_shift }
 import ./travel
 
 // The migration that made the table of places added this one.
@@ -122,7 +122,8 @@ pub fn Atlas.setting(edit self, edit tx: Tx, guest_id: Int) -> Setting? {
 }
 
 // Returns all the airtime that could overlap an interview which starts from `first` to `last`. A
-// booking that's in doubt `now` holds two spans.
+// booking that's in doubt `now` holds two spans, and one that's to be clarified has one for each
+// occurrence. Those are indexed by the first.
 pub fn airtime_near(
   edit tx: Tx,
   first: Instant,
@@ -136,6 +137,11 @@ pub fn airtime_near(
       select id, starts_at, minutes from {access.airtime()} booked
       union all
       select id, late_start, minutes from {access.airtime()} in_doubt where late_start > {now}
+      union all
+      select id, unnest(held_starts), minutes from {access.airtime()} to_clarify
+      where status = 'repeated_time'
+        and held_starts[1] > {first.moment() - reach - 1m * widest_shift}
+        and held_starts[1] < {last.moment() + reach}
     ) held
     where starts_at > {first.moment() - reach} and starts_at < {last.moment() + reach}
       and id is distinct from {except_id}

@@ -17,6 +17,9 @@ pub type Local = distinct Int
 // How many minutes a clock is ahead of UTC.
 pub type Offset = distinct Int where -minutes_per_day < Int(it) < minutes_per_day
 
+// Any two instants at which clocks show the same time are fewer than this many minutes apart.
+pub const widest_shift = 2 * minutes_per_day
+
 // A date whose whole day is within an Instant's range, on any clock.
 pub type Day = Date where 2 <= it.year <= 9997, "must be in the years 2 to 9997"
 
