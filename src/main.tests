@@ -2,7 +2,9 @@ import json
 import server/access_test { Customer }
 import server/scenarios { anonymous, wait }
 import server/test_db
-import ./station { Person, add_person, add_place, admin, move, rules, test_keys, with_server }
+import ./station {
+  Person, add_person, add_place, admin, move, refusal, rules, test_keys, with_server,
+}
 import ./stored
 import ./times { Offset, WallTime }
 
@@ -19,6 +21,19 @@ test "only an administrator hands out tokens, and a new token ends the last one"
     expect admin().post(path, "").status() == 201
     expect ann.client.post(path, "").status() == 401
     expect admin().post("/accounts/99/token", "").status() == 404
+  })
+}
+
+test "account 1 can't be given a token, and any other administrator can" {
+  with_server(() => {
+    (pat, ada) = (add_person("pat", "producer"), add_person("ada", "admin"))
+    for client in [admin(), ada.client] {
+      expect refusal(client.post("/accounts/1/token", "")) == "409 token_is_setting"
+    }
+
+    expect pat.client.post("/accounts/1/token", "").status() == 403
+    expect admin().post("/accounts/{ada.id}/token", "").status() == 201
+    expect ada.client.get("/places").status() == 401
   })
 }
 

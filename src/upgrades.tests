@@ -6,7 +6,9 @@ import server/scenarios
 import server/test_db
 import ./database
 import ./main
-import ./station { add_local_guest, add_person, admin, notices_for, refusal, set_studio, test_keys }
+import ./station {
+  add_local_guest, add_person, admin, notices_for, refusal, set_studio, test_keys, with_token,
+}
 
 with scenarios
 with Keys, KeyChecks = test_keys()
@@ -114,4 +116,20 @@ test "legs keep their order of date, and no booking starts out in transit" {
       == `[{"from":"2030-10-03","place_id":1},{"from":"2030-10-20","place_id":2},{"from":"2030-10-25","place_id":1}]`
     expect admin().get("/bookings/1").json_at("is_in_transit") == "false"
   })
+}
+
+const handed_out: Sql =
+  "update account set token_hash = sha256(convert_to('old token ' || id, 'utf8'))"
+
+test "a token that an older build gave account 1 stops working, and the others go on" {
+  test_db.run(
+    main.main,
+    database.Migrations.steps[..18],
+    inserts: [old_station, handed_out],
+    () => {
+      expect with_token("pat", "old token 3").get("/places").status() == 200
+      expect with_token("thief", "old token 1").get("/places").status() == 401
+      expect admin().get("/places").status() == 200
+    },
+  )
 }
