@@ -16,6 +16,9 @@ installed. `DATABASE_URL` names a database of your own, and `HOST` and `PORT` sa
 The scripts in test/ also need Python 3 and `psql`. Stop any build from before journeys before you start
 this one. It can't use the database once that's been migrated.
 
+`ADMIN_TOKEN` is account 1's only token. To replace it, set it to a new value and restart every copy of the server. If it has
+leaked, also give every other account a new token, including any that you didn't add, since whoever had it could hand those out.
+
 ## An example
 This starts from an empty database. The administrator's token can do everything, so it plays all the parts.
 
@@ -56,7 +59,7 @@ Send `Authorization: Bearer TOKEN`. An administrator may call every route.
 | Route | Who else | What it does |
 |-|-|-|
 | `POST /accounts` | | Adds a `guest`, a `producer` or an `admin` |
-| `POST /accounts/:id/token` | | Gives an account a new token, and ends its last |
+| `POST /accounts/:id/token` | | Gives an account a new token, and ends its last. Account 1 gets 409 `token_is_setting` |
 | `POST /places`, `PUT /places/:id` | | Adds a place, or replaces its name and rules |
 | `GET /places`, `GET /places/:id` | Everyone | Lists the places, or shows one's rules |
 | `GET /places/:id/time` | Everyone | Converts `?at=INSTANT` or `?local=TIME` to both |
@@ -185,6 +188,7 @@ Nothing retimes the bookings if clock rules or an itinerary are edited by hand i
 - All of the SQL: loading clocks, finding nearby bookings and those to retime, and the lists, including that of notices.
 - (9, 10) Which bookings clash, and what `clashes_with` shows of them.
 - Requests that overlap.
+- That only an account's latest token works, and only `ADMIN_TOKEN` for account 1.
 - (6) Who may call what, and what a guest can learn. src/privacy.tests plays scenes twice, with different things happening
   to other guests, and compares what every route sends. It doesn't compare how long replies take.
 

@@ -26,22 +26,24 @@ pub type Admin = Staff<Text>
 pub type Producer = verbs.HasRole<Text, 1>
 
 // The first migration adds this account, which is an administrator.
-const admin_id: Str = "1"
+pub const admin_id = 1
 
 data TokenOwner is Row { id: Int, role: Role }
 
-// The admin's token is a setting. Every other is stored, as its hash.
+// That account's only token is a setting, even if an older build stored one for it. Every other
+// token is stored, as its hash.
 pub fn sign_in(request: http.SignInRequest, admin_token: keys.Key) -> auth.SignIn<Text> {
   proof = auth.verify_key("ADMIN_TOKEN", request.bearer(), admin_token) catch e {
     return auth.key_unavailable(e)
   }
 
   if proof is not none {
-    return auth.by_proof_lookup(proof, _ => :found(copy admin_id, Int(Role.admin)))
+    return auth.by_proof_lookup(proof, _ => :found("{admin_id}", Int(Role.admin)))
   }
 
   auth.by_hash(request.bearer(), hash => {
     owner = Accounts.whole().find_by_token<TokenOwner>("token_hash", hash) else return :unknown
+    if owner.id == admin_id { return :unknown }
     :found("{owner.id}", Int(owner.role))
   })
 }

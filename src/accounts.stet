@@ -1,4 +1,5 @@
 // An administrator adds accounts, and hands out their tokens.
+import error
 import json { Json }
 import sql { Row }
 import server/auth
@@ -29,6 +30,10 @@ fn add_account(admin: Admin, edit tx: Tx, new: NewAccount) -> Created<Added> {
 
 // The account's last token stops working.
 fn replace_token(admin: Admin, edit tx: Tx, id: Int) -> http.Response {
+  if id == access.admin_id {
+    fail error.conflict("that account's token is the ADMIN_TOKEN setting", code: "token_is_setting")
+  }
+
   token = auth.new_token()
   tx.must_change(
     "update {access.all_accounts(admin)} set token_hash = {token.hash} where id = {id}"

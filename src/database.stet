@@ -342,5 +342,8 @@ pub Migrations is db.Schema {
         create index booking_to_clarify on booking ((held_starts[1])) where status = 'repeated_time'
         """,
     ),
+
+    // This build ignores that token, but going back to an older one would revive it.
+    db.step("clear_admin_token", "update account set token_hash = null where id = 1").ignorable(),
   ]
 }
