@@ -87,12 +87,15 @@ test "undoing the change ends the doubt" {
   })
 }
 
-test "a doubt ends once its start is no longer to come" {
+test "a doubt ends once an interview from its later start would be over" {
   with_server(() => {
     _ = leave_gia_in_doubt()
-    skip_to("2030-10-27T08:59:00Z")
-    expect starts(first_booking()) == "08:00 or 09:00" and disturbed() == [1]
-    skip_to("2030-10-27T09:00:00Z")
+    for time in ["08:59", "09:00", "09:29"] {
+      skip_to("2030-10-27T{time}:00Z")
+      expect starts(first_booking()) == "08:00 or 09:00" and disturbed() == [1]
+    }
+
+    skip_to("2030-10-27T09:30:00Z")
     expect starts(first_booking()) == "08:00 or null" and disturbed().is_empty()
     expect refusal(confirm_aired(admin())) == "409 not_in_doubt"
   })
@@ -181,18 +184,19 @@ test "a booking is only reported when a change sets, alters or clears its doubt"
     expect set_studio("-00:30").json_at("changed_bookings") == "[1]"
     expect starts(first_booking()) == "08:00 or 09:30"
 
-    skip_to("2030-10-27T09:30:00Z")
+    skip_to("2030-10-27T10:00:00Z")
     expect set_studio("+01:00").json_at("changed_bookings") == "[]"
     expect set_studio("-01:00").json_at("changed_bookings") == "[1]"
     expect starts(first_booking()) == "08:00 or 10:00"
   })
 }
 
-test "a late change finds nothing if the anchor time is then skipped, repeated or past" {
+test "a late change finds nothing if the anchor time is then skipped, repeated or over" {
   with_server(() => {
     _ = book_gia()
-    skip_to("2030-10-27T08:10:00Z")
-    (at, offset) = each(("07:30", "+02:00"), ("08:30", "+00:00"), ("01:00", "+00:50"))
+    (now, at, offset) =
+      each(("08:10", "07:30", "+02:00"), ("08:10", "08:30", "+00:00"), ("08:40", "01:00", "+00:50"))
+    skip_to("2030-10-27T{now}:00Z")
     expect set_studio("+01:00", [("2030-10-27T{at}:00Z", offset)]).json_at("changed_bookings")
       == "[]"
     expect starts(first_booking()) == "08:00 or null"
@@ -225,6 +229,14 @@ test "the longest doubt is found in its last minute, and holds all of the longes
     expect first_booking().text_at("may_start_at") == "2030-10-27T23:59:00Z"
     expect refusal(pat.book(gia, "studio", "2030-10-27T11:59", 1)) == "409 airtime_taken"
     expect pat.book(gia, "studio", "2030-10-27T12:00", 1).status() == 201
+
+    _ = pat.client.post("/bookings/2/cancel", "")
+    skip_to("2030-10-28T11:58:00Z")
+    for offset in ["+23:59", "-23:59"] {
+      expect set_studio(offset).json_at("changed_bookings") == "[1]"
+    }
+
+    expect first_booking().text_at("may_start_at") == "2030-10-27T23:59:00Z"
   })
 }
 
@@ -249,5 +261,62 @@ test "a booking that's made during a late change never gets the airtime that's i
     }
 
     expect starts(first_booking()) == "08:00 or 09:00"
+  })
+}
+
+// Pat books Gia for 10:00 on her own clock, which is 10:00Z.
+fn book_gia_at_home() -> Cast {
+  (gia, hal) = (add_guest_at("gia", "+00:00"), add_guest_at("hal", "+00:00"))
+  pat = add_person("pat", "producer")
+  expect pat.book(gia, "guest", "2030-10-27T10:00").status() == 201
+  Cast { pat, gia, hal }
+}
+
+// Returns the `changed_bookings`.
+fn set_gias_clock(offset: Str, at: Str) -> Text {
+  skip_to("2030-10-27T{at}:00Z")
+  admin().put("/places/2", rules("gia's home", offset)).json_at("changed_bookings")
+}
+
+test "a booking stays in doubt, and holds its airtime, while it may be on air" {
+  with_server(() => {
+    Cast { pat, gia, hal } = book_gia_at_home()
+    expect set_gias_clock("-01:00", at: "10:40") == "[1]"
+    skip_to("2030-10-27T11:10:00Z")
+    expect gia.set_hours("00:00", "24:00").json_at("changed_bookings") == "[]"
+    expect refusal(pat.book(hal, "studio", "2030-10-27T11:29")) == "409 airtime_taken"
+    expect pat.book(hal, "studio", "2030-10-27T11:30").status() == 201
+    skip_to("2030-10-27T11:29:00Z")
+    expect starts(first_booking()) == "10:00 or 11:00" and disturbed() == [1]
+  })
+}
+
+test "confirming, moving or canceling ends a doubt in its last minute" {
+  with_server(() => {
+    Cast { pat, .. } = book_gia_at_home()
+    _ = set_gias_clock("-01:00", at: "10:40")
+    skip_to("2030-10-27T11:29:00Z")
+    reply = match each("confirm", "move", "cancel") {
+      "confirm" => confirm_aired(pat.client)
+      "move" => move(pat.client, 1, "studio", "2030-10-28T10:00")
+      else => pat.client.post("/bookings/1/cancel", "")
+    }
+
+    expect reply.status() == 200 and reply.json_at("may_start_at") == "null"
+  })
+}
+
+test "a change finds a doubt if it gives a later start, from which the interview isn't over" {
+  with_server(() => {
+    _ = book_gia_at_home()
+    (offset, at, changed, later) = each(
+      ("-01:00", "11:10", "[1]", "11:00"),
+      ("-00:10", "10:10", "[1]", "10:10"),
+      ("-01:00", "11:30", "[]", "null"),
+      ("+00:10", "10:05", "[]", "null"),
+      ("+00:00", "10:05", "[]", "null"),
+    )
+    expect set_gias_clock(offset, at) == changed
+    expect starts(first_booking()) == "10:00 or {later}"
   })
 }
