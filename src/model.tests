@@ -330,11 +330,13 @@ fn Model.clashes(self, caller: Caller, entry: Entry) -> List<Entry> {
   @seen_by(caller).filter(other => other.id != entry.id and other.shares_a_tick_with(entry))
 }
 
+fn Model.has_ended(self, start: Int, minutes: Int) -> Bool { start * 30 + minutes <= @now * 30 }
+
 fn Model.is_disturbed(self, entry: Entry) -> Bool {
   if entry.must_tell.has(true) or entry.may_start is not none { return true }
   start = entry.start else return entry.status != "canceled"
-  is_over = start * 30 + entry.minutes <= @now * 30
-  not is_over and (entry.is_outside_hours or entry.is_in_transit or @has_clash(entry))
+  not @has_ended(start, entry.minutes)
+    and (entry.is_outside_hours or entry.is_in_transit or @has_clash(entry))
 }
 
 // Returns the ids of the entries that changed.
@@ -344,7 +346,9 @@ fn Model.retime(edit self) -> List<Int> {
     before = copy @entries[i]
     if before.status == "canceled" or before.has_aired { continue }
     if before.start is some(tick) and tick <= @now {
-      @entries[i].may_start = @worked_out(before).start
+      meant = @meaning(before.who, before.side, before.agreed)
+      is_in_doubt = meant is some(later) and later > tick and not @has_ended(later, before.minutes)
+      @entries[i].may_start = if is_in_doubt { meant } else { none }
     } else {
       @entries[i] = @worked_out(before)
     }
@@ -546,8 +550,10 @@ fn Model.act(edit self, cast: Cast, action: Action) {
       passed = if @now < 42 { 42 - @now } else { 1 }
       wait(30m * passed)
       @now += passed
-      for edit entry in @entries {
-        if entry.may_start is some(tick) and tick <= @now { entry.may_start = none }
+      for i in 0..@entries.size {
+        if @entries[i].may_start is some(tick) and @has_ended(tick, @entries[i].minutes) {
+          @entries[i].may_start = none
+        }
       }
     }
   }

@@ -274,6 +274,18 @@ pub fn Plan.retimed(self, setting: Setting) -> Plan {
     }
   }
 
+  // Nor does one who came later than its start, and is on air now.
+  claim every start: Instant {
+    if is_history
+        and not is_closed
+        and anchor.names(@terms.anchor_time, start)
+        and @timing.starts_at is some(first)
+        and first <= start
+        and Int(setting.now) < Int(start) + @terms.minutes {
+      result.holds_airtime_from(start)
+    }
+  }
+
   // Nor does one who has yet to choose an occurrence, whichever they choose.
   claim every start: Instant {
     if not is_history
