@@ -20,7 +20,8 @@
 6. No guest sees or changes another's travels, hours or bookings, and only an administrator changes
    clock rules. All that a guest learns of other guests is whether each of their own bookings overlaps
    some other, and what ids give away: how many accounts and bookings were made before theirs.
-7. While my interview is waiting to be clarified, or is in doubt, its airtime isn't given to anyone else.
+7. While my interview is waiting to be clarified, or is in doubt and may still be on air, its airtime
+   isn't given to anyone else.
 8. I'm never offered or given an interview while I'm in transit, and one that a change leaves there is
    listed as disturbed. A journey that's entered once the interview has begun doesn't flag it.
 9. As a producer, I'm shown every booking that overlaps the one I'm reading.
@@ -60,7 +61,6 @@
 - A begun booking whose anchor time comes to be skipped, or repeated with no offset to choose by, isn't in
   doubt, even if one of the occurrences is still to come.
 - A booking in doubt also holds its airtime from `starts_at`.
-- A doubt ends at `may_start_at`, and its airtime is free from then, even if the guest does go on air.
 - A booking that a change retimes into airtime that's in doubt stays there, and neither has a clash.
 - A booking that's waiting to be clarified holds each occurrence, even one that has begun or that its guest isn't
   free for. Where two such holds overlap, neither booking can be moved there until the other is moved or canceled.

@@ -112,13 +112,14 @@ Send `Authorization: Bearer TOKEN`. An administrator may call every route.
   them out. Each has its `id`, `title`, `guest_name`, `producer_name`, `starts_at` and `minutes`. Bookings that only touch don't
   clash, nor does one with no start, and `may_start_at` plays no part. A guest's list has only their own bookings, so it can be
   empty while `has_clash` is true.
-- **Late changes.** If a change leaves a begun booking's anchor time naming one instant that's still to come, the
-  booking is in doubt, and `may_start_at` has that instant. It keeps its status and times, and gets no new notices.
+- **Late changes.** If a change leaves a begun booking's anchor time naming one instant that's later than its start, the
+  booking is in doubt until an interview from that instant would be over, and `may_start_at` has that instant. That's so even if
+  the change is entered during that interview. It keeps its status and times, and gets no new notices.
   Its length of airtime from `may_start_at` isn't offered or given to another booking, though one that's already
-  there stays. The doubt ends when it's moved, canceled or confirmed as `aired`, or when that instant comes.
+  there stays. The doubt ends sooner if it's moved, canceled or confirmed as `aired`.
   Each later change works it out afresh, and has the booking in `changed_bookings` if `may_start_at` changes.
   One that's confirmed as aired is never in doubt again, unless it's been moved since.
-  A change that's entered after both the old and the new start finds nothing.
+  A change that's entered once the later interview would be over finds nothing.
 - **Cancellations.** Each party is listed for a canceled booking, unless that's the last thing they were told.
   Clearing its notice, with a null `time`, records that, and so does a producer's canceling their own booking.
 - **Lists** have `items`, up to a `limit` of 100, and a `next` to pass as `after`.
@@ -145,8 +146,8 @@ The numbers are those of the rules in NOTES.md.
   time and length. If it hasn't begun and is left scheduled, it starts when the anchor clock shows that time. One that's canceled
   is left as it was, and one that has begun keeps its status, times and notices.
 - (7) Retiming leaves a booking in doubt exactly when it has begun, isn't canceled or confirmed as aired, and its anchor time means
-  one instant that's still to come. Moving, canceling or confirming it ends the doubt, and only one that's in doubt can be confirmed.
-  Holding its airtime, and showing `may_start_at` until it comes, are only tested.
+  one instant that's later than its start, from which an interview wouldn't be over. Moving, canceling or confirming it ends the
+  doubt, and only one that's in doubt can be confirmed. Holding its airtime, and showing `may_start_at` meanwhile, are only tested.
 - (7) Retiming gives a `repeated_time` booking a hold at exactly its time's occurrences on the ground, and gives no other booking
   one. Moving or canceling it ends the hold. Keeping other bookings out of that airtime is only tested.
 - (3) An instant converted to local time with its offset, and back, is the same minute, even in the air. An instant, a local

@@ -70,7 +70,8 @@ fn visible(caller: SignedIn<Text>) -> sql.Rows<Visible> {
   """
     select booking.*,
       exists (select 1 from {access.airtime()} other where {overlap()}) as has_clash,
-      case when booking.late_start > {stored.now()} then booking.late_start end as may_start_at
+      case when booking.late_start + booking.minutes * interval '1 minute' > {stored.now()}
+        then booking.late_start end as may_start_at
     from {access.visible_bookings(caller)}
     """
 }
@@ -305,10 +306,9 @@ fn plan_at(edit tx: Tx, setting: Setting, asked: Terms, except_id: Int? = none) 
   // It's granted exactly when it's workable, among the bookings that were found around that start.
   claim every start: Instant {
     if anchor.names(asked.anchor_time, start) and stored.airtime_near never failed {
-      any stored.airtime_near(_, first, last, now, left_out) returned taken {
+      any stored.airtime_near(_, first, last, left_out) returned taken {
         first == start
           and last == start
-          and now == setting.now
           and left_out == except_id
           and succeeds == airtime.is_workable(setting, taken, start, asked.minutes)
       }
@@ -320,7 +320,7 @@ fn plan_at(edit tx: Tx, setting: Setting, asked: Terms, except_id: Int? = none) 
     fail refusals.of_time(refusal, clock, asked.anchor_time)
   }
 
-  taken = stored.airtime_near(edit tx, start, start, setting.now, except_id)
+  taken = stored.airtime_near(edit tx, start, start, except_id)
   plan_if_workable(setting, taken, asked.anchor, Span { starts_at: start, minutes: asked.minutes })
 }
 

@@ -2,9 +2,9 @@
 import json { Json }
 import sql { Row }
 import ./airtime { Setting }
-import ./availability { Length }
+import ./availability { Length, longest_interview }
 import ./clocks { WallClock }
-import ./times { Instant, WallTime, minutes_per_day }
+import ./times { Instant, WallTime, widest_shift }
 
 pub type Anchor = studio | guest
 pub Anchor is Json, Row
@@ -12,6 +12,9 @@ pub Anchor is Json, Row
 // What was agreed. Only moving the booking changes this.
 pub data Terms { anchor: Anchor, anchor_time: WallTime, minutes: Length }
 pub Terms is Json, Row
+
+// An interview from `start` would be over by `now`.
+fn Terms.has_ended(self, start: Instant, now: Instant) -> Bool { Int(start) + @minutes <= Int(now) }
 
 // The others say why the booking has no place in the schedule.
 pub type Status = scheduled | skipped_time | repeated_time | time_passed | canceled
@@ -57,7 +60,8 @@ spec fn Briefing.knows_same_as(self, before: Briefing) -> Bool {
 }
 
 // A change that's entered once a booking has begun can put its anchor time at a `late_start`. Until
-// then, it's in doubt whether the interview has aired, unless its producer confirms that it has.
+// an interview from then would be over, it's in doubt whether this one has aired, unless its
+// producer confirms that it has.
 pub data Plan {
   terms: Terms,
   timing: Timing,
@@ -193,17 +197,24 @@ pub fn Plan.new(setting: Setting, anchor: Anchor, start: Instant, minutes: Lengt
 
 // Returns none unless the booking is in doubt.
 fn Plan.may_start_at(self, now: Instant) -> Instant? {
-  claim every start: Instant { (result == start) == (@late_start == start and now < start) }
+  claim every start: Instant {
+    (result == start) == (@late_start == start and Int(now) < Int(start) + @terms.minutes)
+  }
 
-  if @late_start is some(start) and now < start { start } else { none }
+  if @late_start is some(start) and not @terms.has_ended(start, now) { start } else { none }
 }
 
 // No change can affect a booking that began this many minutes ago.
-pub const longest_doubt = 2 * minutes_per_day
+pub const longest_doubt = widest_shift + longest_interview
 
-pub proof fn no_doubt_is_longer(time: WallTime, before: WallClock, after: WallClock) {
+pub proof fn no_doubt_is_longer(
+  time: WallTime,
+  minutes: Length,
+  before: WallClock,
+  after: WallClock,
+) {
   claim if before.resolve(time) is :once(start) and after.resolve(time) is :once(late_start) {
-    Int(late_start) < Int(start) + longest_doubt
+    Int(late_start) + minutes < Int(start) + longest_doubt
   }
 }
 
@@ -223,13 +234,16 @@ pub fn Plan.retimed(self, setting: Setting) -> Plan {
   claim if is_closed { result == self }
   claim if is_history { result == Plan { ..self, late_start: result.late_start } }
 
-  // It's in doubt exactly when it has begun, and its anchor time means one instant that's to come.
+  // It's in doubt exactly when it has begun, and its anchor time means one instant that's later
+  // than its start, from which an interview wouldn't be over.
   claim every start: Instant {
     if not is_closed {
       (result.may_start_at(setting.now) == start)
         == (is_history
           and anchor.resolve(@terms.anchor_time) == :once(start)
-          and setting.now < start)
+          and @timing.starts_at is some(first)
+          and first < start
+          and Int(setting.now) < Int(start) + @terms.minutes)
     }
   }
 
@@ -336,19 +350,25 @@ pub fn Plan.retimed(self, setting: Setting) -> Plan {
   }
 
   if @timing.status is :canceled { return self }
-  timing = timing_of(@terms, setting)
+  clock = anchor_clock(setting, @terms.anchor)
   if @timing.starts_at is some(start) and start <= setting.now {
-    if @is_confirmed_aired or timing.starts_at == @may_start_at(setting.now) { return self }
-    return Plan { ..self, late_start: timing.starts_at }
+    late_start = match clock.resolve(@terms.anchor_time) {
+      :once(meant) if start < meant and not @terms.has_ended(meant, setting.now) => some(meant)
+      else => none
+    }
+
+    if @is_confirmed_aired or late_start == @may_start_at(setting.now) { return self }
+    return Plan { ..self, late_start }
   }
 
+  timing = timing_of(@terms, setting)
   Plan {
     terms: @terms,
     timing,
     briefing: @briefing.checked_against(timing, setting),
     lost_start: if timing.starts_at is none { @last_start() } else { none },
     held_starts: if timing.status is :repeated_time {
-      anchor_clock(setting, @terms.anchor).occurrences(@terms.anchor_time.local)
+      clock.occurrences(@terms.anchor_time.local)
     } else {
       []
     },
@@ -385,7 +405,8 @@ pub fn Plan.canceled(self) -> Plan {
 
 // Records that the interview did air at its start. Returns none if that isn't in doubt.
 pub fn Plan.after_airing(self, now: Instant) -> Plan? {
-  claim (result is not none) == (@late_start is some(start) and now < start)
+  claim (result is not none)
+    == (@late_start is some(start) and Int(now) < Int(start) + @terms.minutes)
   claim if result is some(after) {
     after == Plan { ..self, late_start: none, is_confirmed_aired: true }
   }

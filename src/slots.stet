@@ -72,11 +72,10 @@ fn slot_at(setting: Setting, start: Instant) -> Slot {
 fn list_slots(producer: Producer, edit tx: Tx, id: Int, wanted: Wanted) -> Slots {
   claim if succeeds {
     any stored.Atlas.setting(_, _, guest_id) returned some(setting) {
-      any stored.airtime_near(_, first, last, now, left_out) returned taken {
+      any stored.airtime_near(_, first, last, left_out) returned taken {
         guest_id == id
           and first == wanted.search().from
           and last == wanted.search().until
-          and now == setting.now
           and left_out is none
           and result.slots == wanted.starts(setting, taken).map(start => slot_at(setting, start))
       }
@@ -92,6 +91,6 @@ fn list_slots(producer: Producer, edit tx: Tx, id: Int, wanted: Wanted) -> Slots
   setting = atlas.setting(edit tx, id) else fail refusals.no_itinerary()
 
   search = wanted.search()
-  taken = stored.airtime_near(edit tx, search.from, search.until, setting.now)
+  taken = stored.airtime_near(edit tx, search.from, search.until)
   Slots { slots: wanted.starts(setting, taken).map(start => slot_at(setting, start)) }
 }

@@ -122,13 +122,12 @@ pub fn Atlas.setting(edit self, edit tx: Tx, guest_id: Int) -> Setting? {
 }
 
 // Returns all the airtime that could overlap an interview which starts from `first` to `last`. A
-// booking that's in doubt `now` holds two spans, and one that's to be clarified has one for each
-// occurrence. Those are indexed by the first.
+// booking that's in doubt holds two spans, which are both past once that has run out. One that's to
+// be clarified has a span for each occurrence. Those are indexed by the first.
 pub fn airtime_near(
   edit tx: Tx,
   first: Instant,
   last: Instant,
-  now: Instant,
   except_id: Int? = none,
 ) -> List<Span> {
   reach = 1m * longest_interview
@@ -136,7 +135,7 @@ pub fn airtime_near(
     select starts_at, minutes from (
       select id, starts_at, minutes from {access.airtime()} booked
       union all
-      select id, late_start, minutes from {access.airtime()} in_doubt where late_start > {now}
+      select id, late_start, minutes from {access.airtime()} in_doubt
       union all
       select id, unnest(held_starts), minutes from {access.airtime()} to_clarify
       where status = 'repeated_time'

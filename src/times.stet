@@ -20,6 +20,12 @@ pub type Offset = distinct Int where -minutes_per_day < Int(it) < minutes_per_da
 // Any two instants at which clocks show the same time are fewer than this many minutes apart.
 pub const widest_shift = 2 * minutes_per_day
 
+pub proof fn no_shift_is_wider(at: Instant, offset: Offset, other: Instant, other_offset: Offset) {
+  claim if at.at_offset(offset) == other.at_offset(other_offset) {
+    Int(other) < Int(at) + widest_shift
+  }
+}
+
 // A date whose whole day is within an Instant's range, on any clock.
 pub type Day = Date where 2 <= it.year <= 9997, "must be in the years 2 to 9997"
 
