@@ -20,6 +20,8 @@ import ./conversions
 import ./places
 import ./refusals
 import ./retiming
+import ./schedule
+import ./stored
 import ./turns { wait_for_turn }
 
 // Only these routes change what a booking's time depends on, and each has claims that it retimes.
@@ -40,6 +42,12 @@ claim never uses access.own_bookings except [
   bookings.cancel_booking,
   bookings.confirm_aired,
 ]
+
+// The harm: no request alters when an interview aired, once it's over.
+claim before schedule.save(_, _, was, plan) inside db.change {
+  (plan.terms == was.plan.terms and plan.timing == was.plan.timing)
+    or any stored.now() returned now { not was.plan.is_over(now) }
+}
 
 // Whatever retiming reads or writes, a transaction only gets to change it once it has its turn.
 claim before access.all_places inside db.change { wait_for_turn returned _ }

@@ -332,6 +332,10 @@ fn Model.clashes(self, caller: Caller, entry: Entry) -> List<Entry> {
 
 fn Model.has_ended(self, start: Int, minutes: Int) -> Bool { start * 30 + minutes <= @now * 30 }
 
+fn Model.is_over(self, entry: Entry) -> Bool {
+  entry.may_start is none and entry.start is some(start) and @has_ended(start, entry.minutes)
+}
+
 fn Model.is_disturbed(self, entry: Entry) -> Bool {
   if entry.must_tell.has(true) or entry.may_start is not none { return true }
   start = entry.start else return entry.status != "canceled"
@@ -435,6 +439,8 @@ fn Model.expect_retiming(edit self, reply: Reply) {
 
 fn expect_status(reply: Reply, status: Int) { expect reply.status() == status }
 
+fn expect_refusal(reply: Reply, why: Str) { expect refusal(reply) == why }
+
 // Returns the start, if the model grants one.
 fn expect_verdict(reply: Reply, verdict: Verdict, status: Int) -> Int? {
   match verdict {
@@ -508,6 +514,7 @@ fn Model.act(edit self, cast: Cast, action: Action) {
       entry = copy @entries[at]
       reply = move(cast.client(:host(host)), entry.id, ask.side.name, ask.said().text())
       if not entry.may_be_changed_by(host) { return expect_status(reply, 403) }
+      if @is_over(entry) { return expect_refusal(reply, "409 already_over") }
       verdict = @judge(entry.who, ask.side, ask.said(), entry.minutes, entry.id)
       start = expect_verdict(reply, verdict, 200) else return
       agreed = @say(entry.who, ask.side, start)
@@ -529,6 +536,7 @@ fn Model.act(edit self, cast: Cast, action: Action) {
       entry = copy @entries[at]
       reply = cast.client(:host(host)).post("/bookings/{entry.id}/cancel", "")
       if not entry.may_be_changed_by(host) { return expect_status(reply, 403) }
+      if @is_over(entry) { return expect_refusal(reply, "409 already_over") }
       expect_status(reply, 200)
       @entries[at] = @worked_out(entry, is_canceled: true)
       if host == entry.host { @entries[at].tell(:studio) }

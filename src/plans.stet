@@ -204,6 +204,16 @@ fn Plan.may_start_at(self, now: Instant) -> Instant? {
   if @late_start is some(start) and not @terms.has_ended(start, now) { start } else { none }
 }
 
+// It has aired, and that isn't in doubt.
+pub fn Plan.is_over(self, now: Instant) -> Bool {
+  claim result
+    == (@timing.starts_at is some(start)
+      and Int(start) + @terms.minutes <= Int(now)
+      and if @late_start is some(late) { Int(late) + @terms.minutes <= Int(now) })
+
+  @timing.starts_at is some(start) and @terms.has_ended(start, now) and @may_start_at(now) is none
+}
+
 // No change can affect a booking that began this many minutes ago.
 pub const longest_doubt = widest_shift + longest_interview
 
