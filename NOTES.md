@@ -27,6 +27,7 @@
 9. As a producer, I'm shown every booking that overlaps the one I'm reading.
 10. I'm never shown a clash with a booking that no longer overlaps it.
 11. When I ask what's disturbed on a day, I'm also shown the disturbed bookings that lost their start on that day.
+12. Once my interview is over, and isn't in doubt, no request alters when it aired.
 
 ## Other rules
 - There's one studio, so there's one studio clock and one interview on air at a time. Its place starts as
@@ -76,8 +77,9 @@
 - In an older build's data, whoever has no notice of a canceled booking counts as told of it, and a wrong
   offset is listed if the interview is still to come. A late change that it missed is found by the next
   change that retimes that guest's bookings.
-- Moving a booking that has aired or been canceled books it again. Canceling one that has aired drops its
-  start, and lists its guest, as for any other.
+- Moving a booking that's on air, in doubt or canceled books it again. Canceling one that's on air or in doubt
+  drops its start, and lists its guest, as for any other.
+- A late change can put an interview that was over in doubt, and then it can be moved or canceled again.
 - Writes to clocks, hours and bookings are done one at a time, so they wait while a change retimes the schedule.
 - A converted instant loses its seconds. Any other instant has to be a whole minute.
 - Sizes: 1,000 changes for a place, 500 legs and 100 windows for a guest, 12 hours for an interview, 31

@@ -120,6 +120,8 @@ Send `Authorization: Bearer TOKEN`. An administrator may call every route.
   Each later change works it out afresh, and has the booking in `changed_bookings` if `may_start_at` changes.
   One that's confirmed as aired is never in doubt again, unless it's been moved since.
   A change that's entered once the later interview would be over finds nothing.
+- **Interviews that are over.** From its start plus its length, unless it's in doubt, moving or canceling a booking gets 409
+  `already_over` and changes nothing. That comes after 404 and 403, and before any 422 or 409 for the new time.
 - **Cancellations.** Each party is listed for a canceled booking, unless that's the last thing they were told.
   Clearing its notice, with a null `time`, records that, and so does a producer's canceling their own booking.
 - **Lists** have `items`, up to a `limit` of 100, and a `next` to pass as `after`.
@@ -165,6 +167,8 @@ The numbers are those of the rules in NOTES.md.
 - (8) Retiming gives a scheduled booking that hasn't begun `is_in_transit` exactly when one of its minutes is in transit.
   Listing it as disturbed is only tested.
 - (11) A booking that loses its start, to retiming or a cancellation, keeps the last that it had. Filtering by that is only tested.
+- (12) No route saves new terms, a new status or new times for a booking that was already over, and not in doubt, when the route
+  read the clock. That the refusal is 409 `already_over`, and that no other booking gets it, are only tested.
 - A route only writes clocks, hours or bookings once it has waited for its turn. That this lets a long change
   finish on a busy server is only tested, by test/busy.py.
 

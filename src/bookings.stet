@@ -215,6 +215,7 @@ fn move_booking(producer: Producer, edit tx: Tx, id: Int, move: Move) -> Booking
 
   wait_for_turn(edit tx)
   booking = own_booking(producer, edit tx, id)
+  refuse_if_over(booking.planned.plan, stored.now())
   var atlas = Atlas()
   setting = atlas.setting(edit tx, booking.guest_id) else panic("a booking refers to an itinerary")
 
@@ -236,7 +237,14 @@ fn cancel_booking(producer: Producer, edit tx: Tx, id: Int) -> Booking {
 
   wait_for_turn(edit tx)
   booking = own_booking(producer, edit tx, id)
+  refuse_if_over(booking.planned.plan, stored.now())
   save_plan(producer, edit tx, booking, booking.planned.plan.canceled())
+}
+
+fn refuse_if_over(plan: Plan, now: Instant) {
+  if plan.is_over(now) {
+    fail error.conflict("that interview is over", code: "already_over")
+  }
 }
 
 data Aired is Json { id: Int }
