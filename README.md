@@ -203,3 +203,4 @@ test/journeys.py gives a guest 500 journeys, each to a place that has 1,000 chan
 test/clashes.py reads a page with 72,000 clashes and the longest names, in about a second and 400 MB of memory. No list of clashes
 is cut short, so a page that needs over 1 GiB gets 507, and has to be read with a smaller `limit`. That took 300,000 such clashes,
 and 150,000 fit.
+test/holds.py searches a month of the longest interviews, each with a time that occurs 1,001 times, in under a second.

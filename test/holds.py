@@ -1,0 +1,58 @@
+#!/usr/bin/env python3
+"""Fills a month with the longest interviews, and has each one's time occur as often as a place allows."""
+from datetime import datetime, timedelta
+from harness import call, server, timed
+
+START = datetime(datetime.now().year + 2, 1, 1)
+COUNT = 62
+
+
+def stuck_clock(name, since):
+    """It's set back a minute every minute, so it shows the same time 1,001 times."""
+    changes = [{"at": f"{since + timedelta(minutes=n):%FT%T}Z", "offset": f"-{n // 60:02}:{n % 60:02}"}
+               for n in range(1, 1001)]
+    return {"name": name, "first_offset": "+00:00", "changes": changes}
+
+
+def add_guest(home):
+    guest = call("POST", "/accounts", {"name": "guest", "role": "guest"}, 201)["id"]
+    days = "monday tuesday wednesday thursday friday saturday sunday".split()
+    call("PUT", f"/guests/{guest}/itinerary", {"home_place_id": home, "legs": []})
+    call("PUT", f"/guests/{guest}/hours", {"hours": [{"day": day, "from": "00:00", "until": "24:00"} for day in days]})
+    return guest
+
+
+def booking(guest, start):
+    return {"title": "t", "guest_id": guest, "anchor": "guest", "time": f"{start:%FT%H:%M}", "minutes": 720}
+
+
+def run():
+    starts = {}
+    for n in range(COUNT):
+        home = call("POST", "/places", {"name": f"Home {n}", "first_offset": "+00:00", "changes": []}, 201)["id"]
+        starts[home] = START + timedelta(hours=12 * n)
+        call("POST", "/bookings", booking(add_guest(home), starts[home]), 201)
+
+    for home, start in starts.items():
+        assert len(call("PUT", f"/places/{home}", stuck_clock(f"Stuck {home}", start))["changed_bookings"]) == 1
+
+    month = f"/bookings?disturbed=true&from={START:%FT%T}Z&until={START:%Y}-02-01T00:00:00Z"
+    assert [item["status"] for item in timed("the month's bookings", "GET", month)["items"]] == ["repeated_time"] * COUNT
+
+    other = add_guest(1)
+    search = f"/guests/{other}/slots?from={START:%F}&to={START:%Y}-01-31&step=1&minutes=1"
+    assert timed("slots among the holds", "GET", search)["slots"] == []
+
+    free = max(starts.values()) + timedelta(minutes=1000 + 720)
+    early = booking(other, free - timedelta(minutes=1))
+    assert timed("a booking in the last held minute", "POST", "/bookings", early, 409)["code"] == "airtime_taken"
+    call("POST", "/bookings", booking(other, free), 201)
+    timed("clarifying the last", "PUT", f"/bookings/{COUNT}/time",
+          {"anchor": "guest", "time": f"{max(starts.values()):%FT%H:%M}-16:40"})
+    timed("canceling the first", "POST", "/bookings/1/cancel")
+    assert len(call("GET", search)["slots"]) == 720
+
+
+if __name__ == "__main__":
+    with server():
+        run()
