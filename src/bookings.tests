@@ -278,6 +278,19 @@ test "a booking that lost a start and is then canceled stays on its day, until i
   })
 }
 
+test "bookings that lost a start on one day are paged by id, whatever those starts were" {
+  with_server(() => {
+    (pat, gia) = (add_person("pat", "producer"), add_local_guest("gia"))
+    for time in ["20T23:30", "21T00:00", "20T00:00", "20T12:00", "20T13:00"] {
+      _ = pat.book(gia, "studio", "2030-03-{time}")
+    }
+
+    for id in 1..=4 { _ = pat.client.post("/bookings/{id}/cancel", "") }
+    _ = gia.set_hours("08:00", "09:00")
+    expect listed("disturbed=true&{day_of_flight}") == [5, 1, 3, 4]
+  })
+}
+
 test "a time at either end of the calendar is booked, or refused for the right reason" {
   with_server(() => {
     Station { pat, gia, .. } = open_station()
