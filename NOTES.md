@@ -1,11 +1,7 @@
 # Notes
 
 ## Open questions
-- **Should a guest see other guests' bookings in `clashes_with`?** They don't. The ticket asks for the list in
-  every reply, but rule 6 forbids that, and the ticket doesn't lift it. So a guest's list has only their own
-  bookings, and may be empty while `has_clash` is true.
-- **Should a retry of making, moving or canceling a booking show it as it is now?** It still gets its first
-  reply, whose `clashes_with` is always empty, even if a clash has come since. Rule 9 is taken to be about reads.
+None.
 
 ## Rules that must always hold
 1. A local time that doesn't exist is refused, and one that occurs twice on the ground is never guessed at.
@@ -36,8 +32,10 @@
   or past is disturbed until it's moved or canceled, or a later change mends it.
 - Bookings that come to overlap, or to be in transit or outside their guest's hours, are listed as disturbed.
   The service never picks a new time.
-- A guest may see that their own booking clashes, and ids are serial. If it clashes with another of their
-  own, they're shown that one, with its producer's name.
+- A guest may see that their own booking clashes, and ids are serial. Their `clashes_with` has only their own
+  bookings, each with its producer's name, so it may be empty while `has_clash` is true.
+- A retry of making, moving or canceling a booking gets its first reply, whose `clashes_with` is always empty,
+  even if a clash has come since. Rule 9 is about reads.
 - Bookings that overlap still list each other once they're over.
 - A retry of confirming that a booking aired shows the booking as it is now, since the first reply could
   list a clash that has ended.
@@ -76,7 +74,8 @@
 - Someone who last heard that a booking is canceled is listed if it's booked again, while it has a time.
 - In an older build's data, whoever has no notice of a canceled booking counts as told of it, and a wrong
   offset is listed if the interview is still to come. A late change that it missed is found by the next
-  change that retimes that guest's bookings.
+  change that retimes that guest's bookings. A doubt that it ended at `may_start_at` is back for the rest of
+  that interview, or until a change works it out afresh.
 - Moving a booking that's on air, in doubt or canceled books it again. Canceling one that's on air or in doubt
   drops its start, and lists its guest, as for any other.
 - A late change can put an interview that was over in doubt, and then it can be moved or canceled again.

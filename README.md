@@ -13,8 +13,8 @@ booking keeps its time on that anchor clock, and the service lists who needs to 
 
 That serves http://127.0.0.1:8080 on a development database, for which Postgres 14 or later has to be
 installed. `DATABASE_URL` names a database of your own, and `HOST` and `PORT` say where to listen.
-The scripts in test/ also need Python 3 and `psql`. Stop any build from before journeys before you start
-this one. It can't use the database once that's been migrated.
+The scripts in test/ also need Python 3 and `psql`. Stop any older build before you start this one, or it could
+give away airtime that this one holds. One from before journeys can't use the database once that's been migrated.
 
 `ADMIN_TOKEN` is account 1's only token. To replace it, set it to a new value and restart every copy of the server. If it has
 leaked, also give every other account a new token, including any that you didn't add, since whoever had it could hand those out.
@@ -124,9 +124,13 @@ Send `Authorization: Bearer TOKEN`. An administrator may call every route.
   `already_over` and changes nothing. That comes after 404 and 403, and before any 422 or 409 for the new time.
 - **Cancellations.** Each party is listed for a canceled booking, unless that's the last thing they were told.
   Clearing its notice, with a null `time`, records that, and so does a producer's canceling their own booking.
+- **After a 409 `time_changed`, tell the person again, even if no notice is left.** The time or status that they were just given
+  is wrong. If the change was undone their notice has gone, so that refusal is your only warning.
 - **Lists** have `items`, up to a `limit` of 100, and a `next` to pass as `after`.
 - **Retries.** A write that's repeated with the same `idempotency-key` header is done once, and gets its first reply.
   But a repeat of `aired` shows the booking as it is now.
+- **A retry after an upgrade, or of a huge change, can get an old reply or 409 `already_done`.** An older build's reply may lack
+  newer fields, and a reply of over 1 MiB isn't kept. Either way the write was done once, so read the bookings to see how they stand.
 - **Accounts have no limit on requests.** Writes take turns, so one account that floods them slows everyone's.
   An administrator can stop it by giving it a new token.
 
