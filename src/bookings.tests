@@ -2,8 +2,8 @@ import keys { KeyChecks }
 import tasks
 import server/scenarios { wait }
 import ./station {
-  Person, Station, add_local_guest, add_person, add_place, admin, move, notices_for, open_station,
-  rules, refusal, test_keys, with_server,
+  Person, Station, add_local_guest, add_person, add_place, admin, cancel, disturbed, journey,
+  listed, move, notices_for, open_station, refusal, rules, tell, test_keys, with_server,
 }
 
 with scenarios
@@ -66,7 +66,7 @@ test "a booking has to be workable" {
     expect refusal(pat.book(gia, "studio", "2027-03-08T00:01", 720)) == "409 airtime_taken"
     expect pat.book(gia, "studio", "2027-03-09T00:00").status() == 201
 
-    expect pat.client.post("/bookings/{id}/cancel", "").status() == 200
+    expect cancel(pat.client, id).status() == 200
     expect pat.book(gia, "studio", "2027-03-08T23:59", 1).status() == 201
   })
 }
@@ -75,17 +75,16 @@ test "a guest sees only their own bookings, and a producer cancels only their ow
   with_server(() => {
     Station { pat, gia, .. } = open_station()
     (gus, pam) = (add_person("gus", "guest"), add_person("pam", "producer"))
-    path = "/bookings/{pat.book(gia, "guest", "2027-03-08T09:00").int_at("id")}"
+    id = pat.book(gia, "guest", "2027-03-08T09:00").int_at("id")
+    path = "/bookings/{id}"
     expect gus.client.get(path).status() == 404 and pam.client.get(path).status() == 200
     expect gus.client.get("/bookings?guest_id={gia.id}").int_at("items.size") == 0
     expect pam.client.get("/bookings?guest_id={gus.id}").int_at("items.size") == 0
     expect gia.book(gia, "guest", "2027-03-09T09:00").status() == 403
-    for other in [gia, pam] {
-      expect other.client.post("{path}/cancel", "").status() == 403
-    }
+    for other in [gia, pam] { expect cancel(other.client, id).status() == 403 }
 
-    expect admin().post("{path}/cancel", "").status() == 200
-    expect admin().post("/bookings/99/cancel", "").status() == 404
+    expect cancel(admin(), id).status() == 200
+    expect cancel(admin(), 99).status() == 404
   })
 }
 
@@ -161,16 +160,6 @@ test "a time that has come to occur twice is clarified by moving the booking to 
   })
 }
 
-// Reads a list one booking at a time, and returns their ids.
-fn listed(query: Str) -> List<Int> {
-  var ids = List<Int>(), after = ""
-  loop {
-    page = json.parse(admin().get("/bookings?limit=1&{query}&after={after}").body)
-    for item in page.at("items").items() { ids.push(item.at("id").int()) }
-    after = page.at("next").opt_text() else return ids
-  }
-}
-
 test "bookings that come to clash, or to be outside the guest's hours, are disturbed until they end" {
   with_server(() => {
     Station { pat, gia, .. } = open_station()
@@ -178,30 +167,26 @@ test "bookings that come to clash, or to be outside the guest's hours, are distu
     _ = pat.book(gia, "studio", "2027-03-01T15:29")
     _ = pat.book(gia, "studio", "2027-03-01T14:30")
     _ = pat.book(gia, "studio", "2027-03-01T13:00")
-    expect listed("disturbed=true").is_empty()
+    expect disturbed().is_empty()
 
     _ = gia.travel(add_place(rules("Chicago", "-06:00")))
     shown = List.filled_by(4, i => pat.client.get("/bookings/{i + 1}"))
     expect shown.map(reply => reply.json_at("has_clash")) == ["true", "true", "false", "false"]
     expect shown.map(reply => reply.json_at("is_outside_hours"))
       == ["false", "false", "false", "true"]
-    expect listed("disturbed=true") == [4, 3, 1, 2]
+    expect disturbed() == [4, 3, 1, 2]
 
-    _ = pat.client.post("/bookings/1/told", `{"party":"producer","time":"2027-03-01T15:00"}`)
+    _ = tell(pat.client, 1, "producer", "2027-03-01T15:00")
     for id in 2..=4 {
-      time = shown[id - 1].text_at("guest_time")
-      _ = pat.client.post(
-        "/bookings/{id}/told",
-        json.object().text("party", "guest").text("time", time).finish(),
-      )
+      _ = tell(pat.client, id, "guest", shown[id - 1].text_at("guest_time"))
     }
 
-    expect listed("disturbed=true") == [4, 1, 2] and listed("disturbed=false") == [3]
+    expect disturbed() == [4, 1, 2] and listed("disturbed=false") == [3]
 
     _ = gia.set_hours("07:00", "12:00")
-    expect listed("disturbed=true") == [1, 2]
+    expect disturbed() == [1, 2]
     wait(7h)
-    expect listed("disturbed=true").is_empty()
+    expect disturbed().is_empty()
   })
 }
 
@@ -246,7 +231,7 @@ fn fly_over_two_bookings() -> Person {
   _ = pat.book(gia, "guest", "2030-03-20T14:30")
   _ = pat.book(gia, "studio", "2030-03-20T18:00")
   _ = add_place(rules("New York", "-04:00"))
-  _ = gia.send_legs(1, [`{"departs":"2030-03-20T11:00","arrives":"2030-03-20T15:00","place_id":2}`])
+  _ = gia.send_legs(1, [journey("2030-03-20T11:00", "2030-03-20T15:00", 2)])
   expect pat.client.get("/bookings/1").text_at("status") == "skipped_time"
   expect pat.client.get("/bookings/2").json_at("is_in_transit") == "true"
   pat
@@ -269,10 +254,10 @@ test "a day's disturbed bookings include those that lost a start on that day" {
 test "a booking that lost a start and is then canceled stays on its day, until its guest is told" {
   with_server(() => {
     pat = fly_over_two_bookings()
-    expect pat.client.post("/bookings/1/cancel", "").status() == 200
+    expect cancel(pat.client, 1).status() == 200
     expect listed("disturbed=true&{day_of_flight}") == [2, 1]
     expect listed("disturbed=true&{day_after_flight}").is_empty()
-    expect pat.client.post("/bookings/1/told", `{"party":"guest","time":null}`).status() == 204
+    expect tell(pat.client, 1, "guest", none).status() == 204
     expect listed("disturbed=true&{day_of_flight}") == [2]
     expect listed("disturbed=false&{day_of_flight}").is_empty()
   })
@@ -285,7 +270,7 @@ test "bookings that lost a start on one day are paged by id, whatever those star
       _ = pat.book(gia, "studio", "2030-03-{time}")
     }
 
-    for id in 1..=4 { _ = pat.client.post("/bookings/{id}/cancel", "") }
+    for id in 1..=4 { _ = cancel(pat.client, id) }
     _ = gia.set_hours("08:00", "09:00")
     expect listed("disturbed=true&{day_of_flight}") == [5, 1, 3, 4]
   })

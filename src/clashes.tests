@@ -4,8 +4,8 @@ import keys { KeyChecks }
 import tasks
 import server/scenarios { Reply }
 import ./station {
-  Person, add_person, add_place, admin, move, notices_for, rules, set_studio, skip_to, test_keys,
-  with_server,
+  Person, add_local_guest, add_person, add_place, admin, cancel, confirm_aired, journey, move,
+  notices_for, rules, set_studio, skip_to, test_keys, with_server,
 }
 
 with scenarios
@@ -23,13 +23,6 @@ const just_tides: Str = `[{"id":1,"title":"Tides","guest_name":"Gia","producer_n
 const just_moths: Str = `[{"id":2,"title":"Moths","guest_name":"Gus","producer_name":"Pia","starts_at":"2030-03-20T18:30:00Z","minutes":30}]`
 
 data Cast { pat: Person, pia: Person, gia: Person, gus: Person, hal: Person }
-
-fn add_guest(name: Str) -> Person {
-  guest = add_person(name, "guest")
-  _ = guest.travel(london)
-  _ = guest.set_hours("00:00", "24:00")
-  guest
-}
 
 // Returns the id of a new booking, which never has a clash.
 fn book(
@@ -53,7 +46,7 @@ fn book_tides_and_moths() -> Cast {
   _ = add_place(rules("New York", "-04:00"))
   _ = add_place(rules("Paris", "+01:00"))
   (pat, pia) = (add_person("Pat", "producer"), add_person("Pia", "producer"))
-  (gia, gus, hal) = (add_guest("Gia"), add_guest("Gus"), add_guest("Hal"))
+  (gia, gus, hal) = (add_local_guest("Gia"), add_local_guest("Gus"), add_local_guest("Hal"))
   expect book(pat, "Tides", gia, "18:00", "studio", 60) == tides
   expect book(pia, "Moths", gus, "14:30") == moths
   Cast { pat, pia, gia, gus, hal }
@@ -131,7 +124,7 @@ test "canceling a booking empties both lists" {
   with_server(() => {
     Cast { pat, pia, gus, .. } = book_tides_and_moths()
     _ = gus.go_to(new_york)
-    expect clash_ids(pia.client.post("/bookings/{moths}/cancel", "")).is_empty()
+    expect clash_ids(cancel(pia.client, moths)).is_empty()
     expect pat.clashes_of(tides).is_empty()
   })
 }
@@ -140,7 +133,7 @@ test "a booking that has lost its start clashes with nothing" {
   with_server(() => {
     Cast { pat, gus, .. } = book_tides_and_moths()
     _ = gus.go_to(new_york)
-    flight: Text = `{"departs":"2030-03-20T11:00","arrives":"2030-03-20T15:00","place_id":2}`
+    flight = journey("2030-03-20T11:00", "2030-03-20T15:00", new_york)
     _ = gus.send_legs(london, [flight])
     expect pat.client.get("/bookings/{moths}").text_at("status") == "skipped_time"
     expect pat.clashes_of(tides).is_empty() and pat.clashes_of(moths).is_empty()
@@ -189,10 +182,10 @@ test "confirming that a booking aired shows its clashes, and a retry doesn't sho
     skip_to("2030-03-20T18:10:00Z")
     _ = set_studio("-01:00")
     careful = pat.client.with_header("idempotency-key", "k")
-    expect careful.post("/bookings/{tides}/aired", "").json_at("clashes_with") == just_moths
+    expect confirm_aired(careful, tides).json_at("clashes_with") == just_moths
 
-    _ = pia.client.post("/bookings/{moths}/cancel", "")
-    retry = careful.post("/bookings/{tides}/aired", "")
+    _ = cancel(pia.client, moths)
+    retry = confirm_aired(careful, tides)
     expect retry.status() == 200 and clash_ids(retry).is_empty()
     expect retry.body == pat.client.get("/bookings/{tides}").body
   })

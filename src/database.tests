@@ -1,11 +1,12 @@
 // The database's own checks have to refuse writes that no route should make, and no others.
-import json
 import keys { KeyChecks }
 import random { Rng }
 import sql
 import server/scenarios
 import server/test_db
-import ./station { Person, Station, add_place, admin, open_station, rules, test_keys, with_server }
+import ./station {
+  Person, Station, add_place, admin, journey, open_station, rules, test_keys, with_server,
+}
 import ./times { Instant, Offset, WallTime, instant }
 
 with scenarios
@@ -155,10 +156,6 @@ test "the database agrees with the server on a guest's clock, whatever the offse
       }
     }
   })
-}
-
-fn journey(departs: Str, arrives: Str, place_id: Int) -> Text {
-  json.object().text("departs", departs).text("arrives", arrives).int("place_id", place_id).finish()
 }
 
 // Compares the guest's time as the server and the database each work it out.

@@ -1,10 +1,10 @@
 // A change that's entered late can leave it in doubt whether an interview has aired.
 import keys { KeyChecks }
 import tasks
-import server/scenarios { Reply, TestClient }
+import server/scenarios { Reply }
 import ./station {
-  Person, add_guest_at, add_person, add_place, admin, move, notices_for, refusal, rules, set_studio,
-  skip_to, test_keys, with_server,
+  Person, add_guest_at, add_person, add_place, admin, cancel, confirm_aired, disturbed, move,
+  notices_for, put_clock_back, refusal, rules, set_studio, skip_to, test_keys, with_server,
 }
 
 with scenarios
@@ -20,8 +20,6 @@ fn book_gia() -> Cast {
   expect pat.book(gia, "studio", "2030-10-27T09:00").text_at("starts_at") == "2030-10-27T08:00:00Z"
   Cast { pat, gia, hal }
 }
-
-fn put_clock_back() -> Reply { set_studio("+01:00", [("2030-10-27T01:00:00Z", "+00:00")]) }
 
 // The studio's clock went back in the night, and that's only entered at 08:10Z.
 fn leave_gia_in_doubt() -> Cast {
@@ -42,13 +40,6 @@ fn time_in(reply: Reply, field: Str) -> Text {
 }
 
 fn first_booking() -> Reply { admin().get("/bookings/1") }
-
-fn confirm_aired(client: TestClient) -> Reply { client.post("/bookings/1/aired", "") }
-
-fn disturbed() -> List<Int> {
-  reply = admin().get("/bookings?disturbed=true")
-  List.filled_by(reply.int_at("items.size"), i => reply.int_at("items.{i}.id"))
-}
 
 fn Cast.first_slots(self) -> List<Text> {
   reply = @pat.client.get("/guests/{@hal.id}/slots?from=2030-10-27&to=2030-10-27&minutes=30")
@@ -97,7 +88,7 @@ test "a doubt ends once an interview from its later start would be over" {
 
     skip_to("2030-10-27T09:30:00Z")
     expect starts(first_booking()) == "08:00 or null" and disturbed().is_empty()
-    expect refusal(confirm_aired(admin())) == "409 not_in_doubt"
+    expect refusal(confirm_aired(admin(), 1)) == "409 not_in_doubt"
   })
 }
 
@@ -113,15 +104,15 @@ test "a trip that's entered late puts a booking in doubt, until its producer say
     expect refusal(pat.book(hal, "studio", "2030-03-15T13:00")) == "409 airtime_taken"
 
     for other in [ivy, hal, add_person("pam", "producer")] {
-      expect confirm_aired(other.client).status() == 403
+      expect confirm_aired(other.client, 1).status() == 403
     }
 
-    expect pat.client.post("/bookings/99/aired", "").status() == 404
-    aired = confirm_aired(pat.client)
+    expect confirm_aired(pat.client, 99).status() == 404
+    aired = confirm_aired(pat.client, 1)
     expect aired.status() == 200 and starts(aired) == "09:00 or null"
     expect notices_for(admin()).is_empty() and disturbed().is_empty()
     expect pat.book(hal, "studio", "2030-03-15T13:00").status() == 201
-    expect refusal(confirm_aired(pat.client)) == "409 not_in_doubt"
+    expect refusal(confirm_aired(pat.client, 1)) == "409 not_in_doubt"
 
     far_west = add_place(rules("Far West", "-07:00"))
     expect ivy.travel(2, [("2030-03-15", far_west)]).json_at("changed_bookings") == "[]"
@@ -131,9 +122,9 @@ test "a trip that's entered late puts a booking in doubt, until its producer say
 test "a booking that has aired can be in doubt again once it's been moved" {
   with_server(() => {
     Cast { pat, .. } = leave_gia_in_doubt()
-    expect confirm_aired(admin()).status() == 200
+    expect confirm_aired(admin(), 1).status() == 200
     expect move(pat.client, 1, "studio", "2030-10-27T09:00").status() == 200
-    expect refusal(confirm_aired(pat.client)) == "409 not_in_doubt"
+    expect refusal(confirm_aired(pat.client, 1)) == "409 not_in_doubt"
     skip_to("2030-10-27T09:00:00Z")
     expect set_studio("-01:00").json_at("changed_bookings") == "[1]"
     expect starts(first_booking()) == "09:00 or 10:00"
@@ -148,7 +139,7 @@ test "a notice from before a booking began outlasts its doubt" {
     expect listed.size == 2
     skip_to("2030-10-27T08:10:00Z")
     expect put_clock_back().json_at("changed_bookings") == "[1]" and notices_for(admin()) == listed
-    expect confirm_aired(pat.client).status() == 200 and notices_for(admin()) == listed
+    expect confirm_aired(pat.client, 1).status() == 200 and notices_for(admin()) == listed
   })
 }
 
@@ -157,7 +148,7 @@ test "a change that's made as the producer confirms doesn't bring the doubt back
     Cast { pat, .. } = leave_gia_in_doubt()
     first = each(0..2)
     replies = simulate(only: [], () => tasks.map_index(2, i => if i == first {
-      confirm_aired(pat.client)
+      confirm_aired(pat.client, 1)
     } else {
       set_studio("-01:00")
     }))
@@ -170,7 +161,7 @@ test "a change that's made as the producer confirms doesn't bring the doubt back
 test "canceling a booking ends its doubt, and no change brings that back" {
   with_server(() => {
     Cast { pat, hal, .. } = leave_gia_in_doubt()
-    expect starts(pat.client.post("/bookings/1/cancel", "")) == "null or null"
+    expect starts(cancel(pat.client, 1)) == "null or null"
     expect put_clock_back().json_at("changed_bookings") == "[]"
     expect starts(pat.book(hal, "studio", "2030-10-27T09:00")) == "09:00 or null"
   })
@@ -230,7 +221,7 @@ test "the longest doubt is found in its last minute, and holds all of the longes
     expect refusal(pat.book(gia, "studio", "2030-10-27T11:59", 1)) == "409 airtime_taken"
     expect pat.book(gia, "studio", "2030-10-27T12:00", 1).status() == 201
 
-    _ = pat.client.post("/bookings/2/cancel", "")
+    _ = cancel(pat.client, 2)
     skip_to("2030-10-28T11:58:00Z")
     for offset in ["+23:59", "-23:59"] {
       expect set_studio(offset).json_at("changed_bookings") == "[1]"
@@ -297,9 +288,9 @@ test "confirming, moving or canceling ends a doubt in its last minute" {
     _ = set_gias_clock("-01:00", at: "10:40")
     skip_to("2030-10-27T11:29:00Z")
     reply = match each("confirm", "move", "cancel") {
-      "confirm" => confirm_aired(pat.client)
+      "confirm" => confirm_aired(pat.client, 1)
       "move" => move(pat.client, 1, "studio", "2030-10-28T10:00")
-      else => pat.client.post("/bookings/1/cancel", "")
+      else => cancel(pat.client, 1)
     }
 
     expect reply.status() == 200 and reply.json_at("may_start_at") == "null"

@@ -2,8 +2,8 @@
 import keys { KeyChecks }
 import server/scenarios { Reply, TestClient }
 import ./station {
-  Person, add_guest_at, add_person, admin, move, notices_for, refusal, rules, skip_to, test_keys,
-  with_server,
+  Person, add_guest_at, add_person, admin, cancel, confirm_aired, move, notices_for, refusal, rules,
+  skip_to, test_keys, with_server,
 }
 
 with scenarios
@@ -25,7 +25,7 @@ type Alteration = move | cancel
 fn alter(client: TestClient, alteration: Alteration) -> Reply {
   match alteration {
     :move => move(client, 1, "studio", "2030-10-28T10:00")
-    :cancel => client.post("/bookings/1/cancel", "")
+    :cancel => cancel(client, 1)
   }
 }
 
@@ -66,10 +66,10 @@ test "an interview is over once its doubt has run out, been undone or been settl
     match each("run out", "undone", "settled") {
       "run out" => skip_to("2030-10-27T11:30:00Z")
       "undone" => set_hals_clock("+00:00")
-      else => _ = pat.client.post("/bookings/1/aired", "")
+      else => _ = confirm_aired(pat.client, 1)
     }
 
-    expect refusal(pat.client.post("/bookings/1/aired", "")) == "409 not_in_doubt"
+    expect refusal(confirm_aired(pat.client, 1)) == "409 not_in_doubt"
     for alteration in Alteration.all {
       expect refusal(alter(pat.client, alteration)) == "409 already_over"
     }

@@ -3,8 +3,8 @@ import keys { KeyChecks }
 import tasks
 import server/scenarios { Reply }
 import ./station {
-  Person, add_guest_at, add_local_guest, add_person, add_place, admin, move, refusal, rules,
-  set_studio, skip_to, test_keys, with_server,
+  Person, add_guest_at, add_local_guest, add_person, add_place, admin, cancel, journey, move,
+  put_clock_back, refusal, rules, set_studio, skip_to, test_keys, with_server,
 }
 import ./times
 
@@ -26,8 +26,6 @@ fn book_gia() -> (Person, Person) {
   expect pat.book(add_local_guest("gia"), "studio", "2030-10-27T01:30").status() == 201
   (pat, add_local_guest("gus"))
 }
-
-fn put_clock_back() -> Reply { set_studio("+01:00", [("2030-10-27T01:00:00Z", "+00:00")]) }
 
 test "each occurrence is held until the booking is clarified" {
   with_server(() => {
@@ -68,7 +66,7 @@ test "a hold leaves a booking that's already there, follows each change, and end
     expect admin().get("/bookings/1").text_at("status") == "repeated_time"
     expect not_offered(gus) == ["01:30", "02:30", "03:30"]
 
-    expect pat.client.post("/bookings/1/cancel", "").status() == 200
+    expect cancel(pat.client, 1).status() == 200
     expect not_offered(gus) == ["01:30"]
   })
 }
@@ -88,9 +86,7 @@ test "a time that's shown in the air isn't held" {
     (pat, gia) = (add_person("pat", "producer"), add_local_guest("gia"))
     _ = pat.book(gia, "guest", "2030-10-27T10:00")
     _ = add_place(rules("West", "-03:00", [("2030-10-27T13:30:00Z", "-04:00")]))
-    _ = gia.send_legs(1, [
-      `{"departs":"2030-10-27T09:00","arrives":"2030-10-27T08:00","place_id":2}`,
-    ])
+    _ = gia.send_legs(1, [journey("2030-10-27T09:00", "2030-10-27T08:00", 2)])
     expect not_offered(add_local_guest("gus")) == ["13:00", "14:00"]
   })
 }

@@ -4,7 +4,8 @@ import keys { KeyChecks }
 import tasks
 import server/scenarios { Reply }
 import ./station {
-  Person, add_person, add_place, admin, move, notices_for, refusal, rules, test_keys, with_server,
+  Person, add_person, add_place, admin, cancel, dated, disturbed, journey, move, notices_for,
+  refusal, rules, skip_to, tell, test_keys, with_server,
 }
 
 with scenarios
@@ -19,23 +20,15 @@ const day: Str = "2030-03-15T"
 
 fn brief(text: Str) -> Text { text.replace(day, "").replace("\"", "") }
 
-fn journey(departs: Str, arrives: Str, place_id: Int, airports: (Int, Int)? = none) -> Text {
-  leg = json.object()
-    .text("departs", day + departs)
-    .text("arrives", day + arrives)
-    .int("place_id", place_id)
-  (before, after) = airports else return leg.finish()
-  leg.int("minutes_before", before).int("minutes_after", after).finish()
+// A journey that departs and arrives on that day.
+fn flight(departs: Str, arrives: Str, place_id: Int, airports: (Int, Int)? = none) -> Text {
+  journey(day + departs, day + arrives, place_id, airports)
 }
 
-fn dated(from: Str, place_id: Int) -> Text {
-  json.object().text("from", from).int("place_id", place_id).finish()
-}
+fn on_time() -> Text { flight("11:00", "15:00", new_york, (120, 60)) }
+fn delayed() -> Text { flight("13:30", "17:30", new_york, (120, 60)) }
 
-fn on_time() -> Text { journey("11:00", "15:00", new_york, (120, 60)) }
-fn delayed() -> Text { journey("13:30", "17:30", new_york, (120, 60)) }
-
-fn add_guest(name: Str, home: Int, legs: [Text]) -> Person {
+fn add_traveler(name: Str, home: Int, legs: [Text]) -> Person {
   guest = add_person(name, "guest")
   _ = guest.set_hours("08:00", "20:00")
   expect guest.send_legs(home, legs).status() == 200
@@ -48,7 +41,7 @@ fn send_gia_to_new_york() -> (Person, Person) {
     _ = add_place(rules(name, offset))
   }
 
-  (add_person("pat", "producer"), add_guest("gia", london, [on_time()]))
+  (add_person("pat", "producer"), add_traveler("gia", london, [on_time()]))
 }
 
 fn set_new_york(first_offset: Str, changes: [(Str, Str)] = []) -> Reply {
@@ -75,11 +68,6 @@ fn booking(id: Int) -> Text {
   values = ["status", "starts_at", "guest_time"].map(name => shown.json_at(name))
   flags = ["is_in_transit", "is_outside_hours"].filter(name => shown.json_at(name) == "true")
   brief((values + flags.map(name => Text(name))).join(" "))
-}
-
-fn disturbed() -> List<Int> {
-  reply = admin().get("/bookings?disturbed=true")
-  List.filled_by(reply.int_at("items.size"), i => reply.int_at("items.{i}.id")).sorted()
 }
 
 fn notices() -> List<Text> { notices_for(admin()).map(notice => brief(notice)) }
@@ -150,13 +138,13 @@ test "a delayed flight disturbs the bookings that it reaches, until it's undone"
     (pat, gia) = send_gia_to_new_york()
     book_the_evening(pat, gia)
     expect gia.send_legs(london, [delayed()]).json_at("changed_bookings") == "[1,2,3]"
-    expect disturbed() == [1, 2, 3]
+    expect disturbed() == [2, 3, 1]
     expect booking(1) == "skipped_time null null"
     expect booking(2) == "scheduled 21:00:00Z 21:00+00:00 is_in_transit is_outside_hours"
     expect booking(3) == "scheduled 22:00:00Z 18:00 is_in_transit"
     expect notices() == ["gia: 16:00 to null", "pat: 20:00 to null", "gia: 17:00 to 21:00+00:00"]
 
-    gus = add_guest("gus", new_york, [])
+    gus = add_traveler("gus", new_york, [])
     expect refusal(pat.book(gus, "studio", day + "22:00")) == "409 airtime_taken"
 
     expect gia.send_legs(london, [on_time()]).json_at("changed_bookings") == "[1,2,3]"
@@ -169,9 +157,9 @@ test "a booking in transit is disturbed until it's over" {
     (pat, gia) = send_gia_to_new_york()
     _ = pat.book(gia, "studio", day + "22:00")
     _ = gia.send_legs(london, [delayed()])
-    station.skip_to(day + "22:29:00Z")
+    skip_to(day + "22:29:00Z")
     expect disturbed() == [1]
-    station.skip_to(day + "22:30:00Z")
+    skip_to(day + "22:30:00Z")
     expect disturbed().is_empty()
   })
 }
@@ -179,7 +167,7 @@ test "a booking in transit is disturbed until it's over" {
 test "across the date line, only a time that occurs twice on the ground needs its offset" {
   with_server(() => {
     (pat, _) = send_gia_to_new_york()
-    hal = add_guest("hal", sydney, [journey("11:00", "06:30", los_angeles)])
+    hal = add_traveler("hal", sydney, [flight("11:00", "06:30", los_angeles)])
     expect pat.book(hal, "guest", day + "12:00").text_at("starts_at") == day + "19:00:00Z"
     twice = pat.book(hal, "guest", day + "10:00")
     expect refusal(twice) == "422 repeated_time"
@@ -187,7 +175,7 @@ test "across the date line, only a time that occurs twice on the ground needs it
 
     id = pat.book(hal, "guest", day + "10:00+11:00").int_at("id")
     expect booking(id) == "scheduled 2030-03-14T23:00:00Z 10:00+11:00"
-    _ = hal.send_legs(sydney, [journey("09:00", "06:30", los_angeles)])
+    _ = hal.send_legs(sydney, [flight("09:00", "06:30", los_angeles)])
     expect booking(id) == "scheduled 2030-03-14T23:00:00Z 10:00+11:00 is_in_transit"
     expect notices().is_empty()
   })
@@ -223,14 +211,11 @@ test "a guest who only heard that a delay left no time isn't counted as told of 
     (pat, gia) = send_gia_to_new_york()
     book_the_evening(pat, gia)
     _ = gia.send_legs(london, [delayed()])
-    _ = admin().post("/bookings/1/cancel", "")
-    stale = `{"party":"guest","time":null,"status":"skipped_time"}`
-    expect refusal(pat.client.post("/bookings/1/told", stale)) == "409 time_changed"
+    _ = cancel(admin(), 1)
+    expect refusal(tell(pat.client, 1, "guest", none, "skipped_time")) == "409 time_changed"
     expect notices().has("gia: 16:00 to null")
 
-    fresh =
-      each(`{"party":"guest","time":null,"status":"canceled"}`, `{"party":"guest","time":null}`)
-    expect pat.client.post("/bookings/1/told", fresh).status() == 204
+    expect tell(pat.client, 1, "guest", none, each(some("canceled"), none)).status() == 204
     expect not notices().has("gia: 16:00 to null")
   })
 }
@@ -248,30 +233,30 @@ test "a leg is either dated or a journey" {
       `{"place_id":2,"from":"2030-03-15","minutes_after":0}`,
       `{"place_id":2,"departs":"2030-03-15T11:00"}`,
       `{"place_id":2,"arrives":"2030-03-15T15:00"}`,
-      journey("11:00", "15:00", new_york, (0, 721)),
-      journey("11:00", "15:00", new_york, (-1, 0)),
+      flight("11:00", "15:00", new_york, (0, 721)),
+      flight("11:00", "15:00", new_york, (-1, 0)),
     ] {
       expect gia.send_legs(london, [leg]).status() == 400
     }
 
     expect gia.legs() == "[{on_time()}]"
-    expect gia.send_legs(london, [journey("11:00", "15:00", new_york, (720, 720))]).status() == 200
+    expect gia.send_legs(london, [flight("11:00", "15:00", new_york, (720, 720))]).status() == 200
   })
 }
 
 test "an itinerary with a journey has to be in order" {
   with_server(() => {
     (_, gia) = send_gia_to_new_york()
-    (onward, back) = (journey("15:00", "18:00", los_angeles), dated("2030-03-20", london))
+    (onward, back) = (flight("15:00", "18:00", los_angeles), dated("2030-03-20", london))
     expect gia.send_legs(london, [on_time(), onward, back]).status() == 200
-    kept = "[{on_time()},{journey("15:00", "18:00", los_angeles, (0, 0))},{back}]"
+    kept = "[{on_time()},{flight("15:00", "18:00", los_angeles, (0, 0))},{back}]"
     expect gia.legs() == kept
 
     for legs in [
-      [on_time(), journey("14:59", "18:00", los_angeles), back],
+      [on_time(), flight("14:59", "18:00", los_angeles), back],
       [on_time(), onward, dated("2030-03-16", london)],
-      [journey("11:00", "07:00", new_york), onward, back],
-      [journey("11:00", "06:00", new_york), onward, back],
+      [flight("11:00", "07:00", new_york), onward, back],
+      [flight("11:00", "06:00", new_york), onward, back],
       [back, on_time(), onward],
       [on_time(), back, dated("2030-03-19", sydney)],
     ] {
@@ -306,7 +291,7 @@ test "a journey's time is refused as any other is, by its field, and an offset c
       ("15:30+00:00", "20:00", "422 wrong_offset legs[1].departs [15:30-04:00]"),
       ("15:30", "20:00-04:00", "422 wrong_offset legs[1].arrives [20:00-07:00]"),
     ] {
-      expect bad_time(gia.send_legs(london, [on_time(), journey(departs, arrives, los_angeles)]))
+      expect bad_time(gia.send_legs(london, [on_time(), flight(departs, arrives, los_angeles)]))
         == why
     }
 
@@ -315,9 +300,9 @@ test "a journey's time is refused as any other is, by its field, and an offset c
       expect reply.status() == 400 and reply.text_at("field") == "legs[0].arrives"
     }
 
-    expect refusal(gia.send_legs(london, [journey("11:00", "15:00", 99)])) == "422 unknown_place"
+    expect refusal(gia.send_legs(london, [flight("11:00", "15:00", 99)])) == "422 unknown_place"
 
-    onward = journey("16:30-05:00", "20:00-07:00", los_angeles, (0, 0))
+    onward = flight("16:30-05:00", "20:00-07:00", los_angeles, (0, 0))
     expect gia.send_legs(london, [on_time(), onward]).status() == 200
     expect gia.legs() == "[{on_time()},{onward}]"
     expect gia.slots()[2..] == ["20:00:00Z 16:00-04:00", "20:30:00Z 16:30", "21:00:00Z 16:00-05:00"]

@@ -1,9 +1,9 @@
-import json
 import server/access_test { Customer }
 import server/scenarios { anonymous, wait }
 import server/test_db
 import ./station {
-  Person, add_person, add_place, admin, move, refusal, rules, test_keys, with_server,
+  Person, add_person, add_place, admin, cancel, journey, move, refusal, rules, tell, test_keys,
+  with_server,
 }
 import ./stored
 import ./times { Offset, WallTime }
@@ -45,11 +45,6 @@ fn begin_interview(guest: Person, producer: Person, home: Int) {
   wait(1m)
 }
 
-fn journey_on(date: Str) -> Text {
-  leg = json.object().text("departs", "{date}T11:00").text("arrives", "{date}T15:00")
-  leg.int("place_id", 1).int("minutes_before", 120).int("minutes_after", 60).finish()
-}
-
 // Each guest has a booking in doubt, and two others with a notice about each.
 fn set_up_guest(name: Str) -> Customer {
   (guest, producer) = (add_person(name, "guest"), add_person("producer", "producer"))
@@ -58,18 +53,16 @@ fn set_up_guest(name: Str) -> Customer {
   _ = admin().put("/places/{place_id}", place)
   _ = guest.set_hours("08:00", "12:00")
   begin_interview(guest, producer, place_id)
-  _ = guest.travel(1, [("2027-04-{guest.id.zero_pad(2)}", 1), ("2027-05-01", 1)])
-  expect guest.send_legs(1, [journey_on("2027-04-{guest.id.zero_pad(2)}")]).status() == 200
+  date = "2027-04-{guest.id.zero_pad(2)}"
+  _ = guest.travel(1, [(date, 1), ("2027-05-01", 1)])
+  expect guest.send_legs(1, [journey("{date}T11:00", "{date}T15:00", 1, (120, 60))]).status() == 200
   day = (guest.id + 1).zero_pad(2)
   id = producer.book(guest, "guest", "2027-03-{day}T09:00").int_at("id")
   _ = move(producer.client, id, "guest", "2027-03-{day}T10:00")
-  _ = guest.client.post(
-    "/bookings/{id}/told",
-    "\{\"party\":\"guest\",\"time\":\"2027-03-{day}T10:00\",\"status\":\"scheduled\"}",
-  )
+  _ = tell(guest.client, id, "guest", "2027-03-{day}T10:00", "scheduled")
   _ = move(producer.client, id, "guest", "2027-03-{day}T11:00")
   second = producer.book(guest, "guest", "2027-03-{day}T08:00").int_at("id")
-  _ = producer.client.post("/bookings/{second}/cancel", "")
+  _ = cancel(producer.client, second)
   for list in ["/bookings", "/notices", "/places"] {
     _ = guest.client.get("{list}?after={guest.client.get("{list}?limit=1").text_at("next")}")
   }

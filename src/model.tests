@@ -6,7 +6,8 @@ import keys { KeyChecks }
 import random { Rng }
 import server/scenarios { Reply, TestClient, wait }
 import ./station {
-  Person, add_person, add_place, admin, move, notices_for, refusal, rules, test_keys, with_server,
+  Person, add_person, add_place, admin, cancel, confirm_aired, dated, journey, move, notices_for,
+  refusal, rules, tell, test_keys, with_server,
 }
 
 with scenarios
@@ -395,15 +396,13 @@ fn Said.text(self) -> Text {
 fn Ask.said(self) -> Said { Said { local: @local, offset: @offset } }
 
 fn Stop.leg_json(self) -> Text {
-  leg = json.object().int("place_id", Int(@site) + 1)
+  place_id = Int(@site) + 1
   match @way {
-    :on_day(day) => leg.text("from", date_text(day)).finish()
-    :by_air(flight) => leg
-      .text("departs", flight.departure().text())
-      .text("arrives", flight.arrival().text())
-      .int("minutes_before", 30 * flight.before)
-      .int("minutes_after", 30 * flight.after)
-      .finish()
+    :on_day(day) => dated(date_text(day), place_id)
+    :by_air(flight) => {
+      airports = (30 * flight.before, 30 * flight.after)
+      journey(flight.departure().text(), flight.arrival().text(), place_id, airports)
+    }
   }
 }
 
@@ -523,8 +522,8 @@ fn Model.act(edit self, cast: Cast, action: Action) {
     }
     :tell(caller, pick, side) => {
       edit entry = @entries[pick % @entries.size]
-      body = "\{\"party\":\"{side.party()}\",\"time\":{as_json(entry.times[Int(side)])}}"
-      reply = cast.client(caller).post("/bookings/{entry.id}/told", body)
+      time = entry.times[Int(side)].map(said => said.text())
+      reply = tell(cast.client(caller), entry.id, side.party(), time)
       if not entry.is_shown_to(caller) { return expect_status(reply, 404) }
       may_tell = if caller is :host(host) { entry.may_be_changed_by(host) } else { side is :guest }
       if not may_tell { return expect_status(reply, 403) }
@@ -534,7 +533,7 @@ fn Model.act(edit self, cast: Cast, action: Action) {
     :cancel(host, pick) => {
       at = pick % @entries.size
       entry = copy @entries[at]
-      reply = cast.client(:host(host)).post("/bookings/{entry.id}/cancel", "")
+      reply = cancel(cast.client(:host(host)), entry.id)
       if not entry.may_be_changed_by(host) { return expect_status(reply, 403) }
       if @is_over(entry) { return expect_refusal(reply, "409 already_over") }
       expect_status(reply, 200)
@@ -544,7 +543,7 @@ fn Model.act(edit self, cast: Cast, action: Action) {
     :confirm_aired(host, pick) => {
       at = pick % @entries.size
       entry = copy @entries[at]
-      reply = cast.client(:host(host)).post("/bookings/{entry.id}/aired", "")
+      reply = confirm_aired(cast.client(:host(host)), entry.id)
       if not entry.may_be_changed_by(host) { return expect_status(reply, 403) }
       if entry.may_start is none {
         expect refusal(reply) == "409 not_in_doubt"

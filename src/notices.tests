@@ -1,18 +1,13 @@
 import keys { KeyChecks }
 import tasks
-import server/scenarios { Reply, TestClient, wait }
+import server/scenarios { wait }
 import ./station {
-  Person, Station, add_guest_at, add_person, admin, move, new_york_rules, notices_for, open_station,
-  refusal, rules, set_studio, test_keys, with_server,
+  Person, Station, add_guest_at, add_person, admin, cancel, move, new_york_rules, notices_for,
+  open_station, refusal, rules, set_studio, tell, test_keys, with_server,
 }
 
 with scenarios
 with Keys, KeyChecks = test_keys()
-
-fn Person.mark(self, booking_id: Int, party: Str, time: Str?) -> Reply {
-  shown = if time is some(text) { json.quote(text) } else { "null" }
-  @client.post("/bookings/{booking_id}/told", "\{\"party\":\"{party}\",\"time\":{shown}}")
-}
 
 test "a rule change lists those whose time has changed, until it's undone" {
   with_server(() => {
@@ -38,12 +33,12 @@ test "a notice is only cleared by the latest time, and comes back if the time do
     id = pat.book(gia, "studio", "2027-03-08T14:00").int_at("id")
     _ = admin().put("/places/{new_york}", rules("New York", "-04:00"))
     _ = admin().put("/places/{new_york}", rules("New York", "-03:00"))
-    expect refusal(pat.mark(id, "guest", "2027-03-08T10:00")) == "409 time_changed"
+    expect refusal(tell(pat.client, id, "guest", "2027-03-08T10:00")) == "409 time_changed"
     expect pat.client.post("/bookings/{id}/told", `{"party":"guest"}`).status() == 400
     expect notices_for(pat.client) == ["gia: 2027-03-08T09:00 to 2027-03-08T11:00"]
 
-    expect pat.mark(id, "guest", "2027-03-08T11:00").status() == 204
-    expect pat.mark(id, "guest", "2027-03-08T11:00").status() == 204
+    expect tell(pat.client, id, "guest", "2027-03-08T11:00").status() == 204
+    expect tell(pat.client, id, "guest", "2027-03-08T11:00").status() == 204
     expect notices_for(pat.client).is_empty()
 
     _ = admin().put("/places/{new_york}", new_york_rules())
@@ -64,7 +59,7 @@ test "both parties are listed when a booking loses its time" {
     expect first.text_at("items.0.status") == "repeated_time"
     expect pat.client.get("/notices?after={first.text_at("next")}").text_at("items.0.name") == "pat"
 
-    expect gia.mark(id, "guest", none).status() == 204
+    expect tell(gia.client, id, "guest", none).status() == 204
     _ = admin().put("/places/{new_york}", new_york_rules())
     expect notices_for(pat.client) == ["gia: null to 2027-03-08T09:00"]
   })
@@ -79,10 +74,10 @@ test "a notice outlasts the interview's start, and only those concerned can clea
     expect notices_for(pat.client) == ["pat: 2027-03-01T15:00 to 2027-03-01T10:00"]
 
     time = "2027-03-01T10:00"
-    expect add_person("gus", "guest").mark(id, "guest", time).status() == 404
-    expect add_person("pam", "producer").mark(id, "guest", time).status() == 403
-    expect gia.mark(id, "producer", time).status() == 403
-    expect add_person("ada", "admin").mark(id, "producer", time).status() == 204
+    expect tell(add_person("gus", "guest").client, id, "guest", time).status() == 404
+    expect tell(add_person("pam", "producer").client, id, "guest", time).status() == 403
+    expect tell(gia.client, id, "producer", time).status() == 403
+    expect tell(add_person("ada", "admin").client, id, "producer", time).status() == 204
     expect notices_for(pat.client).is_empty()
   })
 }
@@ -91,12 +86,12 @@ test "a guest is listed until they're told that their booking is canceled, and i
   with_server(() => {
     Station { pat, gia, .. } = open_station()
     id = pat.book(gia, "guest", "2027-03-08T09:00").int_at("id")
-    expect pat.client.post("/bookings/{id}/cancel", "").text_at("status") == "canceled"
+    expect cancel(pat.client, id).text_at("status") == "canceled"
     expect gia.travel(1).body == `{"changed_bookings":[]}`
     expect notices_for(pat.client) == ["gia: 2027-03-08T09:00 to null"]
 
-    expect pat.mark(id, "guest", none).status() == 204
-    expect pat.client.post("/bookings/{id}/cancel", "").status() == 200
+    expect tell(pat.client, id, "guest", none).status() == 204
+    expect cancel(pat.client, id).status() == 200
     expect notices_for(pat.client).is_empty()
     expect pat.client.get("/bookings?disturbed=true").int_at("items.size") == 0
   })
@@ -109,7 +104,7 @@ test "a guest who confirms a time just as it changes again stays listed" {
     _ = admin().put("/places/{new_york}", rules("New York", "-04:00"))
     first = each(0..2)
     replies = simulate(only: [], () => tasks.map_index(2, i => if i == first {
-      gia.mark(id, "guest", "2027-03-08T10:00")
+      tell(gia.client, id, "guest", "2027-03-08T10:00")
     } else {
       admin().put("/places/{new_york}", rules("New York", "-03:00"))
     }))
@@ -139,7 +134,7 @@ test "someone who was told an offset is listed once it's wrong, and not before" 
     for_gia = "gia: 2030-10-27T10:30 to 2030-10-27T09:30"
     expect notices_for(pat.client) == [for_gia, "pat: 2030-10-27T01:30+00:00 to 2030-10-27T01:30"]
 
-    expect pat.mark(1, "producer", "2030-10-27T01:30").status() == 204
+    expect tell(pat.client, 1, "producer", "2030-10-27T01:30").status() == 204
     expect set_studio("+01:00").json_at("changed_bookings") == "[]"
     expect notices_for(pat.client) == [for_gia]
   })
@@ -151,22 +146,20 @@ fn leave_gia_waiting() -> (Person, Person) {
   _ = pat.book(gia, "studio", "2030-03-31T01:30")
   _ = set_studio("+00:00", [("2030-03-31T01:00:00Z", "+01:00")])
   expect pat.client.get("/bookings/1").text_at("status") == "skipped_time"
-  for party in ["producer", "guest"] { expect pat.mark(1, party, none).status() == 204 }
+  for party in ["producer", "guest"] { expect tell(pat.client, 1, party, none).status() == 204 }
   expect notices_for(pat.client).is_empty()
   (pat, gia)
 }
 
-fn cancel(client: TestClient) { expect client.post("/bookings/1/cancel", "").status() == 200 }
-
 test "a guest who's waiting for a time is listed when the booking is canceled, just once" {
   with_server(() => {
     (pat, gia) = leave_gia_waiting()
-    cancel(pat.client)
+    expect cancel(pat.client, 1).status() == 200
     expect notices_for(pat.client) == ["gia: null to null"]
     expect gia.client.get("/notices").text_at("items.0.status") == "canceled"
 
-    expect pat.mark(1, "guest", none).status() == 204
-    cancel(each(pat.client, admin()))
+    expect tell(pat.client, 1, "guest", none).status() == 204
+    expect cancel(each(pat.client, admin()), 1).status() == 200
     expect notices_for(pat.client).is_empty()
   })
 }
@@ -174,7 +167,7 @@ test "a guest who's waiting for a time is listed when the booking is canceled, j
 test "a producer who's waiting for a time is listed too, if an administrator cancels" {
   with_server(() => {
     (pat, _) = leave_gia_waiting()
-    cancel(admin())
+    expect cancel(admin(), 1).status() == 200
     expect notices_for(pat.client) == ["gia: null to null", "pat: null to null"]
   })
 }
@@ -182,17 +175,17 @@ test "a producer who's waiting for a time is listed too, if an administrator can
 test "after a canceled booking is booked again, what counts is the last thing each party heard" {
   with_server(() => {
     (pat, gia) = leave_gia_waiting()
-    cancel(pat.client)
-    _ = gia.mark(1, "guest", none)
+    expect cancel(pat.client, 1).status() == 200
+    _ = tell(gia.client, 1, "guest", none)
     _ = move(admin(), 1, "studio", "2030-03-31T03:30")
-    cancel(admin())
+    expect cancel(admin(), 1).status() == 200
     expect notices_for(pat.client).is_empty()
 
     // This time Gia hears that it's on again, though it has no time for now.
     _ = move(admin(), 1, "studio", "2030-03-31T03:30")
     _ = set_studio("+00:00", [("2030-03-31T03:00:00Z", "+01:00")])
-    expect gia.mark(1, "guest", none).status() == 204
-    cancel(admin())
+    expect tell(gia.client, 1, "guest", none).status() == 204
+    expect cancel(admin(), 1).status() == 200
     expect notices_for(pat.client) == ["gia: null to null"]
   })
 }
@@ -200,20 +193,14 @@ test "after a canceled booking is booked again, what counts is the last thing ea
 test "a notice isn't cleared with a status that the booking no longer has" {
   with_server(() => {
     (pat, gia) = leave_gia_waiting()
-    cancel(pat.client)
-    path = "/bookings/1/told"
-    for stale in [
-      `{"party":"guest","time":null,"status":"skipped_time"}`,
-      `{"party":"guest","time":"2030-03-31T10:30","status":"canceled"}`,
-    ] {
-      expect refusal(gia.client.post(path, stale)) == "409 time_changed"
-    }
-
-    expect gia.client.post(path, `{"party":"guest","time":null,"status":"off"}`).status() == 400
+    expect cancel(pat.client, 1).status() == 200
+    expect refusal(tell(gia.client, 1, "guest", none, "skipped_time")) == "409 time_changed"
+    expect refusal(tell(gia.client, 1, "guest", "2030-03-31T10:30", "canceled"))
+      == "409 time_changed"
+    expect tell(gia.client, 1, "guest", none, "off").status() == 400
     expect notices_for(pat.client) == ["gia: null to null"]
 
-    expect gia.client.post(path, `{"party":"guest","time":null,"status":"canceled"}`).status()
-      == 204
+    expect tell(gia.client, 1, "guest", none, "canceled").status() == 204
     expect notices_for(pat.client).is_empty()
   })
 }

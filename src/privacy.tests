@@ -4,18 +4,12 @@ import keys { KeyChecks }
 import server/scenarios { Reply, anonymous }
 import server/two_worlds
 import ./station {
-  Person, Station, add_person, add_place, admin, move, open_station, rules, test_keys, with_server,
+  Person, Station, add_local_guest, add_person, add_place, admin, confirm_aired, journey, move,
+  open_station, rules, test_keys, with_server,
 }
 
 with scenarios
 with Keys, KeyChecks = test_keys()
-
-fn add_guest(name: Str) -> Person {
-  guest = add_person(name, "guest")
-  _ = guest.travel(1)
-  _ = guest.set_hours("00:00", "24:00")
-  guest
-}
 
 // Gia is on air from 14:00 to 14:30 UTC, and has a notice about it.
 fn book_gia(station: Station) -> Int {
@@ -53,7 +47,7 @@ test "a guest can't tell another's travels, hours or bookings, if none overlaps 
       expect gus.travel(1, [("2027-03-07", station.new_york)]).int_at("changed_bookings.size") == 2
 
       // And this leaves both in transit, with Gia's between them.
-      flight: Text = `{"departs":"2027-03-08T13:00","arrives":"2027-03-08T16:00","place_id":1}`
+      flight = journey("2027-03-08T13:00", "2027-03-08T16:00", 1)
       expect gus.send_legs(1, [flight]).int_at("changed_bookings.size") == 2
       booked
     })
@@ -66,7 +60,8 @@ test "a guest whose booking clashes can't tell with whom or what, when, or why" 
   set_time_limit(5m)
   two_worlds.run(with_server, worlds => {
     station = open_station()
-    (gus, gil, pam) = (add_guest("gus"), add_guest("gil"), add_person("pam", "producer"))
+    (gus, gil, pam) =
+      (add_local_guest("gus"), add_local_guest("gil"), add_person("pam", "producer"))
     paris = add_place(rules("Paris", "+01:00"))
     id = book_gia(station)
 
@@ -87,7 +82,7 @@ test "a guest whose booking clashes can't tell with whom or what, when, or why" 
     )
     expect station.gia.client.get("/bookings/{id}").json_at("has_clash") == "true"
     expect station.gia.client.get("/bookings/{id}").json_at("clashes_with") == "[]"
-    expect station.gia.client.post("/bookings/{id + 1}/aired", "").status() == 403
+    expect confirm_aired(station.gia.client, id + 1).status() == 403
     worlds.also_get(filters(gus) + filters(gil))
   })
 }

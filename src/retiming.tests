@@ -2,7 +2,7 @@ import keys { KeyChecks }
 import tasks
 import server/scenarios { Reply, day, wait }
 import ./station {
-  Station, add_place, admin, london_rules, move, new_york_rules, open_station, rules, test_keys,
+  Station, add_place, admin, cancel, move, new_york_rules, open_station, rules, test_keys,
   with_server,
 }
 
@@ -112,7 +112,7 @@ test "a rule change never undoes a move or a cancellation that's made at the sam
     replies = simulate(only: [], () => tasks.map_index(3, i => match (first + i) % 3 {
       0 => move(pat.client, moved, "guest", "2027-03-08T11:00")
       1 => admin().put("/places/{new_york}", rules("New York", "-06:00"))
-      else => pat.client.post("/bookings/{canceled.int_at("id")}/cancel", "")
+      else => cancel(pat.client, canceled.int_at("id"))
     }))
 
     expect replies.all(reply => reply.status() == 200)

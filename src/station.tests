@@ -35,9 +35,9 @@ pub fn add_person(name: Str, role: Str) -> Person {
 
 // Returns the body that describes a place.
 pub fn rules(name: Str, first_offset: Str, changes: [(Str, Str)] = []) -> Text {
-  listed =
+  items =
     changes.map(((at, offset)) => json.object().text("at", at).text("offset", offset).finish())
-  "\{\"name\":{json.quote(name)},\"first_offset\":\"{first_offset}\",\"changes\":[{listed.join(",")}]}"
+  "\{\"name\":{json.quote(name)},\"first_offset\":\"{first_offset}\",\"changes\":[{items.join(",")}]}"
 }
 
 pub fn london_rules() -> Text {
@@ -59,6 +59,18 @@ pub fn add_place(body: Str) -> Int { admin().post("/places", body).int_at("id") 
 // Returns a reply's status and error code, as in "409 name_taken".
 pub fn refusal(reply: Reply) -> Text { "{reply.status()} {reply.text_at("code")}" }
 
+// This and the next return a leg's JSON.
+pub fn dated(from: Str, place_id: Int) -> Text {
+  json.object().text("from", from).int("place_id", place_id).finish()
+}
+
+// `airports` has the minutes before it and after it.
+pub fn journey(departs: Str, arrives: Str, place_id: Int, airports: (Int, Int)? = none) -> Text {
+  leg = json.object().text("departs", departs).text("arrives", arrives).int("place_id", place_id)
+  (before, after) = airports else return leg.finish()
+  leg.int("minutes_before", before).int("minutes_after", after).finish()
+}
+
 // Each leg is JSON.
 pub fn Person.send_legs(self, home: Int, legs: [Text]) -> Reply {
   body = "\{\"home_place_id\":{home},\"legs\":[{legs.join(",")}]}"
@@ -67,18 +79,16 @@ pub fn Person.send_legs(self, home: Int, legs: [Text]) -> Reply {
 
 // Each leg is a date and a place.
 pub fn Person.travel(self, home: Int, legs: [(Str, Int)] = []) -> Reply {
-  listed =
-    legs.map(((from, place)) => json.object().text("from", from).int("place_id", place).finish())
-  @send_legs(home, listed)
+  @send_legs(home, legs.map(((from, place)) => dated(from, place)))
 }
 
 // Sets the same hours for each day of the week.
 pub fn Person.set_hours(self, from: Str, until: Str) -> Reply {
-  listed = Weekday.all.map(day => {
+  items = Weekday.all.map(day => {
     json.object().text("day", day.name).text("from", from).text("until", until).finish()
   })
 
-  @client.put("/guests/{@id}/hours", "\{\"hours\":[{listed.join(",")}]}")
+  @client.put("/guests/{@id}/hours", "\{\"hours\":[{items.join(",")}]}")
 }
 
 pub fn Person.book(self, guest: Person, anchor: Str, time: Str, minutes: Int = 30) -> Reply {
@@ -93,6 +103,40 @@ pub fn move(client: TestClient, booking_id: Int, anchor: Str, time: Str) -> Repl
   body = json.object().text("anchor", anchor).text("time", time).finish()
   client.put("/bookings/{booking_id}/time", body)
 }
+
+pub fn cancel(client: TestClient, booking_id: Int) -> Reply {
+  client.post("/bookings/{booking_id}/cancel", "")
+}
+
+pub fn confirm_aired(client: TestClient, booking_id: Int) -> Reply {
+  client.post("/bookings/{booking_id}/aired", "")
+}
+
+// Records that a party was told. A `time` of none is sent as null, and a `status` of none is left
+// out.
+pub fn tell(
+  client: TestClient,
+  booking_id: Int,
+  party: Str,
+  time: Str?,
+  status: Str? = none,
+) -> Reply {
+  shown = if time is some(text) { json.quote(text) } else { "null" }
+  rest = if status is some(text) { ",\"status\":\"{text}\"" } else { "" }
+  client.post("/bookings/{booking_id}/told", "\{\"party\":\"{party}\",\"time\":{shown}{rest}}")
+}
+
+// Reads a list one booking at a time, and returns their ids.
+pub fn listed(query: Str) -> List<Int> {
+  var ids = List<Int>(), after = ""
+  loop {
+    page = json.parse(admin().get("/bookings?limit=1&{query}&after={after}").body)
+    for item in page.at("items").items() { ids.push(item.at("id").int()) }
+    after = page.at("next").opt_text() else return ids
+  }
+}
+
+pub fn disturbed() -> List<Int> { listed("disturbed=true") }
 
 // The studio is in London. Pat is a producer, and Gia is a guest who lives in New York and is free
 // from 08:00 to 12:00.
@@ -122,18 +166,20 @@ pub fn set_studio(first_offset: Str, changes: [(Str, Str)] = []) -> Reply {
   admin().put("/places/1", rules("Studio", first_offset, changes))
 }
 
-// Adds a guest who's free at all hours, and whose home always has this offset.
-pub fn add_guest_at(name: Str, offset: Str) -> Person {
+// The studio's clock goes from +01:00 to +00:00 at 2030-10-27T01:00Z, so it shows that hour twice.
+pub fn put_clock_back() -> Reply { set_studio("+01:00", [("2030-10-27T01:00:00Z", "+00:00")]) }
+
+fn add_free_guest(name: Str, home: Int) -> Person {
   guest = add_person(name, "guest")
-  _ = guest.travel(add_place(rules("{name}'s home", offset)))
+  _ = guest.travel(home)
   _ = guest.set_hours("00:00", "24:00")
   guest
 }
 
-// Adds a guest who's free at all hours, and who lives where the studio is.
-pub fn add_local_guest(name: Str) -> Person {
-  guest = add_person(name, "guest")
-  _ = guest.travel(1)
-  _ = guest.set_hours("00:00", "24:00")
-  guest
+// Adds a guest who's free at all hours, and whose home always has this offset.
+pub fn add_guest_at(name: Str, offset: Str) -> Person {
+  add_free_guest(name, add_place(rules("{name}'s home", offset)))
 }
+
+// Adds a guest who's free at all hours, and who lives where the studio is.
+pub fn add_local_guest(name: Str) -> Person { add_free_guest(name, 1) }

@@ -7,7 +7,8 @@ import server/test_db
 import ./database
 import ./main
 import ./station {
-  add_local_guest, add_person, admin, notices_for, refusal, set_studio, test_keys, with_token,
+  add_local_guest, add_person, admin, cancel, notices_for, refusal, set_studio, test_keys,
+  with_token,
 }
 
 with scenarios
@@ -66,13 +67,11 @@ test "a booking that was already canceled keeps its notices, even if it's cancel
   with_old_bookings(without_times, () => {
     pending: Text = "gia: 2030-10-01T07:30 to null"
     expect notices_for(admin()) == [pending]
-    for id in [1, 2] {
-      expect admin().post("/bookings/{id}/cancel", "").status() == 200
-    }
+    for id in [1, 2] { expect cancel(admin(), id).status() == 200 }
 
     expect notices_for(admin()) == [pending]
 
-    expect admin().post("/bookings/3/cancel", "").status() == 200
+    expect cancel(admin(), 3).status() == 200
     expect notices_for(admin()) == [pending, "gia: null to null", "pat: null to null"]
   })
 }
@@ -80,9 +79,7 @@ test "a booking that was already canceled keeps its notices, even if it's cancel
 test "a disturbed booking that lost a start under an older build is listed on any day" {
   with_old_bookings(without_times, () => {
     day = "from=2041-01-01T00:00:00Z&until=2041-01-02T00:00:00Z"
-    if each(false, true) {
-      expect admin().post("/bookings/3/cancel", "").status() == 200
-    }
+    if each(false, true) { expect cancel(admin(), 3).status() == 200 }
 
     page = admin().get("/bookings?disturbed=true&{day}")
     expect List.filled_by(page.int_at("items.size"), i => page.int_at("items.{i}.id")) == [1, 3]
