@@ -1,3 +1,4 @@
+// A guest's hours, and itineraries of dated legs. Those with journeys are in journey_scenes.tests.
 import keys { KeyChecks }
 import server/scenarios
 import ./station {

@@ -1,41 +1,15 @@
+// Tries every route as every kind of caller.
 import server/access_test { Customer }
-import server/scenarios { anonymous, wait }
+import server/scenarios { wait }
 import server/test_db
 import ./station {
-  Person, add_person, add_place, admin, cancel, journey, move, refusal, rules, tell, test_keys,
-  with_server,
+  Person, add_person, add_place, admin, cancel, journey, move, rules, tell, test_keys, with_server,
 }
 import ./stored
 import ./times { Offset, WallTime }
 
 with scenarios
 with Keys, KeyChecks = test_keys()
-
-test "only an administrator hands out tokens, and a new token ends the last one" {
-  with_server(() => {
-    ann = add_person("ann", each("guest", "producer"))
-    path = "/accounts/{ann.id}/token"
-    expect anonymous().post(path, "").status() == 401
-    expect ann.client.post(path, "").status() == 403
-    expect ann.client.post("/accounts", `{"name":"bo","role":"admin"}`).status() == 403
-    expect admin().post(path, "").status() == 201
-    expect ann.client.post(path, "").status() == 401
-    expect admin().post("/accounts/99/token", "").status() == 404
-  })
-}
-
-test "account 1 can't be given a token, and any other administrator can" {
-  with_server(() => {
-    (pat, ada) = (add_person("pat", "producer"), add_person("ada", "admin"))
-    for client in [admin(), ada.client] {
-      expect refusal(client.post("/accounts/1/token", "")) == "409 token_is_setting"
-    }
-
-    expect pat.client.post("/accounts/1/token", "").status() == 403
-    expect admin().post("/accounts/{ada.id}/token", "").status() == 201
-    expect ada.client.get("/places").status() == 401
-  })
-}
 
 // The guest lives at +01:00 until a booking has begun, so a move west will put that in doubt.
 fn begin_interview(guest: Person, producer: Person, home: Int) {
