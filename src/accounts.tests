@@ -5,6 +5,15 @@ import ./station { add_person, admin, refusal, test_keys, with_server, with_toke
 with scenarios
 with Keys, KeyChecks = test_keys()
 
+test "an account's name has 1 to 100 characters" {
+  with_server(() => {
+    for (size, status) in [(0, 400), (101, 400), (100, 201)] {
+      body = json.object().text("name", "é".repeat(size)).text("role", "guest").finish()
+      expect admin().post("/accounts", body).status() == status
+    }
+  })
+}
+
 test "only an administrator hands out tokens, and a new token ends the last one" {
   with_server(() => {
     ann = add_person("ann", each("guest", "producer"))

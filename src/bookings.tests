@@ -71,6 +71,15 @@ test "a booking has to be workable" {
   })
 }
 
+test "a title has 1 to 200 characters" {
+  with_server(() => {
+    (pat, gia) = (add_person("pat", "producer"), add_local_guest("gia"))
+    for (size, status) in [(0, 400), (201, 400), (200, 201)] {
+      expect pat.book(gia, "studio", "2030-03-20T18:00", title: "é".repeat(size)).status() == status
+    }
+  })
+}
+
 test "a guest sees only their own bookings, and a producer cancels only their own" {
   with_server(() => {
     Station { pat, gia, .. } = open_station()
@@ -260,6 +269,19 @@ test "a booking that lost a start and is then canceled stays on its day, until i
     expect tell(pat.client, 1, "guest", none).status() == 204
     expect listed("disturbed=true&{day_of_flight}") == [2]
     expect listed("disturbed=false&{day_of_flight}").is_empty()
+  })
+}
+
+test "a booking that lost a start and is then moved goes by its new day, even once it's canceled" {
+  with_server(() => {
+    pat = fly_over_two_bookings()
+    old_day = "disturbed=true&{day_of_flight}"
+    new_day = "disturbed=true&from=2030-03-22T00:00:00Z&until=2030-03-23T00:00:00Z"
+    expect listed(old_day) == [2, 1] and listed(new_day).is_empty()
+    expect move(pat.client, 1, "studio", "2030-03-22T18:00").status() == 200
+    expect listed(old_day) == [2] and listed(new_day) == [1]
+    expect cancel(pat.client, 1).status() == 200
+    expect listed(old_day) == [2] and listed(new_day) == [1]
   })
 }
 

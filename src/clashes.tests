@@ -1,5 +1,4 @@
 // What a booking clashes with. Times are on 2030-03-20, and the studio is in London, at +00:00.
-import json
 import keys { KeyChecks }
 import tasks
 import server/scenarios { Reply }
@@ -33,11 +32,7 @@ fn book(
   anchor: Str = "guest",
   minutes: Int = 30,
 ) -> Int {
-  body = json.object().text("title", title).int("guest_id", guest.id).text("anchor", anchor)
-  reply = producer.client.post(
-    "/bookings",
-    body.text("time", "2030-03-20T{time}").int("minutes", minutes).finish(),
-  )
+  reply = producer.book(guest, anchor, "2030-03-20T{time}", minutes, title)
   expect reply.status() == 201 and reply.json_at("clashes_with") == "[]"
   reply.int_at("id")
 }
@@ -172,6 +167,23 @@ test "a page that's read while a clash begins or ends shows it on both bookings,
 
     after = pat.client.get("/bookings").body
     expect before != after and [before, after].has(replies[first].body)
+  })
+}
+
+test "a retry of making a booking gets its first reply, even if a clash has come since" {
+  with_server(() => {
+    _ = add_place(rules("New York", "-04:00"))
+    (pat, gia, gus) =
+      (add_person("Pat", "producer"), add_local_guest("Gia"), add_local_guest("Gus"))
+    careful = Person { id: pat.id, client: pat.client.with_header("idempotency-key", "k") }
+    first = careful.book(gia, "studio", "2030-03-20T18:00")
+    his = book(pat, "Moths", gus, "14:00")
+    _ = gus.travel(new_york)
+
+    retry = careful.book(gia, "studio", "2030-03-20T18:00")
+    expect retry.status() == 201 and retry.body == first.body
+    expect retry.json_at("has_clash") == "false" and clash_ids(retry).is_empty()
+    expect pat.clashes_of(first.int_at("id")) == [his]
   })
 }
 

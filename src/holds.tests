@@ -71,6 +71,24 @@ test "a hold leaves a booking that's already there, follows each change, and end
   })
 }
 
+test "where two holds overlap, neither booking is moved there until the other has left" {
+  with_server(() => {
+    (gia, gus) = (add_guest_at("gia", "+02:00"), add_guest_at("gus", "+00:00"))
+    pat = add_person("pat", "producer")
+    hers = pat.book(gia, "guest", "2030-10-27T02:30").int_at("id")
+    his = pat.book(gus, "guest", "2030-10-27T01:30").int_at("id")
+    _ = admin().put("/places/2", rules("Paris", "+02:00", [("2030-10-27T01:00:00Z", "+01:00")]))
+    _ = admin().put("/places/3", rules("Azores", "+00:00", [("2030-10-27T02:00:00Z", "-01:00")]))
+    for id in [hers, his] {
+      expect pat.client.get("/bookings/{id}").text_at("status") == "repeated_time"
+      expect refusal(move(pat.client, id, "studio", "2030-10-27T01:30")) == "409 airtime_taken"
+    }
+
+    expect move(pat.client, hers, "studio", "2030-10-27T00:30").status() == 200
+    expect move(pat.client, his, "studio", "2030-10-27T01:30").status() == 200
+  })
+}
+
 test "the rest of an occurrence is held once it has begun" {
   with_server(() => {
     (pat, gus) = book_gia()

@@ -5,8 +5,8 @@ import keys { KeyChecks }
 import tasks
 import server/scenarios { Reply }
 import ./station {
-  Person, add_person, add_place, admin, cancel, dated, disturbed, journey, move, notices_for,
-  refusal, rules, skip_to, tell, test_keys, with_server,
+  Person, add_local_guest, add_person, add_place, admin, cancel, dated, disturbed, journey, move,
+  notices_for, refusal, rules, skip_to, tell, test_keys, with_server,
 }
 
 with scenarios
@@ -165,6 +165,20 @@ test "a booking in transit is disturbed until it's over" {
   })
 }
 
+test "a journey that's entered once an interview has begun doesn't flag it" {
+  with_server(() => {
+    _ = add_place(rules("New York", "-04:00"))
+    (pat, gia) = (add_person("pat", "producer"), add_local_guest("gia"))
+    booked = pat.book(gia, "studio", "2030-03-20T10:00")
+    skip_to("2030-03-20T10:00:00Z")
+    leg = journey("2030-03-20T10:10", "2030-03-20T15:00", new_york)
+    expect gia.send_legs(london, [leg]).json_at("changed_bookings") == "[]"
+    shown = pat.client.get("/bookings/1")
+    expect shown.body == booked.body and shown.json_at("is_in_transit") == "false"
+    expect disturbed().is_empty()
+  })
+}
+
 test "across the date line, only a time that occurs twice on the ground needs its offset" {
   with_server(() => {
     (pat, _) = send_gia_to_new_york()
@@ -307,6 +321,34 @@ test "a journey's time is refused as any other is, by its field, and an offset c
     expect gia.send_legs(london, [on_time(), onward]).status() == 200
     expect gia.legs() == "[{on_time()},{onward}]"
     expect gia.slots()[2..] == ["20:00:00Z 16:00-04:00", "20:30:00Z 16:30", "21:00:00Z 16:00-05:00"]
+  })
+}
+
+test "an offset that the rules no longer have reads back, and is refused if it's sent again" {
+  with_server(() => {
+    (_, gia) = send_gia_to_new_york()
+    _ = gia.send_legs(london, [journey("2030-03-20T11:00", "2030-03-20T15:00-04:00", new_york)])
+    _ = set_new_york("-05:00")
+    path = "/guests/{gia.id}/itinerary"
+    shown = gia.client.get(path)
+    expect shown.text_at("legs.0.arrives") == "2030-03-20T15:00-04:00"
+    expect bad_time(gia.client.put(path, shown.body))
+      == "422 wrong_offset legs[0].arrives [2030-03-20T15:00-05:00]"
+  })
+}
+
+test "an itinerary is refused for an unknown place, then for a bad time, and then for its order" {
+  with_server(() => {
+    (_, gia) = send_gia_to_new_york()
+    backward = journey("2030-03-20T11:00", "2030-03-20T06:00", new_york)
+    for (departs, place_id, why) in [
+      ("12:00+05:00", 99, "422 unknown_place"),
+      ("12:00+05:00", london, "422 wrong_offset"),
+      ("12:00", london, "422 legs_out_of_order"),
+    ] {
+      onward = journey("2030-03-20T{departs}", "2030-03-20T22:00", place_id)
+      expect refusal(gia.send_legs(london, [backward, onward])) == why
+    }
   })
 }
 

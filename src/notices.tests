@@ -2,8 +2,9 @@ import keys { KeyChecks }
 import tasks
 import server/scenarios { wait }
 import ./station {
-  Person, Station, add_guest_at, add_person, admin, cancel, move, new_york_rules, notices_for,
-  open_station, refusal, rules, set_studio, tell, test_keys, with_server,
+  Person, Station, add_guest_at, add_local_guest, add_person, add_place, admin, cancel, move,
+  new_york_rules, notices_for, open_station, refusal, rules, set_studio, tell, test_keys,
+  with_server,
 }
 
 with scenarios
@@ -43,6 +44,19 @@ test "a notice is only cleared by the latest time, and comes back if the time do
 
     _ = admin().put("/places/{new_york}", new_york_rules())
     expect notices_for(pat.client) == ["gia: 2027-03-08T11:00 to 2027-03-08T09:00"]
+  })
+}
+
+test "a time that's passed on as its change is undone is refused, and leaves no notice" {
+  with_server(() => {
+    (pat, gia) = (add_person("pat", "producer"), add_local_guest("gia"))
+    id = pat.book(gia, "studio", "2030-03-20T18:00").int_at("id")
+    _ = gia.travel(add_place(rules("New York", "-04:00")))
+    expect notices_for(pat.client) == ["gia: 2030-03-20T18:00 to 2030-03-20T14:00"]
+
+    _ = gia.travel(1)
+    expect refusal(tell(pat.client, id, "guest", "2030-03-20T14:00")) == "409 time_changed"
+    expect notices_for(pat.client).is_empty()
   })
 }
 

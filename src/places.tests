@@ -36,6 +36,14 @@ test "bad clock rules are refused" {
   })
 }
 
+test "a place's name has 1 to 100 characters" {
+  with_server(() => {
+    for (size, status) in [(0, 400), (101, 400), (100, 201)] {
+      expect admin().post("/places", rules("é".repeat(size), "+00:00")).status() == status
+    }
+  })
+}
+
 test "only an administrator changes clock rules" {
   with_server(() => {
     other = add_person("ann", each("guest", "producer")).client

@@ -91,8 +91,16 @@ pub fn Person.set_hours(self, from: Str, until: Str) -> Reply {
   @client.put("/guests/{@id}/hours", "\{\"hours\":[{items.join(",")}]}")
 }
 
-pub fn Person.book(self, guest: Person, anchor: Str, time: Str, minutes: Int = 30) -> Reply {
-  body = json.object().text("title", "A talk with {guest.client.name}").int("guest_id", guest.id)
+pub fn Person.book(
+  self,
+  guest: Person,
+  anchor: Str,
+  time: Str,
+  minutes: Int = 30,
+  title: Str? = none,
+) -> Reply {
+  usual = "A talk with {guest.client.name}"
+  body = json.object().text("title", title else usual).int("guest_id", guest.id)
   @client.post(
     "/bookings",
     body.text("anchor", anchor).text("time", time).int("minutes", minutes).finish(),
