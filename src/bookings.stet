@@ -210,7 +210,7 @@ fn move_booking(producer: Producer, edit tx: Tx, id: Int, move: Move) -> Booking
       and left_out == id
       and plan == found.planned.plan.replaced_by(granted, setting)
       and plan.is_up_to_date(setting)
-      and plan.is_unquestioned()
+      and plan.is_freshly_booked()
   }
 
   wait_for_turn(edit tx)
@@ -308,7 +308,7 @@ fn plan_at(edit tx: Tx, setting: Setting, asked: Terms, except_id: Int? = none) 
       and anchor.names(asked.anchor_time, start)
       and result.terms.anchor_time == anchor.in_brief(start)
       and result.is_up_to_date(setting)
-      and result.is_unquestioned()
+      and result.is_freshly_booked()
   }
 
   // It's granted exactly when it's workable, among the bookings that were found around that start.
@@ -349,7 +349,7 @@ fn plan_if_workable(setting: Setting, taken: [Span], anchor: Anchor, wanted: Spa
     result.terms.anchor == anchor
       and result.terms.anchor_time == plans.anchor_clock(setting, anchor).in_brief(wanted.starts_at)
       and result.is_up_to_date(setting)
-      and result.is_unquestioned()
+      and result.is_freshly_booked()
   }
 
   if airtime.obstacle(setting, taken, wanted) is some(obstacle) { fail explanation(obstacle) }

@@ -59,20 +59,26 @@ spec fn Briefing.knows_same_as(self, before: Briefing) -> Bool {
   }
 }
 
-// A change that's entered once a booking has begun can put its anchor time at a `late_start`. Until
-// an interview from then would be over, it's in doubt whether this one has aired, unless its
-// producer confirms that it has.
+// All of a booking that can change: what was agreed, when that comes to, who has been told, and any
+// other airtime that's kept for it.
 pub data Plan {
   terms: Terms,
   timing: Timing,
   briefing: Briefing,
-  late_start: Instant? = none,
-  is_confirmed_aired: Bool = false,
-  lost_start: Instant? = none,      // The start that it last had, while it has none.
-  held_starts: List<Instant> = [],  // Its time's occurrences, in order, while it's to be clarified.
-}
 
-pub Plan is Row
+  // A change that's entered once a booking has begun can put its anchor time at this later instant.
+  // Until an interview from then would be over, it's in doubt whether this one has aired.
+  late_start: Instant? = none,
+
+  // Its producer has said that it aired at its start, so no change puts it in doubt.
+  is_confirmed_aired: Bool = false,
+
+  // The start that it last had, while it has none.
+  lost_start: Instant? = none,
+
+  // Its hold, while it's waiting to be clarified: each occurrence of its anchor time, in order.
+  held_starts: List<Instant> = [],
+}
 
 // Returns none if it lost its start under an older build, which didn't keep that.
 fn Plan.last_start(self) -> Instant? { @timing.starts_at else @lost_start }
@@ -170,8 +176,9 @@ fn Briefing.checked_against(self, timing: Timing, setting: Setting) -> Briefing 
   }
 }
 
-// It only holds airtime from its start. It isn't in doubt, but a late change could make it so.
-pub spec fn Plan.is_unquestioned(self) -> Bool {
+// No hold, doubt or confirmation is left over from an earlier time. So it only takes airtime from
+// its start, and a late change could put it in doubt.
+pub spec fn Plan.is_freshly_booked(self) -> Bool {
   @held_starts.is_empty() and @late_start is none and not @is_confirmed_aired
 }
 
@@ -187,7 +194,7 @@ pub fn Plan.new(setting: Setting, anchor: Anchor, start: Instant, minutes: Lengt
   claim result.is_up_to_date(setting)
   claim not result.briefing.must_tell_producer and not result.briefing.must_tell_guest
   claim not result.briefing.producer_told_canceled and not result.briefing.guest_told_canceled
-  claim result.is_unquestioned()
+  claim result.is_freshly_booked()
 
   terms = Terms { anchor, anchor_time: anchor_clock(setting, anchor).in_brief(start), minutes }
   timing = timing_of(terms, setting)
@@ -233,104 +240,118 @@ spec fn Plan.holds_airtime_from(self, start: Instant) -> Bool {
   @timing.starts_at == start or @late_start == start or @held_starts.has(start)
 }
 
-// Returns the plan under new clock rules, travels or hours. One that has begun keeps its times, and
-// only its doubt is worked out.
+// Returns the plan under new clock rules, travels or hours.
 pub fn Plan.retimed(self, setting: Setting) -> Plan {
-  spec anchor = anchor_clock(setting, @terms.anchor)
-  spec is_history = @timing.status is :canceled
-    or (@timing.starts_at is some(old_start) and old_start <= setting.now)
-  spec is_closed = @timing.status is :canceled or (is_history and @is_confirmed_aired)
+  spec has_begun = @timing.starts_at is some(first) and first <= setting.now
 
-  claim if is_closed { result == self }
-  claim if is_history { result == Plan { ..self, late_start: result.late_start } }
+  // These two functions' claims say what's promised for each kind of booking.
+  claim result == match @timing.starts_at {
+    _ if @timing.status is :canceled => self
+    some(first) if first <= setting.now => @with_doubt_worked_out(first, setting)
+    else => @rescheduled(setting)
+  }
 
-  // It's in doubt exactly when it has begun, and its anchor time means one instant that's later
-  // than its start, from which an interview wouldn't be over.
+  claim result.terms == @terms
+  claim result.briefing.knows_same_as(@briefing)
+
+  // The harm: a guest who comes at the agreed time never finds its airtime given away, however late
+  // the change was entered.
   claim every start: Instant {
-    if not is_closed {
+    if @timing.status is not :canceled
+        and not (has_begun and @is_confirmed_aired)
+        and anchor_clock(setting, @terms.anchor).names(@terms.anchor_time, start)
+        and setting.now < start {
+      result.holds_airtime_from(start)
+    }
+  }
+
+  if @timing.status is :canceled { return self }
+  if @timing.starts_at is some(start) and start <= setting.now {
+    return @with_doubt_worked_out(start, setting)
+  }
+
+  @rescheduled(setting)
+}
+
+// Retimes a booking that has begun. It keeps its times and notices, and only its doubt can change.
+fn Plan.with_doubt_worked_out(self, began_at: Instant, setting: Setting) -> Plan {
+  spec anchor = anchor_clock(setting, @terms.anchor)
+
+  claim result == Plan { ..self, late_start: result.late_start }
+  claim if @is_confirmed_aired { result == self }
+
+  // Any other is in doubt exactly when its anchor time means one instant that's later than its
+  // start, from which an interview wouldn't be over.
+  claim every start: Instant {
+    if not @is_confirmed_aired {
       (result.may_start_at(setting.now) == start)
-        == (is_history
-          and anchor.resolve(@terms.anchor_time) == :once(start)
-          and @timing.starts_at is some(first)
-          and first < start
+        == (anchor.resolve(@terms.anchor_time) == :once(start)
+          and began_at < start
           and Int(setting.now) < Int(start) + @terms.minutes)
     }
   }
 
   // A doubt that has run out isn't a change to report.
-  claim if is_history and result.may_start_at(setting.now) == @may_start_at(setting.now) {
-    result == self
-  }
+  claim if result.may_start_at(setting.now) == @may_start_at(setting.now) { result == self }
 
-  // The time on the anchor clock never changes, and it's when the interview really starts.
-  claim result.terms == @terms
-  claim if not is_history and result.timing.starts_at is some(start) {
-    anchor.local_at(start) == @terms.anchor_time.local
-  }
-
-  // It keeps a place in the schedule whenever it can.
-  claim if not is_history
-      and anchor.resolve(@terms.anchor_time) is :once(start)
-      and setting.now < start {
-    result.timing.starts_at == start
-  }
-
-  // Otherwise it has no start, and its status says why.
-  claim if not is_history { result.timing.follows(@terms, setting) }
-  claim if result.timing.starts_at is none { result.lost_start == @last_start() }
-
-  // Only occurrences that it has to choose from are held, and they're in order.
-  claim if not is_history {
-    every start in result.held_starts {
-      result.timing.status is :repeated_time and anchor.occurs_at(@terms.anchor_time.local, start)
-    }
-  }
-
-  claim if not is_history {
-    every i in 1..result.held_starts.size { result.held_starts[i - 1] < result.held_starts[i] }
-  }
-
-  // The harm: a guest who comes at the agreed time never finds its airtime given away, however late
-  // the change was entered.
+  // The harm: a guest who came at the agreed time, and may be on air now, still has that airtime.
   claim every start: Instant {
-    if not is_closed and anchor.names(@terms.anchor_time, start) and setting.now < start {
-      result.holds_airtime_from(start)
-    }
-  }
-
-  // Nor does one who came later than its start, and is on air now.
-  claim every start: Instant {
-    if is_history
-        and not is_closed
+    if not @is_confirmed_aired
         and anchor.names(@terms.anchor_time, start)
-        and @timing.starts_at is some(first)
-        and first <= start
+        and @timing.starts_at == began_at
+        and began_at <= start
         and Int(setting.now) < Int(start) + @terms.minutes {
       result.holds_airtime_from(start)
     }
   }
 
-  // Nor does one who has yet to choose an occurrence, whichever they choose.
+  if @is_confirmed_aired { return self }
+  late_start = match anchor_clock(setting, @terms.anchor).resolve(@terms.anchor_time) {
+    :once(meant) if began_at < meant and not @terms.has_ended(meant, setting.now) => some(meant)
+    else => none
+  }
+
+  if late_start == @may_start_at(setting.now) { return self }
+  Plan { ..self, late_start }
+}
+
+// Retimes a booking that's still to come, or has no start. All but its terms, and what its parties
+// were told, is worked out afresh.
+fn Plan.rescheduled(self, setting: Setting) -> Plan {
+  spec anchor = anchor_clock(setting, @terms.anchor)
+
+  claim result.terms == @terms and result.is_up_to_date(setting)
+  claim result.late_start is none
+  claim if result.timing.starts_at is none { result.lost_start == @last_start() }
+
+  // Only occurrences that it has to choose from are held, and they're in order.
+  claim every start in result.held_starts {
+    result.timing.status is :repeated_time and anchor.occurs_at(@terms.anchor_time.local, start)
+  }
+
+  claim every i in 1..result.held_starts.size { result.held_starts[i - 1] < result.held_starts[i] }
+
+  // The harm: a guest who has yet to choose an occurrence never finds its airtime given away.
   claim every start: Instant {
-    if not is_history
-        and result.timing.status is :repeated_time
+    if result.timing.status is :repeated_time
         and anchor.occurs_at(@terms.anchor_time.local, start) {
       result.holds_airtime_from(start)
     }
   }
 
-  // The harm: it's never put at one of two occurrences of its time, or where that's only shown in
-  // the air, unless that instant was chosen.
-  claim if not is_history
-      and result.timing.starts_at is some(start)
-      and anchor.needs_offset(start) {
+  // The harm: it never starts when the anchor clock shows another time than was agreed.
+  claim if result.timing.starts_at is some(start) {
+    anchor.local_at(start) == @terms.anchor_time.local
+  }
+
+  // Nor at one of two occurrences of its time, or where that's only shown in the air, unless that
+  // instant was chosen.
+  claim if result.timing.starts_at is some(start) and anchor.needs_offset(start) {
     @terms.anchor_time.offset == anchor.offset_at(start)
   }
 
   // The harm: a booking that isn't flagged has no minute in any of its guest's transits.
-  claim if not is_history
-      and result.timing.starts_at is some(start)
-      and not result.timing.is_in_transit {
+  claim if result.timing.starts_at is some(start) and not result.timing.is_in_transit {
     every transit in setting.guest.transits {
       every minute in transit.from..transit.until {
         minute < Int(start) or Int(start) + @terms.minutes <= minute
@@ -338,37 +359,15 @@ pub fn Plan.retimed(self, setting: Setting) -> Plan {
     }
   }
 
-  // The right people are listed, and the new times that they're to be given are right.
-  claim result.briefing.knows_same_as(@briefing)
-  claim if not is_history { result.has_right_notices(setting) }
-  claim if not is_history and result.timing.starts_at is some(start) {
-    is_exact(setting.studio, result.timing.studio_time, start)
-      and is_exact(setting.guest.clock, result.timing.guest_time, start)
-  }
-
   // The harm: a guest who isn't listed never looks up at the start to see another time on the wall.
-  claim if not is_history
-      and not result.briefing.must_tell_guest
-      and @briefing.guest_told is some(told) {
+  claim if not result.briefing.must_tell_guest and @briefing.guest_told is some(told) {
     result.timing.starts_at is some(start) and setting.guest.clock.local_at(start) == told.local
   }
 
   // Nor is either party early or late, if they saved a time with its offset as an instant.
-  claim if not is_history and result.timing.starts_at is some(start) {
+  claim if result.timing.starts_at is some(start) {
     (result.briefing.must_tell_producer or not is_another_instant(@briefing.producer_told, start))
       and (result.briefing.must_tell_guest or not is_another_instant(@briefing.guest_told, start))
-  }
-
-  if @timing.status is :canceled { return self }
-  clock = anchor_clock(setting, @terms.anchor)
-  if @timing.starts_at is some(start) and start <= setting.now {
-    late_start = match clock.resolve(@terms.anchor_time) {
-      :once(meant) if start < meant and not @terms.has_ended(meant, setting.now) => some(meant)
-      else => none
-    }
-
-    if @is_confirmed_aired or late_start == @may_start_at(setting.now) { return self }
-    return Plan { ..self, late_start }
   }
 
   timing = timing_of(@terms, setting)
@@ -378,7 +377,7 @@ pub fn Plan.retimed(self, setting: Setting) -> Plan {
     briefing: @briefing.checked_against(timing, setting),
     lost_start: if timing.starts_at is none { @last_start() } else { none },
     held_starts: if timing.status is :repeated_time {
-      clock.occurrences(@terms.anchor_time.local)
+      anchor_clock(setting, @terms.anchor).occurrences(@terms.anchor_time.local)
     } else {
       []
     },
