@@ -3,8 +3,8 @@ import keys { KeyChecks }
 import tasks
 import server/scenarios { Reply }
 import ./station {
-  Person, add_local_guest, add_person, add_place, admin, cancel, confirm_aired, journey, move,
-  notices_for, rules, set_studio, skip_to, test_keys, with_server,
+  Person, Station, add_local_guest, add_person, add_place, admin, cancel, confirm_aired, journey,
+  move, notices_for, open_station, rules, set_studio, skip_to, test_keys, with_server,
 }
 
 with scenarios
@@ -103,6 +103,31 @@ test "clashes that start together are in order of id" {
     _ = gus.go_to(new_york)
     expect pat.clashes_of(tides) == [moths, eels]
     expect pat.clashes_of(moths) == [tides, eels]
+  })
+}
+
+test "the longest interview clashes in its first and last minutes, and not beyond them" {
+  with_server(() => {
+    Station { pat, gia, new_york: home } = open_station()
+    _ = gia.set_hours("00:00", "24:00")
+    long = pat.book(gia, "studio", "2027-03-08T12:00", 720).int_at("id")
+
+    // Each of these starts a minute clear of it, and moves closer when New York's clock is changed.
+    (time, minutes, offset, clashes) = each(
+      ("2027-03-08T19:01", 1, "-04:59", false),
+      ("2027-03-08T19:01", 1, "-04:58", true),
+      ("2027-03-08T06:58", 1, "-05:01", false),
+      ("2027-03-08T06:58", 1, "-05:02", true),
+      ("2027-03-07T18:59", 720, "-05:01", false),
+      ("2027-03-07T18:59", 720, "-05:02", true),
+    )
+    other = pat.book(gia, "guest", time, minutes).int_at("id")
+    _ = admin().put("/places/{home}", rules("New York", offset))
+    for id in [long, other] {
+      shown = pat.client.get("/bookings/{id}")
+      expect shown.json_at("has_clash") == "{clashes}"
+      expect shown.int_at("clashes_with.size") == if clashes { 1 } else { 0 }
+    }
   })
 }
 

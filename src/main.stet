@@ -16,6 +16,7 @@ import ./notices
 import ./slots
 import ./bookings
 import ./guests
+import ./listings
 import ./conversions
 import ./places
 import ./refusals
@@ -64,6 +65,7 @@ fn add_routes(edit router: http.Router<Text>) {
   places.add_routes(edit router)
   conversions.add_routes(edit router)
   guests.add_routes(edit router)
+  listings.add_routes(edit router)
   bookings.add_routes(edit router)
   slots.add_routes(edit router)
   notices.add_routes(edit router)
