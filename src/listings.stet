@@ -40,28 +40,32 @@ pub Booking is Json { writes_null = true }
 Booking is Row { skip clashes_with }
 pub Booking is row_ids.Searchable
 
+// How long the interview in a row lasts, and when it ends.
+const length: Sql = "minutes * interval '1 minute'"
+const ends_at: Sql = "starts_at + {length} as ends_at"
+
 // Whether the rows `booking` and `other` clash. The longest interview bounds the index's search.
 fn overlap() -> sql.Fragment<access.Airtime> {
   """
     other.id <> booking.id
       and other.starts_at > booking.starts_at - {1m * longest_interview}::interval
-      and other.starts_at < booking.starts_at + booking.minutes * interval '1 minute'
-      and booking.starts_at < other.starts_at + other.minutes * interval '1 minute'
+      and other.starts_at < booking.ends_at and booking.starts_at < other.ends_at
     """
 }
 
 // A list can be filtered by more than it shows.
-data Visible is Row { booking: Booking, lost_start: Instant? }
+data Visible is Row { booking: Booking, ends_at: Moment?, lost_start: Instant? }
 
 // A change to one guest's times can put their booking on top of another's, so clashes aren't
-// stored. A doubt runs out with no write to its row.
-fn visible(caller: SignedIn<Text>) -> sql.Rows<Visible> {
+// stored. A doubt runs out with no write to its row. `now` is the server's and not the database's,
+// so that reads and writes agree on what's over.
+fn visible(caller: SignedIn<Text>, now: Instant) -> sql.Rows<Visible> {
   """
     select booking.*,
-      exists (select 1 from {access.airtime()} other where {overlap()}) as has_clash,
-      case when booking.late_start + booking.minutes * interval '1 minute' > {stored.now()}
-        then booking.late_start end as may_start_at
-    from {access.visible_bookings(caller)}
+      exists (select 1 from (select *, {ends_at} from {access.airtime()} held) other where {overlap()})
+        as has_clash,
+      case when late_start + {length} > {now} then late_start end as may_start_at
+    from (select *, {ends_at} from {access.visible_bookings(caller)}) booking
     """
 }
 
@@ -70,14 +74,15 @@ fn Booking.load_clashes(edit self, caller: SignedIn<Text>, edit tx: Tx) {
   if not @has_clash { return }
   @clashes_with = tx.all<Summary>("""
     select other.*
-    from {access.airtime()} booking join {access.visible_summaries(caller)} other on {overlap()}
+    from (select *, {ends_at} from {access.airtime()} held) booking
+    join (select *, {ends_at} from {access.visible_summaries(caller)} shown) other on {overlap()}
     where booking.id = {@id}
     order by other.starts_at, other.id
     """)
 }
 
 pub fn show_booking(caller: SignedIn<Text>, edit tx: Tx, id: Int) -> Booking {
-  var booking = error.found(tx.find<Booking>(visible(caller), id))
+  var booking = error.found(tx.find<Booking>(visible(caller, stored.now()), id))
   booking.load_clashes(caller, edit tx)
   booking
 }
@@ -109,15 +114,15 @@ fn list_bookings(
   filter: Filter,
   paging: owned.Wanted<100>,
 ) -> Page<Booking> {
-  var rows = filter.in_period(visible(caller))
+  now = stored.now()
+  var rows = filter.in_period(visible(caller, now))
   if filter.guest_id is some(guest_id) { rows = rows.where("guest_id = {guest_id}") }
   if filter.disturbed is some(wanted) {
     // A clash, a journey or an awkward hour stops mattering once the interview is over.
     rows = rows.where("""
       {wanted} = (status not in ('scheduled', 'canceled') or must_tell_producer or must_tell_guest
         or may_start_at is not null
-        or (starts_at + minutes * interval '1 minute' > now()
-          and (is_outside_hours or is_in_transit or has_clash)))
+        or (ends_at > {now} and (is_outside_hours or is_in_transit or has_clash)))
       """)
   }
 
