@@ -21,8 +21,6 @@ pub fn add_routes(edit router: http.Router<Text>) {
   router.change("POST /bookings", create_booking)
   router.change("PUT /bookings/:id/time", move_booking)
   router.change("POST /bookings/:id/cancel", cancel_booking)
-
-  // No other write's reply can have a clash. This one is made afresh for a retry, as that may end.
   router.change_then("POST /bookings/:id/aired", confirm_aired, show_aired)
 }
 
@@ -82,12 +80,12 @@ data Move is Json { anchor: Anchor, time: WallTime }
 
 // This is also how a time that has come to occur twice is clarified.
 fn move_booking(producer: Producer, edit tx: Tx, id: Int, move: Move) -> Booking {
-  claim never uses Db.write except [wait_for_turn, save_plan]
-  claim if succeeds { save_plan returned _ }
+  claim never uses Db.write except [wait_for_turn, save_and_clear_own_notice]
+  claim if succeeds { save_and_clear_own_notice returned _ }
 
   // What's saved was granted for the booking's guest, at the time in the request and for as long as
   // before. Its parties still know only what they did.
-  claim before save_plan(_, _, booking, plan) {
+  claim before save_and_clear_own_notice(_, _, booking, plan) {
     last own_booking(id: id) returned found
       and booking == found
       and last Atlas.setting(guest_id: found.guest_id) returned some(theirs)
@@ -111,14 +109,15 @@ fn move_booking(producer: Producer, edit tx: Tx, id: Int, move: Move) -> Booking
   current = booking.planned.plan
   terms = Terms { anchor: move.anchor, anchor_time: move.time, minutes: current.terms.minutes }
   fresh = plan_at(edit tx, setting, terms, except_id: id)
-  save_plan(producer, edit tx, booking, current.replaced_by(fresh, setting))
+  save_and_clear_own_notice(producer, edit tx, booking, current.replaced_by(fresh, setting))
+  show_booking(producer.caller, edit tx, id)
 }
 
 // The row stays, since the guest has yet to be told.
 fn cancel_booking(producer: Producer, edit tx: Tx, id: Int) -> Booking {
-  claim never uses Db.write except [wait_for_turn, save_plan]
-  claim if succeeds { save_plan returned _ }
-  claim before save_plan(_, _, booking, plan) {
+  claim never uses Db.write except [wait_for_turn, save_and_clear_own_notice]
+  claim if succeeds { save_and_clear_own_notice returned _ }
+  claim before save_and_clear_own_notice(_, _, booking, plan) {
     last own_booking(id: id) returned found
       and booking == found
       and plan == found.planned.plan.canceled()
@@ -127,7 +126,8 @@ fn cancel_booking(producer: Producer, edit tx: Tx, id: Int) -> Booking {
   wait_for_turn(edit tx)
   booking = own_booking(producer, edit tx, id)
   refuse_if_over(booking.planned.plan, stored.now())
-  save_plan(producer, edit tx, booking, booking.planned.plan.canceled())
+  save_and_clear_own_notice(producer, edit tx, booking, booking.planned.plan.canceled())
+  show_booking(producer.caller, edit tx, id)
 }
 
 fn refuse_if_over(plan: Plan, now: Instant) {
@@ -136,9 +136,33 @@ fn refuse_if_over(plan: Plan, now: Instant) {
   }
 }
 
+// A producer who changes their own booking needn't be told of it.
+fn save_and_clear_own_notice(producer: Producer, edit tx: Tx, booking: OwnBooking, take new: Plan) {
+  claim never uses Db.write except [schedule.save]
+  claim if succeeds { schedule.save returned _ }
+  claim before schedule.save(_, _, before, saved) {
+    before == booking.planned
+      and if booking.producer_id == access.account_id(producer.caller) {
+        saved == new.after_telling(:producer, new.timing.studio_time)
+      } else {
+        saved == new
+      }
+  }
+
+  var plan = new
+  if booking.producer_id == access.account_id(producer.caller) {
+    plan = plan.after_telling(:producer, plan.timing.studio_time) else panic("that's its time")
+  }
+
+  schedule.save(edit tx, access.own_bookings(producer), booking.planned, plan)
+}
+
+// A retry of any other write gets its first reply, which never lists a clash. A booking that aired
+// can have one, and that may have ended by the time of the retry. So `confirm_aired` keeps only
+// this id, and `show_aired` makes each reply from the booking as it is then.
 data Aired is Json { id: Int }
 
-// This gives nobody a time, so it doesn't clear the producer's notice as `save_plan` would.
+// This gives nobody a time, so it clears no notice.
 fn confirm_aired(producer: Producer, edit tx: Tx, id: Int) -> http.Noted<db.NoNote, Aired> {
   claim never uses Db.write except [wait_for_turn, schedule.save]
   claim if succeeds { schedule.save returned _ }
@@ -159,28 +183,6 @@ fn confirm_aired(producer: Producer, edit tx: Tx, id: Int) -> http.Noted<db.NoNo
 
 fn show_aired(producer: Producer, edit tx: Tx, aired: Aired) -> Booking? {
   show_booking(producer.caller, edit tx, aired.id)
-}
-
-// A producer who changes their own booking needn't be told of it.
-fn save_plan(producer: Producer, edit tx: Tx, booking: OwnBooking, take new: Plan) -> Booking {
-  claim never uses Db.write except [schedule.save]
-  claim if succeeds { schedule.save returned _ }
-  claim before schedule.save(_, _, before, saved) {
-    before == booking.planned
-      and if booking.producer_id == access.account_id(producer.caller) {
-        saved == new.after_telling(:producer, new.timing.studio_time)
-      } else {
-        saved == new
-      }
-  }
-
-  var plan = new
-  if booking.producer_id == access.account_id(producer.caller) {
-    plan = plan.after_telling(:producer, plan.timing.studio_time) else panic("that's its time")
-  }
-
-  schedule.save(edit tx, access.own_bookings(producer), booking.planned, plan)
-  show_booking(producer.caller, edit tx, booking.planned.id)
 }
 
 data OwnBooking is Row { guest_id: Int, producer_id: Int, planned: Planned }
