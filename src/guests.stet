@@ -9,9 +9,10 @@ import server/verbs { Verbs }
 import ./access { EditsGuest, Producer, SeesGuest }
 import ./availability { Window }
 import ./clocks { WallClock }
+import ./itineraries { Itinerary, WrittenLeg }
 import ./refusals
 import ./retiming { Retimed }
-import ./stored { Itinerary, Leg }
+import ./stored
 import ./times { Instant, WallTime }
 import ./travel
 import ./turns { wait_for_turn }
@@ -36,7 +37,7 @@ fn show_itinerary(caller: SeesGuest, edit tx: Tx) -> Itinerary {
   error.found(stored.itinerary(edit tx, caller.guest_id))
 }
 
-data LegRow is Row { guest_id: Int, position: Int, leg: Leg }
+data LegRow is Row { guest_id: Int, position: Int, leg: WrittenLeg }
 
 fn replace_itinerary(caller: EditsGuest, edit tx: Tx, new: Itinerary) -> Retimed {
   claim never uses Db.write except [wait_for_turn, save_itinerary, retiming.for_guest]

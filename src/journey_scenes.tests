@@ -1,5 +1,5 @@
 // Journeys, through the server. A time with no date is on 2030-03-15. Itineraries with only dated
-// legs are in guests.tests, and journeys.tests works out single journeys without a server.
+// legs are in itineraries.tests, and journeys.tests works out single journeys without a server.
 import json
 import keys { KeyChecks }
 import tasks

@@ -1,13 +1,11 @@
 // Reads what a booking's time depends on: clocks, travels, hours and the airtime that's taken.
-import json { Json }
-import sql { Row }
 import server/db { Tx }
 import ./access
 import ./airtime { Setting, Span }
 import ./availability { Window, longest_interview }
 import ./clocks { Change, WallClock }
-import ./journeys { AirportMinutes, Journey }
-import ./times { Day, Instant, Offset, WallTime, widest_shift }
+import ./itineraries { Itinerary, WrittenLeg }
+import ./times { Instant, Offset, widest_shift }
 import ./travel
 
 // The migration that made the table of places added this one.
@@ -20,57 +18,13 @@ pub fn place_clock(edit tx: Tx, place_id: Int) -> WallClock? {
   WallClock.of(first, changes) else panic("the primary key keeps a place's changes apart")
 }
 
-pub data Leg {
-  from: Day? = none,
-  departs: WallTime? = none,
-  arrives: WallTime? = none,
-  place_id: Int,
-  minutes_before: AirportMinutes? = none,
-  minutes_after: AirportMinutes? = none,
-}
-  where if from is none {
-    departs is not none and arrives is not none
-  } else {
-    departs is none and arrives is none and minutes_before is none and minutes_after is none
-  }, "must have either from, or departs and arrives with any minutes for airports"
-
-pub Leg is Json { null_is_none = false }
-pub Leg is Row { from as "from_date" }
-
-fn Leg.way(self) -> travel.Way {
-  if @from is some(day) { return :dated(day) }
-  :journey(Journey {
-    departs: @departs else panic("a leg with no date has both times"),
-    arrives: @arrives else panic("a leg with no date has both times"),
-    minutes_before: @minutes_before else 0,
-    minutes_after: @minutes_after else 0,
-  })
-}
-
-pub type Legs = List<Leg> where it.size <= 500, "can have at most 500 legs"
-
-pub data Itinerary { home_place_id: Int, legs: Legs }
-pub Itinerary is Json
-
-pub fn Itinerary.has_journey(self) -> Bool { @legs.any(leg => leg.from is none) }
-
-// Returns the legs as they're saved and shown: in their order, and with each journey's minutes.
-pub fn Itinerary.legs_to_keep(self) -> List<Leg> {
-  if not @has_journey() {
-    return @legs.sorted_by(leg => leg.from else panic("it has no journey"))
-  }
-
-  @legs.map(leg => {
-    :journey(journey) = leg.way() else return leg
-    Leg { ..leg, minutes_before: journey.minutes_before, minutes_after: journey.minutes_after }
-  })
-}
-
 // Returns none if the guest hasn't supplied one.
 pub fn itinerary(edit tx: Tx, guest_id: Int) -> Itinerary? {
   home_place_id =
     try tx.one<Int>("select home_place_id from {access.itineraries()} where guest_id = {guest_id}")
-  legs = tx.all<Leg>("select * from {access.legs()} where guest_id = {guest_id} order by position")
+  legs = tx.all<WrittenLeg>(
+    "select * from {access.legs()} where guest_id = {guest_id} order by position"
+  )
   Itinerary { home_place_id, legs }
 }
 
