@@ -2,7 +2,7 @@
 import server/db { Tx }
 import ./access
 import ./airtime { Setting, Span }
-import ./availability { Window, longest_interview }
+import ./availability { Guest, Window, longest_interview }
 import ./clocks { Change, WallClock }
 import ./itineraries { Itinerary, WrittenLeg }
 import ./times { Instant, Offset, widest_shift }
@@ -40,6 +40,10 @@ pub fn hours(edit tx: Tx, guest_id: Int) -> List<Window> {
   )
 }
 
+pub fn now() -> Instant {
+  times.minute_of(Clock.now()) else panic("it's before the year 9999")
+}
+
 // Remembers each place's clock, so that it's read once. Don't keep one past its transaction.
 pub type Atlas { known: Map<Int, Frozen<WallClock>> = Map() }
 
@@ -56,22 +60,21 @@ pub fn Atlas.legs(edit self, edit tx: Tx, trip: Itinerary) -> List<travel.Leg> {
   trip.legs.map(leg => travel.Leg { way: leg.way(), place: @place(edit tx, leg.place_id) })
 }
 
-// Returns none if the guest has no itinerary.
-pub fn Atlas.guest_clock(edit self, edit tx: Tx, guest_id: Int) -> WallClock? {
-  trip = try itinerary(edit tx, guest_id)
+fn Atlas.guest(edit self, edit tx: Tx, trip: Itinerary, windows: [Window]) -> Guest {
   home = @place(edit tx, trip.home_place_id)
-  travel.guest_clock(home.value, @legs(edit tx, trip))
+  travel.guest(home.value, @legs(edit tx, trip), windows)
 }
 
-pub fn now() -> Instant {
-  times.minute_of(Clock.now()) else panic("it's before the year 9999")
+// Returns none if the guest has no itinerary. It doesn't need their hours.
+pub fn Atlas.guest_clock(edit self, edit tx: Tx, guest_id: Int) -> WallClock? {
+  trip = try itinerary(edit tx, guest_id)
+  @guest(edit tx, trip, []).clock
 }
 
 // Returns none if the guest has no itinerary.
 pub fn Atlas.setting(edit self, edit tx: Tx, guest_id: Int) -> Setting? {
   trip = try itinerary(edit tx, guest_id)
-  home = @place(edit tx, trip.home_place_id)
-  guest = travel.guest(home.value, @legs(edit tx, trip), hours(edit tx, guest_id))
+  guest = @guest(edit tx, trip, hours(edit tx, guest_id))
   Setting { studio: @place(edit tx, studio_id).value, guest, now: now() }
 }
 

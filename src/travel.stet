@@ -121,13 +121,3 @@ pub fn guest(home: WallClock, legs: [Leg], hours: [Window]) -> Guest {
   clock = joined_clock(home, legs).with_flights(flown.map(flight => flight.in_air()))
   Guest { clock, hours, transits: flown.map(flight => flight.in_transit()) }
 }
-
-pub fn guest_clock(home: WallClock, legs: [Leg]) -> WallClock {
-  claim every at: Instant { result.offset_at(at) == offset_on_trip(home, legs, at) }
-  claim every at: Instant {
-    result.is_in_air(at)
-      == any flight in flights(home, legs) { flight.departure <= at < flight.arrival }
-  }
-
-  guest(home, legs, []).clock
-}

@@ -7,6 +7,8 @@ fn leg(from: Str, place: WallClock) -> Leg {
   Leg { way: :dated(Date.parse(from) else panic("not a date")), place: Frozen.of(place) }
 }
 
+fn guest_clock(home: WallClock, legs: [Leg]) -> WallClock { guest(home, legs, []).clock }
+
 test "a guest follows the rules of wherever they are" {
   guest = guest_clock(london(), [leg("2027-03-10", new_york()), leg("2027-03-20", london())])
   for (at, local) in [
