@@ -22,9 +22,17 @@ const old_station: Sql = """
   insert into itinerary values (2, 2)
   """
 
-// The older build's last migration was "create_turn".
-fn with_old_bookings(bookings: Sql, scene: fn()) {
-  test_db.run(main.main, database.Migrations.steps[..11], inserts: [old_station, bookings], scene)
+// Each older build had run this many of today's migrations. The comment names its last.
+table OldBuild    | migrations: Int {
+  before_doubts   | 11  // create_turn
+  before_journeys | 15  // add_told_canceled
+  before_holds    | 18  // guard_start_on_journeys
+}
+
+// Runs this build on a database in which `build` left the old station and these rows.
+fn upgrade_from(build: OldBuild, rows: [Sql], scene: fn()) {
+  steps = database.Migrations.steps[..build.migrations]
+  test_db.run(main.main, steps, inserts: [old_station] + rows, scene)
 }
 
 // Nobody is listed for any of these, and the last has aired.
@@ -45,7 +53,7 @@ const told_offsets: Sql = """
   """
 
 test "whoever was left with a wrong offset is listed, if the interview is still to come" {
-  with_old_bookings(told_offsets, () => {
+  upgrade_from(:before_doubts, [told_offsets], () => {
     expect notices_for(admin()) == [
       "pat: 2030-10-03T12:00+00:00 to 2030-10-03T12:00",
       "gia: 2030-10-04T07:30-02:30 to 2030-10-04T07:30",
@@ -64,7 +72,7 @@ const without_times: sql.Sql = """
   """
 
 test "a booking that was already canceled keeps its notices, even if it's canceled again" {
-  with_old_bookings(without_times, () => {
+  upgrade_from(:before_doubts, [without_times], () => {
     pending: Text = "gia: 2030-10-01T07:30 to null"
     expect notices_for(admin()) == [pending]
     for id in [1, 2] { expect cancel(admin(), id).status() == 200 }
@@ -77,7 +85,7 @@ test "a booking that was already canceled keeps its notices, even if it's cancel
 }
 
 test "a disturbed booking that lost a start under an older build is listed on any day" {
-  with_old_bookings(without_times, () => {
+  upgrade_from(:before_doubts, [without_times], () => {
     day = "from=2041-01-01T00:00:00Z&until=2041-01-02T00:00:00Z"
     if each(false, true) { expect cancel(admin(), 3).status() == 200 }
 
@@ -95,7 +103,7 @@ const waiting: Sql = """
   """
 
 test "a booking that was already waiting to be clarified gets its hold when it's next retimed" {
-  with_old_bookings(waiting, () => {
+  upgrade_from(:before_doubts, [waiting], () => {
     expect admin().put("/guests/2/hours", `{"hours":[]}`).json_at("changed_bookings") == "[1]"
     (pam, gus) = (add_person("pam", "producer"), add_local_guest("gus"))
     expect refusal(pam.book(gus, "studio", "2030-10-27T01:30+00:00")) == "409 airtime_taken"
@@ -107,8 +115,7 @@ const dated_legs: Sql = """
   """
 
 test "legs keep their order of date, and no booking starts out in transit" {
-  inserts = [old_station, told_offsets, dated_legs]
-  test_db.run(main.main, database.Migrations.steps[..15], inserts: inserts, () => {
+  upgrade_from(:before_journeys, [told_offsets, dated_legs], () => {
     expect admin().get("/guests/2/itinerary").json_at("legs")
       == `[{"from":"2030-10-03","place_id":1},{"from":"2030-10-20","place_id":2},{"from":"2030-10-25","place_id":1}]`
     expect admin().get("/bookings/1").json_at("is_in_transit") == "false"
@@ -119,14 +126,9 @@ const handed_out: Sql =
   "update account set token_hash = sha256(convert_to('old token ' || id, 'utf8'))"
 
 test "a token that an older build gave account 1 stops working, and the others go on" {
-  test_db.run(
-    main.main,
-    database.Migrations.steps[..18],
-    inserts: [old_station, handed_out],
-    () => {
-      expect with_token("pat", "old token 3").get("/places").status() == 200
-      expect with_token("thief", "old token 1").get("/places").status() == 401
-      expect admin().get("/places").status() == 200
-    },
-  )
+  upgrade_from(:before_holds, [handed_out], () => {
+    expect with_token("pat", "old token 3").get("/places").status() == 200
+    expect with_token("thief", "old token 1").get("/places").status() == 401
+    expect admin().get("/places").status() == 200
+  })
 }
