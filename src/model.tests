@@ -37,9 +37,6 @@ data Reset { at: Tick, shift: Shift }
 type Resets = List<Reset> where it.size <= 3
 data Rule { first: Shift = 0, resets: Resets = [] }
 
-// `legs` has where the guest goes on March 1, 2 and 3.
-data Trip { home: Site = :east, legs: [Site?; 3] = [none, none, none] }
-
 data Said { local: Int, offset: Int? = none }
 data Ask { side: Side, local: Tick, offset: Shift? = none }
 
@@ -53,7 +50,6 @@ data Route { home: Site = :east, stops: Stops = [] }
 
 type Action =
   | set_rule(Site, Rule)
-  | set_trip(Who, Trip)
   | set_route(Who, Route)
   | set_nap(Who, Tick?)
   | book(Host, Who, Ask, Length)
@@ -114,6 +110,22 @@ fn Flight.arrival(self) -> Said { Said { local: @arrives, offset: @offsets[1] } 
 
 fn Route.site_before(self, i: Int) -> Site {
   if i == 0 { @home } else { @stops[i - 1].site }
+}
+
+fn Stop.day(self) -> Int? {
+  if @way is :on_day(day) { day } else { none }
+}
+
+fn Route.has_flight(self) -> Bool { @stops.any(stop => stop.way is :by_air(_)) }
+
+fn Route.repeats_a_date(self) -> Bool {
+  not @has_flight() and Set.of(@stops.map(stop => stop.day())).size < @stops.size
+}
+
+// A route with no flight is put in order of date.
+fn Route.as_kept(self) -> Route {
+  if @has_flight() { return self }
+  Route { home: @home, stops: @stops.sorted_by(stop => stop.day() else panic("it has no flight")) }
 }
 
 fn Model.showing_at_site(self, site: Site, local: Int) -> List<Int> {
@@ -249,7 +261,7 @@ fn Model.fault_in_route(self, route: Route) -> Text? {
     }
   }
 
-  if @is_in_order(route) { none } else { "422 legs_out_of_order" }
+  if route.has_flight() and not @is_in_order(route) { "422 legs_out_of_order" } else { none }
 }
 
 fn Model.judge(
@@ -477,29 +489,16 @@ fn Model.act(edit self, cast: Cast, action: Action) {
       @rules[Int(site)] = rule
       @expect_retiming(reply)
     }
-    :set_trip(who, trip) => {
-      var legs = List<(Text, Int)>(), stops = List<Stop>()
-      for day, leg in reverse trip.legs {
-        site = leg else continue
-        legs.push((date_text(day), Int(site) + 1))
-        stops.insert(0, Stop { site, way: :on_day(day) })
-      }
-
-      @routes[Int(who)] = Route { home: trip.home, stops }
-      listed = legs.map(((from, place)) => (from[..], place))
-      @expect_retiming(cast.guests[Int(who)].travel(Int(trip.home) + 1, listed))
-    }
     :set_route(who, route) => {
-      // That's what `set_trip` sends.
-      if route.stops.all(stop => stop.way is :on_day(_)) { return }
       legs = route.stops.map(stop => stop.leg_json())
       reply = cast.guests[Int(who)].send_legs(Int(route.home) + 1, legs)
+      if route.repeats_a_date() { return expect_status(reply, 400) }
       if @fault_in_route(route) is some(why) {
         expect refusal(reply) == why
         return
       }
 
-      @routes[Int(who)] = route
+      @routes[Int(who)] = route.as_kept()
       @expect_retiming(reply)
     }
     :set_nap(who, nap) => {
@@ -679,7 +678,7 @@ fn play(actions: [Action]) -> List<Model> {
 
     var model = Model {}
     for who in Who.all {
-      model.act(cast, :set_trip(who, Trip {}))
+      model.act(cast, :set_route(who, Route {}))
       model.act(cast, :set_nap(who, none))
     }
 
@@ -737,8 +736,16 @@ fn any_ask(edit rng: Rng) -> Ask {
   Ask { side: one_of(edit rng, Side.all), local: any_tick(edit rng), offset }
 }
 
-fn any_leg(edit rng: Rng) -> Site? {
-  if rng.chance(0.5) { one_of(edit rng, Site.all) } else { none }
+// The latest comes first, so the server has to put them in order.
+fn any_dated_stops(edit rng: Rng) -> List<Stop> {
+  var stops = List<Stop>()
+  for day in 0..3 {
+    if rng.chance(0.5) {
+      stops.push(Stop { site: one_of(edit rng, Site.all), way: :on_day(day) })
+    }
+  }
+
+  stops.reversed()
 }
 
 fn any_action(edit rng: Rng) -> Action {
@@ -751,10 +758,7 @@ fn any_action(edit rng: Rng) -> Action {
         List.filled_by(count, _ => Reset { at: any_tick(edit rng), shift: any_shift(edit rng) })
       :set_rule(site, Rule { first: any_shift(edit rng), resets })
     }
-    4..=5 => {
-      legs = [any_leg(edit rng), any_leg(edit rng), any_leg(edit rng)]
-      :set_trip(who, Trip { home: site, legs })
-    }
+    4..=5 => :set_route(who, Route { home: site, stops: any_dated_stops(edit rng) })
     6 => :set_nap(who, any_tick(edit rng))
     7..=10 => :book(host, who, any_ask(edit rng), one_of(edit rng, Length.all))
     11..=13 => :move(host, pick, any_ask(edit rng))
@@ -793,7 +797,7 @@ fn any_late_action(edit rng: Rng) -> Action {
   match rng.below(20) {
     0..=1 => :pass_time
     2..=7 => :set_rule(site, Rule { first: any_shift(edit rng) })
-    8..=9 => :set_trip(:gia, Trip { home: site })
+    8..=9 => :set_route(:gia, Route { home: site })
     10..=11 =>
       :move(:ada, pick, Ask { side: one_of(edit rng, Side.all), local: any_tick(edit rng) })
     12 => :cancel(:ada, pick)
@@ -825,7 +829,7 @@ test "the server agrees with the model when changes are entered late" {
           :set_rule(_, _) if before.may_start is none => "set by a rule"
           :set_rule(_, _) if after.may_start is none => "cleared by a rule"
           :set_rule(_, _) => "altered by a rule"
-          :set_trip(_, _) => "changed by a trip"
+          :set_route(_, _) => "changed by a trip"
           :move(_, _, _) => "moved"
           :cancel(_, _) => "canceled"
           :confirm_aired(_, _) => "aired"
