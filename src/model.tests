@@ -105,6 +105,8 @@ fn Model.local_at_site(self, site: Site, tick: Int) -> Int {
   tick + (latest?.shift else rule.first)
 }
 
+fn Ask.said(self) -> Said { Said { local: @local, offset: @offset } }
+
 fn Flight.departure(self) -> Said { Said { local: @departs, offset: @offsets[0] } }
 fn Flight.arrival(self) -> Said { Said { local: @arrives, offset: @offsets[1] } }
 
@@ -376,6 +378,103 @@ fn Model.retime(edit self) -> List<Int> {
   changed
 }
 
+// ## Requests
+// Each of these changes the model as a request should change the server, and says what it answers.
+
+// `retimed` has the changed bookings, `refused` a status and a code, and `shown` the whole booking.
+type Answer = status(Int) | refused(Text) | retimed(List<Int>) | shown(Host, Entry)
+
+fn Model.set_rule(edit self, site: Site, rule: Rule) -> Answer {
+  if Set.of(rule.resets.map(reset => reset.at)).size < rule.resets.size { return :status(400) }
+  @rules[Int(site)] = rule
+  :retimed(@retime())
+}
+
+fn Model.set_route(edit self, who: Who, route: Route) -> Answer {
+  if route.repeats_a_date() { return :status(400) }
+  if @fault_in_route(route) is some(why) { return :refused(why) }
+  @routes[Int(who)] = route.as_kept()
+  :retimed(@retime())
+}
+
+fn Model.set_nap(edit self, who: Who, nap: Int?) -> Answer {
+  @naps[Int(who)] = nap
+  :retimed(@retime())
+}
+
+fn Model.book(edit self, host: Host, who: Who, side: Side, said: Said, minutes: Int) -> Answer {
+  agreed = match @judge(who, side, said, minutes) {
+    :granted(start) => @say(who, side, start)
+    :refused(why) => return :refused(why)
+  }
+
+  var entry = @worked_out(Entry { id: @entries.size + 1, host, who, side, agreed, minutes })
+  for party in Side.all { entry.tell(party) }
+  @entries.push(entry)
+  :status(201)
+}
+
+fn Model.picked(self, pick: Pick) -> Entry { @entries[pick % @entries.size] }
+
+// A host who changes their own booking knows of it.
+fn Model.save_for(edit self, host: Host, take entry: Entry) {
+  if host == entry.host { entry.tell(:studio) }
+  at = entry.id - 1
+  @entries[at] = entry
+}
+
+fn Model.move(edit self, host: Host, pick: Pick, ask: Ask) -> Answer {
+  entry = @picked(pick)
+  if not entry.may_be_changed_by(host) { return :status(403) }
+  if @is_over(entry) { return :refused("409 already_over") }
+  agreed = match @judge(entry.who, ask.side, ask.said(), entry.minutes, entry.id) {
+    :granted(start) => @say(entry.who, ask.side, start)
+    :refused(why) => return :refused(why)
+  }
+
+  @save_for(host, @worked_out(Entry { ..entry, side: ask.side, agreed, has_aired: false }))
+  :status(200)
+}
+
+fn Model.cancel(edit self, host: Host, pick: Pick) -> Answer {
+  entry = @picked(pick)
+  if not entry.may_be_changed_by(host) { return :status(403) }
+  if @is_over(entry) { return :refused("409 already_over") }
+  @save_for(host, @worked_out(entry, is_canceled: true))
+  :status(200)
+}
+
+fn Model.tell(edit self, caller: Caller, pick: Pick, side: Side) -> Answer {
+  entry = @picked(pick)
+  if not entry.is_shown_to(caller) { return :status(404) }
+  may_tell = if caller is :host(host) { entry.may_be_changed_by(host) } else { side is :guest }
+  if not may_tell { return :status(403) }
+  @entries[entry.id - 1].tell(side)
+  :status(204)
+}
+
+fn Model.confirm_aired(edit self, host: Host, pick: Pick) -> Answer {
+  entry = @picked(pick)
+  if not entry.may_be_changed_by(host) { return :status(403) }
+  if entry.may_start is none { return :refused("409 not_in_doubt") }
+  aired = Entry { ..entry, may_start: none, has_aired: true }
+  @entries[aired.id - 1] = aired
+  :shown(host, aired)
+}
+
+// Returns how many ticks have passed. The first call skips to the evening.
+fn Model.pass_time(edit self) -> Int {
+  passed = if @now < 42 { 42 - @now } else { 1 }
+  @now += passed
+  for i in 0..@entries.size {
+    if @entries[i].may_start is some(tick) and @has_ended(tick, @entries[i].minutes) {
+      @entries[i].may_start = none
+    }
+  }
+
+  passed
+}
+
 // ## The server's side
 
 data Cast { hosts: List<Person>, guests: List<Person> }
@@ -404,8 +503,6 @@ fn instant_text(tick: Int) -> Text { "{tick_text(tick)}:00Z" }
 fn Said.text(self) -> Text {
   tick_text(@local) + if @offset is some(shift) { shift_text(shift) } else { "" }
 }
-
-fn Ask.said(self) -> Said { Said { local: @local, offset: @offset } }
 
 fn Stop.leg_json(self) -> Text {
   place_id = Int(@site) + 1
@@ -444,125 +541,71 @@ fn hours_around(nap: Int?) -> Text {
   "\{\"hours\":[{windows.join(",")}]}"
 }
 
-fn Model.expect_retiming(edit self, reply: Reply) {
-  expect reply.json_at("changed_bookings") == json.encode(@retime())
+fn send_rule(site: Site, rule: Rule) -> Reply {
+  changes = rule.resets.map(reset => (instant_text(reset.at), shift_text(reset.shift)))
+  body = rules(site.name, shift_text(rule.first), changes.map(((at, to)) => (at[..], to[..])))
+  admin().put("/places/{Int(site) + 1}", body)
 }
 
-fn expect_status(reply: Reply, status: Int) { expect reply.status() == status }
+fn Cast.send_route(self, who: Who, route: Route) -> Reply {
+  @guests[Int(who)].send_legs(Int(route.home) + 1, route.stops.map(stop => stop.leg_json()))
+}
 
-fn expect_refusal(reply: Reply, why: Str) { expect refusal(reply) == why }
+fn Cast.send_nap(self, who: Who, nap: Int?) -> Reply {
+  guest = @guests[Int(who)]
+  guest.client.put("/guests/{guest.id}/hours", hours_around(nap))
+}
 
-// Returns the start, if the model grants one.
-fn expect_verdict(reply: Reply, verdict: Verdict, status: Int) -> Int? {
-  match verdict {
-    :granted(start) => {
-      expect reply.status() == status
-      start
-    }
-    :refused(why) => {
-      expect refusal(reply) == why
-      none
+fn Cast.book(self, host: Host, who: Who, side: Side, said: Said, minutes: Int) -> Reply {
+  @hosts[Int(host)].book(@guests[Int(who)], side.name, said.text(), minutes)
+}
+
+fn Cast.move(self, host: Host, entry: Entry, ask: Ask) -> Reply {
+  move(@client(:host(host)), entry.id, ask.side.name, ask.said().text())
+}
+
+fn Cast.cancel(self, host: Host, entry: Entry) -> Reply { cancel(@client(:host(host)), entry.id) }
+
+fn Cast.tell(self, caller: Caller, entry: Entry, side: Side) -> Reply {
+  time = entry.times[Int(side)].map(said => said.text())
+  tell(@client(caller), entry.id, side.party(), time)
+}
+
+fn Cast.confirm_aired(self, host: Host, entry: Entry) -> Reply {
+  confirm_aired(@client(:host(host)), entry.id)
+}
+
+fn Cast.expect_answer(self, model: Model, reply: Reply, answer: Answer) {
+  match answer {
+    :status(status) => { expect reply.status() == status }
+    :refused(why) => { expect refusal(reply) == why }
+    :retimed(ids) => { expect reply.json_at("changed_bookings") == json.encode(ids) }
+    :shown(host, entry) => {
+      expect reply.status() == 200 and reply.body == @booking_json(model, :host(host), entry)
     }
   }
 }
 
-fn Model.book(edit self, cast: Cast, host: Host, who: Who, side: Side, said: Said, minutes: Int) {
-  reply = cast.hosts[Int(host)].book(cast.guests[Int(who)], side.name, said.text(), minutes)
-  start = expect_verdict(reply, @judge(who, side, said, minutes), 201) else return
-  agreed = @say(who, side, start)
-  var entry = @worked_out(Entry { id: reply.int_at("id"), host, who, side, agreed, minutes })
-  for party in Side.all { entry.tell(party) }
-  @entries.push(entry)
-}
-
-fn Model.act(edit self, cast: Cast, action: Action) {
-  match action {
-    :set_rule(site, rule) => {
-      changes = rule.resets.map(reset => (instant_text(reset.at), shift_text(reset.shift)))
-      body = rules(site.name, shift_text(rule.first), changes.map(((at, to)) => (at[..], to[..])))
-      reply = admin().put("/places/{Int(site) + 1}", body)
-      if Set.of(rule.resets.map(reset => reset.at)).size < rule.resets.size {
-        expect reply.status() == 400
-        return
-      }
-
-      @rules[Int(site)] = rule
-      @expect_retiming(reply)
-    }
-    :set_route(who, route) => {
-      legs = route.stops.map(stop => stop.leg_json())
-      reply = cast.guests[Int(who)].send_legs(Int(route.home) + 1, legs)
-      if route.repeats_a_date() { return expect_status(reply, 400) }
-      if @fault_in_route(route) is some(why) {
-        expect refusal(reply) == why
-        return
-      }
-
-      @routes[Int(who)] = route.as_kept()
-      @expect_retiming(reply)
-    }
-    :set_nap(who, nap) => {
-      guest = cast.guests[Int(who)]
-      @naps[Int(who)] = nap
-      @expect_retiming(guest.client.put("/guests/{guest.id}/hours", hours_around(nap)))
-    }
-    :book(host, who, ask, length) => @book(cast, host, who, ask.side, ask.said(), length.minutes)
-    :move(host, pick, ask) => {
-      at = pick % @entries.size
-      entry = copy @entries[at]
-      reply = move(cast.client(:host(host)), entry.id, ask.side.name, ask.said().text())
-      if not entry.may_be_changed_by(host) { return expect_status(reply, 403) }
-      if @is_over(entry) { return expect_refusal(reply, "409 already_over") }
-      verdict = @judge(entry.who, ask.side, ask.said(), entry.minutes, entry.id)
-      start = expect_verdict(reply, verdict, 200) else return
-      agreed = @say(entry.who, ask.side, start)
-      @entries[at] = @worked_out(Entry { ..entry, side: ask.side, agreed, has_aired: false })
-      if host == entry.host { @entries[at].tell(:studio) }
-    }
-    :tell(caller, pick, side) => {
-      edit entry = @entries[pick % @entries.size]
-      time = entry.times[Int(side)].map(said => said.text())
-      reply = tell(cast.client(caller), entry.id, side.party(), time)
-      if not entry.is_shown_to(caller) { return expect_status(reply, 404) }
-      may_tell = if caller is :host(host) { entry.may_be_changed_by(host) } else { side is :guest }
-      if not may_tell { return expect_status(reply, 403) }
-      expect_status(reply, 204)
-      entry.tell(side)
-    }
-    :cancel(host, pick) => {
-      at = pick % @entries.size
-      entry = copy @entries[at]
-      reply = cancel(cast.client(:host(host)), entry.id)
-      if not entry.may_be_changed_by(host) { return expect_status(reply, 403) }
-      if @is_over(entry) { return expect_refusal(reply, "409 already_over") }
-      expect_status(reply, 200)
-      @entries[at] = @worked_out(entry, is_canceled: true)
-      if host == entry.host { @entries[at].tell(:studio) }
-    }
-    :confirm_aired(host, pick) => {
-      at = pick % @entries.size
-      entry = copy @entries[at]
-      reply = confirm_aired(cast.client(:host(host)), entry.id)
-      if not entry.may_be_changed_by(host) { return expect_status(reply, 403) }
-      if entry.may_start is none {
-        expect refusal(reply) == "409 not_in_doubt"
-        return
-      }
-
-      @entries[at] = Entry { ..entry, may_start: none, has_aired: true }
-      expect reply.status() == 200 and reply.body == @booking_json(cast, :host(host), @entries[at])
-    }
-    :pass_time => {
-      passed = if @now < 42 { 42 - @now } else { 1 }
-      wait(30m * passed)
-      @now += passed
-      for i in 0..@entries.size {
-        if @entries[i].may_start is some(tick) and @has_ended(tick, @entries[i].minutes) {
-          @entries[i].may_start = none
-        }
-      }
-    }
+// Takes one action on the server and on the model, which have to answer alike.
+fn Cast.act(self, edit model: Model, action: Action) {
+  (reply, answer) = match action {
+    :set_rule(site, rule) => (send_rule(site, rule), model.set_rule(site, rule))
+    :set_route(who, route) => (@send_route(who, route), model.set_route(who, route))
+    :set_nap(who, nap) => (@send_nap(who, nap), model.set_nap(who, nap))
+    :book(host, who, ask, length) => (
+      @book(host, who, ask.side, ask.said(), length.minutes),
+      model.book(host, who, ask.side, ask.said(), length.minutes),
+    )
+    :move(host, pick, ask) => (@move(host, model.picked(pick), ask), model.move(host, pick, ask))
+    :cancel(host, pick) => (@cancel(host, model.picked(pick)), model.cancel(host, pick))
+    :tell(caller, pick, side) =>
+      (@tell(caller, model.picked(pick), side), model.tell(caller, pick, side))
+    :confirm_aired(host, pick) =>
+      (@confirm_aired(host, model.picked(pick)), model.confirm_aired(host, pick))
+    :pass_time => return wait(30m * model.pass_time())
   }
+
+  @expect_answer(model, reply, answer)
 }
 
 fn Entry.clash_json(self) -> Text {
@@ -577,14 +620,14 @@ fn Entry.clash_json(self) -> Text {
 }
 
 // This is all of a booking's reply, so a new field has to be added here before a guest is sent it.
-fn Model.booking_json(self, cast: Cast, caller: Caller, entry: Entry) -> Text {
+fn Cast.booking_json(self, model: Model, caller: Caller, entry: Entry) -> Text {
   start = entry.start.map(tick => json.quote(instant_text(tick)))
   may_start = entry.may_start.map(tick => json.quote(instant_text(tick)))
   members: List<(Str, Text)> = [
     ("id", "{entry.id}"),
     ("title", json.quote("A talk with {entry.who.name}")),
-    ("guest_id", "{cast.guests[Int(entry.who)].id}"),
-    ("producer_id", "{cast.hosts[Int(entry.host)].id}"),
+    ("guest_id", "{@guests[Int(entry.who)].id}"),
+    ("producer_id", "{@hosts[Int(entry.host)].id}"),
     ("anchor", json.quote(entry.side.name)),
     ("anchor_time", as_json(entry.agreed)),
     ("minutes", "{entry.minutes}"),
@@ -595,23 +638,23 @@ fn Model.booking_json(self, cast: Cast, caller: Caller, entry: Entry) -> Text {
     ("is_outside_hours", "{entry.is_outside_hours}"),
     ("is_in_transit", "{entry.is_in_transit}"),
     ("may_start_at", may_start else "null"),
-    ("has_clash", "{@has_clash(entry)}"),
-    ("clashes_with", "[{@clashes(caller, entry).map(other => other.clash_json()).join(",")}]"),
+    ("has_clash", "{model.has_clash(entry)}"),
+    ("clashes_with", "[{model.clashes(caller, entry).map(other => other.clash_json()).join(",")}]"),
     ("must_tell_producer", "{entry.must_tell[0]}"),
     ("must_tell_guest", "{entry.must_tell[1]}"),
   ]
   "\{{members.map(((name, value)) => "\"{name}\":{value}").join(",")}}"
 }
 
-fn Model.compare(self, cast: Cast, caller: Caller) {
-  client = cast.client(caller)
-  seen = @seen_by(caller)
+fn Cast.compare(self, model: Model, caller: Caller) {
+  client = @client(caller)
+  seen = model.seen_by(caller)
   for (path, listed) in [
     ("/bookings", seen),
-    ("/bookings?disturbed=true", seen.filter(entry => @is_disturbed(entry))),
+    ("/bookings?disturbed=true", seen.filter(entry => model.is_disturbed(entry))),
   ] {
     expect client.get(path).json_at("items")
-      == "[{listed.map(entry => @booking_json(cast, caller, entry)).join(",")}]"
+      == "[{listed.map(entry => @booking_json(model, caller, entry)).join(",")}]"
   }
 
   var notices = List<Text>()
@@ -628,39 +671,41 @@ fn Model.compare(self, cast: Cast, caller: Caller) {
 }
 
 // Asks for each tick at which a booking has lost its start.
-fn Model.compare_windows(self, cast: Cast, caller: Caller, disturbed: Bool?) {
+fn Cast.compare_windows(self, model: Model, caller: Caller, disturbed: Bool?) {
   filter = if disturbed is some(wanted) { "&disturbed={wanted}" } else { "" }
-  for tick in Set.of(@entries.filter(entry => entry.start is none).map(entry => entry.last_start)) {
-    listed = @seen_by(caller).filter(entry => match disturbed {
-      some(true) => @is_disturbed(entry) and entry.last_start == tick
-      some(false) => not @is_disturbed(entry) and entry.start == tick
+  for tick in Set.of(
+    model.entries.filter(entry => entry.start is none).map(entry => entry.last_start)
+  ) {
+    listed = model.seen_by(caller).filter(entry => match disturbed {
+      some(true) => model.is_disturbed(entry) and entry.last_start == tick
+      some(false) => not model.is_disturbed(entry) and entry.start == tick
       none => entry.start == tick
     })
 
     path = "/bookings?from={instant_text(tick)}&until={instant_text(tick + 1)}{filter}"
-    expect cast.client(caller).get(path).json_at("items")
-      == "[{listed.map(entry => @booking_json(cast, caller, entry)).join(",")}]"
+    expect @client(caller).get(path).json_at("items")
+      == "[{listed.map(entry => @booking_json(model, caller, entry)).join(",")}]"
   }
 }
 
-fn Model.compare_slots(self, cast: Cast, who: Who, minutes: Int) {
+fn Cast.compare_slots(self, model: Model, who: Who, minutes: Int) {
   query = "from=2027-03-01&to=2027-03-02&minutes={minutes}&step=30"
-  reply = cast.client(:host(:pat)).get("/guests/{cast.guests[Int(who)].id}/slots?{query}")
-  open = ticks(@now + 1, 3 * ticks_per_day).filter(tick => {
-    @local_at_site(:studio, tick) < 2 * ticks_per_day
-      and not @naps_during(who, tick, minutes)
-      and not @travels_during(who, tick, minutes)
-      and not @is_taken(tick, minutes, 0)
+  reply = @client(:host(:pat)).get("/guests/{@guests[Int(who)].id}/slots?{query}")
+  open = ticks(model.now + 1, 3 * ticks_per_day).filter(tick => {
+    model.local_at_site(:studio, tick) < 2 * ticks_per_day
+      and not model.naps_during(who, tick, minutes)
+      and not model.travels_during(who, tick, minutes)
+      and not model.is_taken(tick, minutes, 0)
   })
 
-  expect reply.json_at("slots") == "[{open.map(tick => @slot_json(who, tick)).join(",")}]"
+  expect reply.json_at("slots") == "[{open.map(tick => slot_json(model, who, tick)).join(",")}]"
 }
 
-fn Model.slot_json(self, who: Who, tick: Int) -> Text {
+fn slot_json(model: Model, who: Who, tick: Int) -> Text {
   json.object()
     .text("starts_at", instant_text(tick))
-    .text("studio_time", @say(who, :studio, tick).text())
-    .text("guest_time", @say(who, :guest, tick).text())
+    .text("studio_time", model.say(who, :studio, tick).text())
+    .text("guest_time", model.say(who, :guest, tick).text())
     .finish()
 }
 
@@ -678,33 +723,41 @@ fn play(actions: [Action]) -> List<Model> {
 
     var model = Model {}
     for who in Who.all {
-      model.act(cast, :set_route(who, Route {}))
-      model.act(cast, :set_nap(who, none))
+      cast.act(edit model, :set_route(who, Route {}))
+      cast.act(edit model, :set_nap(who, none))
     }
 
     // The first is as long as any can be, and ends at 22:00.
-    model.book(cast, :pat, :gus, :studio, Said { local: 20 }, 720)
-    model.book(cast, :pat, :gia, :guest, Said { local: 45 }, 60)
-    model.book(cast, :pam, :gus, :studio, Said { local: 48 }, 60)
+    opening: List<(Host, Who, Side, Int, Int)> = [
+      (:pat, :gus, :studio, 20, 720),
+      (:pat, :gia, :guest, 45, 60),
+      (:pam, :gus, :studio, 48, 60),
+    ]
+    for (host, who, side, local, minutes) in opening {
+      reply = cast.book(host, who, side, Said { local }, minutes)
+      answer = model.book(host, who, side, Said { local }, minutes)
+      cast.expect_answer(model, reply, answer)
+    }
+
     for action in actions {
-      model.act(cast, action)
-      model.compare(cast, :host(:pat))
-      model.compare(cast, :guest(:gia))
-      model.compare_windows(cast, :host(:pat), disturbed: true)
+      cast.act(edit model, action)
+      cast.compare(model, :host(:pat))
+      cast.compare(model, :guest(:gia))
+      cast.compare_windows(model, :host(:pat), disturbed: true)
       history.push(model)
     }
 
-    model.compare(cast, :guest(:gus))
-    model.compare_windows(cast, :guest(:gus), disturbed: true)
-    model.compare_windows(cast, :host(:pat), disturbed: false)
-    model.compare_windows(cast, :host(:pat), disturbed: none)
+    cast.compare(model, :guest(:gus))
+    cast.compare_windows(model, :guest(:gus), disturbed: true)
+    cast.compare_windows(model, :host(:pat), disturbed: false)
+    cast.compare_windows(model, :host(:pat), disturbed: none)
     for entry in model.entries {
       expect admin().get("/bookings/{entry.id}").body
-        == model.booking_json(cast, :host(:ada), entry)
+        == cast.booking_json(model, :host(:ada), entry)
     }
 
-    model.compare_slots(cast, :gia, 60)
-    model.compare_slots(cast, :gus, 151)
+    cast.compare_slots(model, :gia, 60)
+    cast.compare_slots(model, :gus, 151)
   })
 
   history
