@@ -4,14 +4,11 @@
 A scene can't show this, since its statements take no time.
 """
 import concurrent.futures, itertools, threading
-from datetime import datetime, timedelta
-from harness import call, server, sql, timed
+from datetime import timedelta
+from harness import START, add_guest, add_place, always_free, call, insert_bookings, rules, server, sql, timed
 
 # Retiming these has to take over 2 seconds, or the library would pause the other writes by itself.
 BOOKINGS = 20_000
-DAYS = "monday tuesday wednesday thursday friday saturday sunday".split()
-ALWAYS = {"hours": [{"day": day, "from": "00:00", "until": "24:00"} for day in DAYS]}
-START = datetime(datetime.now().year + 2, 1, 1)
 
 
 def fill_schedule():
@@ -19,28 +16,15 @@ def fill_schedule():
     sql(f"""
         insert into account (name, role) select 'guest', 'guest' from generate_series(1, {BOOKINGS // 10});
         insert into itinerary select id, 1 from account where role = 'guest';
-        insert into booking (title, guest_id, producer_id, anchor, anchor_time, minutes, status, starts_at,
-          studio_time, guest_time, is_outside_hours, producer_told, guest_told, must_tell_producer, must_tell_guest)
-        select 't', 2 + n / 10, 1, 'studio', shown, 30, 'scheduled', at at time zone 'UTC',
-          shown, shown, true, shown, shown, false, false
-        from generate_series(0, {BOOKINGS - 1}) n,
-          lateral (select timestamp '{START + timedelta(days=366)}' + n * interval '1 hour') start (at),
-          to_char(at, 'YYYY-MM-DD"T"HH24:MI') shown;
-        analyze account, itinerary, booking
         """)
-
-
-def rules(name, offset):
-    return {"name": name, "first_offset": offset, "changes": []}
+    insert_bookings("2 + n / 10", BOOKINGS, START + timedelta(days=366), minutes=30, apart=60, is_outside_hours=True)
+    sql("analyze account, itinerary, booking")
 
 
 def other_writes():
     """Returns a function for each kind of write. Each call of one has something new to save."""
-    home = call("POST", "/places", rules("Home", "+00:00"), 201)["id"]
-    guest = call("POST", "/accounts", {"name": "guest", "role": "guest"}, 201)["id"]
-    itinerary = {"home_place_id": home, "legs": []}
-    call("PUT", f"/guests/{guest}/itinerary", itinerary)
-    call("PUT", f"/guests/{guest}/hours", ALWAYS)
+    home = add_place(rules("Home"))
+    guest = add_guest(home)
     slots = itertools.count()
 
     def free_time():
@@ -61,9 +45,9 @@ def other_writes():
         lambda: move(moving),
         lambda: call("POST", f"/bookings/{to_cancel.pop()}/cancel"),
         lambda: tell(to_tell.pop()),
-        lambda: call("PUT", f"/guests/{guest}/itinerary", itinerary),
-        lambda: call("PUT", f"/guests/{guest}/hours", ALWAYS),
-        lambda: call("PUT", f"/places/{home}", rules("Home", "+00:00")),
+        lambda: call("PUT", f"/guests/{guest}/itinerary", {"home_place_id": home, "legs": []}),
+        lambda: call("PUT", f"/guests/{guest}/hours", always_free()),
+        lambda: call("PUT", f"/places/{home}", rules("Home")),
     ]
 
 

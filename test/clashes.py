@@ -1,7 +1,6 @@
 #!/usr/bin/env python3
 """Reads a full page of the longest interviews from the built server, each with a clash in every minute."""
-from harness import server, sql, timed
-from largest import START, add_guest
+from harness import START, add_guest, insert_bookings, server, sql, timed
 
 PAGE, MINUTES = 100, 720
 TITLE, NAME = "🎙" * 200, "🎙" * 100
@@ -9,15 +8,7 @@ TITLE, NAME = "🎙" * 200, "🎙" * 100
 
 def fill_airtime(guest, minutes):
     """Adds bookings end to end, whatever is there already. Making them clash by requests would take minutes."""
-    sql(f"""
-        insert into booking (title, guest_id, producer_id, anchor, anchor_time, minutes, status, starts_at,
-          studio_time, guest_time, is_outside_hours, producer_told, guest_told, must_tell_producer, must_tell_guest)
-        select '{TITLE}', {guest}, 1, 'studio', shown, {minutes}, 'scheduled', at at time zone 'UTC',
-          shown, shown, false, shown, shown, false, false
-        from generate_series(0, {PAGE * MINUTES - 1}, {minutes}) n,
-          lateral (select timestamp '{START}' + n * interval '1 minute') start (at),
-          to_char(at, 'YYYY-MM-DD"T"HH24:MI') shown
-        """)
+    insert_bookings(guest, PAGE * MINUTES // minutes, START, minutes, apart=minutes, title=TITLE)
 
 
 def clash_ids(booking):
@@ -25,7 +16,7 @@ def clash_ids(booking):
 
 
 def read_most_clashes():
-    long, short = add_guest([1], 0), add_guest([1], 0)
+    long, short = add_guest(1), add_guest(1)
     fill_airtime(long, MINUTES)
     fill_airtime(short, 1)
     sql(f"update account set name = '{NAME}'; analyze account, booking")

@@ -1,25 +1,15 @@
 #!/usr/bin/env python3
 """Fills a month with the longest interviews, and has each one's time occur as often as a place allows."""
-from datetime import datetime, timedelta
-from harness import call, server, timed
+from datetime import timedelta
+from harness import START, add_guest, add_place, call, rules, server, timed
 
-START = datetime(datetime.now().year + 2, 1, 1)
 COUNT = 62
 
 
 def stuck_clock(name, since):
     """It's set back a minute every minute, so it shows the same time 1,001 times."""
-    changes = [{"at": f"{since + timedelta(minutes=n):%FT%T}Z", "offset": f"-{n // 60:02}:{n % 60:02}"}
-               for n in range(1, 1001)]
-    return {"name": name, "first_offset": "+00:00", "changes": changes}
-
-
-def add_guest(home):
-    guest = call("POST", "/accounts", {"name": "guest", "role": "guest"}, 201)["id"]
-    days = "monday tuesday wednesday thursday friday saturday sunday".split()
-    call("PUT", f"/guests/{guest}/itinerary", {"home_place_id": home, "legs": []})
-    call("PUT", f"/guests/{guest}/hours", {"hours": [{"day": day, "from": "00:00", "until": "24:00"} for day in days]})
-    return guest
+    changes = [(since + timedelta(minutes=n), f"-{n // 60:02}:{n % 60:02}") for n in range(1, 1001)]
+    return rules(name, changes=changes)
 
 
 def booking(guest, start):
@@ -29,7 +19,7 @@ def booking(guest, start):
 def run():
     starts = {}
     for n in range(COUNT):
-        home = call("POST", "/places", {"name": f"Home {n}", "first_offset": "+00:00", "changes": []}, 201)["id"]
+        home = add_place(rules(f"Home {n}"))
         starts[home] = START + timedelta(hours=12 * n)
         call("POST", "/bookings", booking(add_guest(home), starts[home]), 201)
 
@@ -53,6 +43,5 @@ def run():
     assert len(call("GET", search)["slots"]) == 720
 
 
-if __name__ == "__main__":
-    with server():
-        run()
+with server():
+    run()

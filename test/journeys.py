@@ -1,14 +1,13 @@
 #!/usr/bin/env python3
 """Sends the built server the costliest itinerary of journeys that it allows."""
 from datetime import timedelta
-from harness import call, server, sql, timed
-from largest import START, add_guest, place
+from harness import MOST_WINDOWS, START, add_guest, add_place, call, rules, server, sql, timed
 
 
 def take_most_journeys():
     """500 journeys fill one day, each to a place that changes its clock 1,000 times on that day."""
     day = START.replace(year=START.year + 200)
-    places = [call("POST", "/places", place(f"Airport {n}", 0, count=0), 201)["id"] for n in range(500)]
+    places = [add_place(rules(f"Airport {n}")) for n in range(500)]
     sql(f"""
         insert into clock_change
         select id, timestamptz '{day}Z' + n * interval '1 minute', '+00:00'
@@ -20,7 +19,7 @@ def take_most_journeys():
 
     airports = {"minutes_before": 720, "minutes_after": 720}
     legs = [{"departs": minute(2 * n + 1), "arrives": minute(2 * n + 2), "place_id": id, **airports} for n, id in enumerate(places)]
-    guest = add_guest(places, 0)
+    guest = add_guest(places[0], windows=MOST_WINDOWS)
     timed("the most journeys", "PUT", f"/guests/{guest}/itinerary", {"home_place_id": places[0], "legs": legs})
 
     def use_them(label, free_from, booked):

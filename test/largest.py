@@ -4,19 +4,16 @@
 BOOKINGS sets how many bookings there are.
 """
 import os, time
-from datetime import datetime, timedelta
-from harness import call, server, sql, timed
+from datetime import datetime, timedelta, timezone
+from harness import MOST_WINDOWS, START, add_guest, add_place, always_free, call, insert_bookings, rules, server, sql, timed
 
 BOOKINGS = int(os.environ.get("BOOKINGS", 1500))
-DAYS = "monday tuesday wednesday thursday friday saturday sunday".split()
-START = datetime(datetime.now().year + 2, 1, 1)
 
 
 def place(name, hours, count=1000):
     """Its clock is set every day, though always to the same offset."""
     offset = f"{hours:+03}:00"
-    changes = [{"at": f"{START + timedelta(days=n):%FT%T}Z", "offset": offset} for n in range(count)]
-    return {"name": name, "first_offset": offset, "changes": changes}
+    return rules(name, offset, [(START + timedelta(days=n), offset) for n in range(count)])
 
 
 def itinerary(places, count=500, start=START):
@@ -24,17 +21,8 @@ def itinerary(places, count=500, start=START):
     return {"home_place_id": places[0], "legs": legs}
 
 
-def hours(count=100):
-    """Always free, but only by the last seven windows."""
-    windows = [{"day": "monday", "from": "00:00", "until": "00:01"}] * (count - 7)
-    return {"hours": windows + [{"day": day, "from": "00:00", "until": "24:00"} for day in DAYS]}
-
-
-def add_guest(places, legs):
-    guest = call("POST", "/accounts", {"name": "guest", "role": "guest"}, 201)["id"]
-    call("PUT", f"/guests/{guest}/itinerary", itinerary(places, legs))
-    call("PUT", f"/guests/{guest}/hours", hours())
-    return guest
+def add_traveler(places, legs):
+    return add_guest(**itinerary(places, legs), windows=MOST_WINDOWS)
 
 
 def count_pages(path):
@@ -45,19 +33,23 @@ def count_pages(path):
     return total
 
 
-def run():
-    call("PUT", "/places/1", place("Studio", 0))
-    places = [call("POST", "/places", place(f"Place {n}", n % 24 - 11), 201)["id"] for n in range(50)]
-    busiest = add_guest(places, 500)
+def refuse_one_too_many(places, busiest):
     call("PUT", "/places/1", place("Studio", 0, 1001), 400)
     call("PUT", f"/guests/{busiest}/itinerary", itinerary(places, 501), 400)
-    call("PUT", f"/guests/{busiest}/hours", hours(101), 400)
+    call("PUT", f"/guests/{busiest}/hours", always_free(MOST_WINDOWS + 1), 400)
 
-    search = f"/guests/{busiest}/slots?from={START:%F}&to={START:%Y}-01-31&step=1&minutes="
-    assert len(timed("a month of slots", "GET", search + "720")["slots"]) == 31 * 24 * 60
 
-    # One booking in 50 is the busiest guest's, and each other guest has about ten.
-    guests = [add_guest(places[:3], 4) for _ in range(BOOKINGS // 10)]
+def january_slots(guest, minutes):
+    return f"/guests/{guest}/slots?from={START:%F}&to={START:%Y}-01-31&step=1&minutes={minutes}"
+
+
+def search_empty_month(busiest):
+    assert len(timed("a month of slots", "GET", january_slots(busiest, 720))["slots"]) == 31 * 24 * 60
+
+
+def fill_schedule(places, busiest):
+    """One booking in 50 is the busiest guest's, and each other guest has about ten."""
+    guests = [add_traveler(places[:3], 4) for _ in range(BOOKINGS // 10)]
 
     def book(n):
         guest = guests[n % len(guests)] if n % 50 else busiest
@@ -68,8 +60,10 @@ def run():
     for n in range(BOOKINGS):
         book(n)
     print(f"{BOOKINGS} bookings: {time.monotonic() - began:.2f} s", flush=True)
-    assert timed("a full month", "GET", search + "1")["slots"] == []
+    assert timed("a full month", "GET", january_slots(busiest, 1))["slots"] == []
 
+
+def retime_schedule_and_undo(places, busiest):
     changed = timed("a change at the studio", "PUT", "/places/1", place("Studio", 1))
     assert len(changed["changed_bookings"]) == BOOKINGS
     timed("a change abroad", "PUT", f"/places/{places[0]}", place("Place 0", -10))
@@ -84,7 +78,9 @@ def run():
     assert timed("a search that finds nothing disturbed", "GET", "/bookings?disturbed=true")["items"] == []
     assert count_pages("/notices?") == 0
 
-    # The database works out a guest's clock for itself, and has to agree on the longest itinerary.
+
+def book_along_longest_itinerary(busiest):
+    """The database works out a guest's clock for itself, and has to agree."""
     day = START + timedelta(hours=BOOKINGS, days=2)
     search = f"/guests/{busiest}/slots?from={day:%F}&to={day + timedelta(days=29):%F}&step=1440&minutes=720"
     slots = call("GET", search)["slots"]
@@ -97,13 +93,13 @@ def run():
 def visit_most_changes():
     """Each of 500 legs is to a place whose 1,000 changes all come while the guest is there."""
     first_day = START.replace(year=START.year + 100)
-    places = [call("POST", "/places", place(f"Stop {n}", 0, count=0), 201)["id"] for n in range(500)]
+    places = [add_place(rules(f"Stop {n}")) for n in range(500)]
     sql(f"""
         insert into clock_change
         select id, timestamptz '{first_day}Z' + (day - 1) * interval '24 hours' + n * interval '1 minute', '+00:00'
         from unnest(array{places}) with ordinality place (id, day), generate_series(1, 1000) n
         """)
-    guest = add_guest(places, 0)
+    guest = add_traveler(places, 0)
     timed("a trip with the most changes", "PUT", f"/guests/{guest}/itinerary", itinerary(places, start=first_day))
 
     noon = f"{first_day + timedelta(days=499):%F}T12:00"
@@ -115,17 +111,11 @@ def visit_most_changes():
 def doubt_most_bookings():
     """The longest step back that a clock can take catches nearly two days of one-minute interviews."""
     count = 47 * 60
-    guest = add_guest([1], 0)
-    call("PUT", "/places/1", {"name": "Studio", "first_offset": "+23:59", "changes": []})
-    sql(f"""
-        insert into booking (title, guest_id, producer_id, anchor, anchor_time, minutes, status, starts_at,
-          studio_time, guest_time, is_outside_hours, producer_told, guest_told, must_tell_producer, must_tell_guest)
-        select 't', {guest}, 1, 'studio', shown, 1, 'scheduled', at, shown, shown, false, shown, shown, false, false
-        from generate_series(1, {count}) n,
-          lateral (select date_trunc('minute', now()) - n * interval '1 minute') start (at),
-          to_char(at at time zone 'UTC' + interval '23:59', 'YYYY-MM-DD"T"HH24:MI') shown
-        """)
-    timed("a change that's entered late", "PUT", "/places/1", {"name": "Studio", "first_offset": "-23:59", "changes": []})
+    guest = add_traveler([1], 0)
+    call("PUT", "/places/1", rules("Studio", "+23:59"))
+    last_minute = datetime.now(timezone.utc).replace(second=0, microsecond=0, tzinfo=None) - timedelta(minutes=1)
+    insert_bookings(guest, count, last_minute, minutes=1, apart=-1, offset="+23:59")
+    timed("a change that's entered late", "PUT", "/places/1", rules("Studio", "-23:59"))
     in_doubt = f"/bookings?disturbed=true&guest_id={guest}&"
     assert count_pages(in_doubt) == count
 
@@ -138,8 +128,20 @@ def doubt_most_bookings():
     assert [slot["starts_at"] for slot in call("GET", search)["slots"] if slot not in before] == [booking["may_start_at"]]
 
 
-if __name__ == "__main__":
-    with server():
-        run()
-        visit_most_changes()
-        doubt_most_bookings()
+def run():
+    """Each check begins with what those before it left."""
+    call("PUT", "/places/1", place("Studio", 0))
+    places = [add_place(place(f"Place {n}", n % 24 - 11)) for n in range(50)]
+    busiest = add_traveler(places, 500)
+
+    refuse_one_too_many(places, busiest)
+    search_empty_month(busiest)
+    fill_schedule(places, busiest)
+    retime_schedule_and_undo(places, busiest)
+    book_along_longest_itinerary(busiest)
+    visit_most_changes()
+    doubt_most_bookings()
+
+
+with server():
+    run()
