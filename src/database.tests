@@ -5,7 +5,8 @@ import sql
 import server/scenarios
 import server/test_db
 import ./station {
-  Person, Station, add_place, admin, journey, open_station, rules, test_keys, with_server,
+  Person, Station, add_guest_at, add_person, add_place, admin, journey, notices_for, open_station,
+  rules, test_keys, with_server,
 }
 import ./times { Instant, Offset, WallTime, instant }
 
@@ -209,5 +210,18 @@ test "the database agrees on journeys at the calendar's ends, and on those pushe
     for at in ["2027-03-08T09:00:00Z", "9998-12-31T23:58:00Z", "9998-12-31T23:59:00Z"] {
       expect_same_clock(gia, instant(at))
     }
+  })
+}
+
+test "sending a place's rules again mends the bookings after an edit by hand" {
+  with_server(() => {
+    (pat, gia) = (add_person("pat", "producer"), add_guest_at("gia", "+00:00"))
+    booked = pat.book(gia, "guest", "2030-03-20T10:00")
+    expect broken_by("update place set first_offset = '-01:00' where id = 2") is none
+    expect admin().get("/bookings/1").body == booked.body and notices_for(admin()).is_empty()
+
+    (id, same) = each((2, rules("gia's home", "-01:00")), (1, rules("Studio", "+00:00")))
+    expect admin().put("/places/{id}", same).json_at("changed_bookings") == "[1]"
+    expect notices_for(admin()) == ["pat: 2030-03-20T10:00 to 2030-03-20T11:00"]
   })
 }
